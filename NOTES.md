@@ -1,0 +1,47 @@
+# Notes
+
+## Open questions
+Each has the answer that the app gives today.
+
+- **Does a line inside one coil score 1?** It's refused. The brief says that a slice goes "across the coils", and otherwise anyone could claim the word that they had just added.
+- **Where does one coil end and the next begin?** A coil is one square ring of the tray. The middle letter is a coil by itself.
+- **May the host rule on their own words?** Yes, since the brief names no other judge. Every player sees each ruling.
+- **What does striking out a word do?** Its turn scores nothing. If it's at the end of the strip, it's peeled off. If later words follow it, its letters stay, since theirs would move.
+- **Are the word and its slice sent separately?** No. A player sees their word on the tray, picks a slice, and sends both as one turn.
+
+## Who may do what
+- **A visitor** may read how to play, make an account and sign in.
+- **Anyone who is signed in** may host a game, or take a seat by an invitation link. The link shows the game's name, tray and players' names, and works until the game starts.
+- **A player** sees all of their own games. They may leave before the start, add a word or pass on their turn, and dispute another player's word or slice.
+- **The host** is the player who made the game. Only they may remove a player before the start, start the game, settle a dispute, call the game off or offer a rematch. They may skip a player's turn.
+- **Staff and admins** look after accounts. That shows them nobody's games, and gives them no say in one.
+
+## Rules that must always hold
+1. Only its players can see a game or change it, apart from someone taking a seat for themselves.
+2. A word written against an older strip is refused.
+3. Players add words in turn, and nobody adds one in another's name.
+4. A slice is a straight, unbroken line of letters that crosses at least two coils, and includes a letter that was added in the same turn.
+5. A slice scores exactly one point for each different coil that it crosses. A coil that's crossed twice counts once.
+6. Letters never move or change. The strip only grows by a word, or loses the word at its end when that's struck out.
+7. A turn that's been played is never rewritten.
+8. Only the host settles a dispute, and a ruling is final. Nobody loses points without one.
+9. Nobody wins until the tray is full. Then the highest score wins, and a tie is shared.
+10. The host, the tray and the filling never change, and once a game starts, nor do its players.
+11. A day after the tray fills, the result is final.
+
+## Other rules
+- The host chooses a filling, such as RASPBERRY. Its nine letters begin the strip, so that the first player has something to slice.
+- The strip leaves the middle to the right, and rolls clockwise.
+- Trays are 5, 7, 9 or 11 letters wide, and seat up to 2, 4, 6 or 8, so that everyone gets a turn. A game needs two players.
+- Players go in the order in which they sat down.
+- A word is 2 to 12 letters from A to Z, in either case. It may have been played before. There's no dictionary.
+- A word that runs past the end of the tray is trimmed to fit.
+- A slice may run across, down or diagonally, in either direction.
+- The host may skip another player's turn at any time. Once a turn has lasted a day, any player may, so that a missing host can't hold up the game.
+- Each word and each slice can be disputed once. Play goes on meanwhile, and its points count unless it's struck out.
+- While a dispute is open, a full tray has no winner. One that's still open when the result becomes final lapses, and the word stands.
+- If the word that filled the tray is peeled off, play goes on with the next player.
+- Removing a player replaces the invitation link.
+- Calling a game off deletes it for everyone. A game whose tray is full can't be called off.
+- A finished game can have one rematch, which seats the same players with the next one going first. They may leave before it starts.
+- The league counts the finished games that you played in, so two friends' leagues may differ.
