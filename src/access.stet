@@ -1,5 +1,6 @@
 // Who may see and do what. Games are private rows, and only this file can open one for a query or a
 // mutation.
+import calls
 import server/backend { User }
 import server/private_rows
 import ./game { Game }
@@ -10,12 +11,50 @@ pub fn find_game(db: State, user: User, id: Str) -> Game? {
   claim if result is some(found) { found.players.has(user.id) }
 
   stored = try db.games.get(id)
-  game = try stored.read(private_rows.read_as(id))
-  if game.players.has(user.id) { game } else { none }
+  saved = try stored.read(private_rows.read_as(id))
+  if saved.players.has(user.id) { saved } else { none }
 }
 
 // The user's games with their ids, newest first.
 pub fn own_games(db: State, user: User) -> List<(Text, Game)> {
   ids = db.games.all_with_key(it => it.player, user.id).keys().reversed()
   ids.filter_map(id => (id, try find_game(db, user, id)))
+}
+
+pub type Action = play | leave | start | remove_player | call_off
+
+// Why a player may not do something, or none if they may. The first row that matches wins.
+table refusal(action: Action, is_host: Bool) -> Str? {
+  :play          | _     => none
+  :leave         | false => none
+  :leave         | true  => "The host can't leave, but can call the game off."
+  _              | true  => none
+  :start         | false => "Only the host can start the game."
+  :remove_player | false => "Only the host can remove a player."
+  :call_off      | false => "Only the host can call the game off."
+}
+
+// Returns the game if the user may do `action` in it. A stranger can't tell that it exists.
+pub fn game(db: State, user: User, id: Str, action: Action) -> Game {
+  found = find_game(db, user, id)
+    else fail calls.not_found("That game was called off, or you have no seat at it.")
+  if refusal(action, is_host: found.host == user.id) is some(reason) {
+    fail calls.forbidden(reason)
+  }
+
+  found
+}
+
+// Returns the game that an invitation is to, with its id.
+pub fn invited_game(db: State, user: User, code: Str) -> (Text, Game) {
+  claim if succeeds { result.1.players.has(user.id) or result.1.turn is none }
+
+  (id, stored) = db.games.find(it => it.invitation, code)
+    else fail calls.not_found("That invitation doesn't work. Ask the host for a new link.")
+  found = stored.read(private_rows.read_as(id)) else panic("a game's row is owned by its id")
+  if found.has_started() and not found.players.has(user.id) {
+    fail calls.forbidden("That game has started without you.")
+  }
+
+  (id, found)
 }

@@ -2,6 +2,8 @@
 import server/backend { User }
 import ../share/recipe { Recipe }
 import ./access
+import ./account
+import ./game { Game }
 import ./state { State }
 
 pub data Summary { key id: Text, recipe: Recipe, strip: Text }
@@ -9,4 +11,28 @@ pub data Summary { key id: Text, recipe: Recipe, strip: Text }
 export query mine(user: User, db: State) -> List<Summary> {
   access.own_games(db, user)
     .map(((id, game)) => Summary { id, recipe: game.recipe, strip: game.strip })
+}
+
+pub data Player { key id: Text, name: Text, is_host: Bool, is_you: Bool }
+
+pub data GameView { id: Text, recipe: Recipe, invitation: Text, players: List<Player>, strip: Text }
+
+export query one(user: User, db: State, id: Text) -> GameView {
+  game = access.game(db, user, id, :play)
+  GameView {
+    id,
+    recipe: game.recipe,
+    invitation: game.invitation,
+    players: players_of(db, user, game),
+    strip: game.strip,
+  }
+}
+
+fn players_of(db: State, user: User, game: Game) -> List<Player> {
+  game.players.map(id => Player {
+    id,
+    name: account.name_of(db, id),
+    is_host: id == game.host,
+    is_you: id == user.id,
+  })
 }

@@ -1,21 +1,112 @@
+import calls { Seen }
+import tasks
 import test_tabs { css }
-import server/scenarios
-import ./account { joined }
-import ./main { play }
+import server/scenarios { anonymous }
+import ./account { joined, signed_in }
 import ./games
+import ./main { play }
+import ./scenes { hosting }
 
 with scenarios
 
 test "a new game is listed for its host, and for nobody else" with test_tabs {
   play(() => {
-    ann = joined("ann")
-    _ = ann.send(Server.lobby.create(Recipe {
-      title: "Elevenses",
-      tray: :taster,
-      filling: :raspberry,
-    }))
-
-    expect ann.open_tab("/").texts(css("main li")) == ["Elevenses"]
+    expect hosting("Ann").client.open_tab("/").texts(css("main li")) == ["Ann's roll"]
     expect joined("bo").send(Server.games.mine()).is_empty()
+  })
+}
+
+test "friends sit down in order, and following the link twice takes one seat" {
+  play(() => {
+    ann = hosting("Ann")
+    bo = ann.invite("Bo")
+    _ = bo.invite("Cy")
+    _ = ann.seat(bo.client)
+    expect ann.look().players.map(player => player.name) == ["Ann", "Bo", "Cy"]
+  })
+}
+
+test "five people race for three seats, and exactly three get one" {
+  play(() => {
+    ann = hosting("Ann", :teatime)
+    sitting_down = Server.lobby.sit_down(ann.look().invitation)
+    guests = ["Bo", "Cy", "Di", "Ed", "Flo"].map(name => joined(name))
+    replies = simulate(only: [], () => tasks.map_index(5, i => guests[i].post_call(sitting_down)))
+    expect replies.count(reply => reply.status() == 200) == 3
+    expect replies.count(reply => reply.contains("Every seat has been taken.")) == 2
+    expect ann.look().players.size == 4
+  })
+}
+
+test "a guest may leave, but the host may not" {
+  play(() => {
+    ann = hosting("Ann")
+    bo = ann.invite("Bo")
+    expect ann.client.send(Server.lobby.leave(ann.game_id)) fails e and e.kind is :forbidden
+    bo.client.send(Server.lobby.leave(ann.game_id))
+    expect bo.look() fails e and e.kind is :not_found
+    expect ann.look().players.size == 1
+  })
+}
+
+test "a removed player can't come back by the old link" {
+  play(() => {
+    ann = hosting("Ann")
+    bo = ann.invite("Bo")
+    seen = bo.look()
+    expect ann.client.send(Server.lobby.remove_player(seen.id, seen.players[0].id)) fails e
+      and e.kind is :invalid
+    ann.client.send(Server.lobby.remove_player(seen.id, seen.players[1].id))
+    expect bo.look() fails e and e.kind is :not_found
+    expect bo.client.send(Server.lobby.sit_down(seen.invitation)) fails e and e.kind is :not_found
+  })
+}
+
+test "only the host starts the game, removes a player or calls it off" {
+  play(() => {
+    ann = hosting("Ann")
+    (bo, _) = (ann.invite("Bo"), ann.invite("Cy"))
+    removing_cy = Server.lobby.remove_player(ann.game_id, ann.look().players[2].id)
+    expect bo.start() fails e and e.message == "Only the host can start the game."
+    expect bo.client.send(removing_cy) fails e and e.kind is :forbidden
+    expect bo.client.send(Server.lobby.call_off(ann.game_id)) fails e and e.kind is :forbidden
+    ann.client.send(Server.lobby.call_off(ann.game_id))
+    expect bo.client.send(Server.games.mine()).is_empty()
+  })
+}
+
+test "a game starts with at least two players, and just those whom the host saw" {
+  play(() => {
+    ann = hosting("Ann")
+    expect ann.start() fails e and e.message == "Invite at least one friend first."
+    seen = ann.invite("Bo").look().players.map(player => player.id)
+    _ = ann.invite("Cy")
+    expect ann.client.send(Server.lobby.start(ann.game_id, Seen.of(seen))) fails e
+      and e.message.contains("come or gone")
+    ann.start()
+  })
+}
+
+test "once a game has started, nobody comes or goes" {
+  play(() => {
+    ann = hosting("Ann")
+    bo = ann.invite("Bo")
+    ann.start()
+    removing_bo = Server.lobby.remove_player(ann.game_id, ann.look().players[1].id)
+    expect ann.invite("Cy") fails e and e.message == "That game has started without you."
+    expect bo.client.send(Server.lobby.leave(ann.game_id)) fails e and e.kind is :invalid
+    expect ann.client.send(removing_bo) fails e and e.kind is :invalid
+    expect ann.start() fails e and e.message == "This game has already started."
+  })
+}
+
+test "a game's id shows nothing to a stranger, a visitor or an admin, and isn't an invitation" {
+  play(() => {
+    mal = hosting("Ann").stranger()
+    looking = Server.games.one(mal.game_id)
+    expect mal.look() fails e and e.kind is :not_found
+    expect signed_in("admin").send(looking) fails e and e.kind is :not_found
+    expect anonymous().send(looking) fails e and e.kind is :signed_out
+    expect mal.client.send(Server.lobby.sit_down(mal.game_id)) fails e and e.kind is :not_found
   })
 }

@@ -18,7 +18,11 @@ import ./routes
 import ./state { database }
 
 // Nothing else can look inside a saved game.
-claim never uses private_rows.read_as except [access.find_game]
+claim never uses private_rows.read_as except [
+  access.find_game,
+  access.invited_game,
+  state.State.rules,
+]
 
 fn main() {
   system.private_file_modes()  // so that this machine's other users can't read what it saves

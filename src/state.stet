@@ -5,17 +5,19 @@ import server/private_rows { Private }
 import server/saved_state
 import server/store
 import ./game { Game }
+import ./game_rules { Change }
 import ./roles { Role }
 
 // A form shows the message that follows each `where`.
 pub type UserName = Text
   where not it.is_blank() and it.char_count() <= 100, "Enter a name of up to 100 characters."
 
-pub data GameIndexes { player: store.Index<Text> }
+pub data GameIndexes { player: store.Index<Text>, invitation: store.Index<Text> }
 
 pub GameIndexes is store.Indexes<Text, Private<Game>> {
   fn add_keys(edit self, _id: Text, stored: Private<Game>) {
     for player in stored.read_for_index(@player).players { @player.add(player) }
+    @invitation.add_unique(stored.read_for_index(@invitation).invitation)
   }
 }
 
@@ -27,6 +29,7 @@ pub type State {
   pub games: store.Table<Text, Private<Game>, store.InMemory, GameIndexes> = store.Table(),
 }
 
+pub fn State.add(edit self, id: Str, take game: Game) { @games.insert(id, Private(id, game)) }
 pub fn State.save(edit self, id: Str, take game: Game) { @games.put(id, Private(id, game)) }
 
 pub State is store.Tables
@@ -53,12 +56,43 @@ pub State is saved_state.Stored {
   // nothing is saved.
   fn rules(before: State, after: State, edit tx: saved_state.Tx) {
     // A new table won't compile until it's listed here. Give it a rule, or write `name: _`.
-    State { names, games: _ } = after
+    State { names, games } = after
 
     only_own_name = names.all_changes(before.names, (member_id, _, _) => member_id == tx.user_id)
     tx.guard_rule(
       "only staff can set someone else's name",
       only_own_name or tx.role >= Role.staff.rank(),
     )
+
+    comes_and_goes_by_host = games.all_changes(
+      before.games,
+      (_, old_row, new_row) => match (old_row, new_row) {
+        (none, some(added)) => game_rules.is_fresh(opened(added), tx.user_id)
+        (some(removed), none) => game_rules.may_delete(opened(removed), tx.user_id)
+        else => true
+      },
+    )
+    tx.guard_rule("only its host adds a game, or deletes an unfinished one", comes_and_goes_by_host)
+
+    by_players = all_edits(before, after, tx, change => change.is_by_player())
+    tx.guard_rule("only its players change a game", by_players)
+
+    setup_is_fixed = all_edits(before, after, tx, change => change.keeps_setup())
+    tx.guard_rule("a game keeps its host, its recipe and its starting players", setup_is_fixed)
+
+    host_runs_lobby = all_edits(before, after, tx, change => change.leaves_lobby_to_host())
+    tx.guard_rule("only the host starts a game or removes a player", host_runs_lobby)
   }
+}
+
+// Returns whether `rule` allows each edit that has been made to a game.
+fn all_edits(before: State, after: State, tx: saved_state.Tx, rule: fn(Change) -> Bool) -> Bool {
+  after.games.all_changes(before.games, (_, old_row, new_row) => {
+    (some(was), some(now)) = (old_row, new_row) else return true
+    rule(Change { was: opened(was), now: opened(now), user: tx.user_id, time: tx.now })
+  })
+}
+
+fn opened(stored: Private<Game>) -> Game {
+  stored.read(private_rows.read_as(stored.owner)) else panic("a row's owner can read it")
 }

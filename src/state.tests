@@ -13,3 +13,13 @@ test "only staff can set someone else's name" {
   expect may_name_ann("ann", :member) and may_name_ann("bo", :staff)
   expect not may_name_ann("bo", :member)
 }
+
+// Returns the name of the first rule that's broken if `user_id` replaces one game with another.
+pub fn broken_rule(user_id: Str, was: Game?, now: Game?, time: Moment = Moment.epoch()) -> Text? {
+  var before = State {}
+  if was is some(game) { before.save("1", game) }
+  var after = copy before, tx = saved_state.fake_tx(user_id, time)
+  if now is some(game) { after.save("1", game) } else { after.games.remove("1") }
+  saved_state.run_rules(before, after, edit tx)
+  tx.broken_rule.map(rule => "{rule.text()}")
+}
