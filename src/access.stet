@@ -58,3 +58,18 @@ pub fn invited_game(db: State, user: User, code: Str) -> (Text, Game) {
 
   (id, found)
 }
+
+pub fn check_is_up(current: Game, player: Str) {
+  if current.player_up() != player { fail calls.forbidden("It isn't your turn.") }
+}
+
+// After this long any player may skip a turn, so that a missing host can't hold up the game.
+const patience = 24h
+
+// Why the user may not skip the present turn, or none if they may.
+pub fn skip_refusal(current: Game, user: User, now: Moment) -> Str? {
+  if current.player_up() == user.id { return "It's your own turn, so pass instead." }
+  is_overdue = current.turn is some(turn) and now >= turn.since + patience
+  if current.host == user.id or is_overdue { return none }
+  "Only the host can skip a turn, until it has lasted a day."
+}

@@ -13,9 +13,17 @@ export query mine(user: User, db: State) -> List<Summary> {
     .map(((id, game)) => Summary { id, recipe: game.recipe, strip: game.strip })
 }
 
-pub data Player { key id: Text, name: Text, is_host: Bool, is_you: Bool }
+pub data Player { key id: Text, name: Text, is_host: Bool, is_you: Bool, is_up: Bool, score: Int }
 
-pub data GameView { id: Text, recipe: Recipe, invitation: Text, players: List<Player>, strip: Text }
+pub data GameView {
+  id: Text,
+  recipe: Recipe,
+  invitation: Text,
+  players: List<Player>,
+  strip: Text,
+  strip_version: Int,
+  turn_number: Int,
+}
 
 export query one(user: User, db: State, id: Text) -> GameView {
   game = access.game(db, user, id, :play)
@@ -25,6 +33,8 @@ export query one(user: User, db: State, id: Text) -> GameView {
     invitation: game.invitation,
     players: players_of(db, user, game),
     strip: game.strip,
+    strip_version: game.strip_version,
+    turn_number: game.turn?.number else 0,
   }
 }
 
@@ -34,5 +44,7 @@ fn players_of(db: State, user: User, game: Game) -> List<Player> {
     name: account.name_of(db, id),
     is_host: id == game.host,
     is_you: id == user.id,
+    is_up: game.player_up() == id,
+    score: game.score(id),
   })
 }

@@ -2,9 +2,12 @@
 import calls { Seen }
 import server/scenarios { TestClient }
 import ../share/recipe { Recipe, Tray }
+import ../share/slicing { Line }
+import ../share/words { Word }
 import ./account { joined }
 import ./games { GameView }
 import ./lobby
+import ./turns { Move }
 
 // One person at one game.
 pub data Friend { client: TestClient, game_id: Text }
@@ -28,4 +31,51 @@ pub fn Friend.stranger(self) -> Friend { Friend { client: joined("Mal"), game_id
 
 pub fn Friend.start(self) {
   @client.send(Server.lobby.start(@game_id, Seen.of(@look().players.map(player => player.id))))
+}
+
+// A game that has just started. Ann is its host and goes first, and then Bo and Cy.
+pub fn three_friends() -> (Friend, Friend, Friend) {
+  ann = hosting("Ann")
+  (bo, cy) = (ann.invite("Bo"), ann.invite("Cy"))
+  ann.start()
+  (ann, bo, cy)
+}
+
+pub fn Friend.add(self, word: Word, slice: Line? = none) {
+  move = Move { strip_version: @look().strip_version, word, slice }
+  @client.send(Server.turns.add_word(@game_id, move))
+}
+
+pub fn Friend.pass(self) {
+  @client.send(Server.turns.pass(@game_id, @look().turn_number))
+}
+
+pub fn Friend.skip(self) {
+  @client.send(Server.turns.skip(@game_id, @look().turn_number))
+}
+
+pub fn Friend.scores(self) -> List<Int> { @look().players.map(player => player.score) }
+pub fn Friend.who_is_up(self) -> Text? { @look().players.first_where(player => player.is_up)?.name }
+
+// Most scenes add TOAST, DOUGH and TEACUPS after the filling, and claim these slices.
+//
+//     E A C U P S
+//     T R R Y T
+//     H E R A O
+//     G B P S A
+//     U O D T S
+pub const oar = slicing.line((2, 0), (0, 0))     // It crosses three coils.
+pub const be = slicing.line((-1, 1), (-1, 0))    // It stays in one coil.
+pub const her = slicing.line((-2, 0), (0, 0))    // It crosses three coils.
+pub const he = slicing.line((-2, 0), (-1, 0))    // It crosses two coils.
+pub const errs = slicing.line((-2, -2), (1, 1))  // Its four letters cross three coils.
+
+// Ann and Bo have played TOAST and DOUGH on the smallest tray, which has room for six more letters.
+pub fn nearly_full(bos_slice: Line) -> (Friend, Friend) {
+  ann = hosting("Ann", :taster)
+  bo = ann.invite("Bo")
+  ann.start()
+  ann.add("TOAST")
+  bo.add("DOUGH", bos_slice)
+  (ann, bo)
 }

@@ -1,0 +1,85 @@
+// Taking a turn: adding a word and claiming a slice, or passing.
+import calls
+import server/backend { Tx, User }
+import ../share/slicing { Line, is_claimable }
+import ../share/words { Word, rolled_on }
+import ./access
+import ./game { Entry, Game, Handover, Play, Slice, Turn }
+import ./state { State }
+
+// `strip_version` is that of the strip which the player was looking at.
+pub data Move { strip_version: Int, word: Word, slice: Line? }
+
+export mutation add_word(user: User, edit db: State, edit tx: Tx, id: Text, move: Move) {
+  game = access.game(db, user, id, :play)
+  db.save(id, after_move(game, user.id, move, tx.now))
+}
+
+// The turn's number keeps a pass that arrives late from costing a later turn.
+export mutation pass(user: User, edit db: State, edit tx: Tx, id: Text, turn_number: Int) {
+  game = access.game(db, user, id, :play)
+  turn = numbered_turn(game, turn_number)
+  access.check_is_up(game, user.id)
+  db.save(id, Game { ..game, turn: turn.next(:pass, tx.now) })
+}
+
+export mutation skip(user: User, edit db: State, edit tx: Tx, id: Text, turn_number: Int) {
+  game = access.game(db, user, id, :play)
+  turn = numbered_turn(game, turn_number)
+  if access.skip_refusal(game, user, tx.now) is some(reason) { fail calls.forbidden(reason) }
+  db.save(id, Game { ..game, turn: turn.next(:skip, tx.now) })
+}
+
+pub fn after_move(game: Game, player: Str, move: Move, now: Moment) -> Game {
+  spec letters = rolled_on(game.strip, move.word, game.recipe.tray).size
+  claim succeeds
+    == (move.strip_version == game.strip_version
+      and game.player_up() == player
+      and (if move.slice is some(line) { is_claimable(line, letters, game.strip.size) }))
+
+  if move.strip_version != game.strip_version {
+    fail calls.invalid(
+      "The strip has changed since you wrote that, so your letters would land elsewhere. Your word wasn't played."
+    )
+  }
+
+  turn = current_turn(game)
+  access.check_is_up(game, player)
+
+  strip = rolled_on(game.strip, move.word, game.recipe.tray)
+  entry = Entry {
+    player,
+    word: move.word,
+    start: game.strip.size,
+    strip_version: move.strip_version,
+    slice: if move.slice is some(line) { cut(line, strip, game.strip.size) } else { none },
+    at: now,
+  }
+
+  Game {
+    ..game,
+    strip,
+    strip_version: game.strip_version + 1,
+    plays: game.plays + [Play { entry }],
+    turn: turn.next(:word, now),
+  }
+}
+
+fn cut(line: Line, strip: Str, new_from: Int) -> Slice {
+  if line.flaw(strip, new_from) is some(flaw) { fail calls.invalid(flaw.message) }
+  Slice { line, word: line.spell(strip) }
+}
+
+fn current_turn(game: Game) -> Turn {
+  if game.is_full() {
+    fail calls.invalid("The tray is full, so there are no more turns.")
+  }
+
+  game.turn else fail calls.invalid("The host hasn't started the game yet.")
+}
+
+fn numbered_turn(game: Game, number: Int) -> Turn {
+  turn = current_turn(game)
+  if turn.number != number { fail calls.invalid("That turn is already over.") }
+  turn
+}
