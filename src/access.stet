@@ -4,6 +4,7 @@ import calls
 import server/backend { User }
 import server/private_rows
 import ./game { Game }
+import ./plays { Part, Play }
 import ./state { State }
 
 // Returns the game if the user is one of its players.
@@ -21,7 +22,7 @@ pub fn own_games(db: State, user: User) -> List<(Text, Game)> {
   ids.filter_map(id => (id, try find_game(db, user, id)))
 }
 
-pub type Action = play | leave | start | remove_player | call_off
+pub type Action = play | leave | start | remove_player | call_off | settle
 
 // Why a player may not do something, or none if they may. The first row that matches wins.
 table refusal(action: Action, is_host: Bool) -> Str? {
@@ -32,6 +33,7 @@ table refusal(action: Action, is_host: Bool) -> Str? {
   :start         | false => "Only the host can start the game."
   :remove_player | false => "Only the host can remove a player."
   :call_off      | false => "Only the host can call the game off."
+  :settle        | false => "Only the host can settle a dispute."
 }
 
 // Returns the game if the user may do `action` in it. A stranger can't tell that it exists.
@@ -72,4 +74,17 @@ pub fn skip_refusal(current: Game, user: User, now: Moment) -> Str? {
   is_overdue = current.turn is some(turn) and now >= turn.since + patience
   if current.host == user.id or is_overdue { return none }
   "Only the host can skip a turn, until it has lasted a day."
+}
+
+// Why the user may not dispute this part of a play, or none if they may.
+pub fn dispute_refusal(current: Game, play: Play, part: Part, user: User, now: Moment) -> Str? {
+  if current.is_final(now) {
+    return "The result is final, so it's too late to dispute that."
+  }
+
+  if play.entry.player == user.id { return "You can't dispute your own turn." }
+  if part is :slice and play.entry.slice is none { return "No slice was claimed on that turn." }
+  if play.is_struck(:word) { return "That word has already been struck out." }
+  if play.dispute(part) is not none { return "That has already been disputed." }
+  none
 }

@@ -1,25 +1,6 @@
 // A game as it's saved. game_rules.stet says how one may change.
 import ../share/recipe { Recipe }
-import ../share/slicing { Line }
-import ../share/words { Word }
-
-// `word` is what the line spelled when it was claimed.
-pub data Slice { line: Line, word: Text }
-
-// What a player did on their turn. `start` is where the word begins along the strip, and
-// `strip_version` is the one that they wrote it against.
-pub data Entry {
-  player: Text,
-  word: Word,
-  start: Size,
-  strip_version: Int,
-  slice: Slice?,
-  at: Moment,
-}
-
-pub data Play { entry: Entry }
-
-pub fn Play.points(self) -> Int { @entry.slice?.line.points() else 0 }
+import ./plays { Play }
 
 // How a turn came to its player.
 pub type Handover = start | word | pass | skip
@@ -61,4 +42,49 @@ pub fn Game.player_up(self) -> Text? {
 
 pub fn Game.score(self, player: Str) -> Int {
   @plays.filter(play => play.entry.player == player).sum(play => play.points())
+}
+
+// Whether no letters follow this play's on the strip.
+pub fn Game.ends_with(self, number: Int) -> Bool {
+  @plays[number + 1..].all(later => later.is_peeled)
+}
+
+// Friends who were away when the tray filled have this long to dispute its last words.
+const time_to_dispute = 24h
+
+// When the result becomes final, if the tray is full.
+pub fn Game.final_at(self) -> Moment? {
+  if @is_full() { (try @plays.last()).entry.at + time_to_dispute } else { none }
+}
+
+pub fn Game.is_final(self, now: Moment) -> Bool {
+  @final_at() is some(deadline) and now >= deadline
+}
+
+// A game is `settling` while its tray is full and a dispute waits for the host.
+pub type Phase = gathering | rolling | settling | finished
+
+pub fn Game.phase(self, now: Moment) -> Phase {
+  if not @has_started() { return :gathering }
+  if not @is_full() { return :rolling }
+  if @awaits_ruling(now) { :settling } else { :finished }
+}
+
+pub fn Game.awaits_ruling(self, now: Moment) -> Bool {
+  not @is_final(now) and @plays.any(play => play.awaits_ruling(:word) or play.awaits_ruling(:slice))
+}
+
+pub fn Game.is_won_by(self, player: Str, now: Moment) -> Bool {
+  claim if result { @strip.size == @recipe.tray.capacity() }
+  claim if result {
+    every other in @players { @score(other) <= @score(player) }
+  }
+
+  // In a finished game, only being outscored keeps a player from winning.
+  claim if @phase(now) is :finished and not result {
+    any other in @players { @score(other) > @score(player) }
+  }
+
+  own_score = @score(player)
+  @phase(now) is :finished and not @players.any(other => @score(other) > own_score)
 }

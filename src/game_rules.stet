@@ -1,5 +1,7 @@
 // How a saved game may change, whichever mutation changes it. `State.rules` applies each of these.
+import ../share/words { rolled_on }
 import ./game { Game }
+import ./plays { Dispute, Entry }
 
 // A game before and after a change, with who made the change and when.
 pub data Change { was: Game, now: Game, user: Text, time: Moment }
@@ -27,4 +29,61 @@ pub fn Change.keeps_setup(self) -> Bool {
 pub fn Change.leaves_lobby_to_host(self) -> Bool {
   removes_nobody_else = @was.players.all(player => player == @user or @now.players.has(player))
   @user == @was.host or (removes_nobody_else and (@now.turn is none) == (@was.turn is none))
+}
+
+// The turn that this change has played, if any.
+fn Change.new_entry(self) -> Entry? { @now.plays.get(@was.plays.size)?.entry }
+
+pub fn Change.keeps_history(self) -> Bool {
+  @was.plays.size <= @now.plays.size <= @was.plays.size + 1
+    and every i in 0..@was.plays.size { @now.plays[i].entry == @was.plays[i].entry }
+}
+
+// A version only tells strips apart if every change of the strip raises it.
+pub fn Change.uses_current_strip(self) -> Bool {
+  least_version = @was.strip_version + if @now.strip == @was.strip { 0 } else { 1 }
+  if @now.strip_version < least_version { return false }
+  entry = @new_entry() else return true
+  entry.strip_version == @was.strip_version and entry.start == @was.strip.size
+}
+
+pub fn Change.is_in_turn(self) -> Bool {
+  entry = @new_entry() else return true
+  turn = @was.turn else return false
+  entry.player == @user
+    and @was.players[turn.number % @was.players.size] == @user
+    and @now.turn?.number == turn.number + 1
+    and not @was.is_full()
+}
+
+pub fn Change.has_fair_slice(self) -> Bool {
+  slice = @new_entry()?.slice else return true
+  slice.line.flaw(@now.strip, new_from: @was.strip.size) is none
+    and slice.word == slice.line.spell(@now.strip)
+}
+
+pub fn Change.keeps_letters(self) -> Bool {
+  if @new_entry() is some(entry) {
+    return @now.strip == rolled_on(@was.strip, entry.word, @was.recipe.tray)
+  }
+
+  if @now.strip == @was.strip { return true }
+
+  end = @was.plays.find_last_where(play => not play.is_peeled) else return false
+  @now.plays.get(end)?.is_peeled == true
+    and @now.strip == @was.strip.first_bytes(@was.plays[end].entry.start)
+}
+
+pub fn Change.leaves_rulings_to_host(self) -> Bool {
+  every i in 0..@now.plays.size {
+    @allows(@was.plays.get(i)?.word_dispute, @now.plays[i].word_dispute)
+      and @allows(@was.plays.get(i)?.slice_dispute, @now.plays[i].slice_dispute)
+  }
+}
+
+// A dispute is raised in the user's own name, and is then ruled on once, by the host.
+fn Change.allows(self, was: Dispute?, now: Dispute?) -> Bool {
+  if now == was { return true }
+  raised = was else return now == Dispute { raised_by: @user }
+  @user == @was.host and raised.ruling is none and now?.raised_by == raised.raised_by
 }

@@ -1,7 +1,12 @@
 // Each test makes a change that no mutation would, and expects the rule about it to refuse.
 import ../share/recipe { Recipe }
+import ../share/slicing { Line }
+import ../share/words { Word }
 import ./game { Turn }
+import ./plays { Ruling, Slice }
+import ./scenes { be, he, oar }
 import ./state { broken_rule }
+import ./turns { Move, after_move }
 
 fn breaks(rule: Str, user: Str, was: Game?, now: Game?, time: Moment = Moment.epoch()) -> Bool {
   broken_rule(user, was, now, time) is some(name) and name.contains(rule)
@@ -46,4 +51,96 @@ test "only the host starts a game or removes a player" {
   expect broken_rule(each("ann", "cy"), with_cy, gathering()) is none
   expect breaks("host starts", "bo", with_cy, gathering())
   expect breaks("host starts", "bo", gathering(), started())
+}
+
+fn after_word(game: Game, word: Word, slice: Line? = none) -> Game {
+  move = Move { strip_version: game.strip_version, word, slice }
+  after_move(game, game.player_up() else panic("it's over"), move, Moment.epoch())
+}
+
+fn toast() -> Game { after_word(started(), "TOAST", oar) }
+fn dough() -> Game { after_word(toast(), "DOUGH", he) }
+
+fn edited(take game: Game, make_edit: fn(edit Game)) -> Game {
+  make_edit(edit game)
+  game
+}
+
+// Bo has disputed Ann's first word.
+fn disputed(game: Game, ruling: Ruling? = none) -> Game {
+  edited(game, it => {
+    it.plays[0].word_dispute = Dispute { raised_by: "bo", ruling }
+  })
+}
+
+test "a turn is never rewritten" {
+  expect broken_rule("bo", toast(), dough()) is none
+  expect breaks("rewritten", "ann", dough(), toast())
+  expect breaks("rewritten", "ann", started(), dough())
+  expect breaks(
+    "rewritten",
+    "ann",
+    dough(),
+    edited(dough(), it => { it.plays[1].entry.slice = none }),
+  )
+}
+
+test "no word is written against an older strip" {
+  stale = edited(dough(), it => { it.plays[1].entry.strip_version = 0 })
+  expect breaks("older strip", "bo", toast(), stale)
+  expect breaks("older strip", "bo", toast(), Game { ..dough(), strip_version: 1 })
+}
+
+test "players add their own words, in turn" {
+  as_anns = edited(dough(), it => { it.plays[1].entry.player = "ann" })
+  expect breaks("in turn", "ann", toast(), dough())
+  expect breaks("in turn", each("ann", "bo"), toast(), as_anns)
+  expect breaks("in turn", "bo", toast(), Game { ..dough(), turn: toast().turn })
+}
+
+test "a slice is a line across the coils with a new letter" {
+  slice = each(
+    Slice { line: oar, word: "OAR" },
+    Slice { line: be, word: "BE" },
+    Slice { line: he, word: "HI" },
+  )
+  expect breaks(
+    "a slice is",
+    "bo",
+    toast(),
+    edited(dough(), it => { it.plays[1].entry.slice = slice }),
+  )
+}
+
+test "letters never move or change" {
+  expect breaks("letters never", "bo", toast(), Game { ..dough(), strip: "RASPBERRYROASTDOUGH" })
+  expect breaks("letters never", "ann", toast(), Game {
+    ..toast(),
+    strip: "RASPBERRY",
+    strip_version: 2,
+  })
+
+  var from_the_middle = Game { ..disputed(dough(), :struck), strip: "RASPBERRY", strip_version: 3 }
+  from_the_middle.plays[0].is_peeled = true
+  expect breaks("letters never", "ann", disputed(dough()), from_the_middle)
+}
+
+test "only the host settles a dispute, and only once" {
+  (open, struck) = (disputed(dough()), disputed(dough(), :struck))
+  expect broken_rule("bo", dough(), open) is none and broken_rule("ann", open, struck) is none
+  expect breaks("host settles", "ann", dough(), open)
+  expect breaks("host settles", "ann", dough(), struck)
+  expect breaks("host settles", "bo", open, struck)
+  expect breaks("host settles", "ann", open, dough())
+  expect breaks("host settles", "ann", struck, disputed(dough(), :stands))
+
+  slice_struck = edited(dough(), it => { it.plays[0].slice_dispute = struck.plays[0].word_dispute })
+  expect breaks("host settles", "bo", dough(), slice_struck)
+}
+
+test "a final result never changes" {
+  var full = started()
+  while not full.is_full() { full = after_word(full, "GINGERBREAD") }
+  expect broken_rule("bo", full, disputed(full), Moment.epoch() + 23h) is none
+  expect breaks("final result", "bo", full, disputed(full), Moment.epoch() + 24h)
 }

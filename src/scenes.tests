@@ -5,8 +5,10 @@ import ../share/recipe { Recipe, Tray }
 import ../share/slicing { Line }
 import ../share/words { Word }
 import ./account { joined }
+import ./disputes
 import ./games { GameView }
 import ./lobby
+import ./plays { Part, Ruling }
 import ./turns { Move }
 
 // One person at one game.
@@ -52,6 +54,18 @@ pub fn Friend.pass(self) {
 
 pub fn Friend.skip(self) {
   @client.send(Server.turns.skip(@game_id, @look().turn_number))
+}
+
+pub fn Friend.dispute(self, number: Int, part: Part) {
+  @client.send(Server.disputes.raise(@game_id, number, part))
+}
+
+pub fn Friend.settle(self, number: Int, part: Part, ruling: Ruling) {
+  @client.send(Server.disputes.settle(@game_id, number, part, ruling))
+}
+
+pub fn Friend.winners(self) -> List<Text> {
+  @look().players.filter(player => player.has_won).map(player => player.name)
 }
 
 pub fn Friend.scores(self) -> List<Int> { @look().players.map(player => player.score) }

@@ -82,6 +82,27 @@ pub State is saved_state.Stored {
 
     host_runs_lobby = all_edits(before, after, tx, change => change.leaves_lobby_to_host())
     tx.guard_rule("only the host starts a game or removes a player", host_runs_lobby)
+
+    history_is_fixed = all_edits(before, after, tx, change => change.keeps_history())
+    tx.guard_rule("a turn is never rewritten", history_is_fixed)
+
+    strip_is_current = all_edits(before, after, tx, change => change.uses_current_strip())
+    tx.guard_rule("no word is written against an older strip", strip_is_current)
+
+    words_are_in_turn = all_edits(before, after, tx, change => change.is_in_turn())
+    tx.guard_rule("players add their own words, in turn", words_are_in_turn)
+
+    slices_are_fair = all_edits(before, after, tx, change => change.has_fair_slice())
+    tx.guard_rule("a slice is a line across the coils with a new letter", slices_are_fair)
+
+    letters_stay = all_edits(before, after, tx, change => change.keeps_letters())
+    tx.guard_rule("letters never move or change", letters_stay)
+
+    host_rules = all_edits(before, after, tx, change => change.leaves_rulings_to_host())
+    tx.guard_rule("only the host settles a dispute, and only once", host_rules)
+
+    result_stands = all_edits(before, after, tx, change => not change.was.is_final(change.time))
+    tx.guard_rule("a final result never changes", result_stands)
   }
 }
 

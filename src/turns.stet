@@ -4,7 +4,8 @@ import server/backend { Tx, User }
 import ../share/slicing { Line, is_claimable }
 import ../share/words { Word, rolled_on }
 import ./access
-import ./game { Entry, Game, Handover, Play, Slice, Turn }
+import ./game { Game, Turn }
+import ./plays { Entry, Play, Slice }
 import ./state { State }
 
 // `strip_version` is that of the strip which the player was looking at.

@@ -1,0 +1,169 @@
+import tasks
+import server/scenarios { wait }
+import ./main { play }
+import ./scenes { errs, he, her, nearly_full, oar, three_friends }
+import ./turns { Move }
+import ./lobby
+
+with scenarios
+
+test "a disputed slice counts until it's struck out, and its word stays" {
+  play(() => {
+    (ann, bo, cy) = three_friends()
+    ann.add("TOAST", oar)
+    bo.add("DOUGH", he)
+    cy.dispute(0, :slice)
+    cy.dispute(1, :slice)
+    expect cy.scores() == [3, 2, 0]
+    ann.settle(0, :slice, :stands)
+    ann.settle(1, :slice, :struck)
+    expect cy.scores() == [3, 0, 0] and cy.look().strip == "RASPBERRYTOASTDOUGH"
+  })
+}
+
+test "a struck word is peeled off the end, and a word that was written after it is refused" {
+  play(() => {
+    (ann, bo, cy) = three_friends()
+    ann.add("TOAST", oar)
+    bo.add("DOUGH", he)
+    written = Move { strip_version: cy.look().strip_version, word: "TEA", slice: none }
+    ann.dispute(1, :word)
+    ann.settle(1, :word, :struck)
+    expect cy.client.send(Server.turns.add_word(cy.game_id, written)) fails e
+      and e.message.contains("would land elsewhere")
+    cy.add("TEA")
+    expect cy.scores() == [3, 0, 0] and cy.look().strip == "RASPBERRYTOASTTEA"
+  })
+}
+
+test "a struck word that others follow scores nothing, but no letter moves" {
+  play(() => {
+    (ann, bo, cy) = three_friends()
+    ann.add("TOAST", oar)
+    cy.dispute(0, :word)
+    bo.add("DOUGH", he)
+    ann.settle(0, :word, :struck)
+    expect cy.scores() == [0, 2, 0] and cy.look().strip == "RASPBERRYTOASTDOUGH"
+  })
+}
+
+test "peeling one word off leaves the one before it at the end" {
+  play(() => {
+    (ann, bo, cy) = three_friends()
+    ann.add("TOAST")
+    bo.add("DOUGH")
+    for number in [1, 0] {
+      cy.dispute(number, :word)
+      ann.settle(number, :word, :struck)
+    }
+
+    expect cy.look().strip == "RASPBERRY" and cy.who_is_up() == "Cy"
+  })
+}
+
+test "a player can dispute only what someone else has played, and only once" {
+  play(() => {
+    (ann, bo, cy) = three_friends()
+    ann.add("TOAST")
+    expect ann.dispute(0, :word) fails e and e.message == "You can't dispute your own turn."
+    expect bo.dispute(0, :slice) fails e and e.message == "No slice was claimed on that turn."
+    for number in [-1, 1] {
+      expect bo.dispute(number, :word) fails e and e.kind is :not_found
+    }
+
+    expect ann.stranger().dispute(0, :word) fails e and e.kind is :not_found
+    bo.dispute(0, :word)
+    ann.settle(0, :word, :stands)
+    expect cy.dispute(0, :word) fails e and e.message == "That has already been disputed."
+    expect cy.look().strip == "RASPBERRYTOAST"
+  })
+}
+
+test "only the host settles, only what's disputed, and only once" {
+  play(() => {
+    (ann, bo, _) = three_friends()
+    ann.add("TOAST", oar)
+    expect ann.settle(0, :word, :struck) fails e and e.message == "Nobody has disputed that."
+    bo.dispute(0, :word)
+    expect bo.settle(0, :word, :struck) fails e and e.kind is :forbidden
+    expect ann.stranger().settle(0, :word, :struck) fails e and e.kind is :not_found
+    ann.settle(0, :word, :stands)
+    expect ann.settle(0, :word, :struck) fails e and e.message.contains("already been settled")
+  })
+}
+
+test "a word that races a ruling lands where its player saw it, or not at all" {
+  play(() => {
+    (ann, bo, _) = three_friends()
+    ann.add("TOAST")
+    bo.dispute(0, :word)
+    move = Move { strip_version: bo.look().strip_version, word: "DOUGH", slice: none }
+    _ = simulate(only: [], () => tasks.map_index(2, i => {
+      if i == 0 {
+        return ann.client.post_call(Server.disputes.settle(ann.game_id, 0, :word, :struck))
+      }
+
+      bo.client.post_call(Server.turns.add_word(bo.game_id, move))
+    }))
+
+    expect bo.look().strip is "RASPBERRY" | "RASPBERRYTOASTDOUGH"
+  })
+}
+
+// ## The end of a game
+
+test "the highest score wins once the tray is full, and not before" {
+  play(() => {
+    (ann, bo) = nearly_full(he)
+    ann.add("TEACU", errs)
+    expect bo.look().phase is :rolling and bo.winners().is_empty()
+    bo.add("PIE")
+    expect bo.look().phase is :finished and bo.winners() == ["Ann"]
+    expect ann.client.send(Server.lobby.call_off(ann.game_id)) fails e and e.kind is :invalid
+  })
+}
+
+test "a tie is shared" {
+  play(() => {
+    (ann, bo) = nearly_full(her)
+    ann.add("TEACUPS", errs)
+    expect bo.winners() == ["Ann", "Bo"]
+  })
+}
+
+test "a dispute holds the result back, and its ruling can change the winner" {
+  play(() => {
+    (ann, bo) = nearly_full(he)
+    ann.add("TEACUPS", errs)
+    bo.dispute(2, :slice)
+    expect bo.look().phase is :settling and bo.winners().is_empty()
+    ann.settle(2, :slice, :struck)
+    expect bo.winners() == ["Bo"]
+  })
+}
+
+test "striking the last word reopens the tray, and ends a dispute about its slice" {
+  play(() => {
+    (ann, bo) = nearly_full(he)
+    ann.add("TEACUPS", errs)
+    for part in Part.all { bo.dispute(2, part) }
+    ann.settle(2, :word, :struck)
+    expect bo.look().strip == "RASPBERRYTOASTDOUGH" and bo.who_is_up() == "Bo"
+    bo.add("SCONES")
+    expect bo.winners() == ["Bo"]
+  })
+}
+
+test "a day after the tray fills, an open dispute lapses and the result is final" {
+  play(() => {
+    (ann, bo) = nearly_full(he)
+    wait(5h)
+    ann.add("TEACUPS", errs)
+    wait(23h)
+    bo.dispute(2, :slice)
+    wait(1h)
+    expect bo.winners() == ["Ann"]
+    expect bo.dispute(2, :word) fails e and e.message.contains("too late")
+    expect ann.settle(2, :slice, :struck) fails e and e.message.contains("lapsed")
+  })
+}
