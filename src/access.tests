@@ -1,9 +1,12 @@
 import server/access_test { Customer }
-import server/scenarios { anonymous }
+import server/scenarios { Reply, TestClient, anonymous }
 import server/two_worlds
 import ./account { joined, signed_in }
 import ./main { play }
 import ./people { invited }
+import ./scenes { Friend, hosted_by, hosting, oar }
+import ./turns { Move }
+import ./lobby
 
 // This fails if a user can see or change what's another's, or use what's only for staff. It finds
 // each export by itself.
@@ -21,6 +24,30 @@ test "each route keeps users apart" with scenarios {
 
 // These play a scene twice, changing only a secret, and fail if any route then sends an outsider
 // something different.
+test "an outsider can't tell what's been played in a game" with scenarios {
+  set_time_limit(5m)
+  two_worlds.run(play, worlds => {
+    ann = hosting("Ann")
+    bo_id = ann.invite("Bo").look().players[1].id
+    ann.start()
+    outsiders: List<TestClient> = [hosting("Mal").client, signed_in("admin"), anonymous()]
+    _ = worlds.secretly_either(
+      owner: ann.client,
+      outsiders: outsiders,
+      () => post_first_word(ann.client, ann.game_id, "TOAST"),
+      () => post_first_word(ann.client, ann.game_id, "JAM"),
+    )
+    for outsider in outsiders {
+      _ = post_first_word(outsider, ann.game_id, "TEA")
+      _ = outsider.post_call(Server.lobby.remove_player(ann.game_id, bo_id))
+    }
+  })
+}
+
+fn post_first_word(client: TestClient, game_id: Str, word: Str) -> Reply {
+  client.post_call(Server.turns.add_word(game_id, Move { strip_version: 0, word, slice: none }))
+}
+
 test "only staff can tell what a member's email address is" with scenarios {
   set_time_limit(5m)
   two_worlds.run(play, worlds => {
@@ -31,6 +58,7 @@ test "only staff can tell what a member's email address is" with scenarios {
       () => admin.post_call(Server.people.invite("Ann", "ann@example.com", :member)),
       () => admin.post_call(Server.people.invite("Ann", "amy@example.com", :member)),
     )
+    for outsider in [bo, anonymous()] { _ = post_first_word(outsider, "no-such-game", "TEA") }
   })
 }
 
@@ -47,11 +75,27 @@ fn set_up_users(name: Str) -> Customer {
   expect signed_out.post("/_calls/sign_out", "").status() == 204
   ((clerk, _), (leaver, leaver_id)) =
     (invited("clerk-{name}", :staff), invited("left-{name}", :staff))
+  friend = joined("pal-{name}")
+  play_a_little(hosted_by(user, name), friend, leaver)
   Customer {
-    people: [user],
+    people: [user, friend],
     staff: [copy admin, copy clerk],  // They may see every user's data.
     staff_only: ["/_calls/people/*"],
     refused: [(signed_out, "/_calls/account/my_name"), (clerk, only_for_admins)],
     leavers: [(leaver, admin.new_call(Server.people.set_disabled(leaver_id, true)))],
   }
+}
+
+// Sends each mutation once, since the tests can't make up requests that fit the game so far.
+fn play_a_little(host: Friend, friend: TestClient, third: TestClient) {
+  id = host.game_id
+  host.seat(friend).client.send(Server.lobby.leave(id))
+  host.client.send(Server.lobby.remove_player(id, host.seat(friend).look().players[1].id))
+  (guest, _) = (host.seat(friend), host.seat(third))
+  host.start()
+  host.add("TOAST", oar)
+  guest.pass()
+  host.skip()
+  guest.dispute(0, :slice)
+  host.settle(0, :slice, :stands)
 }

@@ -16,8 +16,9 @@ pub data Friend { client: TestClient, game_id: Text }
 
 pub fn Friend.look(self) -> GameView { @client.send(Server.games.one(@game_id)) }
 
-pub fn hosting(name: Str, tray: Tray = :teatime) -> Friend {
-  client = joined(name)
+pub fn hosting(name: Str, tray: Tray = :teatime) -> Friend { hosted_by(joined(name), name, tray) }
+
+pub fn hosted_by(client: TestClient, name: Str, tray: Tray = :teatime) -> Friend {
   recipe = Recipe { title: "{name}'s roll", tray, filling: :raspberry }
   Friend { game_id: client.send(Server.lobby.create(recipe)), client }
 }
