@@ -35,6 +35,9 @@ pub view Shell(children: view()) in Layout {
         <a href="/" aria-current={if @section == "games" { "page" }}>
           <Icon name={icons.cake_slice}/>"Games"
         </a>
+        <a href="/rules" aria-current={if @section == "rules" { "page" }}>
+          <Icon name={icons.book_open}/>"How to play"
+        </a>
       </nav>
       <div class="row">
         <a class="account" href="/account" aria-label="Your account"><Avatar name={@name}/></a>

@@ -1,0 +1,31 @@
+// Helpers that read the page, and the scenes that need no game.
+import test_tabs { BrowserTab, css, open_tab }
+import server/scenarios
+import ./account { joined }
+import ./main { play }
+
+// The drawn tray, row by row, with a dot for each empty cell.
+pub fn drawn_rows(tab: BrowserTab, radius: Int) -> List<Text> {
+  offsets = List.filled_by(2 * radius + 1, i => (i - radius) * 100)
+  offsets.map(y => offsets.map(x => drawn_at(tab, x, y)).join(""))
+}
+
+fn drawn_at(tab: BrowserTab, x: Int, y: Int) -> Text {
+  dots = tab.count(css(".spot[cx='{x}'][cy='{y}']"))
+  tab.texts(css(".letter[x='{x}'][y='{y}']")).join("") + ".".repeat(dots)
+}
+
+// The letters that are drawn with a class, in the strip's order.
+pub fn marked(tab: BrowserTab, class: Str) -> Text { tab.texts(css(".letter.{class}")).join("") }
+
+pub fn says(tab: BrowserTab, text: Str) -> Bool { tab.has_text(css("body"), text) }
+
+test "a visitor and a member both see an example that matches its caption"
+    with scenarios, test_tabs {
+  play(() => {
+    for tab in [open_tab("/"), joined("Ann").open_tab("/rules")] {
+      expect drawn_rows(tab, 2) == [".....", ".RRYT", "HERAO", "GBPSA", "UODTS"]
+      expect marked(tab, "fresh") == "DOUGH" and marked(tab, "sliced") == "REH"
+    }
+  })
+}
