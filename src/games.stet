@@ -6,11 +6,32 @@ import ./account
 import ./game { Game, Phase }
 import ./state { State }
 
-pub data Summary { key id: Text, recipe: Recipe, strip: Text }
+// What a game is waiting for this user to do.
+pub type Errand = take_turn | settle_dispute
 
-export query mine(user: User, db: State) -> List<Summary> {
-  access.own_games(db, user)
-    .map(((id, game)) => Summary { id, recipe: game.recipe, strip: game.strip })
+pub data Summary {
+  key id: Text,
+  recipe: Recipe,
+  strip: Text,
+  phase: Phase,
+  players: List<Player>,
+  errand: Errand?,
+}
+
+export query mine(user: User, db: State, now: Now) -> List<Summary> {
+  access.own_games(db, user).map(((id, game)) => Summary {
+    id,
+    recipe: game.recipe,
+    strip: game.strip,
+    phase: game.phase(now),
+    players: players_of(db, user, game, now),
+    errand: errand_for(user, game, now),
+  })
+}
+
+fn errand_for(user: User, game: Game, now: Moment) -> Errand? {
+  if game.host == user.id and game.awaits_ruling(now) { return :settle_dispute }
+  if game.player_up() == user.id { :take_turn } else { none }
 }
 
 pub data Player {

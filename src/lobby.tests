@@ -11,7 +11,7 @@ with scenarios
 
 test "a new game is listed for its host, and for nobody else" with test_tabs {
   play(() => {
-    expect hosting("Ann").client.open_tab("/").texts(css("main li")) == ["Ann's roll"]
+    expect hosting("Ann").client.open_tab("/").texts(css(".game-card h3")) == ["Ann's roll"]
     expect joined("bo").send(Server.games.mine()).is_empty()
   })
 }

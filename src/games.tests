@@ -1,0 +1,66 @@
+// What the first screen says about a player's games.
+import test_tabs { BrowserTab, css }
+import server/scenarios
+import ./account { joined }
+import ./main { play }
+import ./scenes { errs, he, hosted_by, nearly_full }
+import ./screens { drawn_rows, says }
+
+with scenarios
+
+fn cards(tab: BrowserTab, group: Str) -> List<Text> {
+  tab.texts(css("section[aria-label='{group}'] .game-card > div:last-child > *"))
+}
+
+test "a newcomer is told what to do, and makes the game that they previewed" with test_tabs {
+  play(() => {
+    ann = joined("Ann")
+    tab = ann.open_tab("/")
+    expect says(tab, "Nothing's in the oven yet")
+    tab.click("New game")
+    tab.type("Name of the game", " ")
+    tab.click("Create the game")
+    expect says(tab, "Name the game, in up to 40 characters.")
+
+    tab.type("Name of the game", "Elevenses")
+    tab.click(css("button", showing: "Taster"))
+    tab.click("Pistachio")
+    expect drawn_rows(tab, 2) == [".....", ".HIO.", ".CPI.", ".ATS.", "....."]
+    tab.click("Create the game")
+    expect ann.send(Server.games.mine()).map(game => game.recipe)
+      == [Recipe { title: "Elevenses", tray: :taster, filling: :pistachio }]
+  })
+}
+
+test "a game is listed by whom it's waiting for, with its scores" with test_tabs {
+  play(() => {
+    (ann, bo) = nearly_full(he)
+    _ = hosted_by(bo.client, "Bo")
+    (anns, bos) = (ann.client.open_tab("/"), bo.client.open_tab("/"))
+    expect cards(anns, "Waiting for you") == ["Ann's roll", "Ann 0 · Bo 2", "Your turn"]
+    expect cards(bos, "In the oven")
+      == ["Bo's roll", "Bo", "Waiting to start", "Ann's roll", "Ann 0 · Bo 2", "Ann's turn"]
+
+    ann.add("TEACUPS", errs)
+    bo.dispute(2, :slice)
+    scenarios.wait(3s)
+    expect cards(anns, "Waiting for you") == ["Ann's roll", "Ann 3 · Bo 2", "A dispute to settle"]
+    expect cards(bos, "In the oven")[5] == "Waiting for a ruling"
+
+    ann.settle(2, :slice, :stands)
+    scenarios.wait(3s)
+    expect cards(anns, "Finished")[2] == "You win!" and cards(bos, "Finished")[2] == "Ann wins"
+    expect anns.count(css(".game-card")) == 1
+  })
+}
+
+test "a long list shows the newest games first, and the rest when asked" with test_tabs {
+  play(() => {
+    ann = joined("Ann")
+    for number in 1..=13 { _ = hosted_by(ann, "{number}") }
+    tab = ann.open_tab("/")
+    expect tab.count(css(".game-card")) == 12 and cards(tab, "In the oven")[0] == "13's roll"
+    tab.click("Show more")
+    expect tab.count(css(".game-card")) == 13
+  })
+}
