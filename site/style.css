@@ -49,3 +49,47 @@ fieldset[name=code] { display: contents }
 .rules { display: grid; gap: 1.25rem; padding-inline-start: 1.75rem }
 .rules li::marker { font: 700 1.15rem var(--font-heading); color: var(--primary-text) }
 .rules h2 { margin-block-end: 0.25rem }
+
+h1, h2, .card { overflow-wrap: anywhere }
+
+.token { background: var(--seat); color: #fff }
+.seat-0 { --seat: #b81e4b }
+.seat-1 { --seat: #1f62b0 }
+.seat-2 { --seat: #2f7a3a }
+.seat-3 { --seat: #a85400 }
+.seat-4 { --seat: #7440b0 }
+.seat-5 { --seat: #0d7480 }
+.seat-6 { --seat: #6b4a36 }
+.seat-7 { --seat: #55606e }
+
+/* A game is one column on a phone. On a wider screen the tray stays in view beside the rest. */
+.game {
+  display: grid;
+  grid-template-columns: minmax(0, 1fr);
+  gap: 1rem;
+  align-content: start;
+  width: 100%;
+  max-width: 38rem;
+  margin-inline: auto;
+  padding: 1rem 0.75rem 2rem;
+}
+
+.game > header { display: flex; justify-content: space-between; align-items: start; gap: 1rem }
+.board, .panels { display: grid; grid-template-columns: minmax(0, 1fr); gap: 1rem; align-content: start }
+.board { gap: 0.5rem }
+.board.is-waiting { order: 1 }
+
+@media (min-width: 54rem) {
+  .game {
+    grid-template-columns: minmax(22rem, calc(100dvh - 9rem)) minmax(25rem, 29rem);
+    grid-template-rows: auto auto 1fr;
+    justify-content: center;
+    column-gap: 2.5rem;
+    max-width: 88rem;
+    padding: 1.5rem;
+  }
+
+  .board { grid-area: 1 / 1 / span 3; position: sticky; top: 4.75rem; align-self: start }
+}
+
+.invitation { display: block; padding: 0.6rem 0.75rem; user-select: all }

@@ -48,6 +48,7 @@ pub data GameView {
   id: Text,
   recipe: Recipe,
   phase: Phase,
+  is_host: Bool,
   invitation: Text,
   players: List<Player>,
   strip: Text,
@@ -61,6 +62,7 @@ export query one(user: User, db: State, now: Now, id: Text) -> GameView {
     id,
     recipe: game.recipe,
     phase: game.phase(now),
+    is_host: game.host == user.id,
     invitation: game.invitation,
     players: players_of(db, user, game, now),
     strip: game.strip,

@@ -4,7 +4,7 @@ import server/scenarios
 import ./account { joined }
 import ./main { play }
 import ./scenes { errs, he, hosted_by, nearly_full }
-import ./screens { drawn_rows, says }
+import ./screens { catch_up, drawn_rows, says }
 
 with scenarios
 
@@ -43,12 +43,12 @@ test "a game is listed by whom it's waiting for, with its scores" with test_tabs
 
     ann.add("TEACUPS", errs)
     bo.dispute(2, :slice)
-    scenarios.wait(3s)
+    catch_up()
     expect cards(anns, "Waiting for you") == ["Ann's roll", "Ann 3 · Bo 2", "A dispute to settle"]
     expect cards(bos, "In the oven")[5] == "Waiting for a ruling"
 
     ann.settle(2, :slice, :stands)
-    scenarios.wait(3s)
+    catch_up()
     expect cards(anns, "Finished")[2] == "You win!" and cards(bos, "Finished")[2] == "Ann wins"
     expect anns.count(css(".game-card")) == 1
   })

@@ -1,11 +1,12 @@
 import calls { Seen }
 import tasks
-import test_tabs { css }
+import test_tabs { css, open_tab }
 import server/scenarios { anonymous }
-import ./account { joined, signed_in }
+import ./account { join_by_form, joined, signed_in }
 import ./games
 import ./main { play }
 import ./scenes { hosting }
+import ./screens { at_table, catch_up, says }
 
 with scenarios
 
@@ -108,5 +109,66 @@ test "a game's id shows nothing to a stranger, a visitor or an admin, and isn't 
     expect signed_in("admin").send(looking) fails e and e.kind is :not_found
     expect anonymous().send(looking) fails e and e.kind is :signed_out
     expect mal.client.send(Server.lobby.sit_down(mal.game_id)) fails e and e.kind is :not_found
+  })
+}
+
+// ## Through the page
+
+test "a newcomer follows the host's link, makes an account and takes a seat" with test_tabs {
+  play(() => {
+    ann = hosting("Ann")
+    anns = at_table(ann)
+    expect anns.is_disabled("Start rolling")
+    code = anns.texts(css(".invitation"))[0].split_text("/join/").list()[1]
+
+    bos = open_tab("/join/{code}")
+    expect says(bos, "You've been invited to a game.")
+    join_by_form(bos, "Bo")
+    expect says(bos, "Ann is hosting a game")
+    bos.click("Take a seat")
+    catch_up()
+    expect anns.texts(css(".player-name")) == ["Ann", "Bo"] and says(anns, "2 of 4 seats taken")
+    for hidden in ["Start rolling", "Remove Ann", "Host's options"] {
+      expect not bos.is_visible(hidden)
+    }
+
+    anns.click("Start rolling")
+    expect ann.who_is_up() == "Ann"
+  })
+}
+
+test "a link says why it can't seat someone" with test_tabs {
+  play(() => {
+    ann = hosting("Ann", :taster)
+    link = "/join/{ann.invite("Bo").look().invitation}"
+    tab = joined("Cy").open_tab(link)
+    expect says(tab, "At the table: Ann and Bo.") and says(tab, "Every seat has been taken.")
+    ann.start()
+    tab.reload()
+    expect says(tab, "That game has started without you.")
+    expect ann.client.open_tab(link).is_visible("Go to your seat")
+    tab.visit("/join/nonsense")
+    expect says(tab, "That invitation doesn't work.")
+  })
+}
+
+test "one guest leaves, another is removed, and the host calls the game off" with test_tabs {
+  play(() => {
+    ann = hosting("Ann")
+    (bos, cys) = (at_table(ann.invite("Bo")), at_table(ann.invite("Cy")))
+    catch_up()
+    bos.click("Leave the game")
+    expect bos.address() == "/" and says(bos, "Nothing's in the oven yet")
+
+    anns = at_table(ann)
+    anns.click("Remove Cy")
+    anns.click("Remove them")
+    catch_up()
+    expect says(cys, "you have no seat at it") and anns.texts(css(".player-name")) == ["Ann"]
+
+    anns.click("Host's options")
+    anns.click("Call the game off")
+    anns.click("Call it off")
+    expect anns.address() == "/" and says(anns, "Nothing's in the oven yet")
   })
 }

@@ -3,6 +3,12 @@ import test_tabs { BrowserTab, css, open_tab }
 import server/scenarios
 import ./account { joined }
 import ./main { play }
+import ./scenes { Friend }
+
+pub fn at_table(friend: Friend) -> BrowserTab { friend.client.open_tab("/games/{friend.game_id}") }
+
+// Gives every page time to show what the others have done, and to take clicks again.
+pub fn catch_up() { scenarios.wait(3s) }
 
 // The drawn tray, row by row, with a dot for each empty cell.
 pub fn drawn_rows(tab: BrowserTab, radius: Int) -> List<Text> {

@@ -4,7 +4,9 @@ import calls { CallError }
 import site
 import ./layout { Layout }
 import ./account_screen
+import ./game_screen
 import ./home_screen
+import ./invitation_screen
 import ./new_game_screen
 import ./people_screen
 import ./reset_screens

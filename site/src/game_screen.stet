@@ -1,0 +1,41 @@
+// One game, from gathering its players to naming its winner.
+import icons { Icon }
+import router
+import widgets/dialog
+import widgets/menus
+import ../../src/games { GameView }
+import ../../src/lobby
+import ./gathering { Gathering }
+import ./layout { Shell }
+import ./wording
+
+view GameScreen(id: Text) at "/games/{id}" in Shell {
+  live game = await Server.games.one(id)
+
+  <title>"{wording.headline(@game.phase, @game.players)} · {@game.recipe.title}"</title>
+  <main class="game">
+    <header>
+      <hgroup><h1>{@game.recipe.title}</h1><p>{wording.ingredients(@game.recipe)}</p></hgroup>
+      if @game.is_host and @game.phase is :gathering | :rolling { <HostMenu game={@game}/> }
+    </header>
+    if @game.phase is :gathering { <Gathering game={@game}/> }
+  </main>
+}
+
+view HostMenu(game: GameView) {
+  action call_off() {
+    skip if running
+
+    question = "Call off {game.recipe.title}?"
+    detail = "It will be deleted for all of its players."
+    if await dialog.confirm(question, detail, accept: "Call it off", is_destructive: true) {
+      await Server.lobby.call_off(game.id)
+      router.replace("/")
+    }
+  }
+
+  <menus.Menu class="ghost icon" aria-label="Host's options">
+    view label() { <Icon name={icons.ellipsis}/> }
+    <menus.MenuItem on.click={call_off()}>"Call the game off"</menus.MenuItem>
+  </menus.Menu>
+}
