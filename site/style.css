@@ -10,6 +10,7 @@
   --tray: light-dark(#e9f1ee, #26302e);
   --tray-rim: light-dark(#c9dcd6, #3a4a46);
   --tray-spot: light-dark(#b5cdc6, #4b5e59);
+  --sponge-tint: light-dark(#fdefc9, #3a2c18);
   --knife: #0d6b66;
 }
 
@@ -93,3 +94,18 @@ h1, h2, .card { overflow-wrap: anywhere }
 }
 
 .invitation { display: block; padding: 0.6rem 0.75rem; user-select: all }
+.room { text-align: center }
+.result { text-align: center; align-items: center; justify-items: center; background: var(--sponge-tint) }
+.result > svg { width: 2.75rem; height: 2.75rem; color: var(--primary-text) }
+.result h2 { font-size: 1.75rem }
+
+.slice {
+  display: inline-flex;
+  align-items: center;
+  gap: 0.3em;
+  padding: 0.1em 0.6em;
+  border-radius: 1em;
+  background: var(--knife);
+  color: #fff;
+  font: 700 0.9em/1.5 var(--font-heading);
+}

@@ -3,7 +3,8 @@ import server/backend { Now, User }
 import ../share/recipe { Recipe }
 import ./access
 import ./account
-import ./game { Game, Phase }
+import ./game { Game, Phase, Turn }
+import ./history { PlayView }
 import ./state { State }
 
 // What a game is waiting for this user to do.
@@ -53,7 +54,10 @@ pub data GameView {
   players: List<Player>,
   strip: Text,
   strip_version: Int,
-  turn_number: Int,
+  plays: List<PlayView>,
+  turn: Turn?,
+  may_skip: Bool,
+  final_at: Moment?,  // It's none unless the tray is full and the result may still change.
 }
 
 export query one(user: User, db: State, now: Now, id: Text) -> GameView {
@@ -67,7 +71,10 @@ export query one(user: User, db: State, now: Now, id: Text) -> GameView {
     players: players_of(db, user, game, now),
     strip: game.strip,
     strip_version: game.strip_version,
-    turn_number: game.turn?.number else 0,
+    plays: history.of(db, game),
+    turn: game.turn,
+    may_skip: access.skip_refusal(game, user, now) is none,
+    final_at: if game.is_final(now) { none } else { game.final_at() },
   }
 }
 

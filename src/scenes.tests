@@ -49,13 +49,11 @@ pub fn Friend.add(self, word: Word, slice: Line? = none) {
   @client.send(Server.turns.add_word(@game_id, move))
 }
 
-pub fn Friend.pass(self) {
-  @client.send(Server.turns.pass(@game_id, @look().turn_number))
-}
+fn Friend.turn_number(self) -> Int { @look().turn?.number else 0 }
 
-pub fn Friend.skip(self) {
-  @client.send(Server.turns.skip(@game_id, @look().turn_number))
-}
+pub fn Friend.pass(self) { @client.send(Server.turns.pass(@game_id, @turn_number())) }
+
+pub fn Friend.skip(self) { @client.send(Server.turns.skip(@game_id, @turn_number())) }
 
 pub fn Friend.dispute(self, number: Int, part: Part) {
   @client.send(Server.disputes.raise(@game_id, number, part))

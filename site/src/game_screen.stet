@@ -7,6 +7,7 @@ import ../../src/games { GameView }
 import ../../src/lobby
 import ./gathering { Gathering }
 import ./layout { Shell }
+import ./playing { Playing }
 import ./wording
 
 view GameScreen(id: Text) at "/games/{id}" in Shell {
@@ -18,7 +19,7 @@ view GameScreen(id: Text) at "/games/{id}" in Shell {
       <hgroup><h1>{@game.recipe.title}</h1><p>{wording.ingredients(@game.recipe)}</p></hgroup>
       if @game.is_host and @game.phase is :gathering | :rolling { <HostMenu game={@game}/> }
     </header>
-    if @game.phase is :gathering { <Gathering game={@game}/> }
+    if @game.phase is :gathering { <Gathering game={@game}/> } else { <Playing game={@game}/> }
   </main>
 }
 

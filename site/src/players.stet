@@ -18,3 +18,19 @@ table roles(is_you: Bool, is_host: Bool) -> Str? {
   false | true  => "host"
   false | false => none
 }
+
+pub view Scoreboard(players: [Player]) {
+  <ol class="scoreboard" aria-label="Scores">
+    for seat, player in players key player.id {
+      <li
+        class="seat-{seat}"
+        class.has-won={player.has_won}
+        aria-current={if player.is_up { "true" }}
+      >
+        <Token seat={seat} name={player.name}/>
+        <div><PlayerName player={player}/></div>
+        <strong class="score">"{player.score}"</strong>
+      </li>
+    }
+  </ol>
+}

@@ -1,0 +1,68 @@
+// What a started game is waiting for, or how it ended.
+import icons { Icon }
+import widgets/dialog
+import widgets/relative_time { RelativeTime }
+import ../../src/game { Turn }
+import ../../src/games { GameView }
+import ../../src/turns
+import ./wording
+
+pub view Status(game: GameView) {
+  <section class="card stack game-status" class.result={game.phase is :finished}>
+    if game.phase is :finished { <Icon name={icons.trophy}/> }
+    <h2 role="status">{wording.headline(game.phase, game.players)}</h2>
+    match game.phase {
+      :rolling if game.turn is some(turn) => <Waiting game={game} turn={turn}/>
+      :finished => <Result game={game}/>
+      else => <p>
+        "The tray is full. There will be a winner once the host has settled every dispute."
+      </p>
+    }
+    if game.final_at is some(deadline) {
+      <p class="muted">
+        "Disputes close " <RelativeTime at={deadline}/> ", and then the result is final."
+      </p>
+    }
+  </section>
+}
+
+view Waiting(game: GameView, turn: Turn) {
+  fn skip_turn() {
+    // This is read before asking, since the turn may move on meanwhile.
+    number = turn.number
+    name = game.players[number % game.players.size].name
+    if await dialog.confirm(
+      "Skip {name}'s turn?",
+      "They'll play again next time round.",
+      accept: "Skip it",
+    ) {
+      await Server.turns.skip(game.id, number)
+    }
+  }
+
+  <MissedTurn game={game}/>
+  <div class="row">
+    <p class="muted">"It began " <RelativeTime at={turn.since} is_past={true}/> "."</p>
+    if game.may_skip {
+      <button class="end" on.click={await skip_turn()}>"Skip their turn"</button>
+    }
+  </div>
+}
+
+// A pass or a skip leaves no word behind, so this explains why the turn has moved on.
+pub view MissedTurn(game: GameView) {
+  turn = game.turn else return
+  previous = game.players[(turn.number - 1).floor_mod(game.players.size)]
+
+  match turn.handover {
+    :pass => <p>"{previous.name} passed."</p>
+    :skip => <p>"{previous.name}'s turn was skipped."</p>
+    :start | :word => {}
+  }
+}
+
+view Result(game: GameView) {
+  <p>
+    "The winning score is {wording.points(game.players.map(player => player.score).max() else 0)}."
+  </p>
+}

@@ -1,0 +1,80 @@
+// What the page shows of a game that has started.
+import test_tabs { css }
+import server/scenarios { wait }
+import ./main { play }
+import ./scenes { errs, he, her, nearly_full, oar, three_friends }
+import ./screens { at_table, catch_up, drawn_rows, marked, says }
+import ../share/slicing
+
+with scenarios
+
+test "the tray, the scores and the list of words follow the other players" with test_tabs {
+  play(() => {
+    (ann, bo, cy) = three_friends()
+    tab = at_table(cy)
+    expect says(tab, "There's only the filling so far.") and says(tab, "Room for 40 more letters")
+    ann.add("TOAST", oar)
+    bo.add("DOUGH", he)
+    cy.add("TEACUPS")
+    ann.add("JAM", slicing.line((3, 1), (1, 1)))
+    catch_up()
+
+    expect drawn_rows(tab, 3)
+      == [".......", ".EACUPS", ".TRRYTJ", ".HERAOA", ".GBPSAM", ".UODTS.", "......."]
+    expect tab.texts(css(".score")) == ["6", "2", "0"] and says(tab, "Room for 20 more letters")
+    expect tab.texts(css(".scoreboard [aria-current] .player-name")) == ["Bo"]
+      and says(tab, "Bo's turn")
+    expect tab.texts(css(".words > *"))
+      == ["JAM", "MAS", "Ann", "TEACUPS", "Cy", "DOUGH", "HE", "Bo", "TOAST", "OAR", "Ann"]
+    expect tab.texts(css(".points")) == ["+3", "0", "+2", "+3"]
+
+    expect marked(tab, "fresh") == "JAM" and marked(tab, "sliced") == "SAM"
+    tab.click(css(".play", showing: "DOUGH"))
+    expect marked(tab, "fresh") == "DOUGH" and marked(tab, "sliced") == "EH"
+    expect tab.count(css(".cut[x1='-200'][y1='0'][x2='-100'][y2='0']")) == 1
+  })
+}
+
+test "the host skips a turn, which the others are offered only after a day" with test_tabs {
+  play(() => {
+    (ann, bo, _) = three_friends()
+    ann.pass()
+    (anns, bos) = (at_table(ann), at_table(bo))
+    expect says(bos, "Ann passed.")
+    anns.click("Skip their turn")
+    anns.click("Skip it")
+    catch_up()
+    expect says(bos, "Bo's turn was skipped.") and not bos.is_visible("Skip their turn")
+
+    // Waiting with open tabs would take real time.
+    for tab in [anns, bos] { tab.close() }
+    wait(24h)
+    expect at_table(bo).is_visible("Skip their turn")
+  })
+}
+
+test "a skip that's confirmed too late doesn't fall on the next player" with test_tabs {
+  play(() => {
+    (ann, bo, _) = three_friends()
+    ann.pass()
+    tab = at_table(ann)
+    tab.click("Skip their turn")
+    bo.add("TOAST")
+    catch_up()
+    tab.click("Skip it")
+    expect says(tab, "That turn is already over.") and ann.who_is_up() == "Cy"
+  })
+}
+
+test "a full tray shows who has won, and how long disputes stay open" with test_tabs {
+  play(() => {
+    (ann, bo) = nearly_full(her)
+    ann.add("TEACUPS", errs)
+    tab = at_table(bo)
+    expect says(tab, "Ann and Bo share the win") and says(tab, "The winning score is 3 points.")
+    expect marked(tab, "fresh") == "TEACUP" and says(tab, "Disputes close")
+    tab.close()
+    wait(25h)
+    expect not says(at_table(bo), "Disputes close")
+  })
+}
