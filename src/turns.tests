@@ -1,7 +1,9 @@
 import tasks
+import test_tabs { BrowserTab, css }
 import server/scenarios { kill, start, wait }
 import ./main { play }
 import ./scenes { be, errs, he, her, hosting, nearly_full, oar, three_friends }
+import ./screens { at_table, catch_up, drawn_rows, marked, says }
 
 with scenarios
 
@@ -150,5 +152,136 @@ test "a game carries on after a restart" {
     start([])
     bo.add("DOUGH", he)
     expect ann.scores() == [3, 2, 0] and ann.who_is_up() == "Cy"
+  })
+}
+
+// ## Through the page
+
+const word_field = "1. Add a word"
+
+// Types TOAST as a game's first word, and slices OAR.
+fn draft_toast(tab: BrowserTab) {
+  tab.type(word_field, "toast")
+  tab.click("O, row 4, column 6")
+  tab.click("R, row 4, column 4")
+}
+
+test "a player sees where their word lands and what their slice scores, and plays both"
+    with test_tabs {
+  play(() => {
+    (ann, _, _) = three_friends()
+    tab = at_table(ann)
+    draft_toast(tab)
+    expect drawn_rows(tab, 3)[2..6] == ["..RRYT.", "..ERAO.", "..BPSA.", "....TS."]
+    expect tab.texts(css(".verdict")) == ["OAR crosses 3 coils."] and says(tab, "Room for 35 more")
+    tab.click("Play for 3 points")
+    expect tab.texts(css(".score")) == ["3", "0", "0"] and not tab.is_visible(word_field)
+  })
+}
+
+test "a slice can be dragged, or picked with the keys" with test_tabs {
+  play(() => {
+    tab = at_table(three_friends().0)
+    tab.type(word_field, "toast")
+    tab.drag("T, row 3, column 6", "P, row 5, column 4")
+    expect tab.texts(css(".verdict")) == ["TAP crosses 2 coils."]
+      and tab.is_enabled("Play for 2 points")
+
+    tab.press_in("A, row 5, column 6", "enter")
+    for key in ["left", "up", "left", "down", "enter"] { tab.press(key) }
+    expect tab.texts(css(".verdict")) == ["ASP crosses 2 coils."]
+  })
+}
+
+test "the page circles the ends that would score, and explains a mistake" with test_tabs {
+  play(() => {
+    (ann, _, _) = three_friends()
+    tab = at_table(ann)
+    tab.type(word_field, "toast")
+    tab.click("R, row 4, column 4")
+    expect tab.count(css(".could-end")) == 2
+    expect tab.count(css("#letter-10.could-end, #letter-12.could-end")) == 2
+    tab.click("A, row 4, column 5")
+    expect says(tab, "has to include a letter of your new word")
+      and tab.is_disabled("Play the word")
+
+    tab.click("Clear")
+    tab.type(word_field, "café")
+    tab.click("Play the word")
+    expect says(tab, "A word is 2 to 12 letters") and ann.look().strip == "RASPBERRY"
+  })
+}
+
+test "shortening the word under a slice breaks the slice, until it's long enough again"
+    with test_tabs {
+  play(() => {
+    tab = at_table(three_friends().0)
+    draft_toast(tab)
+    tab.type(word_field, "t")
+    expect says(tab, "A slice can't pass over an empty space.")
+    tab.type(word_field, "tea")
+    expect tab.texts(css(".verdict")) == ["EAR crosses 3 coils."]
+  })
+}
+
+test "the page asks before a pass, or a word with no slice" with test_tabs {
+  play(() => {
+    (ann, bo) = nearly_full(he)
+    anns = at_table(ann)
+    anns.click("Pass")
+    anns.click("Pass my turn")
+
+    bos = at_table(bo)
+    bos.type(word_field, "teacups")
+    expect says(bos, "That fills the tray, with 1 letter trimmed off.")
+    bos.click("Play the word")
+    bos.click("Keep looking")
+    expect bo.who_is_up() == "Bo"
+    bos.click("Play the word")
+    bos.click("Play it anyway")
+    expect says(bos, "You win!")
+  })
+}
+
+test "when the strip changes under a draft, its slice is dropped and its player is warned"
+    with test_tabs {
+  play(() => {
+    (ann, bo, _) = three_friends()
+    ann.add("TOAST")
+    bo.dispute(0, :word)
+    tab = at_table(bo)
+    tab.type(word_field, "dough")
+    tab.click("H, row 4, column 2")
+    tab.click("R, row 4, column 4")
+
+    is_already_sent = each(false, true)
+    if is_already_sent {
+      tab.set_network(:late_request(2s))
+      tab.click("Play for 3 points")
+    }
+
+    ann.settle(0, :word, :struck)
+    wait(10s)
+    expect says(tab, "Your word wasn't played.") == is_already_sent
+    expect says(tab, "your letters now land elsewhere") and tab.value(word_field) == "dough"
+    expect marked(tab, "sliced") == "" and drawn_rows(tab, 3)[2] == "..RRYD."
+    expect bo.look().strip == "RASPBERRY"
+  })
+}
+
+test "a word is played once, whatever the network does, and isn't offered again" with test_tabs {
+  play(() => {
+    (ann, bo, cy) = three_friends()
+    tab = at_table(ann)
+    draft_toast(tab)
+    tab.set_network(each(:lost_request(1), :lost_reply(1), :repeat(5s)))
+    tab.click("Play for 3 points")
+    wait(45s)
+    expect ann.look().strip == "RASPBERRYTOAST" and tab.texts(css(".score"))[0] == "3"
+
+    bo.add("DOUGH")
+    cy.pass()
+    catch_up()
+    expect tab.value(word_field) == "" and not says(tab, "land elsewhere")
   })
 }

@@ -1,19 +1,48 @@
 // A game that has started: the tray, and the panels beside it.
+import ../../share/words { rolled_on }
 import ../../src/games { GameView }
 import ../../src/history { PlayView }
 import ./history_list { HistoryList }
 import ./players { Scoreboard }
 import ./roll { Highlight, Roll }
+import ./slice_picker { SlicePicker }
 import ./status { Status }
+import ./turn_draft { TurnDraft }
+import ./turn_form { TurnForm }
 
 pub view Playing(game: GameView) {
-  // The tray shows the latest word, unless the player has chosen an earlier one to look at.
+  var draft = TurnDraft {}
+  live is_up = game.players.any(player => player.is_you and player.is_up)
+  live strip = rolled_on(game.strip, if @is_up { @draft.letters() } else { "" }, game.recipe.tray)
+  live is_drafting = @strip.size > game.strip.size
+
+  // The tray picks out the word that the player has chosen to look at, or else their own draft, or
+  // else the latest word.
   var chosen: Int? = none
   live on_strip = game.plays.filter(play => not play.is_peeled)
-  live shown = @on_strip.first_where(play => play.number == @chosen) else @on_strip.last()
+  live shown =
+    @on_strip.last_where(play => play.number == @chosen or (@chosen is none and not @is_drafting))
+  live highlight = @shown.map(play => highlight_of(play, game)) else Highlight {
+    start: game.strip.size,
+    end: @strip.size,
+    slice: if @is_drafting { @draft.cut() } else { none },
+  }
 
   task follow_strip {
     restart on game.strip_version
+
+    @draft.follow_strip()
+  }
+
+  // A turn can also end by a skip, or on the player's other device.
+  task forget_draft {
+    restart on @is_up
+
+    if not @is_up { @draft = TurnDraft {} }
+  }
+
+  task return_to_present {
+    restart on game.strip_version, @draft
 
     @chosen = none
   }
@@ -23,13 +52,26 @@ pub view Playing(game: GameView) {
     <Roll
       tray={game.recipe.tray}
       filling={game.recipe.filling}
-      strip={game.strip}
-      highlight={@shown.map(play => highlight_of(play, game)) else Highlight {}}
-    />
-    <RoomLeft count={game.recipe.tray.capacity() - game.strip.size}/>
+      strip={@strip}
+      highlight={@highlight}
+    >
+      if @is_drafting {
+        <SlicePicker
+          tray={game.recipe.tray}
+          strip={@strip}
+          new_from={game.strip.size}
+          draft={edit @draft}
+        />
+      }
+    </Roll>
+    <RoomLeft count={game.recipe.tray.capacity() - @strip.size}/>
   </div>
   <div class="panels">
-    <Status game={game}/>
+    if @is_up and game.turn is some(turn) {
+      <TurnForm game={game} turn_number={turn.number} strip={@strip} draft={edit @draft}/>
+    } else {
+      <Status game={game}/>
+    }
     <HistoryList
       game={game}
       shown={@shown?.number}

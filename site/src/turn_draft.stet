@@ -1,0 +1,46 @@
+// The turn that a player is putting together, before it's sent.
+import ../../share/slicing { Line }
+import ../../share/spiral { Cell }
+import ../../share/words { Word, max_word_size }
+
+pub data TurnDraft {
+  typed: Text = "",
+  anchor: Cell? = none,  // A slice's first letter, while its last is being chosen.
+  aim: Line? = none,     // The slice that the pointer would choose from where it is.
+  slice: Line? = none,
+  has_moved: Bool = false,  // Whether the strip has changed since the word was typed.
+}
+
+pub fn TurnDraft.word(self) -> Word? { Word.of(@typed.trim().upper_ascii()) }
+
+// What to lay on the tray, even if it isn't a word yet.
+pub fn TurnDraft.letters(self) -> Text {
+  capitals = @typed.upper_ascii().bytes.filter(letter => letter is 'A'..='Z')
+  capitals.utf8_lossy().first_bytes(max_word_size)
+}
+
+// The first press begins a slice and the second ends it. Pressing one letter twice gives up.
+pub fn TurnDraft.press(edit self, cell: Cell) {
+  first = @anchor
+  @choose(
+    if first is some(begun) and begun != cell { Line { first: begun, last: cell } } else { none }
+  )
+  if first is none { @anchor = cell }
+}
+
+pub fn TurnDraft.choose(edit self, slice: Line?) { self = TurnDraft { typed: @typed, slice } }
+
+// The line to draw on the tray.
+pub fn TurnDraft.cut(self) -> Line? {
+  if (@aim else @slice) is some(line) and line.is_straight() { return line }
+  @anchor.map(cell => Line { first: cell, last: cell })
+}
+
+// The word now lands elsewhere, so its slice would spell something else.
+pub fn TurnDraft.follow_strip(edit self) {
+  self = TurnDraft { typed: @typed, has_moved: not @typed.is_blank() }
+}
+
+expect TurnDraft { typed: " Toast " }.word() == "TOAST"
+expect TurnDraft { typed: "café" }.word() is none
+expect TurnDraft { typed: "café au lait" }.letters() == "CAFAULAIT"
