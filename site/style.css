@@ -109,3 +109,8 @@ h1, h2, .card { overflow-wrap: anywhere }
   color: #fff;
   font: 700 0.9em/1.5 var(--font-heading);
 }
+
+.dispute { border-color: #d99a45; background: var(--sponge-tint); --gap: 0.6rem }
+.dispute h2 { display: flex; align-items: center; gap: 0.5rem }
+.dispute .row button { background: var(--card); border: 1px solid #d99a45 }
+.dispute-note { grid-column: 1 / -1; padding-inline-start: 3rem }

@@ -1,7 +1,9 @@
 import tasks
+import test_tabs { css }
 import server/scenarios { wait }
 import ./main { play }
 import ./scenes { errs, he, her, nearly_full, oar, three_friends }
+import ./screens { at_table, catch_up, marked, says }
 import ./turns { Move }
 import ./lobby
 
@@ -165,5 +167,68 @@ test "a day after the tray fills, an open dispute lapses and the result is final
     expect bo.winners() == ["Ann"]
     expect bo.dispute(2, :word) fails e and e.message.contains("too late")
     expect ann.settle(2, :slice, :struck) fails e and e.message.contains("lapsed")
+  })
+}
+
+// ## Through the page
+
+test "a player disputes a word, and everyone sees the host peel it off" with test_tabs {
+  play(() => {
+    (ann, bo, cy) = three_friends()
+    ann.add("TOAST", oar)
+    bo.add("DOUGH", he)
+    (anns, bos, cys) = (at_table(ann), at_table(bo), at_table(cy))
+    expect not bos.is_visible("Dispute DOUGH")
+    cys.click("Dispute DOUGH")
+    cys.click("Dispute the word DOUGH")
+    catch_up()
+    expect says(bos, "Cy disputes the word DOUGH") and not bos.is_visible("It stands")
+    expect says(anns, "it's peeled off the strip and Bo loses 2 points.")
+
+    anns.click("Strike it out")
+    anns.click("Yes, strike it")
+    catch_up()
+    expect bos.texts(css(".dispute-note")) == ["Cy disputed the word. The host peeled it off."]
+    expect bos.texts(css(".score")) == ["3", "0", "0"]
+      and bos.texts(css(".struck")) == ["DOUGH", "HE"]
+    expect marked(bos, "fresh") == "TOAST" and bos.count(css(".letter")) == 14
+    expect bos.count(css(".dispute")) == 0
+  })
+}
+
+test "the host is told what each ruling would do, and the winner waits for the last"
+    with test_tabs {
+  play(() => {
+    (ann, bo) = nearly_full(he)
+    ann.add("TEACUPS", errs)
+    ann.dispute(1, :word)
+    bo.dispute(2, :slice)
+    tab = at_table(ann)
+    expect tab.texts(css(".dispute p")) == [
+      "If it's struck out, its letters stay and Bo loses 2 points.",
+      "If it's struck out, Ann loses 3 points.",
+    ]
+
+    ann.settle(1, :word, :struck)
+    catch_up()
+    expect says(tab, "Waiting for a ruling") and says(tab, "Bo disputes the slice ERRS")
+    tab.click("It stands")
+    expect says(tab, "You win!")
+    expect tab.texts(css(".dispute-note")) == [
+      "Bo disputed the slice. The host let it stand.",
+      "Ann disputed the word. The host struck it out.",
+    ]
+  })
+}
+
+test "a final game offers no disputes or rulings" with test_tabs {
+  play(() => {
+    (ann, bo) = nearly_full(he)
+    ann.add("TEACUPS", errs)
+    bo.dispute(2, :slice)
+    wait(24h)
+    tab = at_table(ann)
+    expect says(tab, "That lapsed with no ruling.")
+    expect not tab.is_visible("It stands") and not tab.is_visible("Dispute DOUGH")
   })
 }

@@ -71,7 +71,7 @@ export query one(user: User, db: State, now: Now, id: Text) -> GameView {
     players: players_of(db, user, game, now),
     strip: game.strip,
     strip_version: game.strip_version,
-    plays: history.of(db, game),
+    plays: List.filled_by(game.plays.size, number => history.describe(db, user, game, number, now)),
     turn: game.turn,
     may_skip: access.skip_refusal(game, user, now) is none,
     final_at: if game.is_final(now) { none } else { game.final_at() },

@@ -17,3 +17,4 @@ li {
 .words small { flex-basis: 100%; overflow-wrap: anywhere }
 .word, .points { font-family: var(--font-heading); font-weight: 700 }
 .points { font-size: 1.15rem }
+.struck { text-decoration: line-through 2px; opacity: 0.6 }

@@ -9,6 +9,7 @@ import ./slice_picker { SlicePicker }
 import ./status { Status }
 import ./turn_draft { TurnDraft }
 import ./turn_form { TurnForm }
+import ./dispute_views { OpenDisputes }
 
 pub view Playing(game: GameView) {
   var draft = TurnDraft {}
@@ -72,6 +73,7 @@ pub view Playing(game: GameView) {
     } else {
       <Status game={game}/>
     }
+    <OpenDisputes game={game}/>
     <HistoryList
       game={game}
       shown={@shown?.number}
