@@ -22,7 +22,13 @@ pub fn own_games(db: State, user: User) -> List<(Text, Game)> {
   ids.filter_map(id => (id, try find_game(db, user, id)))
 }
 
-pub type Action = play | leave | start | remove_player | call_off | settle
+// The id of a game's rematch, if there is one and the user has a seat at it.
+pub fn rematch_of(db: State, user: User, id: Str) -> Text? {
+  (rematch_id, _) = try db.games.find(it => it.follows, id)
+  if find_game(db, user, rematch_id) is none { none } else { rematch_id }
+}
+
+pub type Action = play | leave | start | remove_player | call_off | settle | rematch
 
 // Why a player may not do something, or none if they may. The first row that matches wins.
 table refusal(action: Action, is_host: Bool) -> Str? {
@@ -34,6 +40,7 @@ table refusal(action: Action, is_host: Bool) -> Str? {
   :remove_player | false => "Only the host can remove a player."
   :call_off      | false => "Only the host can call the game off."
   :settle        | false => "Only the host can settle a dispute."
+  :rematch       | false => "Only the host can offer a rematch."
 }
 
 // Returns the game if the user may do `action` in it. A stranger can't tell that it exists.

@@ -77,6 +77,7 @@ fn set_up_users(name: Str) -> Customer {
     (invited("clerk-{name}", :staff), invited("left-{name}", :staff))
   friend = joined("pal-{name}")
   play_a_little(hosted_by(user, name), friend, leaver)
+  play_to_a_rematch(hosted_by(user, name, :taster), friend)
   Customer {
     people: [user, friend],
     staff: [copy admin, copy clerk],  // They may see every user's data.
@@ -98,4 +99,12 @@ fn play_a_little(host: Friend, friend: TestClient, third: TestClient) {
   host.skip()
   guest.dispute(0, :slice)
   host.settle(0, :slice, :stands)
+}
+
+fn play_to_a_rematch(host: Friend, friend: TestClient) {
+  guest = host.seat(friend)
+  host.start()
+  host.add("GINGERBREAD")
+  guest.add("SCONE")
+  _ = host.client.send(Server.lobby.rematch(host.game_id))
 }

@@ -15,8 +15,9 @@ pub fn Turn.next(self, handover: Handover, now: Moment) -> Turn {
 pub data Game {
   recipe: Recipe,
   host: Text,
-  players: List<Text>,  // Their account ids, in the order that they play.
-  invitation: Text,     // Whoever has this code may take a seat.
+  players: List<Text>,    // Their account ids, in the order that they play.
+  invitation: Text,       // Whoever has this code may take a seat.
+  follows: Text? = none,  // The id of the game that this is a rematch of.
   strip: Text,
   strip_version: Int = 0,  // It goes up whenever the strip changes.
   plays: List<Play> = [],

@@ -57,6 +57,7 @@ pub data GameView {
   plays: List<PlayView>,
   turn: Turn?,
   may_skip: Bool,
+  rematch_id: Text?,
   final_at: Moment?,  // It's none unless the tray is full and the result may still change.
 }
 
@@ -74,6 +75,7 @@ export query one(user: User, db: State, now: Now, id: Text) -> GameView {
     plays: List.filled_by(game.plays.size, number => history.describe(db, user, game, number, now)),
     turn: game.turn,
     may_skip: access.skip_refusal(game, user, now) is none,
+    rematch_id: access.rematch_of(db, user, id),
     final_at: if game.is_final(now) { none } else { game.final_at() },
   }
 }

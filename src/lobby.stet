@@ -92,6 +92,18 @@ export mutation call_off(user: User, edit db: State, id: Text) {
   db.games.remove(id)
 }
 
+// Returns the rematch's id. Asking again gives the same one.
+export mutation rematch(user: User, edit db: State, edit tx: Tx, id: Text) -> Text {
+  game = access.game(db, user, id, :rematch)
+  if access.rematch_of(db, user, id) is some(existing) { return existing }
+  if game.phase(tx.now) is not :finished { fail calls.invalid("Finish this game first.") }
+
+  rematch_id = tx.new_id()
+  fresh = Game(game.recipe, user.id, invitation: tx.new_id())
+  db.add(rematch_id, Game { ..fresh, players: game.players[1..] + game.players[..1], follows: id })
+  rematch_id
+}
+
 fn check_gathering(game: Game) {
   if game.has_started() { fail calls.invalid("This game has already started.") }
 }

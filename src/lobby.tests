@@ -5,7 +5,7 @@ import server/scenarios { anonymous }
 import ./account { join_by_form, joined, signed_in }
 import ./games
 import ./main { play }
-import ./scenes { hosting }
+import ./scenes { he, hosting, nearly_full }
 import ./screens { at_table, catch_up, says }
 
 with scenarios
@@ -170,5 +170,26 @@ test "one guest leaves, another is removed, and the host calls the game off" wit
     anns.click("Call the game off")
     anns.click("Call it off")
     expect anns.address() == "/" and says(anns, "Nothing's in the oven yet")
+  })
+}
+
+test "a finished game has one rematch, in which the next player goes first" with test_tabs {
+  play(() => {
+    (ann, bo) = nearly_full(he)
+    offering = Server.lobby.rematch(ann.game_id)
+    expect ann.client.send(offering) fails e and e.message == "Finish this game first."
+    ann.add("TEACUPS")
+    expect bo.client.send(offering) fails e and e.kind is :forbidden
+
+    (anns, bos) = (at_table(ann), at_table(bo))
+    expect not bos.is_visible("Offer a rematch")
+    anns.click("Offer a rematch")
+    catch_up()
+    bos.click("Go to the rematch")
+    expect bos.texts(css(".player-name")) == ["Bo", "Ann"]
+    expect anns.address() == bos.address() == "/games/{ann.client.send(offering)}"
+
+    bos.click("Leave the game")
+    expect bo.look().rematch_id is none
   })
 }

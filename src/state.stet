@@ -12,12 +12,17 @@ import ./roles { Role }
 pub type UserName = Text
   where not it.is_blank() and it.char_count() <= 100, "Enter a name of up to 100 characters."
 
-pub data GameIndexes { player: store.Index<Text>, invitation: store.Index<Text> }
+pub data GameIndexes {
+  player: store.Index<Text>,
+  invitation: store.Index<Text>,
+  follows: store.Index<Text>,
+}
 
 pub GameIndexes is store.Indexes<Text, Private<Game>> {
   fn add_keys(edit self, _id: Text, stored: Private<Game>) {
     for player in stored.read_for_index(@player).players { @player.add(player) }
     @invitation.add_unique(stored.read_for_index(@invitation).invitation)
+    if stored.read_for_index(@follows).follows is some(earlier) { @follows.add_unique(earlier) }
   }
 }
 

@@ -1,9 +1,11 @@
 // What a started game is waiting for, or how it ended.
 import icons { Icon }
+import router
 import widgets/dialog
 import widgets/relative_time { RelativeTime }
 import ../../src/game { Turn }
 import ../../src/games { GameView }
+import ../../src/lobby
 import ../../src/turns
 import ./wording
 
@@ -62,7 +64,17 @@ pub view MissedTurn(game: GameView) {
 }
 
 view Result(game: GameView) {
-  <p>
-    "The winning score is {wording.points(game.players.map(player => player.score).max() else 0)}."
-  </p>
+  live best = game.players.map(player => player.score).max() else 0
+
+  fn offer_rematch() {
+    id = await Server.lobby.rematch(game.id)
+    router.push("/games/{id}")
+  }
+
+  <p>"The winning score is {wording.points(@best)}."</p>
+  if game.rematch_id is some(id) {
+    <a class="button primary" href="/games/{id}">"Go to the rematch"</a>
+  } else if game.is_host {
+    <button class="primary" on.click={await offer_rematch()}>"Offer a rematch"</button>
+  }
 }
