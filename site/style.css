@@ -114,3 +114,5 @@ h1, h2, .card { overflow-wrap: anywhere }
 .dispute h2 { display: flex; align-items: center; gap: 0.5rem }
 .dispute .row button { background: var(--card); border: 1px solid #d99a45 }
 .dispute-note { grid-column: 1 / -1; padding-inline-start: 3rem }
+
+.league { max-width: 52rem }

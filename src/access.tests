@@ -40,6 +40,7 @@ test "an outsider can't tell what's been played in a game" with scenarios {
     for outsider in outsiders {
       _ = post_first_word(outsider, ann.game_id, "TEA")
       _ = outsider.post_call(Server.lobby.remove_player(ann.game_id, bo_id))
+      _ = outsider.post_call(Server.lobby.rematch(ann.game_id))
     }
   })
 }

@@ -5,6 +5,7 @@ import ./account
 import ./account_mail
 import ./disputes
 import ./games
+import ./league
 import ./lobby
 import ./people
 import ./reset
@@ -23,6 +24,7 @@ pub fn add(edit router: backend.Router) {
   account.add_routes(edit router)
   disputes.add_routes(edit router)
   games.add_routes(edit router)
+  league.add_routes(edit router)
   lobby.add_routes(edit router)
   people.add_routes(edit router)
   reset.add_routes(edit router)

@@ -7,6 +7,7 @@ import ./account_screen
 import ./game_screen
 import ./home_screen
 import ./invitation_screen
+import ./league_screen
 import ./new_game_screen
 import ./people_screen
 import ./reset_screens

@@ -87,6 +87,7 @@ view StartButton(game: GameView) {
   <button
     class="primary"
     disabled={@is_alone}
+    // allow(unchecked-edit): The host is watching for friends to sit down.
     on.click={await Server.lobby.start(game.id, Seen.of(game.players.map(player => player.id)))}
   >
     "Start rolling"

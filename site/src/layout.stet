@@ -37,6 +37,9 @@ pub view Shell(children: view()) in Layout {
         <a href="/" aria-current={if @section == "games" { "page" }}>
           <Icon name={icons.cake_slice}/>"Games"
         </a>
+        <a href="/league" aria-current={if @section == "league" { "page" }}>
+          <Icon name={icons.trophy}/>"League"
+        </a>
         <a href="/rules" aria-current={if @section == "rules" { "page" }}>
           <Icon name={icons.book_open}/>"How to play"
         </a>

@@ -1,0 +1,29 @@
+import test_tabs { css }
+import server/scenarios
+import ./main { play }
+import ./scenes { errs, he, her, hosted_by, nearly_full, oar }
+import ./screens { says }
+
+test "the league adds up just the finished games that its reader was in" with scenarios, test_tabs {
+  play(() => {
+    // Bo wins 2 to 0, since Ann's slice is struck out.
+    (ann, bo) = nearly_full(he)
+    ann.add("TEACUPS", errs)
+    bo.dispute(2, :slice)
+    expect says(ann.client.open_tab("/league"), "Fill a tray, and its players will appear here.")
+    ann.settle(2, :slice, :struck)
+
+    // Bo and Cy tie at 3, without Ann.
+    host = hosted_by(bo.client, "Bo", :taster)
+    cy = host.invite("Cy")
+    host.start()
+    host.add("TOAST", oar)
+    cy.add("DOUGH", her)
+    host.add("TEACUPS")
+
+    expect ann.client.open_tab("/league").texts(css("tbody tr"))
+      == ["Bo 1 1 2 HE 2 points", "Ann 0 1 0 None yet"]
+    expect bo.client.open_tab("/league").texts(css("tbody tr"))
+      == ["Bo 2 2 5 OAR 3 points", "Cy 1 1 3 HER 3 points", "Ann 0 1 0 None yet"]
+  })
+}
