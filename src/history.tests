@@ -78,3 +78,14 @@ test "a full tray shows who has won, and how long disputes stay open" with test_
     expect not says(at_table(bo), "Disputes close")
   })
 }
+
+test "a hidden tab's title says when it's your turn" with test_tabs {
+  play(() => {
+    (ann, bo, _) = three_friends()
+    tab = at_table(bo)
+    tab.hide()
+    ann.add("TOAST")
+    wait(31s)
+    expect tab.title() == "Your turn · Ann's roll"
+  })
+}

@@ -1,6 +1,7 @@
 // One game, from gathering its players to naming its winner.
 import icons { Icon }
 import router
+import tab
 import widgets/dialog
 import widgets/menus
 import ../../src/games { GameView }
@@ -12,6 +13,16 @@ import ./wording
 
 view GameScreen(id: Text) at "/games/{id}" in Shell {
   live game = await Server.games.one(id)
+
+  // Live changes rest while the tab is hidden, but its title should still say "Your turn".
+  task refresh_while_hidden {
+    run while not tab.visible
+
+    loop {
+      await sleep(30s)
+      Server.refresh()
+    }
+  }
 
   <title>"{wording.headline(@game.phase, @game.players)} · {@game.recipe.title}"</title>
   <main class="game">
