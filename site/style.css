@@ -51,6 +51,8 @@ fieldset[name=code] { display: contents }
 .rules li::marker { font: 700 1.15rem var(--font-heading); color: var(--primary-text) }
 .rules h2 { margin-block-end: 0.25rem }
 
+h2, h3 { font-family: var(--font-heading) }
+.flow > section { border-color: var(--border) }
 h1, h2, .card { overflow-wrap: anywhere }
 
 .token { background: var(--seat); color: #fff }
@@ -76,9 +78,13 @@ h1, h2, .card { overflow-wrap: anywhere }
 }
 
 .game > header { display: flex; justify-content: space-between; align-items: start; gap: 1rem }
-.board, .panels { display: grid; grid-template-columns: minmax(0, 1fr); gap: 1rem; align-content: start }
-.board { gap: 0.5rem }
-.board.is-waiting { order: 1 }
+.board { display: grid; gap: 0.5rem }
+.panels { display: contents }
+
+/* On a phone, whatever there is to do comes first. */
+@media (max-width: 53.99rem) {
+  .board.is-waiting, .scoreboard, .history { order: 1 }
+}
 
 @media (min-width: 54rem) {
   .game {
@@ -91,12 +97,16 @@ h1, h2, .card { overflow-wrap: anywhere }
   }
 
   .board { grid-area: 1 / 1 / span 3; position: sticky; top: 4.75rem; align-self: start }
+  .panels { display: grid; grid-template-columns: minmax(0, 1fr); gap: 1rem; align-content: start }
 }
 
+.seats > li { align-items: center; gap: 0.75rem }
 .invitation { display: block; padding: 0.6rem 0.75rem; user-select: all }
+.game-status { --gap: 0.6rem }
 .room { text-align: center }
 .result { text-align: center; align-items: center; justify-items: center; background: var(--sponge-tint) }
 .result > svg { width: 2.75rem; height: 2.75rem; color: var(--primary-text) }
+.result > * { align-self: center; justify-self: center }
 .result h2 { font-size: 1.75rem }
 
 .slice {
@@ -113,6 +123,6 @@ h1, h2, .card { overflow-wrap: anywhere }
 .dispute { border-color: #d99a45; background: var(--sponge-tint); --gap: 0.6rem }
 .dispute h2 { display: flex; align-items: center; gap: 0.5rem }
 .dispute .row button { background: var(--card); border: 1px solid #d99a45 }
-.dispute-note { grid-column: 1 / -1; padding-inline-start: 3rem }
+.dispute-note { grid-column: 1 / -1; padding-inline-start: 3.5rem }
 
 .league { max-width: 52rem }

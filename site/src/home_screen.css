@@ -23,3 +23,5 @@
 .game-card:hover { border-color: var(--primary) }
 .game-card > div:last-child { display: grid; gap: 0.4rem; justify-items: start }
 .badge { white-space: normal; height: auto }
+.game-card p { margin: 0 }
+.game-card p > span { display: inline-block }

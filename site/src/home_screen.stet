@@ -64,7 +64,12 @@ view GameCard(game: Summary) {
     <Roll tray={game.recipe.tray} filling={game.recipe.filling} strip={game.strip}/>
     <div>
       <h3>{game.recipe.title}</h3>
-      <p class="muted">{@players.join(" · ")}</p>
+      <p class="muted">
+        for seat, player in @players key seat {
+          if seat > 0 { " · " }
+          <span>{player}</span>
+        }
+      </p>
       <span class="badge" class.primary={game.errand is not none}>
         if game.errand == :settle_dispute {
           "A dispute to settle"

@@ -58,8 +58,9 @@ view Cake(length: Int) {
   <path class="shine" d={inner_edge(length)}/>
 }
 
-// The inner edge fills the gaps that round corners would leave between the coils.
-fn sponge_path(length: Int) -> Text { along_strip(0, length) + inner_edge(length) }
+// The inner edge fills the gaps that round corners would leave between the coils. It stops
+// short, so that it doesn't bulge out at the end of the strip.
+fn sponge_path(length: Int) -> Text { along_strip(0, length) + inner_edge(length - 2) }
 
 view Marks(highlight: Highlight) {
   if highlight.start < highlight.end {

@@ -44,7 +44,7 @@ view Waiting(game: GameView, turn: Turn) {
 
   <MissedTurn game={game}/>
   <div class="row">
-    <p class="muted">"It began " <RelativeTime at={turn.since} is_past={true}/> "."</p>
+    <p class="muted">"Started " <RelativeTime at={turn.since} is_past={true}/> "."</p>
     if game.may_skip {
       <button class="end" on.click={await skip_turn()}>"Skip their turn"</button>
     }
