@@ -8,6 +8,13 @@ fn Line.across(self) -> Int { @last.x - @first.x }
 fn Line.down(self) -> Int { @last.y - @first.y }
 
 pub fn Line.is_straight(self) -> Bool {
+  // Its ends share a column, a row or one of the two diagonals.
+  claim result
+    == (@first.x == @last.x
+      or @first.y == @last.y
+      or @first.x - @first.y == @last.x - @last.y
+      or @first.x + @first.y == @last.x + @last.y)
+
   @across() == 0 or @down() == 0 or @across().abs() == @down().abs()
 }
 

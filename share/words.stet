@@ -11,6 +11,9 @@ pub type Word = Text
 pub fn rolled_on(strip: Str, letters: Str, tray: Tray) -> Text {
   require strip.size <= tray.capacity()
   claim result.starts_with(strip) and result.size <= tray.capacity()
+  claim if strip.size + letters.size <= tray.capacity() {
+    result.bytes == strip.bytes + letters.bytes
+  }
 
   Text(strip) + letters.first_bytes(tray.capacity() - strip.size)
 }

@@ -45,6 +45,9 @@ table refusal(action: Action, is_host: Bool) -> Str? {
 
 // Returns the game if the user may do `action` in it. A stranger can't tell that it exists.
 pub fn game(db: State, user: User, id: Str, action: Action) -> Game {
+  claim if succeeds { result.players.has(user.id) }
+  claim if succeeds and action is not :play | :leave { result.host == user.id }
+
   found = find_game(db, user, id)
     else fail calls.not_found("That game was called off, or you have no seat at it.")
   if refusal(action, is_host: found.host == user.id) is some(reason) {

@@ -42,6 +42,8 @@ pub fn Game.player_up(self) -> Text? {
 }
 
 pub fn Game.score(self, player: Str) -> Int {
+  claim result == @plays.sum(play => if play.entry.player == player { play.points() } else { 0 })
+
   @plays.filter(play => play.entry.player == player).sum(play => play.points())
 }
 

@@ -1,7 +1,7 @@
 // Taking a turn: adding a word and claiming a slice, or passing.
 import calls
 import server/backend { Tx, User }
-import ../share/slicing { Line, is_claimable }
+import ../share/slicing { Line, coils_crossed, is_claimable }
 import ../share/words { Word, rolled_on }
 import ./access
 import ./game { Game, Turn }
@@ -37,6 +37,15 @@ pub fn after_move(game: Game, player: Str, move: Move, now: Moment) -> Game {
     == (move.strip_version == game.strip_version
       and game.player_up() == player
       and (if move.slice is some(line) { is_claimable(line, letters, game.strip.size) }))
+
+  // No letter moves, and the new turn is worth just the coils that its slice crosses.
+  claim if succeeds { result.strip.starts_with(game.strip) }
+  claim if succeeds {
+    result.plays.size == game.plays.size + 1
+      and result.plays[game.plays.size].entry.player == player
+      and result.plays[game.plays.size].points()
+        == if move.slice is some(line) { coils_crossed(line) } else { 0 }
+  }
 
   if move.strip_version != game.strip_version {
     fail calls.invalid(
