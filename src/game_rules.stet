@@ -6,8 +6,15 @@ import ./plays { Dispute, Entry }
 // A game before and after a change, with who made the change and when.
 pub data Change { was: Game, now: Game, user: Text, time: Moment }
 
-pub fn is_fresh(game: Game, user: Str) -> Bool {
-  game.host == user and game.turn is none and game.strip == game.recipe.filling.letters()
+// `earlier` is the game that this is a rematch of, whose host may seat its players again.
+pub fn is_fresh(game: Game, earlier: Game?, user: Str) -> Bool {
+  game.players.all(
+    player => player == user
+      or (earlier is some(played) and played.host == user and played.players.has(player))
+  )
+    and game.host == user
+    and game.turn is none
+    and game.strip == game.recipe.filling.letters()
 }
 
 pub fn may_delete(game: Game, user: Str) -> Bool { game.host == user and not game.is_full() }
@@ -54,6 +61,13 @@ pub fn Change.is_in_turn(self) -> Bool {
     and @was.players[turn.number % @was.players.size] == @user
     and @now.turn?.number == turn.number + 1
     and not @was.is_full()
+}
+
+pub fn Change.ends_turn_fairly(self) -> Bool {
+  turn = @was.turn else return true
+  if @now.turn?.number == turn.number { return true }
+  @now.turn?.number == turn.number + 1
+    and (@was.player_up() == @user or @was.host == @user or @time >= turn.since + 24h)
 }
 
 pub fn Change.has_fair_slice(self) -> Bool {

@@ -23,9 +23,11 @@ fn started() -> Game {
 }
 
 test "only its host adds a game, or deletes an unfinished one" {
-  expect broken_rule("ann", none, gathering()) is none
-  expect breaks("host adds", "bo", none, gathering())
-  expect breaks("host adds", "ann", none, started())
+  fresh = Game { ..gathering(), players: ["ann"] }
+  expect broken_rule("ann", none, fresh) is none
+  expect breaks("host adds", "bo", none, fresh)
+  expect breaks("host adds", "ann", none, gathering())
+  expect breaks("host adds", "ann", none, Game { ..fresh, turn: started().turn })
   expect broken_rule("ann", started(), none) is none
   expect breaks("host adds", "bo", started(), none)
   expect breaks("host adds", "ann", Game { ..started(), strip: "A".repeat(49) }, none)
@@ -96,6 +98,14 @@ test "players add their own words, in turn" {
   expect breaks("in turn", "ann", toast(), dough())
   expect breaks("in turn", each("ann", "bo"), toast(), as_anns)
   expect breaks("in turn", "bo", toast(), Game { ..dough(), turn: toast().turn })
+}
+
+test "for a day, only its player or the host ends a turn" {
+  passed = Game { ..started(), turn: toast().turn }
+  expect broken_rule("ann", started(), passed) is none
+  expect breaks("ends a turn", "bo", started(), passed, Moment.epoch() + 23h)
+  expect broken_rule("bo", started(), passed, Moment.epoch() + 24h) is none
+  expect breaks("ends a turn", "ann", started(), Game { ..started(), turn: dough().turn })
 }
 
 test "a slice is a line across the coils with a new letter" {

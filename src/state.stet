@@ -72,7 +72,7 @@ pub State is saved_state.Stored {
     comes_and_goes_by_host = games.all_changes(
       before.games,
       (_, old_row, new_row) => match (old_row, new_row) {
-        (none, some(added)) => game_rules.is_fresh(opened(added), tx.user_id)
+        (none, some(added)) => is_fair_addition(before, opened(added), tx.user_id)
         (some(removed), none) => game_rules.may_delete(opened(removed), tx.user_id)
         else => true
       },
@@ -97,6 +97,9 @@ pub State is saved_state.Stored {
     words_are_in_turn = all_edits(before, after, tx, change => change.is_in_turn())
     tx.guard_rule("players add their own words, in turn", words_are_in_turn)
 
+    turns_end_fairly = all_edits(before, after, tx, change => change.ends_turn_fairly())
+    tx.guard_rule("for a day, only its player or the host ends a turn", turns_end_fairly)
+
     slices_are_fair = all_edits(before, after, tx, change => change.has_fair_slice())
     tx.guard_rule("a slice is a line across the coils with a new letter", slices_are_fair)
 
@@ -109,6 +112,11 @@ pub State is saved_state.Stored {
     result_stands = all_edits(before, after, tx, change => not change.was.is_final(change.time))
     tx.guard_rule("a final result never changes", result_stands)
   }
+}
+
+fn is_fair_addition(before: State, game: Game, user_id: Str) -> Bool {
+  earlier = if game.follows is some(id) { before.games.get(id).map(opened) } else { none }
+  game_rules.is_fresh(game, earlier, user_id)
 }
 
 // Returns whether `rule` allows each edit that has been made to a game.
