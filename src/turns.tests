@@ -285,3 +285,19 @@ test "a word is played once, whatever the network does, and isn't offered again"
     expect tab.value(word_field) == "" and not says(tab, "land elsewhere")
   })
 }
+
+test "a typed word outlasts a reload, and can be sliced with a finger on a phone" with test_tabs {
+  play(() => {
+    (ann, _, _) = three_friends()
+    tab = at_table(ann)
+    tab.resize(390, 800)
+    tab.type(word_field, "toast")
+    tab.reload()
+    expect marked(tab, "fresh") == "TOAST" and not says(tab, "land elsewhere")
+    for target in ["O, row 4, column 6", "R, row 4, column 4", "Play for 3 points"] {
+      tab.tap(target)
+    }
+
+    expect ann.scores() == [3, 0, 0]
+  })
+}

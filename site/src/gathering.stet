@@ -81,17 +81,15 @@ view Seat(game: GameView, seat: Int, player: Player) {
 view StartButton(game: GameView) {
   live is_alone = game.players.size < 2
 
+  fn start() {
+    // allow(unchecked-edit): The host is watching for friends to sit down.
+    await Server.lobby.start(game.id, Seen.of(game.players.map(player => player.id)))
+  }
+
   if @is_alone {
     <p class="muted">"You can start as soon as a friend sits down."</p>
   }
-  <button
-    class="primary"
-    disabled={@is_alone}
-    // allow(unchecked-edit): The host is watching for friends to sit down.
-    on.click={await Server.lobby.start(game.id, Seen.of(game.players.map(player => player.id)))}
-  >
-    "Start rolling"
-  </button>
+  <button class="primary" disabled={@is_alone} on.click={await start()}>"Start rolling"</button>
 }
 
 view LeaveButton(game: GameView) {
