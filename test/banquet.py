@@ -1,0 +1,84 @@
+#!/usr/bin/env python3
+"""Plays the largest game on the built server: eight players fill an 11 by 11 tray.
+
+The server is then killed and started again, and has to show the same result.
+"""
+import json
+import os
+import re
+import subprocess
+import time
+import urllib.request
+import uuid
+from pathlib import Path
+
+URL = os.environ["URL"]
+LOG = Path("server.log")
+
+
+def wait_for_log(pattern):
+    for _ in range(600):
+        if found := re.search(pattern, LOG.read_text(), re.DOTALL):
+            return found
+        time.sleep(0.1)
+    raise SystemExit(f"The log never matched {pattern}:\n{LOG.read_text()}")
+
+
+def with_server(scene):
+    with LOG.open("w") as log:
+        settings = {**os.environ, "SMTP": "log"}
+        server = subprocess.Popen([os.environ["PROGRAM"]], env=settings, stdout=log, stderr=log)
+    try:
+        wait_for_log(r"ready \d+")
+        return scene()
+    finally:
+        server.kill()
+        server.wait()
+
+
+class Player:
+    def __init__(self, name):
+        self.cookie = ""
+        account = {"name": name, "email": f"{name}@example.com", "password": "a-password"}
+        self.call("account/join", **account)
+        code = wait_for_log(rf"{name}@example\.com.*?mail: +(\w+-\w+-\w+)\n")[1]
+        self.call("account/join", **account, code=code)
+
+    def call(self, export, **arguments):
+        headers = {
+            "content-type": "application/json",
+            "cookie": self.cookie,
+            "idempotency-key": uuid.uuid4().hex,
+            "origin": URL,
+        }
+        body = json.dumps(arguments).encode()
+        request = urllib.request.Request(f"{URL}/_calls/{export}", body, headers)
+        with urllib.request.urlopen(request, timeout=30) as reply:
+            self.cookie = reply.headers.get("set-cookie", self.cookie).split(";")[0]
+            return json.load(reply)
+
+
+def play_banquet():
+    players = [Player(f"player{seat}") for seat in range(8)]
+    host = players[0]
+    recipe = {"title": "Banquet", "tray": "banquet", "filling": "blueberry"}
+    game_id = host.call("lobby/create", recipe=recipe)
+    for guest in players[1:]:
+        guest.call("lobby/sit_down", code=host.call("games/one", id=game_id)["invitation"])
+    seated = [player["id"] for player in host.call("games/one", id=game_id)["players"]]
+    host.call("lobby/start", id=game_id, seen_players=seated)
+
+    # The tenth word fills the tray, and its slice runs from corner to corner.
+    diagonal = {"first": {"x": 5, "y": -5}, "last": {"x": -5, "y": 5}}
+    for turn in range(10):
+        cut = diagonal if turn == 9 else None
+        move = {"strip_version": turn, "word": "MARSHMALLOWS", "slice": cut}
+        players[turn % 8].call("turns/add_word", id=game_id, move=move)
+    return host, game_id
+
+
+host, game_id = with_server(play_banquet)
+game = with_server(lambda: host.call("games/one", id=game_id))
+assert game["strip"] == "BLUEBERRY" + "MARSHMALLOWS" * 9 + "MARS", game["strip"]
+assert [player["score"] for player in game["players"]] == [0, 6, 0, 0, 0, 0, 0, 0], game["players"]
+assert [player["name"] for player in game["players"] if player["has_won"]] == ["player1"]
