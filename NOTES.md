@@ -40,7 +40,7 @@ Each has the answer that the app gives today.
 - The host may skip another player's turn at any time. Once a turn has lasted a day, any player may, so that a missing host can't hold up the game.
 - Each word and each slice can be disputed once. Play goes on meanwhile, and its points count unless it's struck out.
 - While a dispute is open, a full tray has no winner. One that's still open when the result becomes final lapses, and the word stands.
-- If the word that filled the tray is peeled off, play goes on with the next player.
+- If the word that filled the tray is peeled off, play goes on with the next player. Any peeling restarts the day that the present turn has lasted.
 - Removing a player replaces the invitation link.
 - Calling a game off deletes it for everyone. A game whose tray is full can't be called off.
 - A finished game can have one rematch, which seats the same players with the next one going first. They may leave before it starts.
