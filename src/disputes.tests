@@ -63,6 +63,17 @@ test "peeling one word off leaves the one before it at the end" {
   })
 }
 
+test "peeling a word off gives the next player a whole day again" {
+  play(() => {
+    (ann, _, cy) = three_friends()
+    ann.add("TOAST")
+    cy.dispute(0, :word)
+    wait(25h)
+    ann.settle(0, :word, :struck)
+    expect cy.skip() fails e and e.kind is :forbidden
+  })
+}
+
 test "a player can dispute only what someone else has played, and only once" {
   play(() => {
     (ann, bo, cy) = three_friends()

@@ -1,7 +1,7 @@
 import test_tabs { css }
 import server/scenarios
 import ./main { play }
-import ./scenes { errs, he, her, hosted_by, nearly_full, oar }
+import ./scenes { errs, he, her, hosted_by, nearly_full, oar, three_friends }
 import ./screens { says }
 
 test "the league adds up just the finished games that its reader was in" with scenarios, test_tabs {
@@ -25,5 +25,20 @@ test "the league adds up just the finished games that its reader was in" with sc
       == ["Bo 1 1 2 HE 2 points", "Ann 0 1 0 None yet"]
     expect bo.client.open_tab("/league").texts(css("tbody tr"))
       == ["Bo 2 2 5 OAR 3 points", "Cy 1 1 3 HER 3 points", "Ann 0 1 0 None yet"]
+  })
+}
+
+test "points decide between players who have won equally often" with scenarios, test_tabs {
+  play(() => {
+    (ann, bo, cy) = three_friends()
+    ann.add("TOAST")
+    bo.add("DOUGH", he)
+    cy.add("TEACUPS", errs)
+    for friend in [copy ann, bo] { friend.add("MARSHMALLOWS") }
+
+    tab = ann.client.open_tab("/league")
+    expect tab.texts(css("thead tr")) == ["Player Wins Games Points Best slice"]
+    expect tab.texts(css("tbody tr"))
+      == ["Cy 1 1 3 ERRS 3 points", "Bo 0 1 2 HE 2 points", "Ann 0 1 0 None yet"]
   })
 }

@@ -124,7 +124,7 @@ test "a newcomer follows the host's link, makes an account and takes a seat" wit
     bos = open_tab("/join/{code}")
     expect says(bos, "You've been invited to a game.")
     join_by_form(bos, "Bo")
-    expect says(bos, "Ann is hosting a game")
+    expect says(bos, "Ann is hosting a game") and says(bos, "Raspberry · Teatime tray, 7 × 7")
     bos.click("Take a seat")
     catch_up()
     expect anns.texts(css(".player-name")) == ["Ann", "Bo"] and says(anns, "2 of 4 seats taken")

@@ -32,6 +32,12 @@ test "a visitor and a member both see an example that matches its caption"
     for tab in [open_tab("/"), joined("Ann").open_tab("/rules")] {
       expect drawn_rows(tab, 2) == [".....", ".RRYT", "HERAO", "GBPSA", "UODTS"]
       expect marked(tab, "fresh") == "DOUGH" and marked(tab, "sliced") == "REH"
+
+      // The three coils end at R, Y and H, and the middle one has the paler shade.
+      expect tab.count(css(".sponge")) == 3
+      expect tab.count(css(".sponge.golden[d*='L0 0M']")) == 1
+      expect tab.count(css(".sponge:not(.golden)[d*='L100 -100M']")) == 1
+      expect tab.count(css(".sponge.golden[d*='L-200 0M']")) == 1
     }
   })
 }

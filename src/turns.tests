@@ -239,7 +239,8 @@ test "the page asks before a pass, or a word with no slice" with test_tabs {
     expect bo.who_is_up() == "Bo"
     bos.click("Play the word")
     bos.click("Play it anyway")
-    expect says(bos, "You win!")
+    expect says(bos, "You win!") and bos.texts(css(".has-won .player-name")) == ["Bo"]
+    expect bos.texts(css(".scoreboard small")) == ["host", "you"]
   })
 }
 
