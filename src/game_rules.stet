@@ -6,15 +6,18 @@ import ./plays { Dispute, Entry }
 // A game before and after a change, with who made the change and when.
 pub data Change { was: Game, now: Game, user: Text, time: Moment }
 
-// `earlier` is the game that this is a rematch of, whose host may seat its players again.
-pub fn is_fresh(game: Game, earlier: Game?, user: Str) -> Bool {
-  game.players.all(
-    player => player == user
-      or (earlier is some(played) and played.host == user and played.players.has(player))
-  )
-    and game.host == user
+pub fn is_fresh(game: Game, user: Str) -> Bool {
+  game.host == user
     and game.turn is none
+    and game.plays.is_empty()
     and game.strip == game.recipe.filling.letters()
+}
+
+// The host of a finished game may seat its players again.
+pub fn may_follow(rematch: Game, earlier: Game, time: Moment) -> Bool {
+  rematch.host == earlier.host
+    and earlier.phase(time) is :finished
+    and rematch.players.all(player => earlier.players.has(player))
 }
 
 pub fn may_delete(game: Game, user: Str) -> Bool { game.host == user and not game.is_full() }
@@ -30,6 +33,7 @@ pub fn Change.is_by_player(self) -> Bool {
 pub fn Change.keeps_setup(self) -> Bool {
   @now.recipe == @was.recipe
     and @now.host == @was.host
+    and @now.follows == @was.follows
     and (@was.turn is none or (@now.turn is not none and @now.players == @was.players))
 }
 

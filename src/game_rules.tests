@@ -33,6 +33,29 @@ test "only its host adds a game, or deletes an unfinished one" {
   expect breaks("host adds", "ann", Game { ..started(), strip: "A".repeat(49) }, none)
 }
 
+test "a new game has no plays, and no letters but its filling" {
+  fresh = Game { ..gathering(), players: ["ann"] }
+  expect breaks("host adds", "ann", none, Game { ..fresh, plays: toast().plays })
+  expect breaks("host adds", "ann", none, Game { ..fresh, strip: toast().strip })
+}
+
+test "only a finished game's host adds its rematch, and only with its players" {
+  rematch = Game { ..gathering(), invitation: "another", follows: "earlier" }
+  expect broken_rule("ann", none, rematch, earlier: filled()) is none
+
+  alone = Game { ..rematch, players: ["ann"] }
+  unfair: List<(Game, Game?)> = [
+    (Game { ..rematch, players: ["ann", "cy"] }, filled()),
+    (Game { ..rematch, host: "bo", players: ["bo"] }, filled()),
+    (rematch, dough()),
+    (alone, none),
+  ]
+
+  for (game, earlier) in unfair {
+    expect broken_rule(game.host, none, game, earlier: earlier)?.contains("host adds") == true
+  }
+}
+
 test "an outsider can only seat themselves" {
   with_cy = Game { ..gathering(), players: ["ann", "bo", "cy"] }
   expect broken_rule("cy", gathering(), with_cy) is none
@@ -46,6 +69,7 @@ test "a game keeps its host, its recipe and its starting players" {
   expect breaks("keeps its host", "ann", started(), Game { ..started(), host: "bo" })
   expect breaks("keeps its host", "ann", started(), Game { ..started(), players: ["bo", "ann"] })
   expect breaks("keeps its host", "ann", started(), gathering())
+  expect breaks("keeps its host", "ann", started(), Game { ..started(), follows: "earlier" })
 }
 
 test "only the host starts a game or removes a player" {
@@ -62,6 +86,12 @@ fn after_word(game: Game, word: Word, slice: Line? = none) -> Game {
 
 fn toast() -> Game { after_word(started(), "TOAST", oar) }
 fn dough() -> Game { after_word(toast(), "DOUGH", he) }
+
+fn filled() -> Game {
+  var game = started()
+  while not game.is_full() { game = after_word(game, "GINGERBREAD") }
+  game
+}
 
 fn edited(take game: Game, make_edit: fn(edit Game)) -> Game {
   make_edit(edit game)
@@ -149,8 +179,7 @@ test "only the host settles a dispute, and only once" {
 }
 
 test "a final result never changes" {
-  var full = started()
-  while not full.is_full() { full = after_word(full, "GINGERBREAD") }
+  full = filled()
   expect broken_rule("bo", full, disputed(full), Moment.epoch() + 23h) is none
   expect breaks("final result", "bo", full, disputed(full), Moment.epoch() + 24h)
 }

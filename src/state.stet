@@ -69,10 +69,13 @@ pub State is saved_state.Stored {
       only_own_name or tx.role >= Role.staff.rank(),
     )
 
+    owned_by_id = games.all_changes(before.games, (id, _, row) => row is none or row?.owner == id)
+    tx.guard_rule("a game's row is owned by its id", owned_by_id)
+
     comes_and_goes_by_host = games.all_changes(
       before.games,
       (_, old_row, new_row) => match (old_row, new_row) {
-        (none, some(added)) => is_fair_addition(before, opened(added), tx.user_id)
+        (none, some(added)) => is_fair_addition(before, opened(added), tx)
         (some(removed), none) => game_rules.may_delete(opened(removed), tx.user_id)
         else => true
       },
@@ -114,9 +117,10 @@ pub State is saved_state.Stored {
   }
 }
 
-fn is_fair_addition(before: State, game: Game, user_id: Str) -> Bool {
-  earlier = if game.follows is some(id) { before.games.get(id).map(opened) } else { none }
-  game_rules.is_fresh(game, earlier, user_id)
+fn is_fair_addition(before: State, game: Game, tx: saved_state.Tx) -> Bool {
+  if not game_rules.is_fresh(game, tx.user_id) { return false }
+  id = game.follows else return game.players.size == 1
+  before.games.get(id) is some(earlier) and game_rules.may_follow(game, opened(earlier), tx.now)
 }
 
 // Returns whether `rule` allows each edit that has been made to a game.

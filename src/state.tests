@@ -1,5 +1,6 @@
 // These tests break each rule in `State.rules` on purpose. The mutations never do, so nothing else
 // would notice if a rule were weakened or removed.
+import ../share/recipe { Recipe }
 
 fn may_name_ann(user_id: Str, role: Role) -> Bool {
   before = State {}
@@ -15,11 +16,32 @@ test "only staff can set someone else's name" {
 }
 
 // Returns the name of the first rule that's broken if `user_id` replaces one game with another.
-pub fn broken_rule(user_id: Str, was: Game?, now: Game?, time: Moment = Moment.epoch()) -> Text? {
+// `earlier` is saved beside it, under the id "earlier".
+pub fn broken_rule(
+  user_id: Str,
+  was: Game?,
+  now: Game?,
+  time: Moment = Moment.epoch(),
+  earlier: Game? = none,
+) -> Text? {
   var before = State {}
+  if earlier is some(game) { before.save("earlier", game) }
   if was is some(game) { before.save("1", game) }
-  var after = copy before, tx = saved_state.fake_tx(user_id, time)
+  var after = copy before
   if now is some(game) { after.save("1", game) } else { after.games.remove("1") }
+  first_broken(before, after, user_id, time)
+}
+
+fn first_broken(before: State, after: State, user_id: Str, time: Moment) -> Text? {
+  var tx = saved_state.fake_tx(user_id, time)
   saved_state.run_rules(before, after, edit tx)
   tx.broken_rule.map(rule => "{rule.text()}")
+}
+
+test "a game's row is owned by its id, or its players couldn't open it" {
+  game = Game(Recipe { title: "Roll", tray: :taster, filling: :raspberry }, "ann", "code")
+  before = State {}
+  var after = copy before
+  after.games.put("1", Private("ann", game))
+  expect first_broken(before, after, "ann", Moment.epoch()) == "a game's row is owned by its id"
 }
