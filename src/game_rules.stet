@@ -38,8 +38,31 @@ pub fn Change.keeps_setup(self) -> Bool {
 }
 
 pub fn Change.leaves_lobby_to_host(self) -> Bool {
-  removes_nobody_else = @was.players.all(player => player == @user or @now.players.has(player))
-  @user == @was.host or (removes_nobody_else and (@now.turn is none) == (@was.turn is none))
+  @user == @was.host
+    or (@removes_nobody_else()
+      and @now.invitation == @was.invitation
+      and (@now.turn is none) == (@was.turn is none))
+}
+
+fn Change.removes_nobody_else(self) -> Bool {
+  @was.players.all(player => player == @user or @now.players.has(player))
+}
+
+pub fn Change.shuts_out_the_removed(self) -> Bool {
+  @removes_nobody_else() or @now.invitation != @was.invitation
+}
+
+// Either the user takes the last seat, or one player goes and the others keep their order.
+pub fn Change.keeps_seats_in_order(self) -> Bool {
+  @now.players == @was.players
+    or @now.players == @was.players + [@user]
+    or @was.players.any(gone => @now.players == @was.players.filter(player => player != gone))
+}
+
+pub fn Change.starts_fairly(self) -> Bool {
+  if @was.turn is not none { return true }
+  first = @now.turn else return true
+  first.number == 0 and @now.players == @was.players and @now.players.size >= 2
 }
 
 // The turn that this change has played, if any.

@@ -74,9 +74,33 @@ test "a game keeps its host, its recipe and its starting players" {
 
 test "only the host starts a game or removes a player" {
   with_cy = Game { ..gathering(), players: ["ann", "bo", "cy"] }
-  expect broken_rule(each("ann", "cy"), with_cy, gathering()) is none
+  expect broken_rule("cy", with_cy, gathering()) is none
+  expect broken_rule("ann", with_cy, Game { ..gathering(), invitation: "another" }) is none
   expect breaks("host starts", "bo", with_cy, gathering())
   expect breaks("host starts", "bo", gathering(), started())
+}
+
+test "people seat only themselves, in the last seat" {
+  with_cy = Game { ..gathering(), players: ["ann", "bo", "cy"] }
+  user = each("ann", "bo")
+  expect breaks("seat only", user, gathering(), with_cy)
+  expect breaks("seat only", user, with_cy, Game { ..with_cy, players: ["bo", "ann", "cy"] })
+  expect breaks("seat only", "bo", with_cy, Game { ..with_cy, players: ["cy", "ann"] })
+}
+
+test "a game starts at its first turn, with the two or more who had seats" {
+  expect broken_rule("ann", gathering(), started()) is none
+  (alone, started_alone) =
+    (Game { ..gathering(), players: ["ann"] }, Game { ..started(), players: ["ann"] })
+  expect breaks("a game starts", "ann", alone, started_alone)
+  expect breaks("a game starts", "ann", Game { ..alone, players: ["ann", "bo", "cy"] }, started())
+  expect breaks("a game starts", "ann", gathering(), Game { ..started(), turn: toast().turn })
+}
+
+test "only the host replaces the invitation, and has to when they remove a player" {
+  with_cy = Game { ..gathering(), players: ["ann", "bo", "cy"] }
+  expect breaks("host starts", "bo", with_cy, Game { ..with_cy, invitation: "mine" })
+  expect breaks("invitation stops", "ann", with_cy, gathering())
 }
 
 fn after_word(game: Game, word: Word, slice: Line? = none) -> Game {

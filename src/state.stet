@@ -91,6 +91,15 @@ pub State is saved_state.Stored {
     host_runs_lobby = all_edits(before, after, tx, change => change.leaves_lobby_to_host())
     tx.guard_rule("only the host starts a game or removes a player", host_runs_lobby)
 
+    seats_keep_order = all_edits(before, after, tx, change => change.keeps_seats_in_order())
+    tx.guard_rule("people seat only themselves, and the seats keep their order", seats_keep_order)
+
+    start_is_fair = all_edits(before, after, tx, change => change.starts_fairly())
+    tx.guard_rule("a game starts at its first turn, with two or more players", start_is_fair)
+
+    removed_stay_out = all_edits(before, after, tx, change => change.shuts_out_the_removed())
+    tx.guard_rule("a removed player's invitation stops working", removed_stay_out)
+
     history_is_fixed = all_edits(before, after, tx, change => change.keeps_history())
     tx.guard_rule("a turn is never rewritten", history_is_fixed)
 
