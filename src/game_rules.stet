@@ -108,11 +108,40 @@ pub fn Change.keeps_letters(self) -> Bool {
     return @now.strip == rolled_on(@was.strip, entry.word, @was.recipe.tray)
   }
 
-  if @now.strip == @was.strip { return true }
+  @now.strip == @was.strip
+    or any number in 0..@was.plays.size { @strikes_off_end(number) and @cuts_back_to(number) }
+}
 
-  end = @was.plays.find_last_where(play => not play.is_peeled) else return false
-  @now.plays.get(end)?.is_peeled == true
-    and @now.strip == @was.strip.first_bytes(@was.plays[end].entry.start)
+// Whether this change strikes out a play's word, while no letters follow it on the strip.
+fn Change.strikes_off_end(self, number: Int) -> Bool {
+  number < @was.plays.size
+    and @was.plays[number].word_dispute?.ruling != :struck
+    and @now.plays.get(number)?.word_dispute?.ruling == :struck
+    and every later in number + 1..@was.plays.size { @was.plays[later].is_peeled }
+}
+
+fn Change.cuts_back_to(self, number: Int) -> Bool {
+  @now.strip == @was.strip.first_bytes(@was.plays[number].entry.start)
+}
+
+pub fn Change.peels_what_it_should(self) -> Bool {
+  every number in 0..@now.plays.size {
+    if @strikes_off_end(number) {
+      @now.plays[number].is_peeled and @cuts_back_to(number)
+    } else {
+      @now.plays[number].is_peeled == (@was.plays.get(number)?.is_peeled else false)
+    }
+  }
+}
+
+// A dispute is only raised against someone else, and nothing about a struck word changes again.
+pub fn Change.disputes_fairly(self) -> Bool {
+  every number, play in @was.plays {
+    @now.plays.get(number) is some(changed)
+      and (play.word_dispute?.ruling != :struck or changed == play)
+      and (play.word_dispute is not none or changed.word_dispute?.raised_by != play.entry.player)
+      and (play.slice_dispute is not none or changed.slice_dispute?.raised_by != play.entry.player)
+  }
 }
 
 pub fn Change.leaves_rulings_to_host(self) -> Bool {

@@ -3,7 +3,7 @@ import ../share/recipe { Recipe }
 import ../share/slicing { Line }
 import ../share/words { Word }
 import ./game { Turn }
-import ./plays { Ruling, Slice }
+import ./plays { Part, Ruling, Slice }
 import ./scenes { be, he, oar }
 import ./state { broken_rule }
 import ./turns { Move, after_move }
@@ -122,11 +122,13 @@ fn edited(take game: Game, make_edit: fn(edit Game)) -> Game {
   game
 }
 
+fn with_dispute(game: Game, part: Part, dispute: Dispute) -> Game {
+  edited(game, it => { it.plays[0] = it.plays[0].with_dispute(part, dispute) })
+}
+
 // Bo has disputed Ann's first word.
 fn disputed(game: Game, ruling: Ruling? = none) -> Game {
-  edited(game, it => {
-    it.plays[0].word_dispute = Dispute { raised_by: "bo", ruling }
-  })
+  with_dispute(game, :word, Dispute { raised_by: "bo", ruling })
 }
 
 test "a turn is never rewritten" {
@@ -187,6 +189,44 @@ test "letters never move or change" {
   var from_the_middle = Game { ..disputed(dough(), :struck), strip: "RASPBERRY", strip_version: 3 }
   from_the_middle.plays[0].is_peeled = true
   expect breaks("letters never", "ann", disputed(dough()), from_the_middle)
+}
+
+// Ann's first word has been struck out and peeled off.
+fn peeled() -> Game {
+  edited(disputed(toast(), :struck), it => {
+    it.plays[0].is_peeled = true
+    (it.strip, it.strip_version) = ("RASPBERRY", 2)
+  })
+}
+
+test "a word that's struck out at the end of the strip has to be peeled off" {
+  open = disputed(toast())
+  expect broken_rule("ann", open, peeled()) is none
+  expect breaks("is peeled", "ann", open, disputed(toast(), :struck))
+  expect breaks("is peeled", "ann", open, Game { ..peeled(), strip: toast().strip })
+  expect breaks("letters never", "ann", open, Game { ..peeled(), strip: "RASPBERRYT" })
+}
+
+test "no other word is marked as peeled, and a peeled word stays so" {
+  struck = disputed(dough(), :struck)
+  marked = edited(struck, it => { it.plays[0].is_peeled = true })
+  expect breaks("is peeled", each("ann", "bo"), struck, marked)
+  expect breaks("is peeled", "ann", disputed(dough()), marked)
+
+  unmarked = edited(peeled(), it => { it.plays[0].is_peeled = false })
+  expect breaks("is peeled", "ann", peeled(), unmarked)
+}
+
+test "nobody disputes their own turn, or the slice of a word that's been struck out" {
+  (by_ann, by_bo) = (Dispute { raised_by: "ann" }, Dispute { raised_by: "bo" })
+  part = each(Part.word, :slice)
+  expect breaks("a dispute is", "ann", dough(), with_dispute(dough(), part, by_ann))
+
+  struck = disputed(dough(), :struck)
+  lapsed = with_dispute(struck, :slice, by_bo)
+  settled = with_dispute(struck, :slice, Dispute { ..by_bo, ruling: :stands })
+  expect breaks("a dispute is", "bo", struck, lapsed)
+  expect breaks("a dispute is", "ann", lapsed, settled)
 }
 
 test "only the host settles a dispute, and only once" {

@@ -121,6 +121,12 @@ pub State is saved_state.Stored {
     host_rules = all_edits(before, after, tx, change => change.leaves_rulings_to_host())
     tx.guard_rule("only the host settles a dispute, and only once", host_rules)
 
+    ends_are_peeled = all_edits(before, after, tx, change => change.peels_what_it_should())
+    tx.guard_rule("a word is peeled just when it's struck out at the strip's end", ends_are_peeled)
+
+    disputes_are_fair = all_edits(before, after, tx, change => change.disputes_fairly())
+    tx.guard_rule("a dispute is about another's turn, whose word still counts", disputes_are_fair)
+
     result_stands = all_edits(before, after, tx, change => not change.was.is_final(change.time))
     tx.guard_rule("a final result never changes", result_stands)
   }
