@@ -73,10 +73,10 @@ pub fn Change.keeps_history(self) -> Bool {
     and every i in 0..@was.plays.size { @now.plays[i].entry == @was.plays[i].entry }
 }
 
-// A version only tells strips apart if every change of the strip raises it.
+// A version only tells strips apart if every change of the strip raises it, and nothing else does.
 pub fn Change.uses_current_strip(self) -> Bool {
-  least_version = @was.strip_version + if @now.strip == @was.strip { 0 } else { 1 }
-  if @now.strip_version < least_version { return false }
+  step = if @now.strip != @was.strip or @is_peeling() { 1 } else { 0 }
+  if @now.strip_version != @was.strip_version + step { return false }
   entry = @new_entry() else return true
   entry.strip_version == @was.strip_version and entry.start == @was.strip.size
 }
@@ -94,7 +94,19 @@ pub fn Change.ends_turn_fairly(self) -> Bool {
   turn = @was.turn else return true
   if @now.turn?.number == turn.number { return true }
   @now.turn?.number == turn.number + 1
+    and not @was.is_full()
     and (@was.player_up() == @user or @was.host == @user or @time >= turn.since + 24h)
+}
+
+// These times say when a turn may be skipped, and when the result is final.
+pub fn Change.tells_true_time(self) -> Bool {
+  if @new_entry() is some(entry) and entry.at != @time { return false }
+  turn = @now.turn else return true
+  if @was.turn is some(earlier) and earlier.number == turn.number and not @is_peeling() {
+    turn == earlier
+  } else {
+    turn.since == @time
+  }
 }
 
 pub fn Change.has_fair_slice(self) -> Bool {
@@ -118,6 +130,10 @@ fn Change.strikes_off_end(self, number: Int) -> Bool {
     and @was.plays[number].word_dispute?.ruling != :struck
     and @now.plays.get(number)?.word_dispute?.ruling == :struck
     and every later in number + 1..@was.plays.size { @was.plays[later].is_peeled }
+}
+
+fn Change.is_peeling(self) -> Bool {
+  any number in 0..@was.plays.size { @strikes_off_end(number) and @now.plays[number].is_peeled }
 }
 
 fn Change.cuts_back_to(self, number: Int) -> Bool {

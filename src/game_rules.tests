@@ -149,6 +149,10 @@ test "no word is written against an older strip" {
   expect breaks("older strip", "bo", toast(), Game { ..dough(), strip_version: 1 })
 }
 
+test "nobody gets a fair word refused, by raising the version of a strip that hasn't changed" {
+  expect breaks("older strip", "ann", toast(), Game { ..toast(), strip_version: 2 })
+}
+
 test "players add their own words, in turn" {
   as_anns = edited(dough(), it => { it.plays[1].entry.player = "ann" })
   expect breaks("in turn", "ann", toast(), dough())
@@ -160,8 +164,41 @@ test "for a day, only its player or the host ends a turn" {
   passed = Game { ..started(), turn: toast().turn }
   expect broken_rule("ann", started(), passed) is none
   expect breaks("ends a turn", "bo", started(), passed, Moment.epoch() + 23h)
-  expect broken_rule("bo", started(), passed, Moment.epoch() + 24h) is none
+  next_day = Moment.epoch() + 24h
+  expect broken_rule("bo", started(), with_turn_since(passed, next_day), next_day) is none
   expect breaks("ends a turn", "ann", started(), Game { ..started(), turn: dough().turn })
+}
+
+test "no turn ends once the tray is full" {
+  turn = filled().turn?.next(:skip, Moment.epoch())
+  expect breaks("ends a turn", "ann", filled(), Game { ..filled(), turn })
+}
+
+fn with_turn_since(game: Game, since: Moment) -> Game {
+  Game { ..game, turn: game.turn.map(turn => Turn { ..turn, since }) }
+}
+
+test "nobody moves the present turn's clock" {
+  now = Moment.epoch() + 1h
+  moved = with_turn_since(started(), each(now - 48h, now))
+  expect breaks("true time", each("ann", "bo"), started(), moved, now)
+}
+
+test "the start, a new turn and a peeling each set the clock to the present" {
+  passed = Game { ..started(), turn: toast().turn }
+  now = Moment.epoch() + 48h
+  changes = [(gathering(), started()), (started(), passed), (disputed(toast()), peeled())]
+  for (was, changed) in changes {
+    expect broken_rule("ann", was, with_turn_since(changed, now), now) is none
+    expect breaks("true time", "ann", was, changed, now)
+    expect breaks("true time", "ann", was, with_turn_since(changed, now + 48h), now)
+  }
+}
+
+// The last word's time decides when the result is final.
+test "a word isn't dated earlier or later than it was played" {
+  at = each(Moment.epoch() - 24h, Moment.epoch() + 24h)
+  expect breaks("true time", "bo", toast(), edited(dough(), it => { it.plays[1].entry.at = at }))
 }
 
 test "a slice is a line across the coils with a new letter" {

@@ -127,6 +127,9 @@ pub State is saved_state.Stored {
     disputes_are_fair = all_edits(before, after, tx, change => change.disputes_fairly())
     tx.guard_rule("a dispute is about another's turn, whose word still counts", disputes_are_fair)
 
+    times_are_true = all_edits(before, after, tx, change => change.tells_true_time())
+    tx.guard_rule("turns and words are saved with their true time", times_are_true)
+
     result_stands = all_edits(before, after, tx, change => not change.was.is_final(change.time))
     tx.guard_rule("a final result never changes", result_stands)
   }
