@@ -88,5 +88,7 @@ pub spec fn is_claimable(line: Line, letters: Int, new_from: Int) -> Bool {
 
 // What a line spells. It mustn't pass over an empty cell.
 pub fn Line.spell(self, strip: Str) -> Text {
+  claim result.bytes == @cells().map(cell => strip.bytes.get(cell.position()) else 0)
+
   @cells().map(cell => Text(strip[cell.position()..cell.position() + 1])).join("")
 }

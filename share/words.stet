@@ -15,6 +15,11 @@ pub fn rolled_on(strip: Str, letters: Str, tray: Tray) -> Text {
     result.bytes == strip.bytes + letters.bytes
   }
 
+  // A word that's too long fills the tray with its first letters.
+  claim if letters.bytes.all(letter => letter is 'A'..='Z') {
+    result.bytes == strip.bytes + letters.bytes[..min(letters.size, tray.capacity() - strip.size)]
+  }
+
   Text(strip) + letters.first_bytes(tray.capacity() - strip.size)
 }
 

@@ -32,6 +32,15 @@ pub fn Game.new(recipe: Recipe, host: Str, invitation: Str) -> Game {
   Game { recipe, host, players: [host], invitation, strip: recipe.filling.letters() }
 }
 
+// Whether the two agree in all but their strips, plays and turns.
+pub spec fn Game.has_setup_of(self, other: Game) -> Bool {
+  @recipe == other.recipe
+    and @host == other.host
+    and @players == other.players
+    and @invitation == other.invitation
+    and @follows == other.follows
+}
+
 pub fn Game.has_started(self) -> Bool { @turn is not none }
 pub fn Game.is_full(self) -> Bool { @strip.size == @recipe.tray.capacity() }
 

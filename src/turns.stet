@@ -4,7 +4,7 @@ import server/backend { Tx, User }
 import ../share/slicing { Line, coils_crossed, is_claimable }
 import ../share/words { Word, rolled_on }
 import ./access
-import ./game { Game, Turn }
+import ./game { Game, Handover, Turn }
 import ./plays { Entry, Play, Slice }
 import ./state { State }
 
@@ -47,6 +47,24 @@ pub fn after_move(game: Game, player: Str, move: Move, now: Moment) -> Game {
         == if move.slice is some(line) { coils_crossed(line) } else { 0 }
   }
 
+  // The word's letters are added, or as many as fit, and the strip gets a new version.
+  spec room = game.recipe.tray.capacity() - game.strip.size
+  claim if succeeds {
+    result.strip.bytes == game.strip.bytes + move.word.bytes[..min(move.word.size, room)]
+      and result.strip_version == game.strip_version + 1
+  }
+
+  // Earlier plays are kept, and the new one says just what was played.
+  claim if succeeds { result.plays[..game.plays.size] == game.plays }
+  claim if succeeds {
+    records(result.plays[game.plays.size], move, game.strip.size, now)
+  }
+
+  // The turn moves on, and nothing else changes.
+  claim if succeeds {
+    is_next_turn(game, result, :word, now) and result.has_setup_of(game)
+  }
+
   if move.strip_version != game.strip_version {
     fail calls.invalid(
       "The strip has changed since you wrote that, so your letters would land elsewhere. Your word wasn't played."
@@ -73,6 +91,24 @@ pub fn after_move(game: Game, player: Str, move: Move, now: Moment) -> Game {
     plays: game.plays + [Play { entry }],
     turn: turn.next(:word, now),
   }
+}
+
+spec fn records(play: Play, move: Move, start: Int, now: Moment) -> Bool {
+  play.entry.word == move.word
+    and play.entry.slice?.line == move.slice
+    and play.entry.strip_version == move.strip_version
+    and play.entry.start == start
+    and play.entry.at == now
+    and play.word_dispute is none
+    and play.slice_dispute is none
+}
+
+spec fn is_next_turn(was: Game, game: Game, handover: Handover, now: Moment) -> Bool {
+  was.turn is some(ended)
+    and game.turn is some(turn)
+    and turn.number == ended.number + 1
+    and turn.since == now
+    and turn.handover == handover
 }
 
 fn cut(line: Line, strip: Str, new_from: Int) -> Slice {
