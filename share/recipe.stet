@@ -15,6 +15,9 @@ pub table Tray | label: Str | radius: u8 | seats: u8 {
 pub fn Tray.width(self) -> Int { 2 * Int(@radius) + 1 }
 pub fn Tray.capacity(self) -> Int { @width() * @width() }
 
+expect Tray.all.map(tray => (tray.capacity(), Int(tray.seats)))
+  == [(25, 2), (49, 4), (81, 6), (121, 8)]
+
 // A filling colors the jam, and its name has just enough letters for the first two coils.
 pub table Filling | label: Str {
   raspberry       | "Raspberry"

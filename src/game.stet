@@ -46,8 +46,20 @@ pub fn Game.is_full(self) -> Bool { @strip.size == @recipe.tray.capacity() }
 
 // Whose turn it is. That's nobody's before the start, or once the tray is full.
 pub fn Game.player_up(self) -> Text? {
+  claim (result is none) == (@turn is none or @strip.size == @recipe.tray.capacity())
+  claim if result is some(player) { @players.has(player) }
+  claim if result is some(player) and @turn?.number == 0 { player == @players[0] }
+
   turn = try @turn
   if @is_full() { none } else { @players[turn.number % @players.size] }
+}
+
+// After each player comes the one who sat down next, and after the last comes the first.
+pub proof fn turns_go_round(game: Game, later: Game, seat: Size) {
+  require later.players == game.players and not later.is_full()
+  require game.turn is some(turn) and later.turn is some(next) and next.number == turn.number + 1
+  require seat < game.players.size and game.player_up() == game.players[seat]
+  claim later.player_up() == game.players[if seat + 1 < game.players.size { seat + 1 } else { 0 }]
 }
 
 pub fn Game.score(self, player: Str) -> Int {
@@ -58,6 +70,9 @@ pub fn Game.score(self, player: Str) -> Int {
 
 // Whether no letters follow this play's on the strip.
 pub fn Game.ends_with(self, number: Int) -> Bool {
+  require 0 <= number < @plays.size
+  claim result == every later in number + 1..@plays.size { @plays[later].is_peeled }
+
   @plays[number + 1..].all(later => later.is_peeled)
 }
 
@@ -66,17 +81,41 @@ const time_to_dispute = 24h
 
 // When the result becomes final, if the tray is full.
 pub fn Game.final_at(self) -> Moment? {
-  if @is_full() { (try @plays.last()).entry.at + time_to_dispute } else { none }
+  if @has_started() and @is_full() { (try @plays.last()).entry.at + time_to_dispute } else { none }
 }
 
 pub fn Game.is_final(self, now: Moment) -> Bool {
+  claim result == (@is_played_out() and @plays.last() is some(last) and now >= last.entry.at + 24h)
+
   @final_at() is some(deadline) and now >= deadline
+}
+
+spec fn Game.is_played_out(self) -> Bool {
+  @turn is not none and @strip.size == @recipe.tray.capacity()
+}
+
+// Whether a dispute that could still cost someone their word or their slice has no ruling.
+spec fn Game.has_open_dispute(self) -> Bool {
+  any play in @plays {
+    (play.word_dispute is not none and play.word_dispute?.ruling is none)
+      or (play.slice_dispute is not none
+        and play.slice_dispute?.ruling is none
+        and play.word_dispute?.ruling != :struck)
+  }
+}
+
+spec fn Game.is_over(self, now: Moment) -> Bool {
+  @is_played_out() and (not @has_open_dispute() or @is_final(now))
 }
 
 // A game is `settling` while its tray is full and a dispute waits for the host.
 pub type Phase = gathering | rolling | settling | finished
 
 pub fn Game.phase(self, now: Moment) -> Phase {
+  claim (result is :gathering) == (@turn is none)
+  claim (result is :rolling) == (@player_up() is not none)
+  claim (result is :finished) == @is_over(now)
+
   if not @has_started() { return :gathering }
   if not @is_full() { return :rolling }
   if @awaits_ruling(now) { :settling } else { :finished }
@@ -91,6 +130,10 @@ pub fn Game.is_won_by(self, player: Str, now: Moment) -> Bool {
   claim if result {
     every other in @players { @score(other) <= @score(player) }
   }
+
+  // Nobody is told that they've won while the host could still rule on an open dispute.
+  claim if result and @has_open_dispute() { @is_final(now) }
+  claim if result { @is_over(now) }
 
   // In a finished game, only being outscored keeps a player from winning.
   claim if @phase(now) is :finished and not result {
