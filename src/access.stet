@@ -87,12 +87,12 @@ pub fn skip_refusal(current: Game, user: User, now: Moment) -> Str? {
 }
 
 // Why the user may not dispute this part of a play, or none if they may.
-pub fn dispute_refusal(current: Game, play: Play, part: Part, user: User, now: Moment) -> Str? {
+pub fn dispute_refusal(current: Game, play: Play, part: Part, player: Str, now: Moment) -> Str? {
   if current.is_final(now) {
     return "The result is final, so it's too late to dispute that."
   }
 
-  if play.entry.player == user.id { return "You can't dispute your own turn." }
+  if play.entry.player == player { return "You can't dispute your own turn." }
   if part is :slice and play.entry.slice is none { return "No slice was claimed on that turn." }
   if play.is_struck(:word) { return "That word has already been struck out." }
   if play.dispute(part) is not none { return "That has already been disputed." }

@@ -9,14 +9,8 @@ import ./state { State }
 // `number` is the play's place in its game, from 0. Plays are never removed, so it always means the
 // same one.
 export mutation raise(user: User, edit db: State, edit tx: Tx, id: Text, number: Int, part: Part) {
-  var game = access.game(db, user, id, :play)
-  play = numbered_play(game, number)
-  if access.dispute_refusal(game, play, part, user, tx.now) is some(reason) {
-    fail calls.forbidden(reason)
-  }
-
-  game.plays[number] = play.with_dispute(part, Dispute { raised_by: user.id })
-  db.save(id, game)
+  game = access.game(db, user, id, :play)
+  db.save(id, after_dispute(game, user.id, number, part, tx.now))
 }
 
 export mutation settle(
@@ -28,20 +22,114 @@ export mutation settle(
   part: Part,
   ruling: Ruling,
 ) {
-  var game = access.game(db, user, id, :settle)
+  game = access.game(db, user, id, :settle)
+  db.save(id, after_ruling(game, number, part, ruling, tx.now))
+}
+
+fn after_dispute(game: Game, player: Str, number: Int, part: Part, now: Moment) -> Game {
+  claim succeeds == may_dispute(game, player, number, part, now)
+
+  // It's saved in the player's name, and play goes on with the same letters and points.
+  claim if succeeds {
+    differs_in_one_dispute(game, result, number, part)
+      and result.plays[number].dispute(part) == Dispute { raised_by: player }
+      and result.plays[number].points() == game.plays[number].points()
+      and peels_nothing(game, result, number)
+  }
+
+  play = numbered_play(game, number)
+  if access.dispute_refusal(game, play, part, player, now) is some(reason) {
+    fail calls.forbidden(reason)
+  }
+
+  var disputed = game
+  disputed.plays[number] = play.with_dispute(part, Dispute { raised_by: player })
+  disputed
+}
+
+spec fn may_dispute(game: Game, player: Str, number: Int, part: Part, now: Moment) -> Bool {
+  game.plays.get(number) is some(play)
+    and play.entry.player != player
+    and play.word_dispute?.ruling != :struck
+    and (if part is :word { play.word_dispute is none })
+    and (if part is :slice { play.entry.slice is not none and play.slice_dispute is none })
+    and not game.is_final(now)
+}
+
+fn after_ruling(game: Game, number: Int, part: Part, ruling: Ruling, now: Moment) -> Game {
+  claim succeeds == is_open(game, number, part, now)
+  claim if succeeds {
+    differs_in_one_dispute(game, result, number, part)
+      and result.plays[number].dispute(part) is some(settled)
+      and settled.ruling == ruling
+      and settled.raised_by == game.plays[number].dispute(part)?.raised_by
+  }
+
+  // The turn keeps all of its points, or loses them all.
+  claim if succeeds {
+    result.plays[number].points() == if ruling is :stands { game.plays[number].points() } else { 0 }
+  }
+
+  // Only a word that's struck out at the end of the strip is peeled off.
+  claim if succeeds {
+    if part is :word and ruling is :struck and game.ends_with(number) {
+      peels_off(game, result, number, now)
+    } else {
+      peels_nothing(game, result, number)
+    }
+  }
+
   play = numbered_play(game, number)
   dispute = play.dispute(part) else fail calls.invalid("Nobody has disputed that.")
   if not play.awaits_ruling(part) { fail calls.invalid("That dispute has already been settled.") }
-  if game.is_final(tx.now) {
+  if game.is_final(now) {
     fail calls.invalid("The result is final, so that dispute has lapsed.")
   }
 
-  game.plays[number] = play.with_dispute(part, Dispute { ..dispute, ruling })
+  var ruled = game
+  ruled.plays[number] = play.with_dispute(part, Dispute { ..dispute, ruling })
   if part is :word and ruling is :struck and game.ends_with(number) {
-    peel(edit game, number, tx.now)
+    peel(edit ruled, number, now)
   }
 
-  db.save(id, game)
+  ruled
+}
+
+spec fn is_open(game: Game, number: Int, part: Part, now: Moment) -> Bool {
+  game.plays.get(number) is some(play)
+    and play.dispute(part) is some(dispute)
+    and dispute.ruling is none
+    and play.word_dispute?.ruling != :struck
+    and not game.is_final(now)
+}
+
+// The players, the other plays, and the rest of this play are as they were.
+spec fn differs_in_one_dispute(was: Game, game: Game, number: Int, part: Part) -> Bool {
+  game.has_setup_of(was)
+    and 0 <= number < was.plays.size
+    and game.plays.size == was.plays.size
+    and game.plays[number].entry == was.plays[number].entry
+    and (part is :word or game.plays[number].word_dispute == was.plays[number].word_dispute)
+    and (part is :slice or game.plays[number].slice_dispute == was.plays[number].slice_dispute)
+    and every other in 0..was.plays.size {
+      other == number or game.plays[other] == was.plays[other]
+    }
+}
+
+spec fn peels_nothing(was: Game, game: Game, number: Int) -> Bool {
+  game.plays.get(number)?.is_peeled == false
+    and game.strip == was.strip
+    and game.strip_version == was.strip_version
+    and game.turn == was.turn
+}
+
+spec fn peels_off(was: Game, game: Game, number: Int, now: Moment) -> Bool {
+  game.plays.get(number) is some(play)
+    and play.is_peeled
+    and game.strip.bytes == was.strip.bytes[..min(play.entry.start, was.strip.size)]
+    and game.strip_version == was.strip_version + 1
+    and game.turn?.number == was.turn?.number
+    and (if game.turn is some(turn) { turn.since == now })
 }
 
 // Takes a play's letters off the end of the strip. The next player has to think again, so their

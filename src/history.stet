@@ -39,7 +39,7 @@ pub fn describe(db: State, user: User, game: Game, number: Int, now: Moment) -> 
     is_at_end: game.ends_with(number),
     disputes: Part.all.filter_map(part => describe_dispute(db, play, part, game.is_final(now))),
     may_dispute: Part.all.filter(
-      part => access.dispute_refusal(game, play, part, user, now) is none
+      part => access.dispute_refusal(game, play, part, user.id, now) is none
     ),
   }
 }
