@@ -7,9 +7,14 @@ import ./game { Game }
 import ./plays { Part, Play }
 import ./state { State }
 
+pub spec fn is_player(db: State, user: User, id: Str) -> Bool {
+  db.game_at(id) is some(saved) and saved.players.has(user.id)
+}
+
 // Returns the game if the user is one of its players.
 pub fn find_game(db: State, user: User, id: Str) -> Game? {
   claim if result is some(found) { found.players.has(user.id) }
+  claim result == if is_player(db, user, id) { db.game_at(id) } else { none }
 
   stored = try db.games.get(id)
   saved = try stored.read(private_rows.read_as(id))
@@ -18,12 +23,34 @@ pub fn find_game(db: State, user: User, id: Str) -> Game? {
 
 // The user's games with their ids, newest first.
 pub fn own_games(db: State, user: User) -> List<(Text, Game)> {
+  claim every listed in result {
+    is_player(db, user, listed.0) and db.game_at(listed.0) == listed.1
+  }
+
+  claim every id: Text {
+    if is_player(db, user, id) {
+      any listed in result { listed.0 == id }
+    }
+  }
+
   ids = db.games.all_with_key(it => it.player, user.id).keys().reversed()
+  prove every id: Text {
+    if is_player(db, user, id) { db.games.rows_with(it => it.player, user.id).has(id) }
+  }
+
+  prove every id: Text {
+    if is_player(db, user, id) { ids.has(id) }
+  }
+
   ids.filter_map(id => (id, try find_game(db, user, id)))
 }
 
 // The id of a game's rematch, if there is one and the user has a seat at it.
 pub fn rematch_of(db: State, user: User, id: Str) -> Text? {
+  claim if result is some(found) {
+    is_player(db, user, found) and db.game_at(found)?.follows == id
+  }
+
   (rematch_id, _) = try db.games.find(it => it.follows, id)
   if find_game(db, user, rematch_id) is none { none } else { rematch_id }
 }
@@ -47,6 +74,12 @@ table refusal(action: Action, is_host: Bool) -> Str? {
 pub fn game(db: State, user: User, id: Str, action: Action) -> Game {
   claim if succeeds { result.players.has(user.id) }
   claim if succeeds and action is not :play | :leave { result.host == user.id }
+  claim if succeeds { db.game_at(id) == result }
+
+  // Nobody else is refused, apart from a host who would leave.
+  spec is_host = db.game_at(id)?.host == user.id
+  claim succeeds
+    == (is_player(db, user, id) and (action is :play or is_host == (action is not :leave)))
 
   found = find_game(db, user, id)
     else fail calls.not_found("That game was called off, or you have no seat at it.")
@@ -60,6 +93,16 @@ pub fn game(db: State, user: User, id: Str, action: Action) -> Game {
 // Returns the game that an invitation is to, with its id.
 pub fn invited_game(db: State, user: User, code: Str) -> (Text, Game) {
   claim if succeeds { result.1.players.has(user.id) or result.1.turn is none }
+  claim if succeeds {
+    db.game_at(result.0) == result.1 and result.1.invitation == code
+  }
+
+  // An invitation works until its game starts.
+  claim every game_id: Text {
+    if db.game_at(game_id) is some(saved) and saved.invitation == code and saved.turn is none {
+      succeeds and result.0 == game_id
+    }
+  }
 
   (id, stored) = db.games.find(it => it.invitation, code)
     else fail calls.not_found("That invitation doesn't work. Ask the host for a new link.")

@@ -20,6 +20,19 @@ pub data GameIndexes {
 
 pub GameIndexes is store.Indexes<Text, Private<Game>> {
   fn add_keys(edit self, _id: Text, stored: Private<Game>) {
+    spec game = stored.read_for_index(old @player)
+    claim every id: Text {
+      @player.has(id) == ((old @player).has(id) or game.players.has(id))
+    }
+
+    claim every code: Text {
+      @invitation.has(code) == ((old @invitation).has(code) or game.invitation == code)
+    }
+
+    claim every id: Text {
+      @follows.has(id) == ((old @follows).has(id) or game.follows == id)
+    }
+
     for player in stored.read_for_index(@player).players { @player.add(player) }
     @invitation.add_unique(stored.read_for_index(@invitation).invitation)
     if stored.read_for_index(@follows).follows is some(earlier) { @follows.add_unique(earlier) }
@@ -36,6 +49,11 @@ pub type State {
 
 pub fn State.add(edit self, id: Str, take game: Game) { @games.insert(id, Private(id, game)) }
 pub fn State.save(edit self, id: Str, take game: Game) { @games.put(id, Private(id, game)) }
+
+// The game that's saved under an id. Only claims can call this.
+pub spec fn State.game_at(self, id: Str) -> Game? {
+  (try @games.row(id)).read(private_rows.read_as(id))
+}
 
 pub State is store.Tables
 
