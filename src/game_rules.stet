@@ -3,9 +3,6 @@ import ../share/words { rolled_on }
 import ./game { Game }
 import ./plays { Dispute, Entry }
 
-// A game before and after a change, with who made the change and when.
-pub data Change { was: Game, now: Game, user: Text, time: Moment }
-
 pub fn is_fresh(game: Game, user: Str) -> Bool {
   game.host == user
     and game.turn is none
@@ -22,22 +19,67 @@ pub fn may_follow(rematch: Game, earlier: Game, time: Moment) -> Bool {
 
 pub fn may_delete(game: Game, user: Str) -> Bool { game.host == user and not game.is_full() }
 
+// A game before and after a change, with who made the change and when.
+pub data Change { was: Game, now: Game, user: Text, time: Moment }
+
+pub table Rule | wording: Literal {
+  players      | "only its players change a game"
+  setup        | "a game keeps its host, its recipe and its starting players"
+  lobby        | "only the host starts a game or removes a player"
+  seats        | "people seat only themselves, and the seats keep their order"
+  start        | "a game starts at its first turn, with two or more players"
+  removal      | "a removed player's invitation stops working"
+  history      | "a turn is never rewritten"
+  version      | "no word is written against an older strip"
+  in_turn      | "players add their own words, in turn"
+  turn_end     | "for a day, only its player or the host ends a turn"
+  slice        | "a slice is a line across the coils with a new letter"
+  letters      | "letters never move or change"
+  rulings      | "only the host settles a dispute, and only once"
+  peeling      | "a word is peeled just when it's struck out at the strip's end"
+  disputes     | "a dispute is about another's turn, whose word still counts"
+  times        | "turns and words are saved with their true time"
+  final        | "a final result never changes"
+}
+
+pub fn Change.keeps(self, rule: Rule) -> Bool {
+  match rule {
+    :players => @is_by_player()
+    :setup => @keeps_setup()
+    :lobby => @leaves_lobby_to_host()
+    :seats => @keeps_seats_in_order()
+    :start => @starts_fairly()
+    :removal => @shuts_out_the_removed()
+    :history => @keeps_history()
+    :version => @uses_current_strip()
+    :in_turn => @is_in_turn()
+    :turn_end => @ends_turn_fairly()
+    :slice => @has_fair_slice()
+    :letters => @keeps_letters()
+    :rulings => @leaves_rulings_to_host()
+    :peeling => @peels_what_it_should()
+    :disputes => @disputes_fairly()
+    :times => @tells_true_time()
+    :final => not @was.is_final(@time)
+  }
+}
+
 // All that an outsider can do is sit down.
-pub fn Change.is_by_player(self) -> Bool {
+fn Change.is_by_player(self) -> Bool {
   if @was.players.has(@user) { return true }
   @now.players == @was.players + [@user]
     and @now.invitation == @was.invitation
     and @now.turn is none
 }
 
-pub fn Change.keeps_setup(self) -> Bool {
+fn Change.keeps_setup(self) -> Bool {
   @now.recipe == @was.recipe
     and @now.host == @was.host
     and @now.follows == @was.follows
     and (@was.turn is none or (@now.turn is not none and @now.players == @was.players))
 }
 
-pub fn Change.leaves_lobby_to_host(self) -> Bool {
+fn Change.leaves_lobby_to_host(self) -> Bool {
   @user == @was.host
     or (@removes_nobody_else()
       and @now.invitation == @was.invitation
@@ -48,18 +90,18 @@ fn Change.removes_nobody_else(self) -> Bool {
   @was.players.all(player => player == @user or @now.players.has(player))
 }
 
-pub fn Change.shuts_out_the_removed(self) -> Bool {
+fn Change.shuts_out_the_removed(self) -> Bool {
   @removes_nobody_else() or @now.invitation != @was.invitation
 }
 
 // Either the user takes the last seat, or one player goes and the others keep their order.
-pub fn Change.keeps_seats_in_order(self) -> Bool {
+fn Change.keeps_seats_in_order(self) -> Bool {
   @now.players == @was.players
     or @now.players == @was.players + [@user]
     or @was.players.any(gone => @now.players == @was.players.filter(player => player != gone))
 }
 
-pub fn Change.starts_fairly(self) -> Bool {
+fn Change.starts_fairly(self) -> Bool {
   if @was.turn is not none { return true }
   first = @now.turn else return true
   first.number == 0 and @now.players == @was.players and @now.players.size >= 2
@@ -68,20 +110,20 @@ pub fn Change.starts_fairly(self) -> Bool {
 // The turn that this change has played, if any.
 fn Change.new_entry(self) -> Entry? { @now.plays.get(@was.plays.size)?.entry }
 
-pub fn Change.keeps_history(self) -> Bool {
+fn Change.keeps_history(self) -> Bool {
   @was.plays.size <= @now.plays.size <= @was.plays.size + 1
     and every i in 0..@was.plays.size { @now.plays[i].entry == @was.plays[i].entry }
 }
 
 // A version only tells strips apart if every change of the strip raises it, and nothing else does.
-pub fn Change.uses_current_strip(self) -> Bool {
+fn Change.uses_current_strip(self) -> Bool {
   step = if @now.strip != @was.strip or @is_peeling() { 1 } else { 0 }
   if @now.strip_version != @was.strip_version + step { return false }
   entry = @new_entry() else return true
   entry.strip_version == @was.strip_version and entry.start == @was.strip.size
 }
 
-pub fn Change.is_in_turn(self) -> Bool {
+fn Change.is_in_turn(self) -> Bool {
   entry = @new_entry() else return true
   turn = @was.turn else return false
   entry.player == @user
@@ -90,7 +132,7 @@ pub fn Change.is_in_turn(self) -> Bool {
     and not @was.is_full()
 }
 
-pub fn Change.ends_turn_fairly(self) -> Bool {
+fn Change.ends_turn_fairly(self) -> Bool {
   turn = @was.turn else return true
   if @now.turn?.number == turn.number { return true }
   @now.turn?.number == turn.number + 1
@@ -99,7 +141,7 @@ pub fn Change.ends_turn_fairly(self) -> Bool {
 }
 
 // These times say when a turn may be skipped, and when the result is final.
-pub fn Change.tells_true_time(self) -> Bool {
+fn Change.tells_true_time(self) -> Bool {
   if @new_entry() is some(entry) and entry.at != @time { return false }
   turn = @now.turn else return true
   if @was.turn is some(earlier) and earlier.number == turn.number and not @is_peeling() {
@@ -109,13 +151,13 @@ pub fn Change.tells_true_time(self) -> Bool {
   }
 }
 
-pub fn Change.has_fair_slice(self) -> Bool {
+fn Change.has_fair_slice(self) -> Bool {
   slice = @new_entry()?.slice else return true
   slice.line.flaw(@now.strip, new_from: @was.strip.size) is none
     and slice.word == slice.line.spell(@now.strip)
 }
 
-pub fn Change.keeps_letters(self) -> Bool {
+fn Change.keeps_letters(self) -> Bool {
   if @new_entry() is some(entry) {
     return @now.strip == rolled_on(@was.strip, entry.word, @was.recipe.tray)
   }
@@ -140,7 +182,7 @@ fn Change.cuts_back_to(self, number: Int) -> Bool {
   @now.strip == @was.strip.first_bytes(@was.plays[number].entry.start)
 }
 
-pub fn Change.peels_what_it_should(self) -> Bool {
+fn Change.peels_what_it_should(self) -> Bool {
   every number in 0..@now.plays.size {
     if @strikes_off_end(number) {
       @now.plays[number].is_peeled and @cuts_back_to(number)
@@ -151,7 +193,7 @@ pub fn Change.peels_what_it_should(self) -> Bool {
 }
 
 // A dispute is only raised against someone else, and nothing about a struck word changes again.
-pub fn Change.disputes_fairly(self) -> Bool {
+fn Change.disputes_fairly(self) -> Bool {
   every number, play in @was.plays {
     @now.plays.get(number) is some(changed)
       and (play.word_dispute?.ruling != :struck or changed == play)
@@ -160,7 +202,7 @@ pub fn Change.disputes_fairly(self) -> Bool {
   }
 }
 
-pub fn Change.leaves_rulings_to_host(self) -> Bool {
+fn Change.leaves_rulings_to_host(self) -> Bool {
   every i in 0..@now.plays.size {
     @allows(@was.plays.get(i)?.word_dispute, @now.plays[i].word_dispute)
       and @allows(@was.plays.get(i)?.slice_dispute, @now.plays[i].slice_dispute)

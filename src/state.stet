@@ -5,7 +5,7 @@ import server/private_rows { Private }
 import server/saved_state
 import server/store
 import ./game { Game }
-import ./game_rules { Change }
+import ./game_rules { Change, Rule }
 import ./roles { Role }
 
 // A form shows the message that follows each `where`.
@@ -100,56 +100,9 @@ pub State is saved_state.Stored {
     )
     tx.guard_rule("only its host adds a game, or deletes an unfinished one", comes_and_goes_by_host)
 
-    by_players = all_edits(before, after, tx, change => change.is_by_player())
-    tx.guard_rule("only its players change a game", by_players)
-
-    setup_is_fixed = all_edits(before, after, tx, change => change.keeps_setup())
-    tx.guard_rule("a game keeps its host, its recipe and its starting players", setup_is_fixed)
-
-    host_runs_lobby = all_edits(before, after, tx, change => change.leaves_lobby_to_host())
-    tx.guard_rule("only the host starts a game or removes a player", host_runs_lobby)
-
-    seats_keep_order = all_edits(before, after, tx, change => change.keeps_seats_in_order())
-    tx.guard_rule("people seat only themselves, and the seats keep their order", seats_keep_order)
-
-    start_is_fair = all_edits(before, after, tx, change => change.starts_fairly())
-    tx.guard_rule("a game starts at its first turn, with two or more players", start_is_fair)
-
-    removed_stay_out = all_edits(before, after, tx, change => change.shuts_out_the_removed())
-    tx.guard_rule("a removed player's invitation stops working", removed_stay_out)
-
-    history_is_fixed = all_edits(before, after, tx, change => change.keeps_history())
-    tx.guard_rule("a turn is never rewritten", history_is_fixed)
-
-    strip_is_current = all_edits(before, after, tx, change => change.uses_current_strip())
-    tx.guard_rule("no word is written against an older strip", strip_is_current)
-
-    words_are_in_turn = all_edits(before, after, tx, change => change.is_in_turn())
-    tx.guard_rule("players add their own words, in turn", words_are_in_turn)
-
-    turns_end_fairly = all_edits(before, after, tx, change => change.ends_turn_fairly())
-    tx.guard_rule("for a day, only its player or the host ends a turn", turns_end_fairly)
-
-    slices_are_fair = all_edits(before, after, tx, change => change.has_fair_slice())
-    tx.guard_rule("a slice is a line across the coils with a new letter", slices_are_fair)
-
-    letters_stay = all_edits(before, after, tx, change => change.keeps_letters())
-    tx.guard_rule("letters never move or change", letters_stay)
-
-    host_rules = all_edits(before, after, tx, change => change.leaves_rulings_to_host())
-    tx.guard_rule("only the host settles a dispute, and only once", host_rules)
-
-    ends_are_peeled = all_edits(before, after, tx, change => change.peels_what_it_should())
-    tx.guard_rule("a word is peeled just when it's struck out at the strip's end", ends_are_peeled)
-
-    disputes_are_fair = all_edits(before, after, tx, change => change.disputes_fairly())
-    tx.guard_rule("a dispute is about another's turn, whose word still counts", disputes_are_fair)
-
-    times_are_true = all_edits(before, after, tx, change => change.tells_true_time())
-    tx.guard_rule("turns and words are saved with their true time", times_are_true)
-
-    result_stands = all_edits(before, after, tx, change => not change.was.is_final(change.time))
-    tx.guard_rule("a final result never changes", result_stands)
+    for rule in Rule.all {
+      tx.guard_rule(rule.wording, all_edits_keep(before, after, tx, rule))
+    }
   }
 }
 
@@ -160,10 +113,10 @@ fn is_fair_addition(before: State, game: Game, tx: saved_state.Tx) -> Bool {
 }
 
 // Returns whether `rule` allows each edit that has been made to a game.
-fn all_edits(before: State, after: State, tx: saved_state.Tx, rule: fn(Change) -> Bool) -> Bool {
+fn all_edits_keep(before: State, after: State, tx: saved_state.Tx, rule: Rule) -> Bool {
   after.games.all_changes(before.games, (_, old_row, new_row) => {
     (some(was), some(now)) = (old_row, new_row) else return true
-    rule(Change { was: opened(was), now: opened(now), user: tx.user_id, time: tx.now })
+    Change { was: opened(was), now: opened(now), user: tx.user_id, time: tx.now }.keeps(rule)
   })
 }
 
