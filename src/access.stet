@@ -121,15 +121,15 @@ pub fn check_is_up(current: Game, player: Str) {
 // After this long any player may skip a turn, so that a missing host can't hold up the game.
 const patience = 24h
 
-// Why the user may not skip the present turn, or none if they may.
-pub fn skip_refusal(current: Game, user: User, now: Moment) -> Str? {
-  if current.player_up() == user.id { return "It's your own turn, so pass instead." }
+// Why a player may not skip the present turn, or none if they may.
+pub fn skip_refusal(current: Game, player: Str, now: Moment) -> Str? {
+  if current.player_up() == player { return "It's your own turn, so pass instead." }
   is_overdue = current.turn is some(turn) and now >= turn.since + patience
-  if current.host == user.id or is_overdue { return none }
+  if current.host == player or is_overdue { return none }
   "Only the host can skip a turn, until it has lasted a day."
 }
 
-// Why the user may not dispute this part of a play, or none if they may.
+// Why a player may not dispute this part of a play, or none if they may.
 pub fn dispute_refusal(current: Game, play: Play, part: Part, player: Str, now: Moment) -> Str? {
   if current.is_final(now) {
     return "The result is final, so it's too late to dispute that."

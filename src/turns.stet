@@ -19,16 +19,39 @@ export mutation add_word(user: User, edit db: State, edit tx: Tx, id: Text, move
 // The turn's number keeps a pass that arrives late from costing a later turn.
 export mutation pass(user: User, edit db: State, edit tx: Tx, id: Text, turn_number: Int) {
   game = access.game(db, user, id, :play)
-  turn = numbered_turn(game, turn_number)
-  access.check_is_up(game, user.id)
-  db.save(id, Game { ..game, turn: turn.next(:pass, tx.now) })
+  db.save(id, after_pass(game, user.id, turn_number, tx.now))
 }
 
 export mutation skip(user: User, edit db: State, edit tx: Tx, id: Text, turn_number: Int) {
   game = access.game(db, user, id, :play)
+  db.save(id, after_skip(game, user.id, turn_number, tx.now))
+}
+
+fn after_pass(game: Game, player: Str, turn_number: Int, now: Moment) -> Game {
+  claim succeeds == (game.turn?.number == turn_number and game.player_up() == player)
+  claim if succeeds { only_ends_turn(game, result, :pass, now) }
+
   turn = numbered_turn(game, turn_number)
-  if access.skip_refusal(game, user, tx.now) is some(reason) { fail calls.forbidden(reason) }
-  db.save(id, Game { ..game, turn: turn.next(:skip, tx.now) })
+  access.check_is_up(game, player)
+  Game { ..game, turn: turn.next(:pass, now) }
+}
+
+fn after_skip(game: Game, player: Str, turn_number: Int, now: Moment) -> Game {
+  claim succeeds
+    == (game.turn is some(present)
+      and present.number == turn_number
+      and game.player_up() is some(absent)
+      and absent != player
+      and (player == game.host or now >= present.since + 24h))
+  claim if succeeds { only_ends_turn(game, result, :skip, now) }
+
+  turn = numbered_turn(game, turn_number)
+  if access.skip_refusal(game, player, now) is some(reason) { fail calls.forbidden(reason) }
+  Game { ..game, turn: turn.next(:skip, now) }
+}
+
+spec fn only_ends_turn(was: Game, game: Game, handover: Handover, now: Moment) -> Bool {
+  is_next_turn(was, game, handover, now) and game == Game { ..was, turn: game.turn }
 }
 
 pub fn after_move(game: Game, player: Str, move: Move, now: Moment) -> Game {
