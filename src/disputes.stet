@@ -3,6 +3,7 @@ import calls
 import server/backend { Tx, User }
 import ./access
 import ./game { Game, Turn }
+import ./game_rules { is_lawful }
 import ./plays { Dispute, Part, Play, Ruling }
 import ./state { State }
 
@@ -27,7 +28,9 @@ export mutation settle(
 }
 
 fn after_dispute(game: Game, player: Str, number: Int, part: Part, now: Moment) -> Game {
+  proved require game.players.has(player)
   claim succeeds == may_dispute(game, player, number, part, now)
+  claim if succeeds { is_lawful(game, result, player, now) }
 
   // It's saved in the player's name, and play goes on with the same letters and points.
   claim if succeeds {
@@ -58,6 +61,7 @@ spec fn may_dispute(game: Game, player: Str, number: Int, part: Part, now: Momen
 
 fn after_ruling(game: Game, number: Int, part: Part, ruling: Ruling, now: Moment) -> Game {
   claim succeeds == is_open(game, number, part, now)
+  claim if succeeds { is_lawful(game, result, game.host, now) }
   claim if succeeds {
     differs_in_one_dispute(game, result, number, part)
       and result.plays[number].dispute(part) is some(settled)

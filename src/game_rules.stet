@@ -64,6 +64,16 @@ pub fn Change.keeps(self, rule: Rule) -> Bool {
   }
 }
 
+// Whether a change keeps every rule but `:removal`. That one can't be proved, since a new
+// invitation is random, and so is only unlikely to be the same as the old.
+pub spec fn is_lawful(was: Game, now: Game, user: Text, time: Moment) -> Bool {
+  opaque
+
+  every rule: Rule {
+    rule is :removal or Change { was, now, user, time }.keeps(rule)
+  }
+}
+
 // All that an outsider can do is sit down.
 fn Change.is_by_player(self) -> Bool {
   if @was.players.has(@user) { return true }

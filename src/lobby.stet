@@ -5,6 +5,7 @@ import ../share/recipe { Recipe }
 import ./access
 import ./account
 import ./game { Game, Turn }
+import ./game_rules { is_lawful }
 import ./state { State }
 
 // Returns the new game's id.
@@ -39,7 +40,7 @@ export query invitation(user: User, db: State, code: Text) -> Invitation {
 export mutation sit_down(user: User, edit db: State, code: Text) -> Text {
   (id, game) = access.invited_game(db, user, code)
   match offer_to(user, id, game) {
-    :free_seat => db.save(id, Game { ..game, players: game.players + [user.id] })
+    :free_seat => db.save(id, after_sitting(game, user.id))
     :seated(_) => {}
     :refused(reason) => fail calls.invalid(reason)
   }
@@ -47,21 +48,55 @@ export mutation sit_down(user: User, edit db: State, code: Text) -> Text {
   id
 }
 
+fn after_sitting(game: Game, player: Str) -> Game {
+  proved require game.turn is none
+  claim result.players == game.players + [player]
+  claim every now: Moment { is_lawful(game, result, player, now) }
+
+  Game { ..game, players: game.players + [player] }
+}
+
 export mutation leave(user: User, edit db: State, id: Text) {
   game = access.game(db, user, id, :leave)
+  db.save(id, after_leaving(game, user.id))
+}
+
+fn after_leaving(game: Game, player: Str) -> Game {
+  proved require game.players.has(player) and player != game.host
+  claim succeeds == (game.turn is none)
+  claim if succeeds {
+    result.players == game.players.filter(other => other != player)
+  }
+
+  claim if succeeds {
+    every now: Moment { is_lawful(game, result, player, now) }
+  }
+
   check_gathering(game)
-  db.save(id, Game { ..game, players: game.players.filter(player => player != user.id) })
+  Game { ..game, players: game.players.filter(other => other != player) }
 }
 
 // The invitation is replaced, or the removed player could sit straight down again.
 export mutation remove_player(user: User, edit db: State, edit tx: Tx, id: Text, player_id: Text) {
   game = access.game(db, user, id, :remove_player)
-  check_gathering(game)
-  if player_id == game.host { fail calls.invalid("A game can't do without its host.") }
-  if not game.players.has(player_id) { fail calls.invalid("They have already left.") }
+  db.save(id, after_removal(game, player_id, invitation: tx.new_id()))
+}
 
-  players = game.players.filter(player => player != player_id)
-  db.save(id, Game { ..game, players, invitation: tx.new_id() })
+fn after_removal(game: Game, player: Str, invitation: Str) -> Game {
+  claim succeeds == (game.turn is none and game.players.has(player) and player != game.host)
+  claim if succeeds {
+    result.players == game.players.filter(other => other != player)
+      and result.invitation == invitation
+  }
+
+  claim if succeeds {
+    every now: Moment { is_lawful(game, result, game.host, now) }
+  }
+
+  check_gathering(game)
+  if player == game.host { fail calls.invalid("A game can't do without its host.") }
+  if not game.players.has(player) { fail calls.invalid("They have already left.") }
+  Game { ..game, players: game.players.filter(other => other != player), invitation }
 }
 
 // `seen_players` are the ids that the host was shown, so that nobody slips in unnoticed.
@@ -73,6 +108,16 @@ export mutation start(
   seen_players: calls.Seen<List<Text>>,
 ) {
   game = access.game(db, user, id, :start)
+  db.save(id, after_start(game, seen_players, tx.now))
+}
+
+fn after_start(game: Game, seen_players: calls.Seen<List<Text>>, now: Moment) -> Game {
+  claim succeeds
+    == (game.turn is none and seen_players.value == game.players and game.players.size >= 2)
+  claim if succeeds {
+    result.turn is not none and is_lawful(game, result, game.host, now)
+  }
+
   check_gathering(game)
   seen_players.check_unchanged(
     game.players,
@@ -80,7 +125,7 @@ export mutation start(
   )
   if game.players.size < 2 { fail calls.invalid("Invite at least one friend first.") }
 
-  db.save(id, Game { ..game, turn: Turn { number: 0, since: tx.now } })
+  Game { ..game, turn: Turn { number: 0, since: now } }
 }
 
 export mutation call_off(user: User, edit db: State, id: Text) {

@@ -5,6 +5,7 @@ import ../share/slicing { Line, coils_crossed, is_claimable }
 import ../share/words { Word, rolled_on }
 import ./access
 import ./game { Game, Handover, Turn }
+import ./game_rules { is_lawful }
 import ./plays { Entry, Play, Slice }
 import ./state { State }
 
@@ -30,6 +31,7 @@ export mutation skip(user: User, edit db: State, edit tx: Tx, id: Text, turn_num
 fn after_pass(game: Game, player: Str, turn_number: Int, now: Moment) -> Game {
   claim succeeds == (game.turn?.number == turn_number and game.player_up() == player)
   claim if succeeds { only_ends_turn(game, result, :pass, now) }
+  claim if succeeds { is_lawful(game, result, player, now) }
 
   turn = numbered_turn(game, turn_number)
   access.check_is_up(game, player)
@@ -37,6 +39,7 @@ fn after_pass(game: Game, player: Str, turn_number: Int, now: Moment) -> Game {
 }
 
 fn after_skip(game: Game, player: Str, turn_number: Int, now: Moment) -> Game {
+  proved require game.players.has(player)
   claim succeeds
     == (game.turn is some(present)
       and present.number == turn_number
@@ -44,6 +47,7 @@ fn after_skip(game: Game, player: Str, turn_number: Int, now: Moment) -> Game {
       and absent != player
       and (player == game.host or now >= present.since + 24h))
   claim if succeeds { only_ends_turn(game, result, :skip, now) }
+  claim if succeeds { is_lawful(game, result, player, now) }
 
   turn = numbered_turn(game, turn_number)
   if access.skip_refusal(game, player, now) is some(reason) { fail calls.forbidden(reason) }
@@ -87,6 +91,8 @@ pub fn after_move(game: Game, player: Str, move: Move, now: Moment) -> Game {
   claim if succeeds {
     is_next_turn(game, result, :word, now) and result.has_setup_of(game)
   }
+
+  claim if succeeds { is_lawful(game, result, player, now) }
 
   if move.strip_version != game.strip_version {
     fail calls.invalid(
