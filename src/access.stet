@@ -14,7 +14,7 @@ pub spec fn is_player(db: State, user: User, id: Str) -> Bool {
 // Returns the game if the user is one of its players.
 pub fn find_game(db: State, user: User, id: Str) -> Game? {
   claim if result is some(found) { found.players.has(user.id) }
-  claim result == if is_player(db, user, id) { db.game_at(id) } else { none }
+  claim if result is some(found) { db.holds(id, found) } else { not is_player(db, user, id) }
 
   stored = try db.games.get(id)
   saved = try stored.read(private_rows.read_as(id))
@@ -24,7 +24,7 @@ pub fn find_game(db: State, user: User, id: Str) -> Game? {
 // The user's games with their ids, newest first.
 pub fn own_games(db: State, user: User) -> List<(Text, Game)> {
   claim every listed in result {
-    is_player(db, user, listed.0) and db.game_at(listed.0) == listed.1
+    is_player(db, user, listed.0) and db.holds(listed.0, listed.1)
   }
 
   claim every id: Text {
@@ -74,7 +74,7 @@ table refusal(action: Action, is_host: Bool) -> Str? {
 pub fn game(db: State, user: User, id: Str, action: Action) -> Game {
   claim if succeeds { result.players.has(user.id) }
   claim if succeeds and action is not :play | :leave { result.host == user.id }
-  claim if succeeds { db.game_at(id) == result }
+  claim if succeeds { db.holds(id, result) }
 
   // Nobody else is refused, apart from a host who would leave.
   spec is_host = db.game_at(id)?.host == user.id
@@ -93,9 +93,7 @@ pub fn game(db: State, user: User, id: Str, action: Action) -> Game {
 // Returns the game that an invitation is to, with its id.
 pub fn invited_game(db: State, user: User, code: Str) -> (Text, Game) {
   claim if succeeds { result.1.players.has(user.id) or result.1.turn is none }
-  claim if succeeds {
-    db.game_at(result.0) == result.1 and result.1.invitation == code
-  }
+  claim if succeeds { db.holds(result.0, result.1) and result.1.invitation == code }
 
   // An invitation works until its game starts.
   claim every game_id: Text {

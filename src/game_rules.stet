@@ -28,7 +28,6 @@ pub table Rule | wording: Literal {
   lobby        | "only the host starts a game or removes a player"
   seats        | "people seat only themselves, and the seats keep their order"
   start        | "a game starts at its first turn, with two or more players"
-  removal      | "a removed player's invitation stops working"
   history      | "a turn is never rewritten"
   version      | "no word is written against an older strip"
   in_turn      | "players add their own words, in turn"
@@ -49,7 +48,6 @@ pub fn Change.keeps(self, rule: Rule) -> Bool {
     :lobby => @leaves_lobby_to_host()
     :seats => @keeps_seats_in_order()
     :start => @starts_fairly()
-    :removal => @shuts_out_the_removed()
     :history => @keeps_history()
     :version => @uses_current_strip()
     :in_turn => @is_in_turn()
@@ -64,14 +62,18 @@ pub fn Change.keeps(self, rule: Rule) -> Bool {
   }
 }
 
-// Whether a change keeps every rule but `:removal`. That one can't be proved, since a new
-// invitation is random, and so is only unlikely to be the same as the old.
+pub fn Change.keeps_every_rule(self) -> Bool {
+  claim result == is_lawful(@was, @now, @user, @time)
+
+  Rule.all.all(rule => @keeps(rule))
+}
+
+// Each function that edits a game claims this. It's opaque, so that the proof of `State.rules` uses
+// those claims, and doesn't go through every rule again.
 pub spec fn is_lawful(was: Game, now: Game, user: Text, time: Moment) -> Bool {
   opaque
 
-  every rule: Rule {
-    rule is :removal or Change { was, now, user, time }.keeps(rule)
-  }
+  every rule: Rule { Change { was, now, user, time }.keeps(rule) }
 }
 
 // All that an outsider can do is sit down.
@@ -100,7 +102,7 @@ fn Change.removes_nobody_else(self) -> Bool {
   @was.players.all(player => player == @user or @now.players.has(player))
 }
 
-fn Change.shuts_out_the_removed(self) -> Bool {
+pub fn Change.shuts_out_the_removed(self) -> Bool {
   @removes_nobody_else() or @now.invitation != @was.invitation
 }
 

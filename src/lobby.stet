@@ -5,7 +5,7 @@ import ../share/recipe { Recipe }
 import ./access
 import ./account
 import ./game { Game, Turn }
-import ./game_rules { is_lawful }
+import ./game_rules { is_fresh, is_lawful, may_follow }
 import ./state { State }
 
 // Returns the new game's id.
@@ -141,12 +141,26 @@ export mutation call_off(user: User, edit db: State, id: Text) {
 export mutation rematch(user: User, edit db: State, edit tx: Tx, id: Text) -> Text {
   game = access.game(db, user, id, :rematch)
   if access.rematch_of(db, user, id) is some(existing) { return existing }
-  if game.phase(tx.now) is not :finished { fail calls.invalid("Finish this game first.") }
 
-  rematch_id = tx.new_id()
-  fresh = Game(game.recipe, user.id, invitation: tx.new_id())
-  db.add(rematch_id, Game { ..fresh, players: game.players[1..] + game.players[..1], follows: id })
+  (rematch_id, code) = (tx.new_id(), tx.new_id())
+  db.add(rematch_id, new_rematch(game, id, code, tx.now))
   rematch_id
+}
+
+fn new_rematch(game: Game, id: Str, invitation: Str, now: Moment) -> Game {
+  claim succeeds == (game.phase(now) is :finished)
+  claim if succeeds {
+    is_fresh(result, game.host) and may_follow(result, game, now)
+  }
+
+  claim if succeeds { result.follows == id and result.recipe == game.recipe }
+
+  // It has the same players, and whoever went first now goes last.
+  claim if succeeds { result.players == game.players[1..] + [game.players[0]] }
+
+  if game.phase(now) is not :finished { fail calls.invalid("Finish this game first.") }
+  fresh = Game(game.recipe, game.host, invitation)
+  Game { ..fresh, players: game.players[1..] + game.players[..1], follows: id }
 }
 
 fn check_gathering(game: Game) {

@@ -48,11 +48,20 @@ pub type State {
 }
 
 pub fn State.add(edit self, id: Str, take game: Game) { @games.insert(id, Private(id, game)) }
-pub fn State.save(edit self, id: Str, take game: Game) { @games.put(id, Private(id, game)) }
+
+pub fn State.save(edit self, id: Str, take game: Game) {
+  claim @holds(id, old game) and @games.differs_only_at(old @games, id)
+
+  @games.put(id, Private(id, game))
+}
 
 // The game that's saved under an id. Only claims can call this.
 pub spec fn State.game_at(self, id: Str) -> Game? {
   (try @games.row(id)).read(private_rows.read_as(id))
+}
+
+pub spec fn State.holds(self, id: Str, game: Game) -> Bool {
+  @game_at(id) is some(saved) and identical(saved, game)
 }
 
 pub State is store.Tables
@@ -76,19 +85,21 @@ pub State is saved_state.Stored {
   staff_role = Role.staff.rank()  // The lowest rank for an export that takes `Staff`.
 
   // This runs after every change, whichever mutation, job or sign-up made it. If a rule is broken,
-  // nothing is saved.
+  // nothing is saved. Each `proved require` shows that none of them can break that rule.
   fn rules(before: State, after: State, edit tx: saved_state.Tx) {
     // A new table won't compile until it's listed here. Give it a rule, or write `name: _`.
     State { names, games } = after
 
     only_own_name = names.all_changes(before.names, (member_id, _, _) => member_id == tx.user_id)
-    tx.guard_rule(
+    kept_only_own_name = tx.keeps_rule(
       "only staff can set someone else's name",
       only_own_name or tx.role >= Role.staff.rank(),
     )
+    proved require kept_only_own_name
 
     owned_by_id = games.all_changes(before.games, (id, _, row) => row is none or row?.owner == id)
-    tx.guard_rule("a game's row is owned by its id", owned_by_id)
+    kept_owned_by_id = tx.keeps_rule("a game's row is owned by its id", owned_by_id)
+    proved require kept_owned_by_id
 
     comes_and_goes_by_host = games.all_changes(
       before.games,
@@ -98,11 +109,27 @@ pub State is saved_state.Stored {
         else => true
       },
     )
-    tx.guard_rule("only its host adds a game, or deletes an unfinished one", comes_and_goes_by_host)
+    kept_by_host = tx.keeps_rule(
+      "only its host adds a game, or deletes an unfinished one",
+      comes_and_goes_by_host,
+    )
+    proved require kept_by_host
 
-    for rule in Rule.all {
-      tx.guard_rule(rule.wording, all_edits_keep(before, after, tx, rule))
-    }
+    edits_are_lawful = all_edits(before, after, tx, change => change.keeps_every_rule())
+    if not edits_are_lawful { name_broken_rules(before, after, edit tx) }
+    kept_lawful = tx.keeps_rule("each edit of a game keeps every rule", edits_are_lawful)
+    proved require kept_lawful
+
+    // This can't be proved, since a new invitation is random, and only unlikely to be the old one.
+    removed_stay_out = all_edits(before, after, tx, change => change.shuts_out_the_removed())
+    tx.guard_rule("a removed player's invitation stops working", removed_stay_out)
+  }
+}
+
+// The log names the first rule that's broken.
+fn name_broken_rules(before: State, after: State, edit tx: saved_state.Tx) {
+  for rule in Rule.all {
+    tx.guard_rule(rule.wording, all_edits(before, after, tx, change => change.keeps(rule)))
   }
 }
 
@@ -113,10 +140,10 @@ fn is_fair_addition(before: State, game: Game, tx: saved_state.Tx) -> Bool {
 }
 
 // Returns whether `rule` allows each edit that has been made to a game.
-fn all_edits_keep(before: State, after: State, tx: saved_state.Tx, rule: Rule) -> Bool {
+fn all_edits(before: State, after: State, tx: saved_state.Tx, rule: fn(Change) -> Bool) -> Bool {
   after.games.all_changes(before.games, (_, old_row, new_row) => {
     (some(was), some(now)) = (old_row, new_row) else return true
-    Change { was: opened(was), now: opened(now), user: tx.user_id, time: tx.now }.keeps(rule)
+    rule(Change { was: opened(was), now: opened(now), user: tx.user_id, time: tx.now })
   })
 }
 
