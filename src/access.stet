@@ -11,6 +11,15 @@ pub spec fn is_player(db: State, user: User, id: Str) -> Bool {
   db.game_at(id) is some(saved) and saved.players.has(user.id)
 }
 
+// For the mutations' claims: the saved game, if the user plays in it, or is its host.
+pub spec fn as_player(db: State, user: User, id: Str) -> Game? {
+  if is_player(db, user, id) { db.game_at(id) } else { none }
+}
+
+pub spec fn as_host(db: State, user: User, id: Str) -> Game? {
+  if db.game_at(id)?.host == user.id { db.game_at(id) } else { none }
+}
+
 // Returns the game if the user is one of its players.
 pub fn find_game(db: State, user: User, id: Str) -> Game? {
   claim if result is some(found) { found.players.has(user.id) }

@@ -10,6 +10,14 @@ import ./state { State }
 // `number` is the play's place in its game, from 0. Plays are never removed, so it always means the
 // same one.
 export mutation raise(user: User, edit db: State, edit tx: Tx, id: Text, number: Int, part: Part) {
+  spec saved = access.as_player(old db, user, id)
+  claim succeeds
+    == (saved is some(was) and after_dispute(was, user.id, number, part, tx.now) succeeds)
+  claim if succeeds and saved is some(was) {
+    db.holds(id, after_dispute(was, user.id, number, part, tx.now))
+      and db.games.differs_only_at(old db.games, id)
+  }
+
   game = access.game(db, user, id, :play)
   db.save(id, after_dispute(game, user.id, number, part, tx.now))
 }
@@ -23,6 +31,14 @@ export mutation settle(
   part: Part,
   ruling: Ruling,
 ) {
+  spec saved = access.as_host(old db, user, id)
+  claim succeeds
+    == (saved is some(was) and after_ruling(was, number, part, ruling, tx.now) succeeds)
+  claim if succeeds and saved is some(was) {
+    db.holds(id, after_ruling(was, number, part, ruling, tx.now))
+      and db.games.differs_only_at(old db.games, id)
+  }
+
   game = access.game(db, user, id, :settle)
   db.save(id, after_ruling(game, number, part, ruling, tx.now))
 }

@@ -10,6 +10,11 @@ import ./state { State }
 
 // Returns the new game's id.
 export mutation create(user: User, edit db: State, edit tx: Tx, recipe: Recipe) -> Text {
+  claim succeeds
+    and db.game_at(result) is some(made)
+    and made.recipe == recipe
+    and made.host == user.id
+
   id = tx.new_id()
   db.add(id, Game(recipe, user.id, invitation: tx.new_id()))
   id
@@ -38,6 +43,13 @@ export query invitation(user: User, db: State, code: Text) -> Invitation {
 
 // Returns the game's id.
 export mutation sit_down(user: User, edit db: State, code: Text) -> Text {
+  claim if succeeds { access.as_player(db, user, result)?.invitation == code }
+  claim every game_id: Text {
+    if (old db).game_at(game_id) is some(was) and was.invitation == code and was.turn is none {
+      succeeds == (was.players.has(user.id) or was.players.size < was.recipe.tray.seats)
+    }
+  }
+
   (id, game) = access.invited_game(db, user, code)
   match offer_to(user, id, game) {
     :free_seat => db.save(id, after_sitting(game, user.id))
@@ -57,6 +69,12 @@ fn after_sitting(game: Game, player: Str) -> Game {
 }
 
 export mutation leave(user: User, edit db: State, id: Text) {
+  spec saved = access.as_player(old db, user, id)
+  claim succeeds == (saved is some(was) and was.host != user.id and was.turn is none)
+  claim if succeeds {
+    db.game_at(id) is some(left) and not left.players.has(user.id)
+  }
+
   game = access.game(db, user, id, :leave)
   db.save(id, after_leaving(game, user.id))
 }
@@ -78,12 +96,18 @@ fn after_leaving(game: Game, player: Str) -> Game {
 
 // The invitation is replaced, or the removed player could sit straight down again.
 export mutation remove_player(user: User, edit db: State, edit tx: Tx, id: Text, player_id: Text) {
+  spec saved = access.as_host(old db, user, id)
+  claim succeeds == (saved is some(was) and may_remove(was, player_id))
+  claim if succeeds {
+    db.game_at(id) is some(left) and not left.players.has(player_id)
+  }
+
   game = access.game(db, user, id, :remove_player)
   db.save(id, after_removal(game, player_id, invitation: tx.new_id()))
 }
 
 fn after_removal(game: Game, player: Str, invitation: Str) -> Game {
-  claim succeeds == (game.turn is none and game.players.has(player) and player != game.host)
+  claim succeeds == may_remove(game, player)
   claim if succeeds {
     result.players == game.players.filter(other => other != player)
       and result.invitation == invitation
@@ -99,6 +123,10 @@ fn after_removal(game: Game, player: Str, invitation: Str) -> Game {
   Game { ..game, players: game.players.filter(other => other != player), invitation }
 }
 
+spec fn may_remove(game: Game, player: Str) -> Bool {
+  game.turn is none and game.players.has(player) and player != game.host
+}
+
 // `seen_players` are the ids that the host was shown, so that nobody slips in unnoticed.
 export mutation start(
   user: User,
@@ -107,6 +135,13 @@ export mutation start(
   id: Text,
   seen_players: calls.Seen<List<Text>>,
 ) {
+  spec saved = access.as_host(old db, user, id)
+  claim succeeds == (saved is some(was) and after_start(was, seen_players, tx.now) succeeds)
+  claim if succeeds and saved is some(was) {
+    db.holds(id, after_start(was, seen_players, tx.now))
+      and db.games.differs_only_at(old db.games, id)
+  }
+
   game = access.game(db, user, id, :start)
   db.save(id, after_start(game, seen_players, tx.now))
 }
@@ -129,6 +164,11 @@ fn after_start(game: Game, seen_players: calls.Seen<List<Text>>, now: Moment) ->
 }
 
 export mutation call_off(user: User, edit db: State, id: Text) {
+  claim succeeds == (access.as_host(old db, user, id) is some(was) and not was.is_full())
+  claim if succeeds {
+    db.games.row(id) is none and db.games.differs_only_at(old db.games, id)
+  }
+
   game = access.game(db, user, id, :call_off)
   if game.is_full() {
     fail calls.invalid("The tray is full, so this game can't be called off.")
@@ -139,6 +179,12 @@ export mutation call_off(user: User, edit db: State, id: Text) {
 
 // Returns the rematch's id. Asking again gives the same one.
 export mutation rematch(user: User, edit db: State, edit tx: Tx, id: Text) -> Text {
+  spec saved = access.as_host(old db, user, id)
+  claim if saved is some(was) and was.phase(tx.now) is :finished { succeeds }
+  claim if succeeds {
+    saved is not none and access.as_player(db, user, result)?.follows == id
+  }
+
   game = access.game(db, user, id, :rematch)
   if access.rematch_of(db, user, id) is some(existing) { return existing }
 

@@ -47,7 +47,11 @@ pub type State {
   pub games: store.Table<Text, Private<Game>, store.InMemory, GameIndexes> = store.Table(),
 }
 
-pub fn State.add(edit self, id: Str, take game: Game) { @games.insert(id, Private(id, game)) }
+pub fn State.add(edit self, id: Str, take game: Game) {
+  claim @holds(id, old game) and @games.differs_only_at(old @games, id)
+
+  @games.insert(id, Private(id, game))
+}
 
 pub fn State.save(edit self, id: Str, take game: Game) {
   claim @holds(id, old game) and @games.differs_only_at(old @games, id)

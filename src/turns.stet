@@ -13,17 +13,38 @@ import ./state { State }
 pub data Move { strip_version: Int, word: Word, slice: Line? }
 
 export mutation add_word(user: User, edit db: State, edit tx: Tx, id: Text, move: Move) {
+  spec saved = access.as_player(old db, user, id)
+  claim succeeds == (saved is some(was) and after_move(was, user.id, move, tx.now) succeeds)
+  claim if succeeds and saved is some(was) {
+    db.holds(id, after_move(was, user.id, move, tx.now))
+      and db.games.differs_only_at(old db.games, id)
+  }
+
   game = access.game(db, user, id, :play)
   db.save(id, after_move(game, user.id, move, tx.now))
 }
 
 // The turn's number keeps a pass that arrives late from costing a later turn.
 export mutation pass(user: User, edit db: State, edit tx: Tx, id: Text, turn_number: Int) {
+  spec saved = access.as_player(old db, user, id)
+  claim succeeds == (saved is some(was) and after_pass(was, user.id, turn_number, tx.now) succeeds)
+  claim if succeeds and saved is some(was) {
+    db.holds(id, after_pass(was, user.id, turn_number, tx.now))
+      and db.games.differs_only_at(old db.games, id)
+  }
+
   game = access.game(db, user, id, :play)
   db.save(id, after_pass(game, user.id, turn_number, tx.now))
 }
 
 export mutation skip(user: User, edit db: State, edit tx: Tx, id: Text, turn_number: Int) {
+  spec saved = access.as_player(old db, user, id)
+  claim succeeds == (saved is some(was) and after_skip(was, user.id, turn_number, tx.now) succeeds)
+  claim if succeeds and saved is some(was) {
+    db.holds(id, after_skip(was, user.id, turn_number, tx.now))
+      and db.games.differs_only_at(old db.games, id)
+  }
+
   game = access.game(db, user, id, :play)
   db.save(id, after_skip(game, user.id, turn_number, tx.now))
 }
