@@ -6,6 +6,7 @@ import ./game { Game, Turn }
 import ./game_rules { is_lawful }
 import ./plays { Dispute, Part, Play, Ruling }
 import ./state { State }
+import ./turns { Move, after_move }
 
 // `number` is the play's place in its game, from 0. Plays are never removed, so it always means the
 // same one.
@@ -150,6 +151,22 @@ spec fn peels_off(was: Game, game: Game, number: Int, now: Moment) -> Bool {
     and game.strip_version == was.strip_version + 1
     and game.turn?.number == was.turn?.number
     and (if game.turn is some(turn) { turn.since == now })
+}
+
+// Peeling takes off just the letters that the word added, even if it was trimmed.
+pub proof fn peeling_undoes_a_word(
+  game: Game,
+  player: Text,
+  doubter: Text,
+  move: Move,
+  now: Moment,
+) {
+  require game.players.has(doubter)
+  claim if after_move(game, player, move, now) returns played
+      and after_dispute(played, doubter, game.plays.size, :word, now) returns disputed
+      and after_ruling(disputed, game.plays.size, :word, :struck, now) returns peeled {
+    peeled.strip == game.strip and peeled.strip_version > played.strip_version
+  }
 }
 
 // Takes a play's letters off the end of the strip. The next player has to think again, so their

@@ -4,7 +4,6 @@ import server/scenarios { wait }
 import ./main { play }
 import ./scenes { errs, he, her, nearly_full, oar, three_friends }
 import ./screens { at_table, catch_up, marked, says }
-import ./turns { Move }
 import ./lobby
 
 with scenarios

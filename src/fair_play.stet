@@ -1,0 +1,36 @@
+// What must never happen to a player. These follow from the rules alone, so they also hold of any
+// mutation that's added later, and they fail if a rule is loosened too far. Nothing calls them.
+import ./game { Game }
+import ./game_rules { is_lawful }
+
+pub proof fn only_the_host_takes_points_away(was: Game, now: Game, user: Text, time: Moment) {
+  require is_lawful(was, now, user, time)
+  claim every number, play in was.plays {
+    now.plays.get(number) is some(later)
+      and later.entry.player == play.entry.player
+      and (later.points() == play.points() or (user == was.host and later.points() == 0))
+  }
+}
+
+pub proof fn nobody_scores_out_of_turn(was: Game, now: Game, user: Text, time: Moment) {
+  require is_lawful(was, now, user, time) and now.plays.size > was.plays.size
+  claim now.plays.size == was.plays.size + 1
+  claim now.plays[was.plays.size].entry.player == user and was.player_up() == user
+}
+
+pub proof fn no_letter_moves(was: Game, now: Game, user: Text, time: Moment) {
+  require is_lawful(was, now, user, time)
+  claim now.strip.starts_with(was.strip) or (user == was.host and was.strip.starts_with(now.strip))
+}
+
+pub proof fn no_two_strips_share_a_version(was: Game, now: Game, user: Text, time: Moment) {
+  require is_lawful(was, now, user, time)
+  claim now.strip_version > was.strip_version
+    or (now.strip_version == was.strip_version and now.strip == was.strip)
+}
+
+pub proof fn no_guest_cuts_anothers_day_short(was: Game, now: Game, user: Text, time: Moment) {
+  require is_lawful(was, now, user, time) and user != was.host and was.player_up() != user
+  require was.turn is some(turn) and time < turn.since + 24h
+  claim now.turn == was.turn and now.strip == was.strip
+}
