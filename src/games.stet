@@ -74,7 +74,7 @@ export query one(user: User, db: State, now: Now, id: Text) -> GameView {
     strip_version: game.strip_version,
     plays: List.filled_by(game.plays.size, number => history.describe(db, user, game, number, now)),
     turn: game.turn,
-    may_skip: access.skip_refusal(game, user.id, now) is none,
+    may_skip: game.phase(now) is :rolling and access.skip_refusal(game, user.id, now) is none,
     rematch_id: access.rematch_of(db, user, id),
     final_at: if game.is_final(now) { none } else { game.final_at() },
   }

@@ -80,6 +80,7 @@ test "the last word is trimmed to fit, and then there are no more turns" {
     expect bo.add("JAM") fails e and e.message.contains("The tray is full")
     expect bo.pass() fails e and e.message.contains("The tray is full")
     expect ann.skip() fails e and e.message.contains("The tray is full")
+    expect not ann.look().may_skip
   })
 }
 
