@@ -1,12 +1,13 @@
 import server/access_test { Customer }
-import server/scenarios { Reply, TestClient, anonymous }
+import server/scenarios { Reply, TestClient, anonymous, checkpoint }
 import server/two_worlds
-import ./account { joined, signed_in }
+import ./account { joined, mailed_code, signed_in }
 import ./main { play }
 import ./people { invited }
-import ./scenes { Friend, hosted_by, hosting, oar }
+import ./scenes { Friend, he, hosted_by, hosting, nearly_full, oar }
 import ./turns { Move }
 import ./lobby
+import ./reset
 
 // This fails if a user can see or change what's another's, or use what's only for staff. It finds
 // each export by itself.
@@ -42,7 +43,40 @@ test "an outsider can't tell what's been played in a game" with scenarios {
       _ = outsider.post_call(Server.lobby.remove_player(ann.game_id, bo_id))
       _ = outsider.post_call(Server.lobby.rematch(ann.game_id))
     }
+
+    reset_a_password()
   })
+}
+
+// Bo's league and his finished game both have Ann in them, and that game links to its rematch.
+test "a player who has left a rematch can't tell how it ended" with scenarios {
+  set_time_limit(5m)
+  two_worlds.run(play, worlds => {
+    (ann, bo) = nearly_full(he)
+    ann.add("TEACUPS")
+    host = Friend { ..ann, game_id: ann.client.send(Server.lobby.rematch(ann.game_id)) }
+    bo.client.send(Server.lobby.leave(host.game_id))
+    cy = host.invite("Cy")
+    host.start()
+    host.add("TOAST", oar)
+    last_word = Move { strip_version: 1, word: "GINGERBREAD", slice: none }
+    _ = worlds.secretly(
+      owner: cy.client,
+      outsiders: [copy bo.client],
+      () => cy.client.post_call(Server.turns.add_word(cy.game_id, last_word)),
+    )
+    _ = bo.client.post_call(Server.turns.add_word(cy.game_id, last_word))
+    _ = bo.client.post_call(Server.turns.skip(cy.game_id, 1))
+    reset_a_password()
+  })
+}
+
+// This shows the test a real code, which it can't make up.
+fn reset_a_password() {
+  _ = joined("di")
+  since = checkpoint()
+  anonymous().send(Server.reset.send_link("di@example.com"))
+  anonymous().send(Server.reset.set_password(mailed_code("di", since), "another-password"))
 }
 
 fn post_first_word(client: TestClient, game_id: Str, word: Str) -> Reply {
