@@ -6,7 +6,8 @@ Each has the answer that the app gives today.
 - **Does a line inside one coil score 1?** It's refused. The brief says that a slice goes "across the coils", and otherwise anyone could claim the word that they had just added.
 - **Where does one coil end and the next begin?** A coil is one square ring of the tray. The middle letter is a coil by itself.
 - **May the host rule on their own words?** Yes, since the brief names no other judge. Every player sees each ruling.
-- **What does striking out a word do?** Its turn scores nothing. If it's at the end of the strip, it's peeled off. If later words follow it, its letters stay, since theirs would move.
+- **What does striking out a word do?** Its turn scores nothing. If it's at the end of the strip, it's peeled off. If later words follow it, its letters stay, since theirs would move. They stay even if those later words are peeled off afterward.
+- **May a host who has lost get rid of the game?** Yes, until the result is final, if another player's word filled the tray. The host can dispute that word, strike it out, and call off the reopened game. Any rematch stays.
 - **Are the word and its slice sent separately?** No. A player sees their word on the tray, picks a slice, and sends both as one turn.
 
 ## Who may do what

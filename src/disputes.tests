@@ -5,6 +5,7 @@ import ./main { play }
 import ./scenes { errs, he, her, nearly_full, oar, three_friends }
 import ./screens { at_table, catch_up, marked, says }
 import ./lobby
+import ./games
 
 with scenarios
 
@@ -59,6 +60,20 @@ test "peeling one word off leaves the one before it at the end" {
     }
 
     expect cy.look().strip == "RASPBERRY" and cy.who_is_up() == "Cy"
+  })
+}
+
+test "a word that was struck out midway keeps its letters, even once it's at the end" {
+  play(() => {
+    (ann, bo, cy) = three_friends()
+    ann.add("TOAST")
+    bo.add("DOUGH")
+    for number in [0, 1] {
+      cy.dispute(number, :word)
+      ann.settle(number, :word, :struck)
+    }
+
+    expect cy.look().strip == "RASPBERRYTOAST"
   })
 }
 
@@ -163,6 +178,19 @@ test "striking the last word reopens the tray, and ends a dispute about its slic
     expect bo.look().strip == "RASPBERRYTOASTDOUGH" and bo.who_is_up() == "Bo"
     bo.add("SCONES")
     expect bo.winners() == ["Bo"]
+  })
+}
+
+test "a reopened game can be called off, and its rematch stays" {
+  play(() => {
+    (ann, bo) = nearly_full(he)
+    ann.pass()
+    bo.add("SCONES")
+    rematch_id = ann.client.send(Server.lobby.rematch(ann.game_id))
+    ann.dispute(2, :word)
+    ann.settle(2, :word, :struck)
+    ann.client.send(Server.lobby.call_off(ann.game_id))
+    expect bo.client.send(Server.games.mine()).map(it => it.id) == [rematch_id]
   })
 }
 
