@@ -29,6 +29,8 @@ Each has the answer that the app gives today.
 9. Nobody wins until the tray is full. Then the highest score wins, and a tie is shared.
 10. The host, the tray and the filling never change, and once a game starts, nor do its players.
 11. A day after the tray fills, the result is final.
+12. A game begins with no plays. Apart from a rematch's first seating, people seat only themselves, and the seats keep their order.
+13. Turns and words are saved with their true time, so that nobody's day is cut short.
 
 ## Other rules
 - The host chooses a filling, such as RASPBERRY. Its nine letters begin the strip, so that the first player has something to slice.

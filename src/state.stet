@@ -64,6 +64,7 @@ pub spec fn State.game_at(self, id: Str) -> Game? {
   (try @games.row(id)).read(private_rows.read_as(id))
 }
 
+// Whether this very game is saved under the id.
 pub spec fn State.holds(self, id: Str, game: Game) -> Bool {
   @game_at(id) is some(saved) and identical(saved, game)
 }
