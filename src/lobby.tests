@@ -5,7 +5,7 @@ import server/scenarios { anonymous }
 import ./account { join_by_form, joined, signed_in }
 import ./games
 import ./main { play }
-import ./scenes { he, hosting, nearly_full }
+import ./scenes { he, hosting, nearly_full, oar }
 import ./screens { at_table, catch_up, says }
 
 with scenarios
@@ -109,6 +109,26 @@ test "a game's id shows nothing to a stranger, a visitor or an admin, and isn't 
     expect signed_in("admin").send(looking) fails e and e.kind is :not_found
     expect anonymous().send(looking) fails e and e.kind is :signed_out
     expect mal.client.send(Server.lobby.sit_down(mal.game_id)) fails e and e.kind is :not_found
+  })
+}
+
+test "a host can't keep seating a friend who has stopped playing" {
+  play(() => {
+    (ann, bo) = nearly_full(he)
+    ann.add("TEACUPS")
+
+    // Ann plays the rematch by herself, and then offers another.
+    second = ann.rematch()
+    second.start()
+    second.skip()
+    second.add("TOAST", oar)
+    second.skip()
+    second.add("GINGERBREAD")
+    third = second.rematch()
+    expect bo.client.send(Server.games.mine()).map(it => it.id) == [second.game_id, bo.game_id]
+
+    // He can still come back by its link.
+    expect third.seat(bo.client).look().players.map(it => it.name) == ["Ann", "Bo"]
   })
 }
 

@@ -63,6 +63,10 @@ pub fn Friend.settle(self, number: Int, part: Part, ruling: Ruling) {
   @client.send(Server.disputes.settle(@game_id, number, part, ruling))
 }
 
+pub fn Friend.rematch(self) -> Friend {
+  Friend { client: @client, game_id: @client.send(Server.lobby.rematch(@game_id)) }
+}
+
 pub fn Friend.winners(self) -> List<Text> {
   @look().players.filter(player => player.has_won).map(player => player.name)
 }
