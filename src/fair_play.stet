@@ -1,7 +1,7 @@
 // What must never happen to a player. These follow from the rules alone, so they also hold of any
 // mutation that's added later, and they fail if a rule is loosened too far. Nothing calls them.
 import ./game { Game }
-import ./game_rules { is_lawful }
+import ./game_rules { is_lawful, may_follow }
 
 pub proof fn only_the_host_takes_points_away(was: Game, now: Game, user: Text, time: Moment) {
   require is_lawful(was, now, user, time)
@@ -33,4 +33,21 @@ pub proof fn no_guest_cuts_anothers_day_short(was: Game, now: Game, user: Text, 
   require is_lawful(was, now, user, time) and user != was.host and was.player_up() != user
   require was.turn is some(turn) and time < turn.since + 24h
   claim now.turn == was.turn and now.strip == was.strip
+}
+
+pub proof fn no_edit_seats_another(was: Game, now: Game, user: Text, time: Moment) {
+  require is_lawful(was, now, user, time)
+  claim every player in now.players { player == user or was.players.has(player) }
+}
+
+// Nobody can add a word in another's name, so someone who stops playing stops getting new games.
+pub proof fn no_rematch_seats_an_absent_guest(
+  rematch: Game,
+  earlier: Game,
+  guest: Text,
+  time: Moment,
+) {
+  require may_follow(rematch, earlier, time) and guest != rematch.host
+  require every play in earlier.plays { play.entry.player != guest }
+  claim not rematch.players.has(guest)
 }
