@@ -29,7 +29,7 @@ Each has the answer that the app gives today.
 9. Nobody wins until the tray is full. Then the highest score wins, and a tie is shared.
 10. The host, the tray and the filling never change, and once a game starts, nor do its players.
 11. A day after the tray fills, the result is final.
-12. A game begins with no plays. Apart from a rematch's first seating, people seat only themselves, and the seats keep their order.
+12. A game begins with no plays. People seat only themselves, apart from in the rematch of a game that they added a word to, and the seats keep their order.
 13. Turns and words are saved with their true time, so that nobody's day is cut short.
 
 ## Other rules
@@ -46,5 +46,5 @@ Each has the answer that the app gives today.
 - If the word that filled the tray is peeled off, play goes on with the next player. Any peeling restarts the day that the present turn has lasted.
 - Removing a player replaces the invitation link.
 - Calling a game off deletes it for everyone. A game whose tray is full can't be called off.
-- A finished game can have one rematch, which seats the same players with the next one going first. They may leave before it starts.
+- A finished game can have one rematch, which seats the host and everyone who added a word, with the next one going first. They may leave before it starts, and the others may come by its link.
 - The league counts the finished games that you played in, so two friends' leagues may differ.

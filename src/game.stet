@@ -68,6 +68,11 @@ pub fn Game.score(self, player: Str) -> Int {
   @plays.filter(play => play.entry.player == player).sum(play => play.points())
 }
 
+// Whether they've done more than hold a seat, which a rematch may have given them unasked.
+pub fn Game.has_taken_part(self, player: Str) -> Bool {
+  player == @host or @plays.any(play => play.entry.player == player)
+}
+
 // Whether no letters follow this play's on the strip.
 pub fn Game.ends_with(self, number: Int) -> Bool {
   require 0 <= number < @plays.size

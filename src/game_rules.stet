@@ -10,11 +10,13 @@ pub fn is_fresh(game: Game, user: Str) -> Bool {
     and game.strip == game.recipe.filling.letters()
 }
 
-// The host of a finished game may seat its players again.
+// The host of a finished game may seat again those who took part in it.
 pub fn may_follow(rematch: Game, earlier: Game, time: Moment) -> Bool {
   rematch.host == earlier.host
     and earlier.phase(time) is :finished
-    and rematch.players.all(player => earlier.players.has(player))
+    and rematch.players.all(
+      player => earlier.players.has(player) and earlier.has_taken_part(player)
+    )
 }
 
 pub fn may_delete(game: Game, user: Str) -> Bool { game.host == user and not game.is_full() }

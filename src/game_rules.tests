@@ -39,7 +39,7 @@ test "a new game has no plays, and no letters but its filling" {
   expect breaks("host adds", "ann", none, Game { ..fresh, strip: toast().strip })
 }
 
-test "only a finished game's host adds its rematch, and only with its players" {
+test "only a finished game's host adds its rematch, and only with those who took part" {
   rematch = Game { ..gathering(), invitation: "another", follows: "earlier" }
   expect broken_rule("ann", none, rematch, earlier: filled()) is none
 
@@ -47,6 +47,7 @@ test "only a finished game's host adds its rematch, and only with its players" {
   unfair: List<(Game, Game?)> = [
     (Game { ..rematch, players: ["ann", "cy"] }, filled()),
     (Game { ..rematch, host: "bo", players: ["bo"] }, filled()),
+    (rematch, edited(filled(), it => { it.plays.retain(play => play.entry.player == "ann") })),
     (rematch, dough()),
     (alone, none),
   ]

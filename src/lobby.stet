@@ -201,12 +201,16 @@ fn new_rematch(game: Game, id: Str, invitation: Str, now: Moment) -> Game {
 
   claim if succeeds { result.follows == id and result.recipe == game.recipe }
 
-  // It has the same players, and whoever went first now goes last.
-  claim if succeeds { result.players == game.players[1..] + [game.players[0]] }
+  // It has everyone who took part, and whoever went first now goes last.
+  claim if succeeds {
+    result.players
+      == (game.players[1..] + [game.players[0]]).filter(player => game.has_taken_part(player))
+  }
 
   if game.phase(now) is not :finished { fail calls.invalid("Finish this game first.") }
   fresh = Game(game.recipe, game.host, invitation)
-  Game { ..fresh, players: game.players[1..] + game.players[..1], follows: id }
+  order = game.players[1..] + game.players[..1]
+  Game { ..fresh, players: order.filter(player => game.has_taken_part(player)), follows: id }
 }
 
 fn check_gathering(game: Game) {
