@@ -181,16 +181,17 @@ test "striking the last word reopens the tray, and ends a dispute about its slic
   })
 }
 
-test "a reopened game can be called off, and its rematch stays" {
+test "a host who has lost can't reopen the game and call it off" {
   play(() => {
     (ann, bo) = nearly_full(he)
     ann.pass()
     bo.add("SCONES")
-    rematch_id = ann.client.send(Server.lobby.rematch(ann.game_id))
+    expect bo.winners() == ["Bo"]
+    rematch_id = ann.rematch().game_id
     ann.dispute(2, :word)
     ann.settle(2, :word, :struck)
-    ann.client.send(Server.lobby.call_off(ann.game_id))
-    expect bo.client.send(Server.games.mine()).map(it => it.id) == [rematch_id]
+    expect ann.client.send(Server.lobby.call_off(ann.game_id)) fails e and e.kind is :invalid
+    expect bo.client.send(Server.games.mine()).map(it => it.id) == [rematch_id, bo.game_id]
   })
 }
 
