@@ -1,7 +1,7 @@
 // What must never happen to a player. These follow from the rules alone, so they also hold of any
 // mutation that's added later, and they fail if a rule is loosened too far. Nothing calls them.
 import ./game { Game }
-import ./game_rules { is_lawful, may_follow }
+import ./game_rules { is_lawful, may_delete, may_follow }
 
 pub proof fn only_the_host_takes_points_away(was: Game, now: Game, user: Text, time: Moment) {
   require is_lawful(was, now, user, time)
@@ -50,4 +50,18 @@ pub proof fn no_rematch_seats_an_absent_guest(
   require may_follow(rematch, earlier, time) and guest != rematch.host
   require every play in earlier.plays { play.entry.player != guest }
   claim not rematch.players.has(guest)
+}
+
+// Filling the tray leaves a mark that no edit removes, and nobody deletes a game that has it.
+pub proof fn no_result_is_erased(was: Game, now: Game, user: Text, time: Moment) {
+  require is_lawful(was, now, user, time)
+  require (now.is_full() and not was.is_full()) or has_word_at_last_cell(was)
+  claim has_word_at_last_cell(now)
+  claim every anyone: Text { not may_delete(now, anyone) }
+}
+
+spec fn has_word_at_last_cell(game: Game) -> Bool {
+  any play in game.plays {
+    play.entry.start + play.entry.word.size >= game.recipe.tray.capacity()
+  }
 }
