@@ -7,7 +7,7 @@ Each has the answer that the app gives today.
 - **Where does one coil end and the next begin?** A coil is one square ring of the tray. The middle letter is a coil by itself.
 - **May the host rule on their own words?** Yes, since the brief names no other judge. Every player sees each ruling.
 - **What does striking out a word do?** Its turn scores nothing. If it's at the end of the strip, it's peeled off. If later words follow it, its letters stay, since theirs would move. They stay even if those later words are peeled off afterward.
-- **May a host who has lost get rid of the game?** Yes, until the result is final, if another player's word filled the tray. The host can dispute that word, strike it out, and call off the reopened game. Any rematch stays.
+- **May a host who is losing get rid of the game?** Yes, by calling it off, up to the moment that the tray first fills.
 - **Are the word and its slice sent separately?** No. A player sees their word on the tray, picks a slice, and sends both as one turn.
 
 ## Who may do what
@@ -45,6 +45,6 @@ Each has the answer that the app gives today.
 - While a dispute is open, a full tray has no winner. One that's still open when the result becomes final lapses, and the word stands.
 - If the word that filled the tray is peeled off, play goes on with the next player. Any peeling restarts the day that the present turn has lasted.
 - Removing a player replaces the invitation link.
-- Calling a game off deletes it for everyone. A game whose tray is full can't be called off.
+- Calling a game off deletes it for everyone. Once its tray has filled, a game can't be called off, even if the last word is peeled off.
 - A finished game can have one rematch, which seats the host and everyone who added a word, with the next one going first. They may leave before it starts, and the others may come by its link.
 - The league counts the finished games that you played in, so two friends' leagues may differ.

@@ -44,6 +44,12 @@ pub spec fn Game.has_setup_of(self, other: Game) -> Bool {
 pub fn Game.has_started(self) -> Bool { @turn is not none }
 pub fn Game.is_full(self) -> Bool { @strip.size == @recipe.tray.capacity() }
 
+// This stays true if the word that filled the tray is peeled off.
+pub fn Game.has_been_full(self) -> Bool {
+  @is_full()
+    or @plays.any(play => play.entry.start + play.entry.word.size >= @recipe.tray.capacity())
+}
+
 // Whose turn it is. That's nobody's before the start, or once the tray is full.
 pub fn Game.player_up(self) -> Text? {
   claim (result is none) == (@turn is none or @strip.size == @recipe.tray.capacity())

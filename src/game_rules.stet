@@ -19,7 +19,7 @@ pub fn may_follow(rematch: Game, earlier: Game, time: Moment) -> Bool {
     )
 }
 
-pub fn may_delete(game: Game, user: Str) -> Bool { game.host == user and not game.is_full() }
+pub fn may_delete(game: Game, user: Str) -> Bool { game.host == user and not game.has_been_full() }
 
 // A game before and after a change, with who made the change and when.
 pub data Change { was: Game, now: Game, user: Text, time: Moment }

@@ -4,6 +4,7 @@ import ../share/recipe { Recipe }
 import ./access
 import ./account
 import ./game { Game, Phase, Turn }
+import ./game_rules
 import ./history { PlayView }
 import ./state { State }
 
@@ -57,6 +58,7 @@ pub data GameView {
   plays: List<PlayView>,
   turn: Turn?,
   may_skip: Bool,
+  may_call_off: Bool,
   rematch_id: Text?,
   final_at: Moment?,  // It's none unless the tray is full and the result may still change.
 }
@@ -75,6 +77,7 @@ export query one(user: User, db: State, now: Now, id: Text) -> GameView {
     plays: List.filled_by(game.plays.size, number => history.describe(db, user, game, number, now)),
     turn: game.turn,
     may_skip: game.phase(now) is :rolling and access.skip_refusal(game, user.id, now) is none,
+    may_call_off: game_rules.may_delete(game, user.id),
     rematch_id: access.rematch_of(db, user, id),
     final_at: if game.is_final(now) { none } else { game.final_at() },
   }

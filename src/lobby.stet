@@ -164,14 +164,14 @@ fn after_start(game: Game, seen_players: calls.Seen<List<Text>>, now: Moment) ->
 }
 
 export mutation call_off(user: User, edit db: State, id: Text) {
-  claim succeeds == (access.as_host(old db, user, id) is some(was) and not was.is_full())
+  claim succeeds == (access.as_host(old db, user, id) is some(was) and not was.has_been_full())
   claim if succeeds {
     db.games.row(id) is none and db.games.differs_only_at(old db.games, id)
   }
 
   game = access.game(db, user, id, :call_off)
-  if game.is_full() {
-    fail calls.invalid("The tray is full, so this game can't be called off.")
+  if game.has_been_full() {
+    fail calls.invalid("Once its tray has been filled, a game can't be called off.")
   }
 
   db.games.remove(id)

@@ -227,6 +227,7 @@ fn Model.check_game(self, friend: Friend, seat: Int) {
     == List.filled_by(@seats, it => (@scores()[it], @is_up(it), @has_won(it)))
   expect (shown.final_at is not none) == (@is_full() and not @is_final())
   expect shown.may_skip == @may_skip(seat)
+  expect shown.may_call_off == (seat == 0 and not @is_full() and not @sights.has(:reopened))
   expect shown.plays.size == @lines.size
   for number, line in @lines { @check_play(shown.plays[number], line, seat) }
 }

@@ -28,7 +28,7 @@ view GameScreen(id: Text) at "/games/{id}" in Shell {
   <main class="game">
     <header>
       <hgroup><h1>{@game.recipe.title}</h1><p>{wording.ingredients(@game.recipe)}</p></hgroup>
-      if @game.is_host and @game.phase is :gathering | :rolling { <HostMenu game={@game}/> }
+      if @game.may_call_off { <HostMenu game={@game}/> }
     </header>
     if @game.phase is :gathering { <Gathering game={@game}/> } else { <Playing game={@game}/> }
   </main>
