@@ -2,7 +2,7 @@ import tasks
 import test_tabs { css }
 import server/scenarios { wait }
 import ./main { play }
-import ./scenes { errs, he, her, nearly_full, oar, three_friends }
+import ./scenes { errs, he, her, hosting, nearly_full, oar, three_friends }
 import ./screens { at_table, catch_up, marked, says }
 import ./lobby
 import ./games
@@ -134,6 +134,29 @@ test "a word that races a ruling lands where its player saw it, or not at all" {
     }))
 
     expect bo.look().strip is "RASPBERRY" | "RASPBERRYTOASTDOUGH"
+  })
+}
+
+test "a game has room for 200 words and no more, however many are peeled off" {
+  play(() => {
+    ann = hosting("Ann", :banquet)
+    friends = [copy ann, ann.invite("Bo")]
+    ann.start()
+
+    // It takes 56 of the shortest words to fill the largest tray.
+    peeled = each(144, 145)
+    for number in 0..200 {
+      friends[number % 2].add("OX")
+      if number >= peeled { continue }
+      friends[(number + 1) % 2].dispute(number, :word)
+      ann.settle(number, :word, :struck)
+    }
+
+    if peeled == 144 {
+      expect ann.look().phase is :finished
+    } else {
+      expect ann.add("OX") fails e and e.message.contains("200 words")
+    }
   })
 }
 
