@@ -12,6 +12,9 @@ pub fn Turn.next(self, handover: Handover, now: Moment) -> Turn {
   Turn { number: @number + 1, since: now, handover }
 }
 
+// A peeled word stays among a game's plays, so the tray doesn't bound them. It holds 56 at most.
+pub const max_plays = 200
+
 pub data Game {
   recipe: Recipe,
   host: Text,

@@ -1,6 +1,6 @@
 // How a saved game may change, whichever mutation changes it. `State.rules` applies each of these.
 import ../share/words { rolled_on }
-import ./game { Game }
+import ./game { Game, max_plays }
 import ./plays { Dispute, Entry }
 
 pub fn is_fresh(game: Game, user: Str) -> Bool {
@@ -31,6 +31,7 @@ pub table Rule | wording: Literal {
   seats        | "people seat only themselves, and the seats keep their order"
   start        | "a game starts at its first turn, with two or more players"
   history      | "a turn is never rewritten"
+  length       | "a game doesn't grow past its limit of words"
   version      | "no word is written against an older strip"
   in_turn      | "players add their own words, in turn"
   turn_end     | "for a day, only its player or the host ends a turn"
@@ -51,6 +52,7 @@ pub fn Change.keeps(self, rule: Rule) -> Bool {
     :seats => @keeps_seats_in_order()
     :start => @starts_fairly()
     :history => @keeps_history()
+    :length => @now.plays.size <= max(max_plays, @was.plays.size)
     :version => @uses_current_strip()
     :in_turn => @is_in_turn()
     :turn_end => @ends_turn_fairly()

@@ -144,6 +144,14 @@ test "a turn is never rewritten" {
   )
 }
 
+test "a game doesn't grow past its limit of words, but a longer one can still change" {
+  var long = toast()
+  long.plays = List.filled(each(200, 201), long.plays[0])
+  longer = Game { ..dough(), plays: long.plays + dough().plays[1..] }
+  expect breaks("limit of words", "bo", long, longer)
+  expect broken_rule("bo", long, disputed(long)) is none
+}
+
 test "no word is written against an older strip" {
   stale = edited(dough(), it => { it.plays[1].entry.strip_version = 0 })
   expect breaks("older strip", "bo", toast(), stale)
