@@ -39,6 +39,7 @@ Each has the answer that the app gives today.
 - Players go in the order in which they sat down.
 - A word is 2 to 12 letters from A to Z, in either case. It may have been played before. There's no dictionary.
 - A word that runs past the end of the tray is trimmed to fit.
+- A game takes at most 200 words, counting those peeled off. One that's still not full by then, which takes at least 145 peelings, can't be finished.
 - A slice may run across, down or diagonally, in either direction.
 - The host may skip another player's turn at any time. Once a turn has lasted a day, any player may, so that a missing host can't hold up the game.
 - Each word and each slice can be disputed once. Play goes on meanwhile, and its points count unless it's struck out.

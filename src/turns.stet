@@ -4,7 +4,7 @@ import server/backend { Tx, User }
 import ../share/slicing { Line, coils_crossed, is_claimable }
 import ../share/words { Word, rolled_on }
 import ./access
-import ./game { Game, Handover, Turn }
+import ./game { Game, Handover, Turn, max_plays }
 import ./game_rules { is_lawful }
 import ./plays { Entry, Play, Slice }
 import ./state { State }
@@ -84,6 +84,7 @@ pub fn after_move(game: Game, player: Str, move: Move, now: Moment) -> Game {
   claim succeeds
     == (move.strip_version == game.strip_version
       and game.player_up() == player
+      and game.plays.size < 200
       and (if move.slice is some(line) { is_claimable(line, letters, game.strip.size) }))
 
   // No letter moves, and the new turn is worth just the coils that its slice crosses.
@@ -123,6 +124,9 @@ pub fn after_move(game: Game, player: Str, move: Move, now: Moment) -> Game {
 
   turn = current_turn(game)
   access.check_is_up(game, player)
+  if game.plays.size >= max_plays {
+    fail calls.invalid("A game can't have more than {max_plays} words, counting those peeled off.")
+  }
 
   strip = rolled_on(game.strip, move.word, game.recipe.tray)
   entry = Entry {
