@@ -1,13 +1,15 @@
 #!/usr/bin/env python3
 """Plays the largest game on the built server: eight players fill an 11 by 11 tray.
 
-The server is then killed and started again, and has to show the same result.
+The server is then killed and started again, and has to show the same result. Last, the host makes
+as many games as one person may.
 """
 import json
 import os
 import re
 import subprocess
 import time
+import urllib.error
 import urllib.request
 import uuid
 from pathlib import Path
@@ -57,6 +59,13 @@ class Player:
             self.cookie = reply.headers.get("set-cookie", self.cookie).split(";")[0]
             return json.load(reply)
 
+    def refusal(self, export, **arguments):
+        try:
+            self.call(export, **arguments)
+        except urllib.error.HTTPError as refused:
+            return refused.read().decode()
+        raise SystemExit(f"{export} wasn't refused.")
+
 
 def play_banquet():
     players = [Player(f"player{seat}") for seat in range(8)]
@@ -77,8 +86,26 @@ def play_banquet():
     return host, game_id
 
 
+def host_to_the_limit(host, finished_id):
+    recipe = {"title": "Spare", "tray": "taster", "filling": "raspberry"}
+    spares = [host.call("lobby/create", recipe=recipe) for _ in range(9_999)]
+    assert "10,000 games" in host.refusal("lobby/create", recipe=recipe)
+    assert "10,000 games" in host.refusal("lobby/rematch", id=finished_id)
+
+    # Giving one up makes room for one more.
+    host.call("lobby/call_off", id=spares[0])
+    assert host.call("lobby/rematch", id=finished_id) == host.call("lobby/rematch", id=finished_id)
+
+    # They can still be a guest, and see all of their games.
+    friend = Player("friend")
+    invited_id = friend.call("lobby/create", recipe=recipe)
+    host.call("lobby/sit_down", code=friend.call("games/one", id=invited_id)["invitation"])
+    assert len(host.call("games/mine")) == 10_001
+
+
 host, game_id = with_server(play_banquet)
 game = with_server(lambda: host.call("games/one", id=game_id))
 assert game["strip"] == "BLUEBERRY" + "MARSHMALLOWS" * 9 + "MARS", game["strip"]
 assert [player["score"] for player in game["players"]] == [0, 6, 0, 0, 0, 0, 0, 0], game["players"]
 assert [player["name"] for player in game["players"] if player["has_won"]] == ["player1"]
+with_server(lambda: host_to_the_limit(host, game_id))
