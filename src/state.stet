@@ -12,6 +12,9 @@ import ./roles { Role }
 pub type UserName = Text
   where not it.is_blank() and it.char_count() <= 100, "Enter a name of up to 100 characters."
 
+// Keeps one account from filling the store. It's over five games a day for five years.
+pub const max_games = 10_000
+
 pub data GameIndexes {
   player: store.Index<Text>,
   invitation: store.Index<Text>,
@@ -58,6 +61,8 @@ pub fn State.save(edit self, id: Str, take game: Game) {
 
   @games.put(id, Private(id, game))
 }
+
+pub fn State.game_count(self, player: Text) -> Int { @games.count_by(it => it.player, player) }
 
 // The game that's saved under an id. Only claims can call this.
 pub spec fn State.game_at(self, id: Str) -> Game? {
@@ -119,6 +124,11 @@ pub State is saved_state.Stored {
       comes_and_goes_by_host,
     )
     proved require kept_by_host
+
+    is_within_quota =
+      games.size() <= before.games.size() or after.game_count(tx.user_id) <= max_games
+    kept_quota = tx.keeps_rule("nobody adds a game past their limit of games", is_within_quota)
+    proved require kept_quota
 
     edits_are_lawful = all_edits(before, after, tx, change => change.keeps_every_rule())
     if not edits_are_lawful { name_broken_rules(before, after, edit tx) }

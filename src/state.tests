@@ -45,3 +45,17 @@ test "a game's row is owned by its id, or its players couldn't open it" {
   after.games.put("1", Private("ann", game))
   expect first_broken(before, after, "ann", Moment.epoch()) == "a game's row is owned by its id"
 }
+
+test "nobody adds a game past their limit of games, but someone who is past it can remove one" {
+  recipe = Recipe { title: "Roll", tray: :taster, filling: :raspberry }
+  count = each(9999, 10_000, 10_002)
+  var before = State {}
+  for number in 0..count { before.add("{number}", Game(recipe, "ann", "{number}")) }
+
+  var more = copy before, fewer = copy before
+  more.add("new", Game(recipe, "ann", "new"))
+  fewer.games.remove("0")
+  expect first_broken(before, more, "ann", Moment.epoch())
+    == if count == 9999 { none } else { "nobody adds a game past their limit of games" }
+  expect first_broken(before, fewer, "ann", Moment.epoch()) is none
+}
