@@ -48,4 +48,5 @@ Each has the answer that the app gives today.
 - Removing a player replaces the invitation link.
 - Calling a game off deletes it for everyone. Once its tray has filled, a game can't be called off, even if the last word is peeled off.
 - A finished game can have one rematch, which seats the host and everyone who added a word, with the next one going first. They may leave before it starts, and the others may come by its link.
+- Someone who has 10,000 games, finished ones included, can't host another or offer a rematch. They can still be a guest.
 - The league counts the finished games that you played in, so two friends' leagues may differ.

@@ -6,15 +6,16 @@ import ./access
 import ./account
 import ./game { Game, Turn }
 import ./game_rules { is_fresh, is_lawful, may_follow }
-import ./state { State }
+import ./state { State, max_games }
 
 // Returns the new game's id.
 export mutation create(user: User, edit db: State, edit tx: Tx, recipe: Recipe) -> Text {
-  claim succeeds
-    and db.game_at(result) is some(made)
-    and made.recipe == recipe
-    and made.host == user.id
+  claim succeeds == ((old db).game_count(user.id) < 10_000)
+  claim if succeeds {
+    db.game_at(result) is some(made) and made.recipe == recipe and made.host == user.id
+  }
 
+  check_has_room(db, user)
   id = tx.new_id()
   db.add(id, Game(recipe, user.id, invitation: tx.new_id()))
   id
@@ -180,7 +181,12 @@ export mutation call_off(user: User, edit db: State, id: Text) {
 // Returns the rematch's id. Asking again gives the same one.
 export mutation rematch(user: User, edit db: State, edit tx: Tx, id: Text) -> Text {
   spec saved = access.as_host(old db, user, id)
-  claim if saved is some(was) and was.phase(tx.now) is :finished { succeeds }
+  claim if saved is some(was)
+      and was.phase(tx.now) is :finished
+      and (old db).game_count(user.id) < 10_000 {
+    succeeds
+  }
+
   claim if succeeds {
     saved is not none and access.as_player(db, user, result)?.follows == id
   }
@@ -188,6 +194,7 @@ export mutation rematch(user: User, edit db: State, edit tx: Tx, id: Text) -> Te
   game = access.game(db, user, id, :rematch)
   if access.rematch_of(db, user, id) is some(existing) { return existing }
 
+  check_has_room(db, user)
   (rematch_id, code) = (tx.new_id(), tx.new_id())
   db.add(rematch_id, new_rematch(game, id, code, tx.now))
   rematch_id
@@ -215,4 +222,12 @@ fn new_rematch(game: Game, id: Str, invitation: Str, now: Moment) -> Game {
 
 fn check_gathering(game: Game) {
   if game.has_started() { fail calls.invalid("This game has already started.") }
+}
+
+fn check_has_room(db: State, user: User) {
+  if db.game_count(user.id) >= max_games {
+    fail calls.invalid(
+      "You can't host another game while you have {max_games.with_commas()} games."
+    )
+  }
 }

@@ -12,7 +12,7 @@ import ./reset
 import ./state { database }
 import ./turns
 
-// To keep one user from filling the server, add `calls_per_tenant` (`stet doc OVERLOAD`).
+// Nothing limits how fast a user may read. For that, add `calls_per_tenant_per_second`.
 pub fn config() -> http.Config {
   http.Config {
     logged_params: ["id"],  // The log shows each mutation's id, so it mustn't be a secret.
