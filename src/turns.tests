@@ -194,6 +194,19 @@ test "a slice can be dragged, or picked with the keys" with test_tabs {
   })
 }
 
+test "a drag that ends on an empty cell leaves the chosen slice on the tray" with test_tabs {
+  play(() => {
+    tab = at_table(three_friends().0)
+    draft_toast(tab)
+    tab.hover("T, row 3, column 6")
+    tab.pointer_down()
+    tab.point_at(css(".picker"), 5.0, 5.0)
+    tab.pointer_up()
+    tab.hover("P, row 5, column 4")
+    expect says(tab, "OAR crosses 3 coils.") and marked(tab, "sliced") == "RAO"
+  })
+}
+
 test "the page circles the ends that would score, and explains a mistake" with test_tabs {
   play(() => {
     (ann, _, _) = three_friends()
