@@ -207,6 +207,53 @@ test "a drag that ends on an empty cell leaves the chosen slice on the tray" wit
   })
 }
 
+// Places for the pointer, in cells from the tray's top left corner.
+table Spot        | x: F64 | y: F64 {
+  letter_t        | 5.5    | 2.5
+  letter_a        | 4.5    | 3.5
+  letter_p        | 3.5    | 4.5
+  between_letters | 4.0    | 4.0
+  empty_cell      | 0.5    | 0.5
+  off_the_tray    | -0.3   | 3.5
+}
+
+fn point_to(tab: BrowserTab, spot: Spot) {
+  cell = tab.bounding_box(css(".picker")).width / 7.0
+  tab.point_at(css(".picker"), spot.x * cell, spot.y * cell)
+}
+
+test "however a drag ends, the tray shows the slice that would be played" with test_tabs {
+  set_time_limit(2m)
+  play(() => {
+    tab = at_table(three_friends().0)
+    for end in [Spot.letter_a, :between_letters, :empty_cell, :off_the_tray] {
+      for is_interrupted in [false, true] {
+        draft_toast(tab)
+        point_to(tab, :letter_t)
+        tab.pointer_down()
+        point_to(tab, :letter_a)
+        point_to(tab, end)
+
+        // The browser's own menu keeps the page from hearing that the button was let go.
+        if is_interrupted {
+          tab.fire_event(css(".picker"), "contextmenu")
+        } else {
+          tab.pointer_up()
+        }
+
+        expected = if end is :letter_a and not is_interrupted { "TA" } else { "OAR" }
+        for _ in 0..2 {
+          expect tab.texts(css(".verdict .slice")) == [expected]
+          expect marked(tab, "sliced").bytes.reversed() == expected.bytes
+          point_to(tab, :letter_p)
+        }
+
+        if is_interrupted { tab.pointer_up() }
+      }
+    }
+  })
+}
+
 test "the page circles the ends that would score, and explains a mistake" with test_tabs {
   play(() => {
     (ann, _, _) = three_friends()
