@@ -20,17 +20,20 @@ pub view SlicePicker(tray: Tray, strip: Str, new_from: Int, edit draft: TurnDraf
 
   fn let_go(cell: Cell) {
     if @held is some(first) and first != cell { @draft.choose(Line { first, last: cell }) }
+  }
+
+  fn end_drag() {
     @held = none
+    @draft.aim = none
   }
 
   <div
     class="picker"
     role="group"
     aria-label="Letters to slice"
-    on.pointerleave={
-      @held = none
-      @draft.aim = none
-    }
+    on.pointerup={end_drag()}
+    on.pointerleave={end_drag()}
+    on.contextmenu={end_drag()}
   >
     for position in 0..strip.size {
       cell = cell_at(position)
