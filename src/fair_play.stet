@@ -60,7 +60,7 @@ pub proof fn no_result_is_erased(was: Game, now: Game, user: Text, time: Moment)
   claim every anyone: Text { not may_delete(now, anyone) }
 }
 
-spec fn has_word_at_last_cell(game: Game) -> Bool {
+pub spec fn has_word_at_last_cell(game: Game) -> Bool {
   any play in game.plays {
     play.entry.start + play.entry.word.size >= game.recipe.tray.capacity()
   }

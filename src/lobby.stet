@@ -4,6 +4,7 @@ import server/backend { Tx, User }
 import ../share/recipe { Recipe }
 import ./access
 import ./account
+import ./fair_play { has_word_at_last_cell }
 import ./game { Game, Turn }
 import ./game_rules { is_fresh, is_lawful, may_follow }
 import ./state { State, max_games }
@@ -165,7 +166,10 @@ fn after_start(game: Game, seen_players: calls.Seen<List<Text>>, now: Moment) ->
 }
 
 export mutation call_off(user: User, edit db: State, id: Text) {
-  claim succeeds == (access.as_host(old db, user, id) is some(was) and not was.has_been_full())
+  claim succeeds
+    == (access.as_host(old db, user, id) is some(was)
+      and not was.is_full()
+      and not has_word_at_last_cell(was))
   claim if succeeds {
     db.games.row(id) is none and db.games.differs_only_at(old db.games, id)
   }
@@ -212,6 +216,12 @@ fn new_rematch(game: Game, id: Str, invitation: Str, now: Moment) -> Game {
   claim if succeeds {
     result.players
       == (game.players[1..] + [game.players[0]]).filter(player => game.has_taken_part(player))
+  }
+
+  claim if succeeds {
+    every play in game.plays {
+      result.players.has(play.entry.player) == game.players.has(play.entry.player)
+    }
   }
 
   if game.phase(now) is not :finished { fail calls.invalid("Finish this game first.") }
