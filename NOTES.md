@@ -1,13 +1,18 @@
 # Notes
 
 ## Open questions
-Each has the answer that the app gives today.
+Each has the answer that the app gives today. The first four let one player harm another, so settle them before a release.
 
+- **May the host skip a turn the moment that it begins?** Yes, so a host can take every turn and win alone, and the league counts it. The brief says that friends take turns. The host could instead wait a day, as the others do.
+- **May the host both raise a dispute and settle it?** Yes, so until the result is final, a host who has lost can strike out the winner's words and take the win. Only guests could dispute instead, but in a game of two nobody could then dispute the guest.
+- **Should a rematch seat people without asking?** It seats those who added a word, and the host may start it before they can leave. One who has left is seated again if the host calls it off and offers another. Nobody can leave a game that has started. Each guest could instead take their own seat.
+- **May a dispute lapse before the host has seen it?** Yes. One that's raised a minute before the result is final lapses a minute later, and the word stands. The host could instead get a day for each.
 - **Does a line inside one coil score 1?** It's refused. The brief says that a slice goes "across the coils", and otherwise anyone could claim the word that they had just added.
-- **Where does one coil end and the next begin?** A coil is one square ring of the tray. The middle letter is a coil by itself.
+- **Where does one coil end and the next begin?** A coil is one square ring of the tray. The middle letter is a coil by itself. So a word that runs straight on into the next ring can be its own slice, for 2 points. A line that only follows the strip could be refused instead.
 - **May the host rule on their own words?** Yes, since the brief names no other judge. Every player sees each ruling.
-- **What does striking out a word do?** Its turn scores nothing. If it's at the end of the strip, it's peeled off. If later words follow it, its letters stay, since theirs would move. They stay even if those later words are peeled off afterward.
+- **What does striking out a word do?** Its turn scores nothing. If it's at the end of the strip, it's peeled off. If later words follow it, its letters stay, since theirs would move. They stay even if those later words are peeled off afterward, or if one arrives while the host is confirming the ruling.
 - **May a host who is losing get rid of the game?** Yes, by calling it off, up to the moment that the tray first fills.
+- **Are 200 words to a game and 10,000 games to a host the right limits?** The brief has none, and these keep one account from filling the server. Finished games are kept for ever, and nothing limits how fast someone reads, or what many accounts store between them.
 - **Are the word and its slice sent separately?** No. A player sees their word on the tray, picks a slice, and sends both as one turn.
 
 ## Who may do what
@@ -28,7 +33,7 @@ Each has the answer that the app gives today.
 8. Only the host settles a dispute, and a ruling is final. Nobody loses points without one.
 9. Nobody wins until the tray is full. Then the highest score wins, and a tie is shared.
 10. The host, the tray and the filling never change, and once a game starts, nor do its players.
-11. A day after the tray fills, the result is final.
+11. A game whose tray has ever filled is never deleted. Once it has been full for a day, the result is final.
 12. A game begins with no plays. People seat only themselves, apart from in the rematch of a game that they added a word to, and the seats keep their order.
 13. Turns and words are saved with their true time, so that nobody's day is cut short.
 

@@ -132,6 +132,18 @@ test "a host can't keep seating a friend who has stopped playing" {
   })
 }
 
+test "a guest who has left a rematch is seated again if it's called off and offered afresh" {
+  play(() => {
+    (ann, bo) = nearly_full(he)
+    ann.add("TEACUPS")
+    first_id = ann.rematch().game_id
+    bo.client.send(Server.lobby.leave(first_id))
+    ann.client.send(Server.lobby.call_off(first_id))
+    second_id = ann.rematch().game_id
+    expect bo.client.send(Server.games.mine()).map(it => it.id) == [second_id, bo.game_id]
+  })
+}
+
 // ## Through the page
 
 test "a newcomer follows the host's link, makes an account and takes a seat" with test_tabs {

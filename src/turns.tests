@@ -19,6 +19,16 @@ test "friends add words in turn, and a slice scores a point for each coil" {
   })
 }
 
+test "a word that runs straight on into the next coil can be its own slice" {
+  play(() => {
+    (ann, bo, cy) = three_friends()
+    ann.add("TOAST")
+    bo.add("DOUGHNUT")
+    cy.add("CUPS", slicing.line((0, -2), (3, -2)))
+    expect cy.look().plays[2].slice?.word == "CUPS" and cy.scores() == [0, 0, 2]
+  })
+}
+
 test "a word written against an older strip is refused, even on its player's turn" {
   play(() => {
     (ann, bo, _) = three_friends()
