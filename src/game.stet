@@ -12,7 +12,7 @@ pub fn Turn.next(self, handover: Handover, now: Moment) -> Turn {
   Turn { number: @number + 1, since: now, handover }
 }
 
-// A peeled word stays among a game's plays, so the tray doesn't bound them. It holds 56 at most.
+// The largest tray holds only 56 words, but those that are peeled off stay among a game's plays.
 pub const max_plays = 200
 
 pub data Game {
