@@ -88,6 +88,21 @@ test "peeling a word off gives the next player a whole day again" {
   })
 }
 
+test "a host who peels a word off has to wait a day from then to skip" {
+  play(() => {
+    (ann, _, cy) = three_friends()
+    ann.add("TOAST")
+    cy.dispute(0, :word)
+    wait(20h)
+    ann.settle(0, :word, :struck)
+    wait(5h)
+    expect ann.skip() fails e and e.kind is :forbidden
+    wait(19h + 1m)
+    ann.skip()
+    expect ann.who_is_up() == "Cy"
+  })
+}
+
 test "a player can dispute only what someone else has played, and only once" {
   play(() => {
     (ann, bo, cy) = three_friends()

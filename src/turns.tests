@@ -123,6 +123,42 @@ test "the host may skip a turn at once, and another player after a day" {
   })
 }
 
+test "a host can't take every turn, since a skip is neither offered nor accepted for a day"
+    with test_tabs {
+  play(() => {
+    ann = hosting("Ann", :taster)
+    bo = ann.invite("Bo")
+    ann.start()
+    ann.add("MARSHMALLOWS")
+    expect ann.skip() fails e and e.message.contains("A turn has to last a day first.")
+    at_once = at_table(ann)
+    expect bo.who_is_up() == "Bo" and not at_once.is_visible("Skip their turn")
+
+    at_once.close()  // Waiting with an open tab would take real time.
+    wait(23h + 59m)
+    expect ann.skip() fails e and e.message.contains("A turn has to last a day first.")
+    tab = at_table(ann)
+    expect bo.who_is_up() == "Bo" and not tab.is_visible("Skip their turn")
+
+    wait(2m)
+    tab.click("Skip their turn")
+    tab.click("Skip it")
+    expect bo.who_is_up() == "Ann"
+  })
+}
+
+test "the player after one who was skipped gets a day of their own" {
+  play(() => {
+    (ann, _, cy) = three_friends()
+    ann.add("TOAST")
+    wait(25h)
+    ann.skip()
+    expect ann.skip() fails e and e.kind is :forbidden
+    cy.add("DOUGH")
+    expect ann.look().strip == "RASPBERRYTOASTDOUGH"
+  })
+}
+
 test "of two words and a skip that race for one turn, exactly one counts" {
   play(() => {
     (ann, bo, _) = three_friends()
