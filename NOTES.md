@@ -1,9 +1,8 @@
 # Notes
 
 ## Open questions
-Each has the answer that the app gives today. The first four let one player harm another, so settle them before a release.
+Each has the answer that the app gives today. The first three let one player harm another, so settle them before a release.
 
-- **May the host skip a turn the moment that it begins?** Yes, so a host can take every turn and win alone, and the league counts it. The brief says that friends take turns. The host could instead wait a day, as the others do.
 - **May the host both raise a dispute and settle it?** Yes, so until the result is final, a host who has lost can strike out the winner's words and take the win. Only guests could dispute instead, but in a game of two nobody could then dispute the guest.
 - **Should a rematch seat people without asking?** It seats those who added a word, and the host may start it before they can leave. One who has left is seated again if the host calls it off and offers another. Nobody can leave a game that has started. Each guest could instead take their own seat.
 - **May a dispute lapse before the host has seen it?** Yes. One that's raised a minute before the result is final lapses a minute later, and the word stands. The host could instead get a day for each.
@@ -18,8 +17,8 @@ Each has the answer that the app gives today. The first four let one player harm
 ## Who may do what
 - **A visitor** may read how to play, make an account and sign in.
 - **Anyone who is signed in** may host a game, or take a seat by an invitation link. The link shows the game's name, tray and players' names, and works until the game starts.
-- **A player** sees all of their own games. They may leave before the start, add a word or pass on their turn, and dispute another player's word or slice.
-- **The host** is the player who made the game. Only they may remove a player before the start, start the game, settle a dispute, call the game off or offer a rematch. They may skip a player's turn.
+- **A player** sees all of their own games. They may leave before the start, add a word or pass on their turn, skip another's turn once it has lasted a day, and dispute another player's word or slice.
+- **The host** is the player who made the game. Only they may remove a player before the start, start the game, settle a dispute, call the game off or offer a rematch.
 - **Staff and admins** look after accounts. That shows them nobody's games, and gives them no say in one.
 
 ## Rules that must always hold
@@ -36,6 +35,7 @@ Each has the answer that the app gives today. The first four let one player harm
 11. A game whose tray has ever filled is never deleted. Once it has been full for a day, the result is final.
 12. A game begins with no plays. People seat only themselves, apart from in the rematch of a game that they added a word to, and the seats keep their order.
 13. Turns and words are saved with their true time, so that nobody's day is cut short.
+14. Until a turn has lasted a day, nobody but its player can end it, not even the host.
 
 ## Other rules
 - The host chooses a filling, such as RASPBERRY. Its nine letters begin the strip, so that the first player has something to slice.
@@ -46,7 +46,7 @@ Each has the answer that the app gives today. The first four let one player harm
 - A word that runs past the end of the tray is trimmed to fit.
 - A game takes at most 200 words, counting those peeled off. One that's still not full by then, which takes at least 145 peelings, can't be finished.
 - A slice may run across, down or diagonally, in either direction.
-- The host may skip another player's turn at any time. Once a turn has lasted a day, any player may, so that a missing host can't hold up the game.
+- Until a turn has lasted a day, the page offers no skip, and the refusal says that a turn has to last a day first.
 - Each word and each slice can be disputed once. Play goes on meanwhile, and its points count unless it's struck out.
 - While a dispute is open, a full tray has no winner. One that's still open when the result becomes final lapses, and the word stands.
 - If the word that filled the tray is peeled off, play goes on with the next player. Any peeling restarts the day that the present turn has lasted.

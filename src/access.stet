@@ -125,15 +125,14 @@ pub fn check_is_up(current: Game, player: Str) {
   if current.player_up() != player { fail calls.forbidden("It isn't your turn.") }
 }
 
-// After this long any player may skip a turn, so that a missing host can't hold up the game.
+// After this long any other player may skip a turn, so that a missing one can't hold up the game.
 const patience = 24h
 
 // Why a player may not skip the present turn, or none if they may.
 pub fn skip_refusal(current: Game, player: Str, now: Moment) -> Str? {
   if current.player_up() == player { return "It's your own turn, so pass instead." }
   is_overdue = current.turn is some(turn) and now >= turn.since + patience
-  if current.host == player or is_overdue { return none }
-  "Only the host can skip a turn, until it has lasted a day."
+  if is_overdue { none } else { "It's too soon to skip. A turn has to last a day first." }
 }
 
 // Why a player may not dispute this part of a play, or none if they may.

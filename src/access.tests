@@ -1,5 +1,5 @@
 import server/access_test { Customer }
-import server/scenarios { Reply, TestClient, anonymous, checkpoint }
+import server/scenarios { Reply, TestClient, anonymous, checkpoint, wait }
 import server/two_worlds
 import ./account { joined, mailed_code, signed_in }
 import ./main { play }
@@ -131,6 +131,7 @@ fn play_a_little(host: Friend, friend: TestClient, third: TestClient) {
   host.start()
   host.add("TOAST", oar)
   guest.pass()
+  wait(24h, jumps: 1)
   host.skip()
   guest.dispute(0, :slice)
   host.settle(0, :slice, :stands)

@@ -34,7 +34,7 @@ pub table Rule | wording: Literal {
   length       | "a game doesn't grow past its limit of words"
   version      | "no word is written against an older strip"
   in_turn      | "players add their own words, in turn"
-  turn_end     | "for a day, only its player or the host ends a turn"
+  turn_end     | "for a day, only its player ends a turn"
   slice        | "a slice is a line across the coils with a new letter"
   letters      | "letters never move or change"
   rulings      | "only the host settles a dispute, and only once"
@@ -153,7 +153,7 @@ fn Change.ends_turn_fairly(self) -> Bool {
   if @now.turn?.number == turn.number { return true }
   @now.turn?.number == turn.number + 1
     and not @was.is_full()
-    and (@was.player_up() == @user or @was.host == @user or @time >= turn.since + 24h)
+    and (@was.player_up() == @user or @time >= turn.since + 24h)
 }
 
 // These times say when a turn may be skipped, and when the result is final.

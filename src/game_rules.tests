@@ -169,13 +169,20 @@ test "players add their own words, in turn" {
   expect breaks("in turn", "bo", toast(), Game { ..dough(), turn: toast().turn })
 }
 
-test "for a day, only its player or the host ends a turn" {
+test "for a day, only its player ends a turn" {
   passed = Game { ..started(), turn: toast().turn }
   expect broken_rule("ann", started(), passed) is none
   expect breaks("ends a turn", "bo", started(), passed, Moment.epoch() + 23h)
   next_day = Moment.epoch() + 24h
   expect broken_rule("bo", started(), with_turn_since(passed, next_day), next_day) is none
   expect breaks("ends a turn", "ann", started(), Game { ..started(), turn: dough().turn })
+}
+
+test "the host waits a whole day too, to end another's turn" {
+  skipped = Game { ..toast(), turn: dough().turn }
+  (too_soon, next_day) = (Moment.epoch() + 24h - 1ms, Moment.epoch() + 24h)
+  expect breaks("ends a turn", "ann", toast(), with_turn_since(skipped, too_soon), too_soon)
+  expect broken_rule("ann", toast(), with_turn_since(skipped, next_day), next_day) is none
 }
 
 test "no turn ends once the tray is full" {

@@ -1,6 +1,6 @@
 // What the page shows of a game that has started.
 import test_tabs { css }
-import server/scenarios { wait }
+import server/scenarios { move_clock, wait }
 import ./main { play }
 import ./scenes { errs, he, her, nearly_full, oar, three_friends }
 import ./screens { at_table, catch_up, drawn_rows, marked, says }
@@ -35,10 +35,12 @@ test "the tray, the scores and the list of words follow the other players" with 
   })
 }
 
-test "the host skips a turn, which the others are offered only after a day" with test_tabs {
+test "a skip is explained to the others, and the next is offered only after another day"
+    with test_tabs {
   play(() => {
     (ann, bo, _) = three_friends()
     ann.pass()
+    wait(24h)
     (anns, bos) = (at_table(ann), at_table(bo))
     expect says(bos, "Ann passed.")
     anns.click("Skip their turn")
@@ -53,14 +55,34 @@ test "the host skips a turn, which the others are offered only after a day" with
   })
 }
 
-test "a skip that's confirmed too late doesn't fall on the next player" with test_tabs {
+test "the question about a skip is withdrawn once its player has played" with test_tabs {
   play(() => {
     (ann, bo, _) = three_friends()
     ann.pass()
+    wait(24h)
     tab = at_table(ann)
     tab.click("Skip their turn")
     bo.add("TOAST")
     catch_up()
+    expect not tab.is_visible("Skip it") and ann.who_is_up() == "Cy"
+  })
+}
+
+test "a skip that's confirmed too late doesn't fall on the next player" with test_tabs {
+  play(() => {
+    (ann, bo, _) = three_friends()
+    ann.pass()
+    wait(24h)
+    tab = at_table(ann)
+    tab.click("Skip their turn")
+
+    // By the time that Ann's page hears of Bo's word, Cy's turn can be skipped too.
+    tab.set_network(:offline)
+    bo.add("TOAST")
+    move_clock(24h)
+    tab.set_network(:ok)
+    wait(1m)
+    expect says(tab, "Cy's turn")
     tab.click("Skip it")
     expect says(tab, "That turn is already over.") and ann.who_is_up() == "Cy"
   })

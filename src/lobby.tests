@@ -1,7 +1,7 @@
 import calls { Seen }
 import tasks
 import test_tabs { css, open_tab }
-import server/scenarios { anonymous }
+import server/scenarios { anonymous, wait }
 import ./account { join_by_form, joined, signed_in }
 import ./games
 import ./main { play }
@@ -120,8 +120,10 @@ test "a host can't keep seating a friend who has stopped playing" {
     // Ann plays the rematch by herself, and then offers another.
     second = ann.rematch()
     second.start()
+    wait(24h)
     second.skip()
     second.add("TOAST", oar)
+    wait(24h)
     second.skip()
     second.add("GINGERBREAD")
     third = second.rematch()

@@ -51,7 +51,15 @@ fn Line.points(self) -> Int {
 }
 
 // The rarer things that the games on each tray have to include, or they'd test too little.
-type Sight = pass | skip_by_guest | word_during_dispute | peel | struck_midway | reopened | lapse
+type Sight =
+  | pass
+  | skip_by_host
+  | skip_by_guest
+  | word_during_dispute
+  | peel
+  | struck_midway
+  | reopened
+  | lapse
 
 // The host has seat 0. Times are hours since the start.
 data Model {
@@ -93,7 +101,7 @@ fn Model.has_won(self, seat: Int) -> Bool {
 }
 
 fn Model.may_skip(self, seat: Int) -> Bool {
-  not @is_full() and seat != @next_seat and (seat == 0 or @hour - @turn_began >= 24)
+  not @is_full() and seat != @next_seat and @hour - @turn_began >= 24
 }
 
 fn Model.may_dispute(self, seat: Int, line: Line, part: Part) -> Bool {
@@ -173,7 +181,7 @@ fn Model.try_skip(edit self, edit rng: random.Rng, friends: [Friend]) {
   seat = rng.below(@seats)
   if not attempt(@may_skip(seat), () => friends[seat].skip()) { return }
   @end_turn()
-  if seat != 0 { @sights.push(:skip_by_guest) }
+  @sights.push(if seat == 0 { :skip_by_host } else { :skip_by_guest })
 }
 
 fn Model.try_dispute(edit self, edit rng: random.Rng, friends: [Friend]) {
@@ -210,7 +218,7 @@ fn Model.take_step(edit self, edit rng: random.Rng, friends: [Friend]) {
     24..=30 => @try_dispute(edit rng, friends)
     31..=36 => @try_ruling(edit rng, friends)
     else => {
-      hours = [1, 11, 12, 23][rng.below(4)]
+      hours = [1, 11, 12, 23, 24, 25][rng.below(6)]
       wait(1h * hours, jumps: 1)
       @hour += hours
       @try_skip(edit rng, friends)

@@ -66,7 +66,7 @@ fn after_skip(game: Game, player: Str, turn_number: Int, now: Moment) -> Game {
       and present.number == turn_number
       and game.player_up() is some(absent)
       and absent != player
-      and (player == game.host or now >= present.since + 24h))
+      and now >= present.since + 24h)
   claim if succeeds { only_ends_turn(game, result, :skip, now) }
   claim if succeeds { is_lawful(game, result, player, now) }
 

@@ -108,7 +108,7 @@ test "a pass or a skip that arrives late doesn't cost a later turn" {
   })
 }
 
-test "the host may skip a turn at once, and another player after a day" {
+test "after a day any other player may skip a turn, whether guest or host" {
   play(() => {
     (ann, bo, cy) = three_friends()
     expect ann.skip() fails e and e.message.contains("pass instead")
@@ -118,6 +118,7 @@ test "the host may skip a turn at once, and another player after a day" {
     cy.skip()
     expect bo.who_is_up() == "Bo"
     expect cy.skip() fails e and e.kind is :forbidden
+    wait(24h)
     ann.skip()
     expect bo.who_is_up() == "Cy"
   })
@@ -163,6 +164,7 @@ test "of two words and a skip that race for one turn, exactly one counts" {
   play(() => {
     (ann, bo, _) = three_friends()
     ann.pass()
+    wait(24h)
     replies = simulate(only: [], () => tasks.map_index(3, i => {
       if i == 0 {
         return ann.client.post_call(Server.turns.skip(ann.game_id, 1))
