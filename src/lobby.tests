@@ -146,6 +146,17 @@ test "a guest who has left a rematch is seated again if it's called off and offe
   })
 }
 
+test "a host can't start a rematch with a guest who turned the last one down" {
+  play(() => {
+    (ann, bo) = nearly_full(he)
+    ann.add("TEACUPS")
+    first_id = ann.rematch().game_id
+    bo.client.send(Server.lobby.leave(first_id))
+    ann.client.send(Server.lobby.call_off(first_id))
+    expect ann.rematch().start() fails e and e.kind is :invalid
+  })
+}
+
 // ## Through the page
 
 test "a newcomer follows the host's link, makes an account and takes a seat" with test_tabs {
