@@ -1,7 +1,7 @@
 // What must never happen to a player. These follow from the rules alone, so they also hold of any
 // mutation that's added later, and they fail if a rule is loosened too far. Nothing calls them.
 import ./game { Game }
-import ./game_rules { is_lawful, may_delete, may_follow }
+import ./game_rules { Change, is_fresh, is_lawful, may_delete, may_follow }
 
 pub proof fn only_the_host_takes_points_away(was: Game, now: Game, user: Text, time: Moment) {
   require is_lawful(was, now, user, time)
@@ -41,6 +41,43 @@ pub proof fn nobody_cuts_anothers_day_short(was: Game, now: Game, user: Text, ti
 pub proof fn no_edit_seats_another(was: Game, now: Game, user: Text, time: Moment) {
   require is_lawful(was, now, user, time)
   claim every player in now.players { player == user or was.players.has(player) }
+}
+
+pub proof fn nobody_accepts_for_another(was: Game, now: Game, user: Text, time: Moment) {
+  require is_lawful(was, now, user, time)
+  claim every player in now.players {
+    if player != user and not now.awaited.has(player) {
+      was.players.has(player) and not was.awaited.has(player)
+    }
+  }
+}
+
+// Whatever the others do from the moment that a game is made, it never starts with someone in it
+// who has done nothing.
+pub proof fn no_game_starts_with_a_silent_guest(
+  made: Game,
+  host: Text,
+  changes: [Change],
+  guest: Text,
+) {
+  require is_fresh(made, host) and is_lawful_run(made, changes)
+  require guest != host and every change in changes { change.user != guest }
+
+  spec game = changes.last()?.now else made
+  claim if game.players.has(guest) { game.turn is none and game.awaited.has(guest) }
+
+  if changes.last() is some(last) {
+    no_game_starts_with_a_silent_guest(made, host, changes[..changes.size - 1], guest)
+    nobody_accepts_for_another(last.was, last.now, last.user, last.time)
+  }
+}
+
+// Each change is lawful, and begins where the one before it ended.
+spec fn is_lawful_run(made: Game, changes: [Change]) -> Bool {
+  every i, change in changes {
+    is_lawful(change.was, change.now, change.user, change.time)
+      and identical(change.was, if i == 0 { made } else { changes[i - 1].now })
+  }
 }
 
 // Nobody can add a word in another's name, so someone who stops playing stops getting new games.

@@ -18,9 +18,10 @@ pub const max_plays = 200
 pub data Game {
   recipe: Recipe,
   host: Text,
-  players: List<Text>,    // Their account ids, in the order that they play.
-  invitation: Text,       // Whoever has this code may take a seat.
-  follows: Text? = none,  // The id of the game that this is a rematch of.
+  players: List<Text>,       // Their account ids, in the order that they play.
+  invitation: Text,          // Whoever has this code may take a seat.
+  follows: Text? = none,     // The id of the game that this is a rematch of.
+  awaited: List<Text> = [],  // The guests who have yet to accept their seats in a rematch.
   strip: Text,
   strip_version: Int = 0,  // It goes up whenever the strip changes.
   plays: List<Play> = [],
@@ -29,6 +30,7 @@ pub data Game {
   where 1 <= players.size <= recipe.tray.seats
     and Set.of(players).size == players.size
     and players.has(host)
+    and awaited.all(guest => guest != host and players.has(guest))
     and strip.size <= recipe.tray.capacity()
 
 pub fn Game.new(recipe: Recipe, host: Str, invitation: Str) -> Game {
@@ -42,6 +44,7 @@ pub spec fn Game.has_setup_of(self, other: Game) -> Bool {
     and @players == other.players
     and @invitation == other.invitation
     and @follows == other.follows
+    and @awaited == other.awaited
 }
 
 pub fn Game.has_started(self) -> Bool { @turn is not none }

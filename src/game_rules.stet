@@ -5,6 +5,7 @@ import ./plays { Dispute, Entry }
 
 pub fn is_fresh(game: Game, user: Str) -> Bool {
   game.host == user
+    and game.awaited == game.players.filter(player => player != user)
     and game.turn is none
     and game.plays.is_empty()
     and game.strip == game.recipe.filling.letters()
@@ -30,6 +31,8 @@ pub table Rule | wording: Literal {
   lobby        | "only the host starts a game or removes a player"
   seats        | "people seat only themselves, and the seats keep their order"
   start        | "a game starts at its first turn, with two or more players"
+  answers      | "only a guest accepts their seat, and only once"
+  consent      | "a game doesn't start until everyone has accepted"
   history      | "a turn is never rewritten"
   length       | "a game doesn't grow past its limit of words"
   version      | "no word is written against an older strip"
@@ -51,6 +54,8 @@ pub fn Change.keeps(self, rule: Rule) -> Bool {
     :lobby => @leaves_lobby_to_host()
     :seats => @keeps_seats_in_order()
     :start => @starts_fairly()
+    :answers => @leaves_answers_to_guests()
+    :consent => @now.turn is none or @was.turn is not none or @was.awaited.is_empty()
     :history => @keeps_history()
     :length => @now.plays.size <= max(max_plays, @was.plays.size)
     :version => @uses_current_strip()
@@ -121,6 +126,14 @@ fn Change.starts_fairly(self) -> Bool {
   if @was.turn is not none { return true }
   first = @now.turn else return true
   first.number == 0 and @now.players == @was.players and @now.players.size >= 2
+}
+
+// A guest is awaited until they accept or lose their seat, and nobody is asked a second time.
+fn Change.leaves_answers_to_guests(self) -> Bool {
+  @now.awaited.all(guest => @was.awaited.has(guest))
+    and @was.awaited.all(
+      guest => @now.awaited.has(guest) or guest == @user or not @now.players.has(guest)
+    )
 }
 
 // The turn that this change has played, if any.

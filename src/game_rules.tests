@@ -40,13 +40,13 @@ test "a new game has no plays, and no letters but its filling" {
 }
 
 test "only a finished game's host adds its rematch, and only with those who took part" {
-  rematch = Game { ..gathering(), invitation: "another", follows: "earlier" }
+  rematch = Game { ..gathering(), invitation: "another", follows: "earlier", awaited: ["bo"] }
   expect broken_rule("ann", none, rematch, earlier: filled()) is none
 
-  alone = Game { ..rematch, players: ["ann"] }
+  alone = Game { ..rematch, players: ["ann"], awaited: [] }
   unfair: List<(Game, Game?)> = [
-    (Game { ..rematch, players: ["ann", "cy"] }, filled()),
-    (Game { ..rematch, host: "bo", players: ["bo"] }, filled()),
+    (Game { ..rematch, players: ["ann", "cy"], awaited: ["cy"] }, filled()),
+    (Game { ..rematch, host: "bo", players: ["bo"], awaited: [] }, filled()),
     (rematch, edited(filled(), it => { it.plays.retain(play => play.entry.player == "ann") })),
     (rematch, dough()),
     (alone, none),
@@ -98,6 +98,36 @@ test "a game starts at its first turn, with the two or more who had seats" {
   expect breaks("a game starts", "ann", gathering(), Game { ..started(), turn: toast().turn })
 }
 
+// Ann's rematch, in which Bo and Cy have seats.
+fn awaiting(awaited: List<Text>) -> Game {
+  players: List<Text> = ["ann", "bo", "cy"]
+  Game { ..gathering(), players, invitation: "another", follows: "earlier", awaited }
+}
+
+test "a rematch begins with every guest awaited" {
+  earlier = filled(Game { ..started(), players: ["ann", "bo", "cy"] })
+  expect broken_rule("ann", none, awaiting(["bo", "cy"]), earlier: earlier) is none
+  for rematch in [awaiting([]), awaiting(["bo"]), awaiting(["cy"])] {
+    expect broken_rule("ann", none, rematch, earlier: earlier)?.contains("host adds") == true
+  }
+}
+
+test "only a guest accepts their seat, and only once" {
+  (both, only_cy) = (awaiting(["bo", "cy"]), awaiting(["cy"]))
+  expect broken_rule("bo", both, only_cy) is none
+  expect breaks("guest accepts", each("ann", "cy"), both, only_cy)
+  expect breaks("guest accepts", "bo", both, awaiting([]))
+  expect breaks("guest accepts", "di", both, Game { ..only_cy, players: both.players + ["di"] })
+  expect breaks("guest accepts", "ann", only_cy, both)
+}
+
+test "a game doesn't start until everyone has accepted" {
+  turn = started().turn
+  expect broken_rule("ann", awaiting([]), Game { ..awaiting([]), turn }) is none
+  expect breaks("everyone has accepted", "ann", awaiting(["cy"]), Game { ..awaiting(["cy"]), turn })
+  expect breaks("guest accepts", "ann", awaiting(["cy"]), Game { ..awaiting([]), turn })
+}
+
 test "only the host replaces the invitation, and has to when they remove a player" {
   with_cy = Game { ..gathering(), players: ["ann", "bo", "cy"] }
   expect breaks("host starts", "bo", with_cy, Game { ..with_cy, invitation: "mine" })
@@ -112,8 +142,7 @@ fn after_word(game: Game, word: Word, slice: Line? = none) -> Game {
 fn toast() -> Game { after_word(started(), "TOAST", oar) }
 fn dough() -> Game { after_word(toast(), "DOUGH", he) }
 
-fn filled() -> Game {
-  var game = started()
+fn filled(take game: Game = started()) -> Game {
   while not game.is_full() { game = after_word(game, "GINGERBREAD") }
   game
 }
