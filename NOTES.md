@@ -1,10 +1,9 @@
 # Notes
 
 ## Open questions
-Each has the answer that the app gives today. The first three let one player harm another, so settle them before a release.
+Each has the answer that the app gives today. The first two let one player harm another, so settle them before a release.
 
 - **May the host both raise a dispute and settle it?** Yes, so until the result is final, a host who has lost can strike out the winner's words and take the win. Only guests could dispute instead, but in a game of two nobody could then dispute the guest.
-- **Should a rematch seat people without asking?** It seats those who added a word, and the host may start it before they can leave. One who has left is seated again if the host calls it off and offers another. Nobody can leave a game that has started. Each guest could instead take their own seat.
 - **May a dispute lapse before the host has seen it?** Yes. One that's raised a minute before the result is final lapses a minute later, and the word stands. The host could instead get a day for each.
 - **Does a line inside one coil score 1?** It's refused. The brief says that a slice goes "across the coils", and otherwise anyone could claim the word that they had just added.
 - **Where does one coil end and the next begin?** A coil is one square ring of the tray. The middle letter is a coil by itself. So a word that runs straight on into the next ring can be its own slice, for 2 points. A line that only follows the strip could be refused instead.
@@ -17,7 +16,7 @@ Each has the answer that the app gives today. The first three let one player har
 ## Who may do what
 - **A visitor** may read how to play, make an account and sign in.
 - **Anyone who is signed in** may host a game, or take a seat by an invitation link. The link shows the game's name, tray and players' names, and works until the game starts.
-- **A player** sees all of their own games. They may leave before the start, add a word or pass on their turn, skip another's turn once it has lasted a day, and dispute another player's word or slice.
+- **A player** sees all of their own games. They may accept their seat in a rematch, leave before the start, add a word or pass on their turn, skip another's turn once it has lasted a day, and dispute another player's word or slice.
 - **The host** is the player who made the game. Only they may remove a player before the start, start the game, settle a dispute, call the game off or offer a rematch.
 - **Staff and admins** look after accounts. That shows them nobody's games, and gives them no say in one.
 
@@ -36,6 +35,7 @@ Each has the answer that the app gives today. The first three let one player har
 12. A game begins with no plays. People seat only themselves, apart from in the rematch of a game that they added a word to, and the seats keep their order.
 13. Turns and words are saved with their true time, so that nobody's day is cut short.
 14. Until a turn has lasted a day, nobody but its player can end it, not even the host.
+15. A game never starts with someone in it unless they made it, took their seat or accepted it. Nobody can accept for another.
 
 ## Other rules
 - The host chooses a filling, such as RASPBERRY. Its nine letters begin the strip, so that the first player has something to slice.
@@ -52,6 +52,11 @@ Each has the answer that the app gives today. The first three let one player har
 - If the word that filled the tray is peeled off, play goes on with the next player. Any peeling restarts the day that the present turn has lasted.
 - Removing a player replaces the invitation link.
 - Calling a game off deletes it for everyone. Once its tray has filled, a game can't be called off, even if the last word is peeled off.
-- A finished game can have one rematch, which seats the host and everyone who added a word, with the next one going first. They may leave before it starts, and the others may come by its link.
+- A finished game can have one rematch, which keeps seats for the host and everyone who added a word, with the next one going first. The others may come by its link.
+- Each guest has to accept a rematch, and it can't start while anyone seated has yet to. The host needn't accept, and may remove those who are awaited.
+- Taking a seat by the link counts as accepting, even if the seat was being kept. Looking at the rematch or its link doesn't. Accepting moves no seat, and accepting again changes nothing, even after the start.
+- A guest declines by leaving, and may still leave after accepting, until the start.
+- An answer is for one rematch only. If the host calls it off and offers another, everyone is asked again.
+- A seat that was saved before guests had to accept counts as accepted.
 - Someone who has 10,000 games, finished ones included, can't host another or offer a rematch. They can still be a guest.
 - The league counts the finished games that you played in, so two friends' leagues may differ.

@@ -142,5 +142,5 @@ fn play_to_a_rematch(host: Friend, friend: TestClient) {
   host.start()
   host.add("GINGERBREAD")
   guest.add("SCONE")
-  _ = host.client.send(Server.lobby.rematch(host.game_id))
+  guest.beside(host.rematch()).accept()
 }

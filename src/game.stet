@@ -50,6 +50,9 @@ pub spec fn Game.has_setup_of(self, other: Game) -> Bool {
 pub fn Game.has_started(self) -> Bool { @turn is not none }
 pub fn Game.is_full(self) -> Bool { @strip.size == @recipe.tray.capacity() }
 
+// Whether their seat is being kept until they answer.
+pub fn Game.awaits(self, player: Str) -> Bool { not @has_started() and @awaited.has(player) }
+
 // This stays true if the word that filled the tray is peeled off.
 pub fn Game.has_been_full(self) -> Bool {
   @is_full()
@@ -80,7 +83,7 @@ pub fn Game.score(self, player: Str) -> Int {
   @plays.filter(play => play.entry.player == player).sum(play => play.points())
 }
 
-// Whether they've done more than hold a seat, which a rematch may have given them unasked.
+// Whether they've done more than hold a seat.
 pub fn Game.has_taken_part(self, player: Str) -> Bool {
   player == @host or @plays.any(play => play.entry.player == player)
 }

@@ -41,6 +41,7 @@ pub data Player {
   name: Text,
   is_host: Bool,
   is_you: Bool,
+  is_awaited: Bool,
   is_up: Bool,
   score: Int,
   has_won: Bool,
@@ -89,6 +90,7 @@ fn players_of(db: State, user: User, game: Game, now: Moment) -> List<Player> {
     name: account.name_of(db, id),
     is_host: id == game.host,
     is_you: id == user.id,
+    is_awaited: game.awaits(id),
     is_up: game.player_up() == id,
     score: game.score(id),
     has_won: game.is_won_by(id, now),

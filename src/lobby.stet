@@ -23,11 +23,12 @@ export mutation create(user: User, edit db: State, edit tx: Tx, recipe: Recipe) 
 }
 
 // What an invitation link offers the person who has opened it.
-pub type Offer = free_seat | seated(game_id: Text) | refused(reason: Text)
+pub type Offer = free_seat | kept_seat | seated(game_id: Text) | refused(reason: Text)
 
 pub data Invitation { recipe: Recipe, host: Text, players: List<Text>, offer: Offer }
 
 fn offer_to(user: User, id: Str, game: Game) -> Offer {
+  if game.awaits(user.id) { return :kept_seat }
   if game.players.has(user.id) { return :seated(id) }
   if game.players.size == game.recipe.tray.seats { return :refused("Every seat has been taken.") }
   :free_seat
@@ -46,6 +47,10 @@ export query invitation(user: User, db: State, code: Text) -> Invitation {
 // Returns the game's id.
 export mutation sit_down(user: User, edit db: State, code: Text) -> Text {
   claim if succeeds { access.as_player(db, user, result)?.invitation == code }
+  claim if succeeds and db.game_at(result) is some(joined) and joined.turn is none {
+    not joined.awaited.has(user.id)
+  }
+
   claim every game_id: Text {
     if (old db).game_at(game_id) is some(was) and was.invitation == code and was.turn is none {
       succeeds == (was.players.has(user.id) or was.players.size < was.recipe.tray.seats)
@@ -55,6 +60,7 @@ export mutation sit_down(user: User, edit db: State, code: Text) -> Text {
   (id, game) = access.invited_game(db, user, code)
   match offer_to(user, id, game) {
     :free_seat => db.save(id, after_sitting(game, user.id))
+    :kept_seat => db.save(id, after_accepting(game, user.id))
     :seated(_) => {}
     :refused(reason) => fail calls.invalid(reason)
   }
@@ -68,6 +74,31 @@ fn after_sitting(game: Game, player: Str) -> Game {
   claim every now: Moment { is_lawful(game, result, player, now) }
 
   Game { ..game, players: game.players + [player] }
+}
+
+// Accepts a seat in a rematch. For a player who isn't awaited, it changes nothing.
+export mutation accept(user: User, edit db: State, id: Text) {
+  spec saved = access.as_player(old db, user, id)
+  claim succeeds == (saved is not none)
+  claim if succeeds and db.game_at(id) is some(joined) and joined.turn is none {
+    not joined.awaited.has(user.id)
+  }
+
+  claim if succeeds and saved is some(was) {
+    db.holds(id, if was.awaits(user.id) { after_accepting(was, user.id) } else { was })
+      and db.games.differs_only_at(old db.games, id)
+  }
+
+  game = access.game(db, user, id, :play)
+  if game.awaits(user.id) { db.save(id, after_accepting(game, user.id)) }
+}
+
+fn after_accepting(game: Game, player: Str) -> Game {
+  proved require game.awaits(player)
+  claim not result.awaited.has(player) and result == Game { ..game, awaited: result.awaited }
+  claim every now: Moment { is_lawful(game, result, player, now) }
+
+  Game { ..game, awaited: game.awaited.filter(other => other != player) }
 }
 
 export mutation leave(user: User, edit db: State, id: Text) {
@@ -93,7 +124,15 @@ fn after_leaving(game: Game, player: Str) -> Game {
   }
 
   check_gathering(game)
-  Game { ..game, players: game.players.filter(other => other != player) }
+  without(game, player)
+}
+
+fn without(game: Game, player: Str) -> Game {
+  Game {
+    ..game,
+    players: game.players.filter(other => other != player),
+    awaited: game.awaited.filter(other => other != player),
+  }
 }
 
 // The invitation is replaced, or the removed player could sit straight down again.
@@ -122,7 +161,7 @@ fn after_removal(game: Game, player: Str, invitation: Str) -> Game {
   check_gathering(game)
   if player == game.host { fail calls.invalid("A game can't do without its host.") }
   if not game.players.has(player) { fail calls.invalid("They have already left.") }
-  Game { ..game, players: game.players.filter(other => other != player), invitation }
+  Game { ..without(game, player), invitation }
 }
 
 spec fn may_remove(game: Game, player: Str) -> Bool {
@@ -150,7 +189,10 @@ export mutation start(
 
 fn after_start(game: Game, seen_players: calls.Seen<List<Text>>, now: Moment) -> Game {
   claim succeeds
-    == (game.turn is none and seen_players.value == game.players and game.players.size >= 2)
+    == (game.turn is none
+      and seen_players.value == game.players
+      and game.players.size >= 2
+      and game.awaited.is_empty())
   claim if succeeds {
     result.turn is not none and is_lawful(game, result, game.host, now)
   }
@@ -161,6 +203,9 @@ fn after_start(game: Game, seen_players: calls.Seen<List<Text>>, now: Moment) ->
     "Someone has just come or gone. Check the players, and start again.",
   )
   if game.players.size < 2 { fail calls.invalid("Invite at least one friend first.") }
+  if not game.awaited.is_empty() {
+    fail calls.invalid("The game can't start until everyone has accepted.")
+  }
 
   Game { ..game, turn: Turn { number: 0, since: now } }
 }
@@ -227,7 +272,8 @@ fn new_rematch(game: Game, id: Str, invitation: Str, now: Moment) -> Game {
   if game.phase(now) is not :finished { fail calls.invalid("Finish this game first.") }
   fresh = Game(game.recipe, game.host, invitation)
   order = game.players[1..] + game.players[..1]
-  Game { ..fresh, players: order.filter(player => game.has_taken_part(player)), follows: id }
+  players = order.filter(player => game.has_taken_part(player))
+  Game { ..fresh, players, awaited: players.filter(player => player != game.host), follows: id }
 }
 
 fn check_gathering(game: Game) {

@@ -1,11 +1,11 @@
 import calls { Seen }
 import tasks
 import test_tabs { css, open_tab }
-import server/scenarios { anonymous, wait }
+import server/scenarios { anonymous, kill, wait }
 import ./account { join_by_form, joined, signed_in }
 import ./games
 import ./main { play }
-import ./scenes { he, hosting, nearly_full, oar }
+import ./scenes { he, hosting, nearly_full, oar, offered_rematch, three_finished }
 import ./screens { at_table, catch_up, says }
 
 with scenarios
@@ -117,8 +117,9 @@ test "a host can't keep seating a friend who has stopped playing" {
     (ann, bo) = nearly_full(he)
     ann.add("TEACUPS")
 
-    // Ann plays the rematch by herself, and then offers another.
+    // Bo accepts the rematch, but Ann plays it by herself, and then offers another.
     second = ann.rematch()
+    bo.beside(second).accept()
     second.start()
     wait(24h)
     second.skip()
@@ -154,6 +155,109 @@ test "a host can't start a rematch with a guest who turned the last one down" {
     bo.client.send(Server.lobby.leave(first_id))
     ann.client.send(Server.lobby.call_off(first_id))
     expect ann.rematch().start() fails e and e.kind is :invalid
+  })
+}
+
+test "a rematch starts once every guest has accepted, which moves no seat" {
+  play(() => {
+    (ann, bo, cy) = offered_rematch()
+    expect ann.seats() == ["Bo", "Cy", "Ann"]
+    expect bo.awaited() == cy.awaited() == ann.awaited() == ["Bo", "Cy"]
+    expect ann.start() fails e and e.message == "The game can't start until everyone has accepted."
+
+    for _ in 0..2 { cy.accept() }
+    ann.accept()
+    expect ann.awaited() == ["Bo"]
+    expect ann.start() fails e and e.message.contains("until everyone has accepted")
+
+    bo.accept()
+    ann.start()
+    started = ann.look()
+    bo.accept()
+    expect ann.look() == started
+    expect ann.seats() == ["Bo", "Cy", "Ann"] and ann.who_is_up() == "Bo"
+  })
+}
+
+test "taking a seat by the link accepts it, and the host may remove a guest who is awaited" {
+  play(() => {
+    (ann, bo, _) = offered_rematch()
+    _ = ann.seat(bo.client)
+    _ = ann.invite("Di")
+    expect ann.seats() == ["Bo", "Cy", "Ann", "Di"] and ann.awaited() == ["Cy"]
+    ann.client.send(Server.lobby.remove_player(ann.game_id, ann.look().players[1].id))
+    ann.start()
+    expect ann.seats() == ["Bo", "Ann", "Di"]
+  })
+}
+
+test "an answer is for one rematch only" {
+  play(() => {
+    (ann, bo, cy) = three_finished()
+    first = ann.rematch()
+    cy.beside(first).accept()
+    bo.client.send(Server.lobby.leave(first.game_id))
+    ann.client.send(Server.lobby.call_off(first.game_id))
+
+    second = ann.rematch()
+    expect cy.beside(first).accept() fails e and e.kind is :not_found
+    expect second.awaited() == ["Bo", "Cy"]
+    expect second.start() fails e and e.message.contains("until everyone has accepted")
+
+    bo.client.send(Server.lobby.leave(second.game_id))
+    cy.beside(second).accept()
+    second.start()
+    expect second.seats() == ["Cy", "Ann"]
+    expect bo.client.send(Server.games.mine()).map(it => it.id) == [bo.game_id]
+  })
+}
+
+test "someone with no seat can't accept, or tell that there's a rematch" {
+  play(() => {
+    (ann, _, _) = offered_rematch()
+    di = joined("Di")
+    for id in [copy ann.game_id, "no-such-game"] {
+      expect di.send(Server.lobby.accept(id)) fails e
+        and e.kind is :not_found
+        and e.message == "That game was called off, or you have no seat at it."
+    }
+
+    expect ann.awaited() == ["Bo", "Cy"]
+  })
+}
+
+test "a guest who has accepted may still leave, and a late acceptance doesn't seat them again" {
+  play(() => {
+    (ann, bo, _) = offered_rematch()
+    bo.accept()
+    bo.client.send(Server.lobby.leave(bo.game_id))
+    expect bo.accept() fails e and e.kind is :not_found
+    expect ann.seats() == ["Cy", "Ann"] and ann.awaited() == ["Cy"]
+  })
+}
+
+test "a start that races two guests' answers never takes in the one who declines" {
+  play(() => {
+    (ann, bo, cy) = offered_rematch()
+    seen = Seen.of(ann.look().players.map(player => player.id))
+    replies = simulate(only: [], () => tasks.map_index(3, i => match i {
+      0 => ann.client.post_call(Server.lobby.start(ann.game_id, seen))
+      1 => bo.client.post_call(Server.lobby.leave(bo.game_id))
+      else => cy.client.post_call(Server.lobby.accept(cy.game_id))
+    }))
+
+    expect replies.map(reply => reply.status() == 200) == [false, true, true]
+    expect ann.seats() == ["Cy", "Ann"] and ann.awaited().is_empty()
+  })
+}
+
+test "a rematch awaits the same guests after a restart" {
+  play(() => {
+    (ann, bo, _) = offered_rematch()
+    bo.accept()
+    kill()
+    scenarios.start([])
+    expect ann.awaited() == ["Cy"]
   })
 }
 

@@ -67,6 +67,17 @@ pub fn Friend.rematch(self) -> Friend {
   Friend { client: @client, game_id: @client.send(Server.lobby.rematch(@game_id)) }
 }
 
+// The same person, at the game that `other` is at.
+pub fn Friend.beside(self, other: Friend) -> Friend { Friend { ..self, game_id: other.game_id } }
+
+pub fn Friend.accept(self) { @client.send(Server.lobby.accept(@game_id)) }
+
+pub fn Friend.seats(self) -> List<Text> { @look().players.map(player => player.name) }
+
+pub fn Friend.awaited(self) -> List<Text> {
+  @look().players.filter(player => player.is_awaited).map(player => player.name)
+}
+
 pub fn Friend.winners(self) -> List<Text> {
   @look().players.filter(player => player.has_won).map(player => player.name)
 }
@@ -95,4 +106,18 @@ pub fn nearly_full(bos_slice: Line) -> (Friend, Friend) {
   ann.add("TOAST")
   bo.add("DOUGH", bos_slice)
   (ann, bo)
+}
+
+// Ann, Bo and Cy have each added a word, and have filled the tray.
+pub fn three_finished() -> (Friend, Friend, Friend) {
+  (ann, bo, cy) = three_friends()
+  for friend in [copy ann, copy bo, copy cy, copy ann] { friend.add("MARSHMALLOWS") }
+  (ann, bo, cy)
+}
+
+// Ann has just offered a rematch of that game, and the three are at the rematch.
+pub fn offered_rematch() -> (Friend, Friend, Friend) {
+  (ann, bo, cy) = three_finished()
+  host = ann.rematch()
+  (copy host, bo.beside(host), cy.beside(host))
 }

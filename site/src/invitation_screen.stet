@@ -22,7 +22,9 @@ view InvitationScreen(code: Text) at "/join/{code}" in Shell {
         <h2>"{@invitation.host} is hosting a game"</h2>
         <p>"At the table: {wording.listed(@invitation.players)}."</p>
         match @invitation.offer {
-          :free_seat => <button class="primary" on.click={await sit_down()}>"Take a seat"</button>
+          :free_seat | :kept_seat => <button class="primary" on.click={await sit_down()}>
+            "Take a seat"
+          </button>
           :seated(id) => <a class="button primary" href="/games/{id}">"Go to your seat"</a>
           :refused(reason) => <p class="alert warning">{reason}</p>
         }
