@@ -55,6 +55,7 @@ Each has the answer that the app gives today. The first two let one player harm 
 - A finished game can have one rematch, which keeps seats for the host and everyone who added a word, with the next one going first. The others may come by its link.
 - Each guest has to accept a rematch, and it can't start while anyone seated has yet to. The host needn't accept, and may remove those who are awaited.
 - Taking a seat by the link counts as accepting, even if the seat was being kept. Looking at the rematch or its link doesn't. Accepting moves no seat, and accepting again changes nothing, even after the start.
+- A rematch's page shows every player who is awaited, and a guest's list of games shows that it awaits their answer.
 - A guest declines by leaving, and may still leave after accepting, until the start.
 - An answer is for one rematch only. If the host calls it off and offers another, everyone is asked again.
 - A seat that was saved before guests had to accept counts as accepted.

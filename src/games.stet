@@ -9,7 +9,7 @@ import ./history { PlayView }
 import ./state { State }
 
 // What a game is waiting for this user to do.
-pub type Errand = take_turn | settle_dispute
+pub type Errand = answer_rematch | take_turn | settle_dispute
 
 pub data Summary {
   key id: Text,
@@ -32,6 +32,7 @@ export query mine(user: User, db: State, now: Now) -> List<Summary> {
 }
 
 fn errand_for(user: User, game: Game, now: Moment) -> Errand? {
+  if game.awaits(user.id) { return :answer_rematch }
   if game.host == user.id and game.awaits_ruling(now) { return :settle_dispute }
   if game.player_up() == user.id { :take_turn } else { none }
 }

@@ -3,7 +3,7 @@ import test_tabs { BrowserTab, css }
 import server/scenarios
 import ./account { joined }
 import ./main { play }
-import ./scenes { errs, he, hosted_by, nearly_full }
+import ./scenes { errs, he, hosted_by, nearly_full, offered_rematch }
 import ./screens { catch_up, drawn_rows, says }
 
 with scenarios
@@ -51,6 +51,21 @@ test "a game is listed by whom it's waiting for, with its scores" with test_tabs
     catch_up()
     expect cards(anns, "Finished")[2] == "You win!" and cards(bos, "Finished")[2] == "Ann wins"
     expect anns.count(css(".game-card")) == 1
+  })
+}
+
+test "a rematch is listed as awaiting a guest's answer, until they give it" with test_tabs {
+  play(() => {
+    (ann, bo, _) = offered_rematch()
+    (anns, bos) = (ann.client.open_tab("/"), bo.client.open_tab("/"))
+    expect cards(bos, "Waiting for you")
+      == ["Ann's roll", "Bo · Cy · Ann", "Rematch awaits your answer"]
+    expect cards(anns, "In the oven") == ["Ann's roll", "Bo · Cy · Ann", "Waiting to start"]
+
+    bo.accept()
+    catch_up()
+    expect cards(bos, "Waiting for you").is_empty()
+    expect cards(bos, "In the oven") == cards(anns, "In the oven")
   })
 }
 

@@ -342,3 +342,43 @@ test "a finished game has one rematch, in which the next player goes first" with
     expect bo.look().rematch_id is none
   })
 }
+
+test "everyone sees who is awaited, until each has pressed I'm in" with test_tabs {
+  play(() => {
+    (ann, bo, cy) = offered_rematch()
+    (anns, bos, cys) = (at_table(ann), at_table(bo), at_table(cy))
+    catch_up()
+    for tab in [copy anns, copy bos, copy cys] {
+      expect says(tab, "Waiting for Bo and Cy to accept.") and tab.count(css(".seats .badge")) == 2
+    }
+
+    expect anns.is_disabled("Start rolling") and not anns.is_visible("I'm in")
+    cys.click("I'm in")
+    catch_up()
+    expect not cys.is_visible("I'm in") and cys.is_visible("Leave the game")
+    expect cys.texts(css(".seats .player-name, .seats .badge")) == ["Bo", "Awaited", "Cy", "Ann"]
+    expect says(anns, "Waiting for Bo to accept.") and anns.is_disabled("Start rolling")
+
+    bos.click("I'm in")
+    catch_up()
+    expect not says(anns, "to accept")
+    anns.click("Start rolling")
+    expect ann.who_is_up() == "Bo"
+  })
+}
+
+test "opening a rematch's link doesn't accept, but taking the kept seat does, at a full table"
+    with test_tabs {
+  play(() => {
+    (ann, bo) = nearly_full(he)
+    ann.add("TEACUPS")
+    host = ann.rematch()
+    link = "/join/{host.look().invitation}"
+    tab = bo.client.open_tab(link)
+    expect says(tab, "Your seat is being kept.") and host.awaited() == ["Bo"]
+    tab.click("Take a seat")
+    expect host.seats() == ["Bo", "Ann"] and host.awaited().is_empty()
+    tab.visit(link)
+    expect tab.is_visible("Go to your seat")
+  })
+}

@@ -9,12 +9,18 @@ import ../../src/games { GameView, Player }
 import ../../src/lobby
 import ./players { PlayerName, Token }
 import ./roll { Roll }
+import ./wording
 
 pub view Gathering(game: GameView) {
+  live awaited = game.players.filter(player => player.is_awaited).map(player => player.name)
+
   <div class="board is-waiting">
     <Roll tray={game.recipe.tray} filling={game.recipe.filling} strip={game.strip}/>
   </div>
   <div class="panels">
+    if game.players.any(player => player.is_you and player.is_awaited) {
+      <RematchOffer game={game}/>
+    }
     if game.players.size < game.recipe.tray.seats { <InvitationLink code={game.invitation}/> }
     <section class="card stack">
       <h2>"{game.players.size} of {game.recipe.tray.seats} seats taken"</h2>
@@ -23,9 +29,20 @@ pub view Gathering(game: GameView) {
           <Seat game={game} seat={seat} player={player}/>
         }
       </ul>
+      if not @awaited.is_empty() {
+        <p class="muted">"Waiting for {wording.listed(@awaited)} to accept."</p>
+      }
       if game.is_host { <StartButton game={game}/> } else { <LeaveButton game={game}/> }
     </section>
   </div>
+}
+
+view RematchOffer(game: GameView) {
+  <section class="card stack">
+    <h2>"Will you play again?"</h2>
+    <p class="muted">"Your seat is being kept. To decline, leave the game."</p>
+    <button class="primary" on.click={await Server.lobby.accept(game.id)}>"I'm in"</button>
+  </section>
 }
 
 view InvitationLink(code: Str) {
@@ -70,6 +87,7 @@ view Seat(game: GameView, seat: Int, player: Player) {
   <li>
     <Token seat={seat} name={player.name}/>
     <div><PlayerName player={player}/></div>
+    if player.is_awaited { <span class="badge">"Awaited"</span> }
     if game.is_host and not player.is_host {
       <button class="ghost small" aria-label="Remove {player.name}" on.click={await remove()}>
         "Remove"
@@ -80,6 +98,7 @@ view Seat(game: GameView, seat: Int, player: Player) {
 
 view StartButton(game: GameView) {
   live is_alone = game.players.size < 2
+  live is_ready = not @is_alone and not game.players.any(player => player.is_awaited)
 
   fn start() {
     // allow(unchecked-edit): The host is watching for friends to sit down.
@@ -89,7 +108,7 @@ view StartButton(game: GameView) {
   if @is_alone {
     <p class="muted">"You can start as soon as a friend sits down."</p>
   }
-  <button class="primary" disabled={@is_alone} on.click={await start()}>"Start rolling"</button>
+  <button class="primary" disabled={not @is_ready} on.click={await start()}>"Start rolling"</button>
 }
 
 view LeaveButton(game: GameView) {

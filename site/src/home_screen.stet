@@ -73,6 +73,8 @@ view GameCard(game: Summary) {
       <span class="badge" class.primary={game.errand is not none}>
         if game.errand == :settle_dispute {
           "A dispute to settle"
+        } else if game.errand == :answer_rematch {
+          "Rematch awaits your answer"
         } else {
           {wording.headline(game.phase, game.players)}
         }

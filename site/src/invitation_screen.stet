@@ -21,6 +21,9 @@ view InvitationScreen(code: Text) at "/join/{code}" in Shell {
       <div class="card stack">
         <h2>"{@invitation.host} is hosting a game"</h2>
         <p>"At the table: {wording.listed(@invitation.players)}."</p>
+        if @invitation.offer is :kept_seat {
+          <p>"Your seat is being kept. Take it to accept the rematch."</p>
+        }
         match @invitation.offer {
           :free_seat | :kept_seat => <button class="primary" on.click={await sit_down()}>
             "Take a seat"
