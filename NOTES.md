@@ -1,17 +1,7 @@
 # Notes
 
 ## Open questions
-Each has the answer that the app gives today. The first two let one player harm another, so settle them before a release.
-
-- **May the host both raise a dispute and settle it?** Yes, so until the result is final, a host who has lost can strike out the winner's words and take the win. Only guests could dispute instead, but in a game of two nobody could then dispute the guest.
-- **May a dispute lapse before the host has seen it?** Yes. One that's raised a minute before the result is final lapses a minute later, and the word stands. The host could instead get a day for each.
-- **Does a line inside one coil score 1?** It's refused. The brief says that a slice goes "across the coils", and otherwise anyone could claim the word that they had just added.
-- **Where does one coil end and the next begin?** A coil is one square ring of the tray. The middle letter is a coil by itself. So a word that runs straight on into the next ring can be its own slice, for 2 points. A line that only follows the strip could be refused instead.
-- **May the host rule on their own words?** Yes, since the brief names no other judge. Every player sees each ruling.
-- **What does striking out a word do?** Its turn scores nothing. If it's at the end of the strip, it's peeled off. If later words follow it, its letters stay, since theirs would move. They stay even if those later words are peeled off afterward, or if one arrives while the host is confirming the ruling.
-- **May a host who is losing get rid of the game?** Yes, by calling it off, up to the moment that the tray first fills.
-- **Are 200 words to a game and 10,000 games to a host the right limits?** The brief has none, and these keep one account from filling the server. Finished games are kept for ever, and nothing limits how fast someone reads, or what many accounts store between them.
-- **Are the word and its slice sent separately?** No. A player sees their word on the tray, picks a slice, and sends both as one turn.
+None.
 
 ## Who may do what
 - **A visitor** may read how to play, make an account and sign in.
@@ -40,18 +30,22 @@ Each has the answer that the app gives today. The first two let one player harm 
 ## Other rules
 - The host chooses a filling, such as RASPBERRY. Its nine letters begin the strip, so that the first player has something to slice.
 - The strip leaves the middle to the right, and rolls clockwise.
+- A coil is one square ring of the tray, and the middle letter is a coil by itself.
 - Trays are 5, 7, 9 or 11 letters wide, and seat up to 2, 4, 6 or 8, so that everyone gets a turn. A game needs two players.
 - Players go in the order in which they sat down.
 - A word is 2 to 12 letters from A to Z, in either case. It may have been played before. There's no dictionary.
 - A word that runs past the end of the tray is trimmed to fit.
 - A game takes at most 200 words, counting those peeled off. One that's still not full by then, which takes at least 145 peelings, can't be finished.
-- A slice may run across, down or diagonally, in either direction.
+- A slice may run across, down or diagonally, in either direction. A line inside one coil is refused, but a word that runs straight into the next coil may be its own slice.
+- A player sees their word on the tray, picks a slice, and sends both as one turn.
 - Until a turn has lasted a day, the page offers no skip, and the refusal says that a turn has to last a day first.
 - Each word and each slice can be disputed once. Play goes on meanwhile, and its points count unless it's struck out.
-- While a dispute is open, a full tray has no winner. One that's still open when the result becomes final lapses, and the word stands.
+- The host may raise a dispute and settle it, and may rule on their own words. Every player sees each ruling.
+- A struck word's turn scores nothing. The word is peeled off if it's at the end of the strip when the ruling is saved. If another follows it then, it keeps its letters, even if that one is peeled off afterward.
+- While a dispute is open, a full tray has no winner. One that's still open when the result becomes final lapses, however late it was raised, and the word stands.
 - If the word that filled the tray is peeled off, play goes on with the next player. Any peeling restarts the day that the present turn has lasted.
 - Removing a player replaces the invitation link.
-- Calling a game off deletes it for everyone. Once its tray has filled, a game can't be called off, even if the last word is peeled off.
+- The host may call a game off, even while losing or in another's turn, which deletes it for everyone. Once its tray has filled, a game can't be called off, even if the last word is peeled off.
 - A finished game can have one rematch, which keeps seats for the host and everyone who added a word, with the next one going first. The others may come by its link.
 - Each guest has to accept a rematch, and it can't start while anyone seated has yet to. The host needn't accept, and may remove those who are awaited.
 - Taking a seat by the link counts as accepting, even if the seat was being kept. Looking at the rematch or its link doesn't. Accepting moves no seat, and accepting again changes nothing, even after the start.
@@ -60,4 +54,5 @@ Each has the answer that the app gives today. The first two let one player harm 
 - An answer is for one rematch only. If the host calls it off and offers another, everyone is asked again.
 - A seat that was saved before guests had to accept counts as accepted.
 - Someone who has 10,000 games, finished ones included, can't host another or offer a rematch. They can still be a guest.
+- Finished games are kept for ever. Nothing limits how fast someone reads, or what many accounts store between them.
 - The league counts the finished games that you played in, so two friends' leagues may differ.

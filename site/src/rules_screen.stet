@@ -52,6 +52,10 @@ pub view Rules() {
       "There's no dictionary, so dispute what you doubt and the host decides. A struck slice scores nothing. A struck word loses its slice too, and is peeled off unless another word follows it."
     </li>
     <li>
+      <h2>"The host is the judge"</h2>
+      "The host may raise a dispute and settle it, and may rule on their own words. Everyone sees each ruling."
+    </li>
+    <li>
       <h2>"Fill the tray"</h2>
       "The last word is trimmed to fit, and the highest score wins. There's then a day for any last disputes."
     </li>
