@@ -1,8 +1,8 @@
 #!/usr/bin/env python3
 """Plays the largest game on the built server: eight players fill an 11 by 11 tray.
 
-The server is then killed and started again, and has to show the same result. Last, the host makes
-as many games as one person may.
+The server is then killed and started again, and has to show the same result. The host then makes
+as many games as one person may. Last, all eight agree to a rematch.
 """
 import json
 import os
@@ -83,7 +83,7 @@ def play_banquet():
         cut = diagonal if turn == 9 else None
         move = {"strip_version": turn, "word": "MARSHMALLOWS", "slice": cut}
         players[turn % 8].call("turns/add_word", id=game_id, move=move)
-    return host, game_id
+    return players, game_id
 
 
 def host_to_the_limit(host, finished_id):
@@ -103,9 +103,21 @@ def host_to_the_limit(host, finished_id):
     assert len(host.call("games/mine")) == 10_001
 
 
-host, game_id = with_server(play_banquet)
+def start_rematch(host, guests, finished_id):
+    rematch_id = host.call("lobby/rematch", id=finished_id)
+    seated = [player["id"] for player in host.call("games/one", id=rematch_id)["players"]]
+    for guest in guests:
+        assert "accepted" in host.refusal("lobby/start", id=rematch_id, seen_players=seated)
+        assert guest.call("games/mine")[0]["errand"] == "answer_rematch"
+        guest.call("lobby/accept", id=rematch_id)
+    host.call("lobby/start", id=rematch_id, seen_players=seated)
+    assert "last a day" in host.refusal("turns/skip", id=rematch_id, turn_number=0)
+
+
+(host, *guests), game_id = with_server(play_banquet)
 game = with_server(lambda: host.call("games/one", id=game_id))
 assert game["strip"] == "BLUEBERRY" + "MARSHMALLOWS" * 9 + "MARS", game["strip"]
 assert [player["score"] for player in game["players"]] == [0, 6, 0, 0, 0, 0, 0, 0], game["players"]
 assert [player["name"] for player in game["players"] if player["has_won"]] == ["player1"]
 with_server(lambda: host_to_the_limit(host, game_id))
+with_server(lambda: start_rematch(host, guests, game_id))
