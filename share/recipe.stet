@@ -31,4 +31,11 @@ pub fn Filling.letters(self) -> Text { @label.upper_ascii() }
 
 expect Filling.all.all(filling => filling.letters().size == 9)
 
-pub data Recipe { title: Title, tray: Tray, filling: Filling }
+// `limit` is how long a turn lasts before it runs out by itself.
+pub table TurnClock | label: Str  | limit: Duration? {
+  no_clock          | "No clock"  | none
+  three_minutes     | "3 minutes" | 3m
+  one_day           | "A day"     | 24h
+}
+
+pub data Recipe { title: Title, tray: Tray, filling: Filling, clock: TurnClock = :no_clock }

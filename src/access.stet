@@ -1,9 +1,10 @@
-// Who may see and do what. Games are private rows, and only this file can open one for a query or a
-// mutation.
+// Who may see and do what. Games are private rows, and only this file can open one for a query, a
+// mutation or a job.
 import calls
-import server/backend { User }
+import server/backend { Tx, User }
 import server/private_rows
 import ./game { Game }
+import ./game_rules { the_server }
 import ./plays { Part, Play }
 import ./state { State }
 
@@ -28,6 +29,15 @@ pub fn find_game(db: State, user: User, id: Str) -> Game? {
   stored = try db.games.get(id)
   saved = try stored.read(private_rows.read_as(id))
   if saved.players.has(user.id) { saved } else { none }
+}
+
+// Opens a game for a job. It's no use to a signed-in caller, whose change has their id.
+pub fn due_game(db: State, tx: Tx, id: Str) -> Game {
+  claim tx.user_id == the_server and db.holds(id, result)
+
+  if tx.user_id != the_server { panic("only a job opens a game without a seat at it") }
+  stored = db.games.get(id) else panic("a game that's due is there")
+  stored.read(private_rows.read_as(id)) else panic("a game's row is owned by its id")
 }
 
 // The user's games with their ids, newest first.
@@ -125,11 +135,16 @@ pub fn check_is_up(current: Game, player: Str) {
   if current.player_up() != player { fail calls.forbidden("It isn't your turn.") }
 }
 
-// After this long any other player may skip a turn, so that a missing one can't hold up the game.
+// With no clock, any other player may skip a turn after this long, so that a missing one can't hold
+// up the game.
 const patience = 24h
 
 // Why a player may not skip the present turn, or none if they may.
 pub fn skip_refusal(current: Game, player: Str, now: Moment) -> Str? {
+  if current.recipe.clock is not :no_clock {
+    return "Nobody can skip a turn in a game with a clock."
+  }
+
   if current.player_up() == player { return "It's your own turn, so pass instead." }
   is_overdue = current.turn is some(turn) and now >= turn.since + patience
   if is_overdue { none } else { "It's too soon to skip. A turn has to last a day first." }

@@ -150,7 +150,9 @@ spec fn peels_off(was: Game, game: Game, number: Int, now: Moment) -> Bool {
     and game.strip.bytes == was.strip.bytes[..min(play.entry.start, was.strip.size)]
     and game.strip_version == was.strip_version + 1
     and game.turn?.number == was.turn?.number
-    and (if game.turn is some(turn) { turn.since == now })
+    and (if game.turn is some(turn) {
+      turn.since == if was.is_out_of_time(now) { was.turn?.since } else { now }
+    })
 }
 
 // Peeling takes off just the letters that the word added, even if it was trimmed.
@@ -170,12 +172,13 @@ pub proof fn peeling_undoes_a_word(
 }
 
 // Takes a play's letters off the end of the strip. The next player has to think again, so their
-// turn's clock starts over.
+// turn's clock starts over, unless their time is already up.
 fn peel(edit game: Game, number: Int, now: Moment) {
+  restarts = not game.is_out_of_time(now)
   game.plays[number].is_peeled = true
   game.strip.truncate(game.plays[number].entry.start)
   game.strip_version += 1
-  if edit game.turn is some(turn) { turn.since = now }
+  if restarts and edit game.turn is some(turn) { turn.since = now }
 }
 
 fn numbered_play(game: Game, number: Int) -> Play {

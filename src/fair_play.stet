@@ -29,10 +29,11 @@ pub proof fn no_two_strips_share_a_version(was: Game, now: Game, user: Text, tim
     or (now.strip_version == was.strip_version and now.strip == was.strip)
 }
 
-// The host may peel a word off meanwhile, but the same player is then up for a whole new day.
-pub proof fn nobody_cuts_anothers_day_short(was: Game, now: Game, user: Text, time: Moment) {
+// The host may peel a word off meanwhile, but the same player is then up for their whole time
+// again.
+pub proof fn nobody_cuts_anothers_turn_short(was: Game, now: Game, user: Text, time: Moment) {
   require is_lawful(was, now, user, time) and was.player_up() != user
-  require was.turn is some(turn) and time < turn.since + 24h
+  require was.turn is some(turn) and time < turn.since + was.full_time()
   claim if was.player_up() is some(player) { now.player_up() == player }
   claim now.turn?.number == was.turn?.number and (now.turn == was.turn or now.turn?.since == time)
   claim user == was.host or (now.turn == was.turn and now.strip == was.strip)

@@ -3,7 +3,7 @@ import ../share/recipe { Recipe }
 import ./plays { Play }
 
 // How a turn came to its player.
-pub type Handover = start | word | pass | skip
+pub type Handover = start | word | pass | skip | timeout
 
 // Turns are numbered from 0, and go round the players in order.
 pub data Turn { number: Size, since: Moment, handover: Handover = :start }
@@ -75,6 +75,21 @@ pub proof fn turns_go_round(game: Game, later: Game, seat: Size) {
   require game.turn is some(turn) and later.turn is some(next) and next.number == turn.number + 1
   require seat < game.players.size and game.player_up() == game.players[seat]
   claim later.player_up() == game.players[if seat + 1 < game.players.size { seat + 1 } else { 0 }]
+}
+
+// When the present turn runs out, if a clock is running.
+pub fn Game.deadline(self) -> Moment? {
+  claim (result is none) == (@player_up() is none or @recipe.clock is :no_clock)
+  claim if result is some(end) and @turn is some(turn) { end == turn.since + @full_time() }
+
+  if @player_up() is none { none } else { (try @turn).since + (try @recipe.clock.limit) }
+}
+
+pub fn Game.is_out_of_time(self, now: Moment) -> Bool { @deadline() is some(end) and now >= end }
+
+// How long a turn is its player's alone to end.
+pub spec fn Game.full_time(self) -> Duration {
+  if @recipe.clock is :three_minutes { 3m } else { 24h }
 }
 
 pub fn Game.score(self, player: Str) -> Int {

@@ -22,11 +22,14 @@ pub fn may_follow(rematch: Game, earlier: Game, time: Moment) -> Bool {
 
 pub fn may_delete(game: Game, user: Str) -> Bool { game.host == user and not game.has_been_full() }
 
+// The user of a change that a job makes.
+pub const the_server = ""
+
 // A game before and after a change, with who made the change and when.
 pub data Change { was: Game, now: Game, user: Text, time: Moment }
 
 pub table Rule | wording: Literal {
-  players      | "only its players change a game"
+  players      | "only its players change a game, apart from its clock"
   setup        | "a game keeps its host, its recipe and its starting players"
   lobby        | "only the host starts a game or removes a player"
   seats        | "people seat only themselves, and the seats keep their order"
@@ -37,7 +40,8 @@ pub table Rule | wording: Literal {
   length       | "a game doesn't grow past its limit of words"
   version      | "no word is written against an older strip"
   in_turn      | "players add their own words, in turn"
-  turn_end     | "for a day, only its player ends a turn"
+  turn_end     | "until its full time, only its player ends a turn"
+  deadline     | "a turn runs out just when its time is up"
   slice        | "a slice is a line across the coils with a new letter"
   letters      | "letters never move or change"
   rulings      | "only the host settles a dispute, and only once"
@@ -49,7 +53,7 @@ pub table Rule | wording: Literal {
 
 pub fn Change.keeps(self, rule: Rule) -> Bool {
   match rule {
-    :players => @is_by_player()
+    :players => @is_by_player() or (@user == the_server and @only_runs_out())
     :setup => @keeps_setup()
     :lobby => @leaves_lobby_to_host()
     :seats => @keeps_seats_in_order()
@@ -61,6 +65,7 @@ pub fn Change.keeps(self, rule: Rule) -> Bool {
     :version => @uses_current_strip()
     :in_turn => @is_in_turn()
     :turn_end => @ends_turn_fairly()
+    :deadline => @keeps_deadline()
     :slice => @has_fair_slice()
     :letters => @keeps_letters()
     :rulings => @leaves_rulings_to_host()
@@ -91,6 +96,10 @@ fn Change.is_by_player(self) -> Bool {
   @now.players == @was.players + [@user]
     and @now.invitation == @was.invitation
     and @now.turn is none
+}
+
+fn Change.only_runs_out(self) -> Bool {
+  @was.is_out_of_time(@time) and @now == Game { ..@was, turn: @now.turn }
 }
 
 fn Change.keeps_setup(self) -> Bool {
@@ -166,14 +175,21 @@ fn Change.ends_turn_fairly(self) -> Bool {
   if @now.turn?.number == turn.number { return true }
   @now.turn?.number == turn.number + 1
     and not @was.is_full()
-    and (@was.player_up() == @user or @time >= turn.since + 24h)
+    and (@was.player_up() == @user or @time >= turn.since + (@was.recipe.clock.limit else 24h))
 }
 
-// These times say when a turn may be skipped, and when the result is final.
+fn Change.keeps_deadline(self) -> Bool {
+  if @now.turn?.number == @was.turn?.number { return true }
+  has_run_out = @now.turn?.handover == :timeout
+  if @was.is_out_of_time(@time) { has_run_out and @new_entry() is none } else { not has_run_out }
+}
+
+// These times say when a turn runs out or may be skipped, and when the result is final.
 fn Change.tells_true_time(self) -> Bool {
   if @new_entry() is some(entry) and entry.at != @time { return false }
   turn = @now.turn else return true
-  if @was.turn is some(earlier) and earlier.number == turn.number and not @is_peeling() {
+  restarts = @is_peeling() and not @was.is_out_of_time(@time)
+  if @was.turn is some(earlier) and earlier.number == turn.number and not restarts {
     turn == earlier
   } else {
     turn.since == @time

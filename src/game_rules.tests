@@ -1,8 +1,8 @@
 // Each test makes a change that no mutation would, and expects the rule about it to refuse.
-import ../share/recipe { Recipe }
+import ../share/recipe { Recipe, TurnClock }
 import ../share/slicing { Line }
 import ../share/words { Word }
-import ./game { Turn }
+import ./game { Handover, Turn }
 import ./plays { Part, Ruling, Slice }
 import ./scenes { be, he, oar }
 import ./state { broken_rule }
@@ -212,6 +212,38 @@ test "the host waits a whole day too, to end another's turn" {
   (too_soon, next_day) = (Moment.epoch() + 24h - 1ms, Moment.epoch() + 24h)
   expect breaks("ends a turn", "ann", toast(), with_turn_since(skipped, too_soon), too_soon)
   expect broken_rule("ann", toast(), with_turn_since(skipped, next_day), next_day) is none
+}
+
+fn timed(game: Game, clock: TurnClock = :three_minutes) -> Game {
+  Game { ..game, recipe: Recipe { ..game.recipe, clock } }
+}
+
+// The next seat's turn has begun.
+fn handed_on(game: Game, handover: Handover, since: Moment) -> Game {
+  Game { ..game, turn: game.turn?.next(handover, since) }
+}
+
+test "the server ends a turn only once its time is up, and changes nothing else" {
+  (clock, limit) = each((TurnClock.three_minutes, 3m), (TurnClock.one_day, 24h))
+  (game, due) = (timed(toast(), clock), Moment.epoch() + limit)
+  (early, ran_out) = (handed_on(game, :timeout, due - 1ms), handed_on(game, :timeout, due))
+  expect broken_rule(the_server, game, ran_out, due) is none
+  expect breaks("its players change", the_server, game, early, due - 1ms)
+  expect breaks("ends a turn", "ann", game, early, due - 1ms)
+  expect breaks("runs out", "bo", game, early, due - 1ms)
+  expect breaks("its players change", "mal", game, ran_out, due)
+  expect breaks("its players change", the_server, game, disputed(ran_out), due)
+  expect breaks("its players change", the_server, toast(), handed_on(toast(), :timeout, due), due)
+}
+
+test "once its time is up, a turn isn't played, passed, skipped or restarted" {
+  (game, due) = (timed(toast()), Moment.epoch() + 3m)
+  ran_out = handed_on(game, :timeout, due)
+  expect breaks("runs out", "bo", game, Game { ..timed(dough()), turn: ran_out.turn }, due)
+  expect breaks("runs out", "bo", game, handed_on(game, :pass, due), due)
+  expect breaks("runs out", "ann", game, handed_on(game, :skip, due), due)
+  expect broken_rule("ann", disputed(game), timed(peeled()), due) is none
+  expect breaks("true time", "ann", disputed(game), with_turn_since(timed(peeled()), due), due)
 }
 
 test "no turn ends once the tray is full" {

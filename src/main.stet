@@ -21,6 +21,7 @@ import ./state { database }
 
 // Nothing else can look inside a saved game.
 claim never uses private_rows.read_as except [
+  access.due_game,
   access.find_game,
   access.invited_game,
   state.State.rules,

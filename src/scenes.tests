@@ -1,7 +1,7 @@
 // What the scenes share: a game with some friends at it, and shorthand for what they do.
 import calls { Seen }
 import server/scenarios { TestClient }
-import ../share/recipe { Recipe, Tray }
+import ../share/recipe { Recipe, Tray, TurnClock }
 import ../share/slicing { Line }
 import ../share/words { Word }
 import ./account { joined }
@@ -16,10 +16,17 @@ pub data Friend { client: TestClient, game_id: Text }
 
 pub fn Friend.look(self) -> GameView { @client.send(Server.games.one(@game_id)) }
 
-pub fn hosting(name: Str, tray: Tray = :teatime) -> Friend { hosted_by(joined(name), name, tray) }
+pub fn hosting(name: Str, tray: Tray = :teatime, clock: TurnClock = :no_clock) -> Friend {
+  hosted_by(joined(name), name, tray, clock)
+}
 
-pub fn hosted_by(client: TestClient, name: Str, tray: Tray = :teatime) -> Friend {
-  recipe = Recipe { title: "{name}'s roll", tray, filling: :raspberry }
+pub fn hosted_by(
+  client: TestClient,
+  name: Str,
+  tray: Tray = :teatime,
+  clock: TurnClock = :no_clock,
+) -> Friend {
+  recipe = Recipe { title: "{name}'s roll", tray, filling: :raspberry, clock }
   Friend { game_id: client.send(Server.lobby.create(recipe)), client }
 }
 
@@ -37,8 +44,8 @@ pub fn Friend.start(self) {
 }
 
 // A game that has just started. Ann is its host and goes first, and then Bo and Cy.
-pub fn three_friends() -> (Friend, Friend, Friend) {
-  ann = hosting("Ann")
+pub fn three_friends(clock: TurnClock = :no_clock) -> (Friend, Friend, Friend) {
+  ann = hosting("Ann", clock: clock)
   (bo, cy) = (ann.invite("Bo"), ann.invite("Cy"))
   ann.start()
   (ann, bo, cy)

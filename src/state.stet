@@ -19,6 +19,7 @@ pub data GameIndexes {
   player: store.Index<Text>,
   invitation: store.Index<Text>,
   follows: store.Index<Text>,
+  deadline: store.Due,
 }
 
 pub GameIndexes is store.Indexes<Text, Private<Game>> {
@@ -39,6 +40,7 @@ pub GameIndexes is store.Indexes<Text, Private<Game>> {
     for player in stored.read_for_index(@player).players { @player.add(player) }
     @invitation.add_unique(stored.read_for_index(@invitation).invitation)
     if stored.read_for_index(@follows).follows is some(earlier) { @follows.add_unique(earlier) }
+    @deadline.add(stored.read_for_index(@deadline).deadline())
   }
 }
 

@@ -1,11 +1,11 @@
-// Taking a turn: adding a word and claiming a slice, or passing.
+// Taking a turn: adding a word and claiming a slice, passing, or missing it.
 import calls
 import server/backend { Tx, User }
 import ../share/slicing { Line, coils_crossed, is_claimable }
 import ../share/words { Word, rolled_on }
 import ./access
 import ./game { Game, Handover, Turn, max_plays }
-import ./game_rules { is_lawful }
+import ./game_rules { is_lawful, the_server }
 import ./plays { Entry, Play, Slice }
 import ./state { State }
 
@@ -49,13 +49,32 @@ export mutation skip(user: User, edit db: State, edit tx: Tx, id: Text, turn_num
   db.save(id, after_skip(game, user.id, turn_number, tx.now))
 }
 
+// A job calls this at a game's deadline. The next turn begins now and not at that deadline, so it
+// gets its whole time even after an outage.
+pub fn run_out(edit db: State, edit tx: Tx, id: Str) {
+  game = access.due_game(db, tx, id)
+  db.save(id, after_timeout(game, tx.now))
+}
+
+fn after_timeout(game: Game, now: Moment) -> Game {
+  require game.is_out_of_time(now)
+  claim only_ends_turn(game, result, :timeout, now)
+  claim is_lawful(game, result, the_server, now)
+
+  Game { ..game, turn: game.turn?.next(:timeout, now) }
+}
+
 fn after_pass(game: Game, player: Str, turn_number: Int, now: Moment) -> Game {
-  claim succeeds == (game.turn?.number == turn_number and game.player_up() == player)
+  claim succeeds
+    == (game.turn?.number == turn_number
+      and game.player_up() == player
+      and not game.is_out_of_time(now))
   claim if succeeds { only_ends_turn(game, result, :pass, now) }
   claim if succeeds { is_lawful(game, result, player, now) }
 
   turn = numbered_turn(game, turn_number)
   access.check_is_up(game, player)
+  check_has_time(game, now)
   Game { ..game, turn: turn.next(:pass, now) }
 }
 
@@ -66,6 +85,7 @@ fn after_skip(game: Game, player: Str, turn_number: Int, now: Moment) -> Game {
       and present.number == turn_number
       and game.player_up() is some(absent)
       and absent != player
+      and game.recipe.clock is :no_clock
       and now >= present.since + 24h)
   claim if succeeds { only_ends_turn(game, result, :skip, now) }
   claim if succeeds { is_lawful(game, result, player, now) }
@@ -84,6 +104,7 @@ pub fn after_move(game: Game, player: Str, move: Move, now: Moment) -> Game {
   claim succeeds
     == (move.strip_version == game.strip_version
       and game.player_up() == player
+      and not game.is_out_of_time(now)
       and game.plays.size < 200
       and (if move.slice is some(line) { is_claimable(line, letters, game.strip.size) }))
 
@@ -124,6 +145,7 @@ pub fn after_move(game: Game, player: Str, move: Move, now: Moment) -> Game {
 
   turn = current_turn(game)
   access.check_is_up(game, player)
+  check_has_time(game, now)
   if game.plays.size >= max_plays {
     fail calls.invalid("A game can't have more than {max_plays} words, counting those peeled off.")
   }
@@ -168,6 +190,11 @@ spec fn is_next_turn(was: Game, game: Game, handover: Handover, now: Moment) -> 
 fn cut(line: Line, strip: Str, new_from: Int) -> Slice {
   if line.flaw(strip, new_from) is some(flaw) { fail calls.invalid(flaw.message) }
   Slice { line, word: line.spell(strip) }
+}
+
+// The job that ends a turn may come a little late.
+fn check_has_time(game: Game, now: Moment) {
+  if game.is_out_of_time(now) { fail calls.invalid("Your time has run out.") }
 }
 
 fn current_turn(game: Game) -> Turn {

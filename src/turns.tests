@@ -1,6 +1,7 @@
 import tasks
 import test_tabs { BrowserTab, css }
-import server/scenarios { kill, start, wait }
+import server/scenarios { kill, move_clock, start, wait }
+import ../share/recipe { Recipe }
 import ./main { play }
 import ./scenes { be, errs, he, her, hosting, nearly_full, oar, three_friends }
 import ./screens { at_table, catch_up, drawn_rows, marked, says }
@@ -201,6 +202,88 @@ test "a game carries on after a restart" {
     start([])
     bo.add("DOUGH", he)
     expect ann.scores() == [3, 2, 0] and ann.who_is_up() == "Cy"
+  })
+}
+
+// ## With a clock
+
+test "a turn runs out by itself, and its player's word is then refused" {
+  play(() => {
+    (ann, bo, cy) = three_friends(:three_minutes)
+    ann.add("TOAST")
+    wait(2m + 59s)
+    expect ann.who_is_up() == "Bo"
+    wait(6s)
+    expect ann.who_is_up() == "Cy"
+    expect bo.add("DOUGH") fails e and e.message == "It isn't your turn."
+    cy.add("DOUGH")
+  })
+}
+
+test "a peeling restarts the clock, and an outage costs just one turn" {
+  play(() => {
+    (ann, _, cy) = three_friends(:three_minutes)
+    ann.add("TOAST")
+    cy.dispute(0, :word)
+    wait(2m)
+    ann.settle(0, :word, :struck)
+    wait(2m + 59s)
+    expect ann.who_is_up() == "Bo" and ann.look().strip == "RASPBERRY"
+    wait(6s)
+    expect ann.who_is_up() == "Cy"
+
+    kill()
+    wait(1h)
+    start([])
+    expect scenarios.becomes_true(5s, () => ann.who_is_up() == "Ann")
+    wait(2m + 59s)
+    expect ann.who_is_up() == "Ann"
+  })
+}
+
+test "a dispute doesn't stop the clock, but a full tray does, and has a day for disputes" {
+  play(() => {
+    (ann, bo, cy) = three_friends(:three_minutes)
+    ann.add("MARSHMALLOWS")
+    wait(2m)
+    bo.dispute(0, :word)
+    wait(65s)
+    for friend in [copy cy, copy ann, copy bo] { friend.add("MARSHMALLOWS") }
+    wait(23h + 59m)
+    cy.dispute(3, :word)
+    ann.settle(3, :word, :struck)
+    wait(2m + 59s)
+    expect ann.who_is_up() == "Cy"
+    wait(6s)
+    expect ann.who_is_up() == "Ann"
+  })
+}
+
+test "from the instant that time is up, a word, a pass and a skip are all refused" {
+  made = Game(
+    Recipe { title: "Roll", tray: :taster, filling: :raspberry, clock: :one_day },
+    "ann",
+    "code",
+  )
+  game = Game { ..made, players: ["ann", "bo"], turn: Turn { number: 0, since: Moment.epoch() } }
+  (move, due) = (Move { strip_version: 0, word: "JAM", slice: none }, Moment.epoch() + 24h)
+  expect after_move(game, "ann", move, due - 1ms).player_up() == "bo"
+  expect after_pass(game, "ann", 0, due - 1ms).player_up() == "bo"
+  expect after_move(game, "ann", move, due) fails _
+  expect after_pass(game, "ann", 0, due) fails _
+  expect after_skip(game, "bo", 0, due) fails _
+}
+
+test "a turn runs out just once, even if the server crashes or its disk fails" {
+  play(() => {
+    (ann, _, _) = three_friends(:one_day)
+    simulate(() => {
+      move_clock(24h)
+      wait(5s)
+    })
+
+    wait(2m)
+    expect ann.who_is_up() == "Bo"
   })
 }
 

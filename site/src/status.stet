@@ -51,7 +51,7 @@ view Waiting(game: GameView, turn: Turn) {
   </div>
 }
 
-// A pass or a skip leaves no word behind, so this explains why the turn has moved on.
+// A pass or a missed turn leaves no word behind, so this explains why the turn has moved on.
 pub view MissedTurn(game: GameView) {
   turn = game.turn else return
   previous = game.players[(turn.number - 1).floor_mod(game.players.size)]
@@ -59,6 +59,7 @@ pub view MissedTurn(game: GameView) {
   match turn.handover {
     :pass => <p>"{previous.name} passed."</p>
     :skip => <p>"{previous.name}'s turn was skipped."</p>
+    :timeout => <p>"{previous.name}'s time ran out."</p>
     :start | :word => {}
   }
 }
