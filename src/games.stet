@@ -1,4 +1,5 @@
 // What players are shown of their games.
+import time
 import server/backend { Now, User }
 import ../share/recipe { Recipe }
 import ./access
@@ -59,6 +60,7 @@ pub data GameView {
   strip_version: Int,
   plays: List<PlayView>,
   turn: Turn?,
+  time_left: time.Milliseconds?,  // It's none unless a clock is running.
   may_skip: Bool,
   may_call_off: Bool,
   rematch_id: Text?,
@@ -78,6 +80,7 @@ export query one(user: User, db: State, now: Now, id: Text) -> GameView {
     strip_version: game.strip_version,
     plays: List.filled_by(game.plays.size, number => history.describe(db, user, game, number, now)),
     turn: game.turn,
+    time_left: game.deadline().map(deadline => deadline - now),
     may_skip: game.phase(now) is :rolling and access.skip_refusal(game, user.id, now) is none,
     may_call_off: game_rules.may_delete(game, user.id),
     rematch_id: access.rematch_of(db, user, id),

@@ -2,9 +2,11 @@ import tasks
 import test_tabs { BrowserTab, css }
 import server/scenarios { kill, move_clock, start, wait }
 import ../share/recipe { Recipe }
+import ./account { joined }
 import ./main { play }
-import ./scenes { be, errs, he, her, hosting, nearly_full, oar, three_friends }
+import ./scenes { Friend, be, errs, he, her, hosting, nearly_full, oar, three_friends }
 import ./screens { at_table, catch_up, drawn_rows, marked, says }
+import ./games
 
 with scenarios
 
@@ -492,5 +494,39 @@ test "a typed word outlasts a reload, and can be sliced with a finger on a phone
     }
 
     expect ann.scores() == [3, 0, 0]
+  })
+}
+
+test "the host chooses a clock, which the game and its invitation show" with test_tabs {
+  play(() => {
+    (choice, shown) =
+      each(("", "No clock"), ("3 minutes", "3 minutes per turn"), ("A day", "A day per turn"))
+    client = joined("Ann")
+    tab = client.open_tab("/games/new")
+    tab.type("Name of the game", "Elevenses")
+    if choice != "" { tab.click(choice) }
+    tab.click("Create the game")
+    ann = Friend { game_id: client.send(Server.games.mine())[0].id, client }
+    expect tab.count(css(".countdown")) == 0
+    for page in [tab, joined("Bo").open_tab("/join/{ann.look().invitation}")] {
+      expect page.texts(css("hgroup p")) == ["Raspberry · Teatime tray, 7 × 7 · {shown}"]
+    }
+  })
+}
+
+test "everyone sees the countdown, even on a wrong clock, and then whose time ran out"
+    with test_tabs {
+  set_time_limit(2m)
+  play(() => {
+    move_clock(each(0s, 10m))
+    (ann, bo, cy) = three_friends(:three_minutes)
+    tabs = [at_table(ann), at_table(bo), at_table(cy)]
+    ann.add("TOAST")
+    wait(100s + 500ms)
+    for tab in tabs { expect tab.texts(css(".countdown")) == ["1:20"] }
+    wait(85s)
+    for tab in tabs {
+      expect says(tab, "Bo's time ran out.") and tab.texts(css(".countdown")) == ["2:55"]
+    }
   })
 }

@@ -6,6 +6,7 @@ import widgets/dialog
 import widgets/menus
 import ../../src/games { GameView }
 import ../../src/lobby
+import ./countdown { Countdown }
 import ./gathering { Gathering }
 import ./layout { Shell }
 import ./playing { Playing }
@@ -28,6 +29,9 @@ view GameScreen(id: Text) at "/games/{id}" in Shell {
   <main class="game">
     <header>
       <hgroup><h1>{@game.recipe.title}</h1><p>{wording.ingredients(@game.recipe)}</p></hgroup>
+      if @game.time_left is some(time_left) and @game.turn is some(turn) {
+        <Countdown key={turn.since.ms()} time_left={time_left}/>
+      }
       if @game.may_call_off { <HostMenu game={@game}/> }
     </header>
     if @game.phase is :gathering { <Gathering game={@game}/> } else { <Playing game={@game}/> }

@@ -1,6 +1,6 @@
 // Where a host chooses a recipe, beside a picture of the tray that they'll start with.
 import router
-import ../../share/recipe { Filling, Recipe, Title, Tray }
+import ../../share/recipe { Filling, Recipe, Title, Tray, TurnClock }
 import ../../src/lobby
 import ./layout { Field, Shell }
 import ./roll { Roll }
@@ -8,9 +8,10 @@ import ./roll { Roll }
 view NewGameScreen() at "/games/new" in Shell {
   var tray = Tray.teatime
   var filling = Filling.raspberry
+  var clock = TurnClock.no_clock
 
   fn create(title: Title) {
-    id = await Server.lobby.create(Recipe { title, tray: @tray, filling: @filling })
+    id = await Server.lobby.create(Recipe { title, tray: @tray, filling: @filling, clock: @clock })
     router.push("/games/{id}")
   }
 
@@ -29,6 +30,7 @@ view NewGameScreen() at "/games/new" in Shell {
         />
         <TrayChoices tray={edit @tray}/>
         <FillingChoices filling={edit @filling}/>
+        <ClockChoices clock={edit @clock}/>
         <button class="primary">"Create the game"</button>
       </form>
       <div class="example"><Roll tray={@tray} filling={@filling} strip={@filling.letters()}/></div>
@@ -57,6 +59,19 @@ view FillingChoices(edit filling: Filling) {
       for choice in Filling.all {
         <button type="button" aria-pressed={choice == @filling} on.click={@filling = choice}>
           <span class="dollop filling-{choice.name}"></span>
+          {choice.label}
+        </button>
+      }
+    </div>
+  </fieldset>
+}
+
+view ClockChoices(edit clock: TurnClock) {
+  <fieldset>
+    <legend>"Time for a turn"</legend>
+    <div class="choices">
+      for choice in TurnClock.all {
+        <button type="button" aria-pressed={choice == @clock} on.click={@clock = choice}>
           {choice.label}
         </button>
       }

@@ -13,7 +13,9 @@ pub fn listed(names: [Text]) -> Text {
 expect listed(["Ann"]) == "Ann" and listed(["Ann", "Bo", "Cy"]) == "Ann, Bo and Cy"
 
 pub fn ingredients(recipe: Recipe) -> Text {
-  "{recipe.filling.label} · {recipe.tray.label} tray, {recipe.tray.width()} × {recipe.tray.width()}"
+  tray = "{recipe.tray.label} tray, {recipe.tray.width()} × {recipe.tray.width()}"
+  clock = "{recipe.clock.label}{if recipe.clock is :no_clock { "" } else { " per turn" }}"
+  "{recipe.filling.label} · {tray} · {clock}"
 }
 
 // How a game stands, in a few words.
