@@ -98,10 +98,12 @@ pub fn Game.score(self, player: Str) -> Int {
   @plays.filter(play => play.entry.player == player).sum(play => play.points())
 }
 
-// Whether they've done more than hold a seat.
-pub fn Game.has_taken_part(self, player: Str) -> Bool {
-  player == @host or @plays.any(play => play.entry.player == player)
+pub fn Game.has_word_by(self, player: Str) -> Bool {
+  @plays.any(play => play.entry.player == player)
 }
+
+// Whether they've done more than hold a seat.
+pub fn Game.has_taken_part(self, player: Str) -> Bool { player == @host or @has_word_by(player) }
 
 // Whether no letters follow this play's on the strip.
 pub fn Game.ends_with(self, number: Int) -> Bool {

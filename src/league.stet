@@ -24,6 +24,8 @@ export query standings(user: User, db: State, now: Now) -> List<Standing> {
   for (_, game) in access.own_games(db, user) {
     if game.phase(now) is not :finished { continue }
     for id in game.players {
+      // A game with a clock can be over before one of its players has looked at it.
+      if game.recipe.clock is not :no_clock and not game.has_word_by(id) { continue }
       by_player.get_or_insert(id, Standing { id, name: account.name_of(db, id) }).count(game, now)
     }
   }

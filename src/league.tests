@@ -1,7 +1,7 @@
 import test_tabs { css }
 import server/scenarios
 import ./main { play }
-import ./scenes { errs, he, her, hosted_by, nearly_full, oar, three_friends }
+import ./scenes { errs, he, her, hosted_by, hosting, nearly_full, oar, three_friends }
 import ./screens { says }
 
 test "the league adds up just the finished games that its reader was in" with scenarios, test_tabs {
@@ -40,5 +40,26 @@ test "points decide between players who have won equally often" with scenarios, 
     expect tab.texts(css("thead tr")) == ["Player Wins Games Points Best slice"]
     expect tab.texts(css("tbody tr"))
       == ["Cy 1 1 3 ERRS 3 points", "Bo 0 1 2 HE 2 points", "Ann 0 1 0 None yet"]
+  })
+}
+
+test "a game with a clock isn't counted for someone with no word, even a host who shares the win"
+    with scenarios, test_tabs {
+  play(() => {
+    has_clock = each(true, false)
+    ann = hosting("Ann", :taster, if has_clock { :one_day } else { :no_clock })
+    bo = ann.invite("Bo")
+    ann.start()
+    for _ in 0..2 {
+      ann.pass()
+      bo.add("MARSHMALLOWS")
+    }
+
+    expect ann.winners() == ["Ann", "Bo"]
+    rows: List<Text> = ["Ann 1 1 0 None yet", "Bo 1 1 0 None yet"]
+    for friend in [ann, bo] {
+      expect friend.client.open_tab("/league").texts(css("tbody tr"))
+        == rows[if has_clock { 1 } else { 0 }..]
+    }
   })
 }
