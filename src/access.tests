@@ -127,7 +127,7 @@ fn play_a_little(host: Friend, friend: TestClient, third: TestClient) {
   id = host.game_id
   host.seat(friend).client.send(Server.lobby.leave(id))
   host.client.send(Server.lobby.remove_player(id, host.seat(friend).look().players[1].id))
-  (guest, _) = (host.seat(friend), host.seat(third))
+  (guest, other) = (host.seat(friend), host.seat(third))
   host.start()
   host.add("TOAST", oar)
   guest.pass()
@@ -135,6 +135,12 @@ fn play_a_little(host: Friend, friend: TestClient, third: TestClient) {
   host.skip()
   guest.dispute(0, :slice)
   host.settle(0, :slice, :stands)
+  guest.sit_out()
+  other.sit_out()
+  host.pass()
+  wait(24h, jumps: 1)
+  host.play_on()
+  guest.come_back()
 }
 
 fn play_to_a_rematch(host: Friend, friend: TestClient) {

@@ -127,6 +127,8 @@ spec fn is_open(game: Game, number: Int, part: Part, now: Moment) -> Bool {
 // The players, the other plays, and the rest of this play are as they were.
 spec fn differs_in_one_dispute(was: Game, game: Game, number: Int, part: Part) -> Bool {
   game.has_setup_of(was)
+    and game.sitting_out == was.sitting_out
+    and game.missed == was.missed
     and 0 <= number < was.plays.size
     and game.plays.size == was.plays.size
     and game.plays[number].entry == was.plays[number].entry
@@ -150,8 +152,9 @@ spec fn peels_off(was: Game, game: Game, number: Int, now: Moment) -> Bool {
     and game.strip.bytes == was.strip.bytes[..min(play.entry.start, was.strip.size)]
     and game.strip_version == was.strip_version + 1
     and game.turn?.number == was.turn?.number
+    and game.turn?.is_paused == was.turn?.is_paused
     and (if game.turn is some(turn) {
-      turn.since == if was.is_out_of_time(now) { was.turn?.since } else { now }
+      turn.since == if was.is_out_of_time(now) or was.is_paused() { was.turn?.since } else { now }
     })
 }
 
@@ -172,9 +175,9 @@ pub proof fn peeling_undoes_a_word(
 }
 
 // Takes a play's letters off the end of the strip. The next player has to think again, so their
-// turn's clock starts over, unless their time is already up.
+// turn's clock starts over, unless their time is already up. A pause that has begun goes on.
 fn peel(edit game: Game, number: Int, now: Moment) {
-  restarts = not game.is_out_of_time(now)
+  restarts = not game.is_out_of_time(now) and not game.is_paused()
   game.plays[number].is_peeled = true
   game.strip.truncate(game.plays[number].entry.start)
   game.strip_version += 1

@@ -2,14 +2,21 @@
 import ../share/recipe { Recipe }
 import ./plays { Play }
 
-// How a turn came to its player.
-pub type Handover = start | word | pass | skip | timeout
+// How a turn came to its player, or how a pause began.
+pub type Handover = start | word | pass | skip | timeout | resume
 
-// Turns are numbered from 0, and go round the players in order.
-pub data Turn { number: Size, since: Moment, handover: Handover = :start }
+// Turns are numbered from 0, and go round the players in order. One who is sitting out uses up a
+// number too. A pause keeps the number of the last turn, and `since` is when the pause began.
+pub data Turn {
+  number: Size,
+  since: Moment,
+  handover: Handover = :start,
+  passed_over: Size = 0,  // How many seats lie between the last turn's and this one's.
+  is_paused: Bool = false,
+}
 
-pub fn Turn.next(self, handover: Handover, now: Moment) -> Turn {
-  Turn { number: @number + 1, since: now, handover }
+pub fn Turn.next(self, handover: Handover, now: Moment, passed_over: Size = 0) -> Turn {
+  Turn { number: @number + 1 + passed_over, since: now, handover, passed_over }
 }
 
 // The largest tray holds only 56 words, but those that are peeled off stay among a game's plays.
@@ -26,6 +33,8 @@ pub data Game {
   strip_version: Int = 0,  // It goes up whenever the strip changes.
   plays: List<Play> = [],
   turn: Turn? = none,  // It's none until the host starts the game.
+  sitting_out: Set<Text> = Set(),
+  missed: Set<Text> = Set(),  // Those who missed their last turn, and haven't come back since.
 }
   where 1 <= players.size <= recipe.tray.seats
     and Set.of(players).size == players.size
@@ -37,7 +46,7 @@ pub fn Game.new(recipe: Recipe, host: Str, invitation: Str) -> Game {
   Game { recipe, host, players: [host], invitation, strip: recipe.filling.letters() }
 }
 
-// Whether the two agree in all but their strips, plays and turns.
+// Whether the two agree in all but their strips, plays, turns and absences.
 pub spec fn Game.has_setup_of(self, other: Game) -> Bool {
   @recipe == other.recipe
     and @host == other.host
@@ -59,19 +68,53 @@ pub fn Game.has_been_full(self) -> Bool {
     or @plays.any(play => play.entry.start + play.entry.word.size >= @recipe.tray.capacity())
 }
 
-// Whose turn it is. That's nobody's before the start, or once the tray is full.
+// A full tray isn't paused, but may be once a peeling reopens it.
+pub fn Game.is_paused(self) -> Bool { @turn?.is_paused == true and not @is_full() }
+
+pub fn Game.player_of(self, turn_number: Size) -> Text { @players[turn_number % @players.size] }
+
+// Who was given the latest turn. During a pause, that's whoever had the last one.
+pub fn Game.latest_player(self) -> Text? { @player_of((try @turn).number) }
+
+// Whose turn it is. That's nobody's before the start, during a pause, or once the tray is full.
 pub fn Game.player_up(self) -> Text? {
-  claim (result is none) == (@turn is none or @strip.size == @recipe.tray.capacity())
+  claim (result is none)
+    == (@turn is none or @is_paused() or @strip.size == @recipe.tray.capacity())
   claim if result is some(player) { @players.has(player) }
   claim if result is some(player) and @turn?.number == 0 { player == @players[0] }
 
-  turn = try @turn
-  if @is_full() { none } else { @players[turn.number % @players.size] }
+  if @is_full() or @is_paused() { none } else { @latest_player() }
+}
+
+// Ends the present turn, and counts it against its player if they missed it.
+pub fn Game.with_turn_ended(self, handover: Handover, now: Moment) -> Game {
+  player = @player_up() else panic("a turn only ends while someone is up")
+  var game = self
+  if handover is :skip | :timeout {
+    if @missed.has(player) { game.sitting_out.add(player) }
+    game.missed.add(player)
+  } else {
+    game.missed.swap_remove(player)
+  }
+
+  Game { ..game, turn: game.next_turn(handover, now) }
+}
+
+// The turn of the next player who isn't sitting out, or a pause if there's none but the latest.
+pub fn Game.next_turn(self, handover: Handover, now: Moment) -> Turn {
+  last = @turn else panic("the game has started")
+  for passed_over in 0..@players.size - 1 {
+    if not @sitting_out.has(@player_of(last.number + 1 + passed_over)) {
+      return last.next(handover, now, passed_over)
+    }
+  }
+
+  Turn { ..last, since: now, handover, is_paused: true }
 }
 
 // After each player comes the one who sat down next, and after the last comes the first.
 pub proof fn turns_go_round(game: Game, later: Game, seat: Size) {
-  require later.players == game.players and not later.is_full()
+  require later.players == game.players and later.player_up() is not none
   require game.turn is some(turn) and later.turn is some(next) and next.number == turn.number + 1
   require seat < game.players.size and game.player_up() == game.players[seat]
   claim later.player_up() == game.players[if seat + 1 < game.players.size { seat + 1 } else { 0 }]
@@ -146,14 +189,16 @@ spec fn Game.is_over(self, now: Moment) -> Bool {
 }
 
 // A game is `settling` while its tray is full and a dispute waits for the host.
-pub type Phase = gathering | rolling | settling | finished
+pub type Phase = gathering | rolling | paused | settling | finished
 
 pub fn Game.phase(self, now: Moment) -> Phase {
   claim (result is :gathering) == (@turn is none)
   claim (result is :rolling) == (@player_up() is not none)
+  claim (result is :paused) == @is_paused()
   claim (result is :finished) == @is_over(now)
 
   if not @has_started() { return :gathering }
+  if @is_paused() { return :paused }
   if not @is_full() { return :rolling }
   if @awaits_ruling(now) { :settling } else { :finished }
 }

@@ -8,6 +8,8 @@ pub fn is_fresh(game: Game, user: Str) -> Bool {
     and game.awaited == game.players.filter(player => player != user)
     and game.turn is none
     and game.plays.is_empty()
+    and game.sitting_out.is_empty()
+    and game.missed.is_empty()
     and game.strip == game.recipe.filling.letters()
 }
 
@@ -42,6 +44,10 @@ pub table Rule | wording: Literal {
   in_turn      | "players add their own words, in turn"
   turn_end     | "until its full time, only its player ends a turn"
   deadline     | "a turn runs out just when its time is up"
+  order        | "turns go round those who aren't sitting out"
+  pause        | "nobody gets two turns running without a day's pause"
+  absence      | "a player sits out by choice or for two missed turns, and comes back by choice"
+  misses       | "just the turns that are missed in a row are counted"
   slice        | "a slice is a line across the coils with a new letter"
   letters      | "letters never move or change"
   rulings      | "only the host settles a dispute, and only once"
@@ -66,6 +72,10 @@ pub fn Change.keeps(self, rule: Rule) -> Bool {
     :in_turn => @is_in_turn()
     :turn_end => @ends_turn_fairly()
     :deadline => @keeps_deadline()
+    :order => @goes_round_in_order()
+    :pause => @pauses_between_own_turns()
+    :absence => @leaves_absence_to_player()
+    :misses => @counts_misses()
     :slice => @has_fair_slice()
     :letters => @keeps_letters()
     :rulings => @leaves_rulings_to_host()
@@ -99,7 +109,8 @@ fn Change.is_by_player(self) -> Bool {
 }
 
 fn Change.only_runs_out(self) -> Bool {
-  @was.is_out_of_time(@time) and @now == Game { ..@was, turn: @now.turn }
+  @was.is_out_of_time(@time)
+    and @now == Game { ..@was, turn: @now.turn, sitting_out: @now.sitting_out, missed: @now.missed }
 }
 
 fn Change.keeps_setup(self) -> Bool {
@@ -134,7 +145,10 @@ fn Change.keeps_seats_in_order(self) -> Bool {
 fn Change.starts_fairly(self) -> Bool {
   if @was.turn is not none { return true }
   first = @now.turn else return true
-  first.number == 0 and @now.players == @was.players and @now.players.size >= 2
+  first.number == 0
+    and not first.is_paused
+    and @now.players == @was.players
+    and @now.players.size >= 2
 }
 
 // A guest is awaited until they accept or lose their seat, and nobody is asked a second time.
@@ -161,35 +175,90 @@ fn Change.uses_current_strip(self) -> Bool {
   entry.strip_version == @was.strip_version and entry.start == @was.strip.size
 }
 
+// Whether a turn or a pause begins.
+fn Change.moves_on(self) -> Bool {
+  @now.turn?.number != @was.turn?.number or @now.turn?.is_paused != @was.turn?.is_paused
+}
+
+fn Change.ends_turn_of(self, player: Str) -> Bool { @was.player_up() == player and @moves_on() }
+
+fn Change.is_missed_by(self, player: Str) -> Bool {
+  @ends_turn_of(player) and (@user != player or @was.is_out_of_time(@time))
+}
+
 fn Change.is_in_turn(self) -> Bool {
   entry = @new_entry() else return true
-  turn = @was.turn else return false
-  entry.player == @user
-    and @was.players[turn.number % @was.players.size] == @user
-    and @now.turn?.number == turn.number + 1
-    and not @was.is_full()
+  entry.player == @user and @ends_turn_of(@user)
 }
 
 fn Change.ends_turn_fairly(self) -> Bool {
   turn = @was.turn else return true
-  if @now.turn?.number == turn.number { return true }
-  @now.turn?.number == turn.number + 1
-    and not @was.is_full()
+  if not @moves_on() or @was.is_paused() { return true }
+  not @was.is_full()
     and (@was.player_up() == @user or @time >= turn.since + (@was.recipe.clock.limit else 24h))
 }
 
 fn Change.keeps_deadline(self) -> Bool {
-  if @now.turn?.number == @was.turn?.number { return true }
+  if not @moves_on() { return true }
   has_run_out = @now.turn?.handover == :timeout
   if @was.is_out_of_time(@time) { has_run_out and @new_entry() is none } else { not has_run_out }
 }
 
-// These times say when a turn runs out or may be skipped, and when the result is final.
+// Whoever is up isn't sitting out, and a game is only paused while all the others are.
+pub fn waits_for_the_right_player(game: Game) -> Bool {
+  turn = game.turn else return game.sitting_out.is_empty()
+  latest = game.player_of(turn.number)
+  if not turn.is_paused { return not game.sitting_out.has(latest) }
+  game.players.all(player => player == latest or game.sitting_out.has(player))
+}
+
+fn Change.goes_round_in_order(self) -> Bool {
+  if waits_for_the_right_player(@was) and not waits_for_the_right_player(@now) { return false }
+  (some(last), some(next)) = (@was.turn, @now.turn) else return true
+  last.number <= next.number <= last.number + @was.players.size
+    and (next.number == last.number or not next.is_paused)
+    and every number in last.number + 1..next.number {
+      @now.sitting_out.has(@was.player_of(number))
+    }
+}
+
+fn Change.pauses_between_own_turns(self) -> Bool {
+  (some(last), some(next)) = (@was.turn, @now.turn) else return true
+  player = @was.player_of(next.number)
+  if not @moves_on() or next.is_paused or player != @was.player_of(last.number) { return true }
+  last.is_paused and @time >= last.since + 24h and @user == player
+}
+
+fn Change.leaves_absence_to_player(self) -> Bool {
+  may_choose = @was.has_started() and not @was.is_full()
+  @was.players.all(player => {
+    if @is_missed_by(player) and @was.missed.has(player) {
+      @now.sitting_out.has(player)
+    } else {
+      @now.sitting_out.has(player) == @was.sitting_out.has(player)
+        or (player == @user and may_choose)
+    }
+  })
+}
+
+fn Change.counts_misses(self) -> Bool {
+  @now.missed.all(player => @leaves_a_miss(player))
+    and @was.players.all(player => @now.missed.has(player) or not @leaves_a_miss(player))
+}
+
+fn Change.leaves_a_miss(self, player: Str) -> Bool {
+  if @ends_turn_of(player) { return @is_missed_by(player) }
+  comes_back = @was.sitting_out.has(player) and not @now.sitting_out.has(player)
+  @was.missed.has(player) and not comes_back
+}
+
+// These times say when a turn runs out or may be skipped, when a pause has lasted a day, and when
+// the result is final.
 fn Change.tells_true_time(self) -> Bool {
   if @new_entry() is some(entry) and entry.at != @time { return false }
   turn = @now.turn else return true
-  restarts = @is_peeling() and not @was.is_out_of_time(@time)
-  if @was.turn is some(earlier) and earlier.number == turn.number and not restarts {
+  restarts = @is_peeling() and not @was.is_out_of_time(@time) and not @was.is_paused()
+  if @was.turn is some(earlier) and not @moves_on() and not restarts {
     turn == earlier
   } else {
     turn.since == @time

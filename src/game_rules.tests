@@ -2,7 +2,7 @@
 import ../share/recipe { Recipe, TurnClock }
 import ../share/slicing { Line }
 import ../share/words { Word }
-import ./game { Handover, Turn }
+import ./game { Turn }
 import ./plays { Part, Ruling, Slice }
 import ./scenes { be, he, oar }
 import ./state { broken_rule }
@@ -198,17 +198,20 @@ test "players add their own words, in turn" {
   expect breaks("in turn", "bo", toast(), Game { ..dough(), turn: toast().turn })
 }
 
+fn ids(players: [Text]) -> Set<Text> { Set.of(players) }
+
 test "for a day, only its player ends a turn" {
   passed = Game { ..started(), turn: toast().turn }
   expect broken_rule("ann", started(), passed) is none
   expect breaks("ends a turn", "bo", started(), passed, Moment.epoch() + 23h)
   next_day = Moment.epoch() + 24h
-  expect broken_rule("bo", started(), with_turn_since(passed, next_day), next_day) is none
-  expect breaks("ends a turn", "ann", started(), Game { ..started(), turn: dough().turn })
+  skipped = Game { ..with_turn_since(passed, next_day), missed: ids(["ann"]) }
+  expect broken_rule("bo", started(), skipped, next_day) is none
+  expect breaks("go round", "ann", started(), Game { ..started(), turn: dough().turn })
 }
 
 test "the host waits a whole day too, to end another's turn" {
-  skipped = Game { ..toast(), turn: dough().turn }
+  skipped = Game { ..toast(), turn: dough().turn, missed: ids(["bo"]) }
   (too_soon, next_day) = (Moment.epoch() + 24h - 1ms, Moment.epoch() + 24h)
   expect breaks("ends a turn", "ann", toast(), with_turn_since(skipped, too_soon), too_soon)
   expect broken_rule("ann", toast(), with_turn_since(skipped, next_day), next_day) is none
@@ -218,30 +221,32 @@ fn timed(game: Game, clock: TurnClock = :three_minutes) -> Game {
   Game { ..game, recipe: Recipe { ..game.recipe, clock } }
 }
 
-// The next seat's turn has begun.
-fn handed_on(game: Game, handover: Handover, since: Moment) -> Game {
-  Game { ..game, turn: game.turn?.next(handover, since) }
-}
-
 test "the server ends a turn only once its time is up, and changes nothing else" {
   (clock, limit) = each((TurnClock.three_minutes, 3m), (TurnClock.one_day, 24h))
   (game, due) = (timed(toast(), clock), Moment.epoch() + limit)
-  (early, ran_out) = (handed_on(game, :timeout, due - 1ms), handed_on(game, :timeout, due))
+  (early, ran_out) =
+    (game.with_turn_ended(:timeout, due - 1ms), game.with_turn_ended(:timeout, due))
   expect broken_rule(the_server, game, ran_out, due) is none
   expect breaks("its players change", the_server, game, early, due - 1ms)
   expect breaks("ends a turn", "ann", game, early, due - 1ms)
   expect breaks("runs out", "bo", game, early, due - 1ms)
   expect breaks("its players change", "mal", game, ran_out, due)
   expect breaks("its players change", the_server, game, disputed(ran_out), due)
-  expect breaks("its players change", the_server, toast(), handed_on(toast(), :timeout, due), due)
+  expect breaks(
+    "its players change",
+    the_server,
+    toast(),
+    toast().with_turn_ended(:timeout, due),
+    due,
+  )
 }
 
 test "once its time is up, a turn isn't played, passed, skipped or restarted" {
   (game, due) = (timed(toast()), Moment.epoch() + 3m)
-  ran_out = handed_on(game, :timeout, due)
+  ran_out = game.with_turn_ended(:timeout, due)
   expect breaks("runs out", "bo", game, Game { ..timed(dough()), turn: ran_out.turn }, due)
-  expect breaks("runs out", "bo", game, handed_on(game, :pass, due), due)
-  expect breaks("runs out", "ann", game, handed_on(game, :skip, due), due)
+  expect breaks("runs out", "bo", game, game.with_turn_ended(:pass, due), due)
+  expect breaks("runs out", "ann", game, game.with_turn_ended(:skip, due), due)
   expect broken_rule("ann", disputed(game), timed(peeled()), due) is none
   expect breaks("true time", "ann", disputed(game), with_turn_since(timed(peeled()), due), due)
 }
@@ -360,4 +365,68 @@ test "a final result never changes" {
   full = filled()
   expect broken_rule("bo", full, disputed(full), Moment.epoch() + 23h) is none
   expect breaks("final result", "bo", full, disputed(full), Moment.epoch() + 24h)
+}
+
+// Ann, Bo and Cy are playing.
+fn trio(number: Size, sitting_out: [Text] = [], missed: [Text] = []) -> Game {
+  Game {
+    ..started(),
+    players: ["ann", "bo", "cy"],
+    turn: Turn { number, since: Moment.epoch() },
+    sitting_out: ids(sitting_out),
+    missed: ids(missed),
+  }
+}
+
+fn paused(game: Game) -> Game {
+  Game { ..game, turn: game.turn.map(turn => Turn { ..turn, is_paused: true }) }
+}
+
+test "turns go round those who aren't sitting out" {
+  expect broken_rule("ann", trio(0, ["bo"]), trio(2, ["bo"])) is none
+  expect breaks("go round", "ann", trio(0, ["bo"]), trio(1, ["bo"]))
+  expect breaks("go round", "ann", trio(0), trio(2))
+  expect breaks("go round", "bo", trio(1), trio(0))
+  expect breaks("go round", "ann", trio(0), trio(0, ["ann"]))
+  expect breaks("go round", "ann", trio(0, ["bo"]), paused(trio(0, ["bo"])))
+  expect breaks("go round", "cy", paused(trio(0, ["bo", "cy"])), paused(trio(0, ["bo"])))
+}
+
+test "nobody gets two turns running without a day's pause, or without asking" {
+  (alone, again) = (trio(0, ["bo", "cy"]), trio(3, ["bo", "cy"]))
+  (too_soon, next_day) = (Moment.epoch() + 24h - 1ms, Moment.epoch() + 24h)
+  expect broken_rule("ann", alone, paused(alone)) is none
+  expect broken_rule("ann", paused(alone), with_turn_since(again, next_day), next_day) is none
+  expect breaks("two turns", "ann", paused(alone), with_turn_since(again, too_soon), too_soon)
+  expect breaks("two turns", "ann", alone, with_turn_since(again, next_day), next_day)
+  expect breaks("two turns", "bo", paused(alone), with_turn_since(again, next_day), next_day)
+}
+
+test "nobody sits another out or brings them back, or sits out while there are no turns" {
+  (present, away) = (trio(0), trio(0, ["bo"]))
+  expect broken_rule("bo", present, away) is none and broken_rule("bo", away, present) is none
+  expect breaks("sits out", "ann", present, away) and breaks("sits out", "ann", away, present)
+  expect breaks("sits out", "bo", filled(), Game { ..filled(), sitting_out: ids(["bo"]) })
+  expect breaks("go round", "bo", gathering(), Game { ..gathering(), sitting_out: ids(["bo"]) })
+
+  fresh = Game { ..gathering(), players: ["ann"] }
+  expect breaks("host adds", "ann", none, Game { ..fresh, sitting_out: ids(["bo"]) })
+  expect breaks("host adds", "ann", none, Game { ..fresh, missed: ids(["bo"]) })
+}
+
+test "it takes two missed turns in a row to sit someone out" {
+  now = Moment.epoch() + 24h
+  (warned, out) = (
+    with_turn_since(trio(1, missed: ["ann"]), now),
+    with_turn_since(trio(1, ["ann"], ["ann"]), now),
+  )
+  expect broken_rule("bo", trio(0), warned, now) is none
+  expect broken_rule("bo", trio(0, missed: ["ann"]), out, now) is none
+  expect breaks("sits out", "bo", trio(0), out, now)
+  expect breaks("sits out", "bo", trio(0, missed: ["ann"]), warned, now)
+
+  expect breaks("in a row", "bo", trio(0), trio(0, missed: ["ann"]))
+  expect breaks("in a row", "ann", trio(0, missed: ["ann"]), trio(0))
+  expect breaks("in a row", "ann", trio(0, missed: ["ann"]), trio(1, missed: ["ann"]))
+  expect breaks("in a row", "ann", gathering(), Game { ..gathering(), missed: ids(["cy"]) })
 }

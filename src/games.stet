@@ -45,6 +45,7 @@ pub data Player {
   is_you: Bool,
   is_awaited: Bool,
   is_up: Bool,
+  is_sitting_out: Bool,
   score: Int,
   has_won: Bool,
 }
@@ -96,6 +97,7 @@ fn players_of(db: State, user: User, game: Game, now: Moment) -> List<Player> {
     is_you: id == user.id,
     is_awaited: game.awaits(id),
     is_up: game.player_up() == id,
+    is_sitting_out: game.sitting_out.has(id),
     score: game.score(id),
     has_won: game.is_won_by(id, now),
   })

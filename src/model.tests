@@ -2,9 +2,10 @@
 // model shares no code with it, and lays its letters by walking over squared paper.
 import calls
 import random
-import server/scenarios { wait }
+import server/scenarios { move_clock, wait }
 import ../share/recipe { Tray }
 import ../share/slicing
+import ./account { signed_in }
 import ./game { Phase }
 import ./games { Errand }
 import ./history { Outcome, PlayView }
@@ -60,13 +61,21 @@ type Sight =
   | struck_midway
   | reopened
   | lapse
+  | timeout
+  | second_miss
+  | pause_ended
+  | played_on
 
 // The host has seat 0. Times are hours since the start.
 data Model {
   capacity: Int,
   seats: Int,
+  has_clock: Bool,
   lines: List<Line> = [],
-  next_seat: Int = 0,
+  next_seat: Int = 0,  // In a pause, it's the one that had the last turn.
+  is_stuck: Bool = false,
+  away: List<Int> = [],
+  misses: List<Int> = [],  // A seat is here once for each turn in a row that it has missed.
   hour: Int = 0,
   turn_began: Int = 0,
   last_word_at: Int = 0,
@@ -76,7 +85,9 @@ data Model {
 fn Model.strip(self) -> Text { "RASPBERRY" + @lines.map(line => line.letters).join("") }
 fn Model.is_full(self) -> Bool { @strip().size == @capacity }
 fn Model.is_final(self) -> Bool { @is_full() and @hour - @last_word_at >= 24 }
-fn Model.is_up(self, seat: Int) -> Bool { seat == @next_seat and not @is_full() }
+fn Model.is_paused(self) -> Bool { @is_stuck and not @is_full() }
+fn Model.is_up(self, seat: Int) -> Bool { seat == @next_seat and not @is_full() and not @is_stuck }
+fn Model.has_lasted_a_day(self) -> Bool { @hour - @turn_began >= 24 }
 
 fn Model.outcome(self, line: Line, part: Part) -> Outcome? {
   outcome = try line.disputes.get(part)
@@ -89,6 +100,7 @@ fn Model.has_dispute(self, outcome: Outcome) -> Bool {
 }
 
 fn Model.phase(self) -> Phase {
+  if @is_paused() { return :paused }
   if not @is_full() { :rolling } else if @has_dispute(:open) { :settling } else { :finished }
 }
 
@@ -101,7 +113,11 @@ fn Model.has_won(self, seat: Int) -> Bool {
 }
 
 fn Model.may_skip(self, seat: Int) -> Bool {
-  not @is_full() and seat != @next_seat and @hour - @turn_began >= 24
+  not @has_clock and @is_up(@next_seat) and seat != @next_seat and @has_lasted_a_day()
+}
+
+fn Model.may_play_on(self, seat: Int) -> Bool {
+  @is_paused() and seat == @next_seat and not @away.has(seat) and @has_lasted_a_day()
 }
 
 fn Model.may_dispute(self, seat: Int, line: Line, part: Part) -> Bool {
@@ -112,8 +128,18 @@ fn Model.may_dispute(self, seat: Int, line: Line, part: Part) -> Bool {
     and not @is_final()
 }
 
-fn Model.end_turn(edit self) {
-  (@next_seat, @turn_began) = ((@next_seat + 1) % @seats, @hour)
+fn Model.end_turn(edit self, is_missed: Bool = false) {
+  last = @next_seat
+  if is_missed { @misses.push(last) } else { @misses.retain(seat => seat != last) }
+  if @misses.count(seat => seat == last) == 2 {
+    @away.push(last)
+    @sights.push(:second_miss)
+  }
+
+  next =
+    List.filled_by(@seats, i => (last + 1 + i) % @seats).first_where(seat => not @away.has(seat))
+  @is_stuck = next is none or next == last
+  (@next_seat, @turn_began) = (next else last, @hour)
 }
 
 // ## Random steps
@@ -180,8 +206,43 @@ fn Model.try_pass(edit self, edit rng: random.Rng, friends: [Friend]) {
 fn Model.try_skip(edit self, edit rng: random.Rng, friends: [Friend]) {
   seat = rng.below(@seats)
   if not attempt(@may_skip(seat), () => friends[seat].skip()) { return }
-  @end_turn()
+  @end_turn(is_missed: true)
   @sights.push(if seat == 0 { :skip_by_host } else { :skip_by_guest })
+}
+
+fn Model.try_sit_out(edit self, edit rng: random.Rng, friends: [Friend]) {
+  seat = rng.below(@seats)
+  if not attempt(not @is_full(), () => friends[seat].sit_out()) { return }
+  @away.push(seat)
+  if @is_up(seat) { @end_turn() }
+}
+
+fn Model.try_come_back(edit self, edit rng: random.Rng, friends: [Friend]) {
+  seat = @mostly(edit rng, @away.first() else @next_seat)
+  if not attempt(not @is_full(), () => friends[seat].come_back()) or not @away.has(seat) { return }
+  @away.retain(other => other != seat)
+  @misses.retain(other => other != seat)
+  if not @is_paused() or seat == @next_seat { return }
+  (@is_stuck, @next_seat, @turn_began) = (false, seat, @hour)
+  @sights.push(:pause_ended)
+}
+
+fn Model.try_play_on(edit self, edit rng: random.Rng, friends: [Friend]) {
+  seat = @mostly(edit rng, @next_seat)
+  if not attempt(@may_play_on(seat), () => friends[seat].play_on()) { return }
+  (@is_stuck, @turn_began) = (false, @hour)
+  @sights.push(:played_on)
+}
+
+// The hours go by at once, as in an outage, so at most one turn runs out.
+fn Model.let_time_pass(edit self, hours: Int) {
+  move_clock(1h * hours)
+  wait(5s)
+  @hour += hours
+  if @has_clock and @is_up(@next_seat) and @has_lasted_a_day() {
+    @end_turn(is_missed: true)
+    @sights.push(:timeout)
+  }
 }
 
 fn Model.try_dispute(edit self, edit rng: random.Rng, friends: [Friend]) {
@@ -206,22 +267,24 @@ fn Model.try_ruling(edit self, edit rng: random.Rng, friends: [Friend]) {
   if part is :slice or ruling is :stands { return }
   if @lines[number + 1..].any(later => later.letters != "") { return @sights.push(:struck_midway) }
   @sights.push(if @is_full() { :reopened } else { :peel })
+  if not @is_paused() { @turn_began = @hour }
   @lines[number].letters = ""
-  @turn_began = @hour
 }
 
 fn Model.take_step(edit self, edit rng: random.Rng, friends: [Friend]) {
-  match rng.below(40) {
+  // With a clock, time passes more often, or the shortest games would seldom see it run out.
+  match rng.below(if @has_clock { 60 } else { 43 }) {
     0..=19 => @try_word(edit rng, friends)
     20..=21 => @try_pass(edit rng, friends)
     22..=23 => @try_skip(edit rng, friends)
     24..=30 => @try_dispute(edit rng, friends)
     31..=36 => @try_ruling(edit rng, friends)
+    37 => @try_sit_out(edit rng, friends)
+    38..=39 => @try_come_back(edit rng, friends)
     else => {
-      hours = [1, 11, 12, 23, 24, 25][rng.below(6)]
-      wait(1h * hours, jumps: 1)
-      @hour += hours
+      @let_time_pass([1, 11, 12, 23, 24, 25][rng.below(6)])
       @try_skip(edit rng, friends)
+      @try_play_on(edit rng, friends)
     }
   }
 }
@@ -231,9 +294,11 @@ fn Model.take_step(edit self, edit rng: random.Rng, friends: [Friend]) {
 fn Model.check_game(self, friend: Friend, seat: Int) {
   shown = friend.look()
   expect shown.strip == @strip() and shown.phase == @phase()
-  expect shown.players.map(it => (it.score, it.is_up, it.has_won))
-    == List.filled_by(@seats, it => (@scores()[it], @is_up(it), @has_won(it)))
+  expect shown.players.map(it => (it.score, it.is_up, it.has_won, it.is_sitting_out))
+    == List.filled_by(@seats, it => (@scores()[it], @is_up(it), @has_won(it), @away.has(it)))
   expect (shown.final_at is not none) == (@is_full() and not @is_final())
+  expect shown.time_left.map(left => left.ms().ceil_div(3_600_000))
+    == if @has_clock and @is_up(@next_seat) { @turn_began + 24 - @hour } else { none }
   expect shown.may_skip == @may_skip(seat)
   expect shown.may_call_off == (seat == 0 and not @is_full() and not @sights.has(:reopened))
   expect shown.plays.size == @lines.size
@@ -257,19 +322,31 @@ fn Model.errand(self, seat: Int) -> Errand? {
 fn Model.check_lists(self, friend: Friend, seat: Int) {
   expect friend.client.send(Server.games.mine()).map(it => (it.phase, it.errand))
     == [(@phase(), @errand(seat))]
-  results = List.filled_by(@seats, it => (if @has_won(it) { 1 } else { 0 }, @scores()[it]))
+  counted = List
+    .filled_by(@seats, it => it)
+    .filter(it => not @has_clock or @lines.any(line => line.seat == it))
+  results = counted.map(it => (if @has_won(it) { 1 } else { 0 }, @scores()[it]))
   expect friend.client.send(Server.league.standings()).map(it => (it.wins, it.points))
     == if @phase() is :finished { results.sorted().reversed() } else { [] }
 }
 
 // Plays until the result is final, and then tries some more steps, which all have to be refused.
-fn play_game(seed: Int, tray: Tray, width: Int, seats: Int) -> List<Sight> {
-  host = hosting("host{seed}", tray)
-  friends = [copy host] + List.filled_by(seats - 1, guest => host.invite("guest{seed}-{guest}"))
+fn play_game(seed: Int, tray: Tray, width: Int, seats: Int, has_clock: Bool) -> List<Sight> {
+  host = hosting("host{seed}", tray, if has_clock { :one_day } else { :no_clock })
+  var friends = [copy host] + List.filled_by(seats - 1, guest => host.invite("guest{seed}-{guest}"))
   host.start()
 
-  var model = Model { capacity: width * width, seats }, rng = random.new(seed), late_steps = 0
+  var model = Model { capacity: width * width, seats, has_clock }
+  var rng = random.new(seed)
+  var late_steps = 0
+  var signed_in_at = 0
   while late_steps < 10 {
+    // A game with many pauses can outlast a session.
+    if model.hour - signed_in_at > 20 * 24 {
+      friends = friends[0].seats().map(name => Friend { ..host, client: signed_in(name) })
+      signed_in_at = model.hour
+    }
+
     model.take_step(edit rng, friends)
     seat = rng.below(seats)
     model.check_game(friends[seat], seat)
@@ -288,8 +365,14 @@ test "whole games go as the model says, on each tray and with any number of play
     each((Tray.taster, 5, 2), (Tray.teatime, 7, 4), (Tray.party, 9, 6), (Tray.banquet, 11, 8))
   play(() => {
     var sights = List<Sight>()
-    for round in 0..12 {
-      sights += play_game(100 * width + round, tray, width, seats: 2 + round % (most_seats - 1))
+    for round in 0..16 {
+      sights += play_game(
+        100 * width + round,
+        tray,
+        width,
+        seats: 2 + round % (most_seats - 1),
+        has_clock: round >= 12,
+      )
     }
 
     expect Sight.all.filter(sight => not sights.has(sight)) == []

@@ -2,6 +2,7 @@
 import server/backend
 import server/http
 import server/jobs
+import ./absence
 import ./account
 import ./account_mail
 import ./disputes
@@ -22,6 +23,7 @@ pub fn config() -> http.Config {
 
 // A file's add_routes serves its queries and mutations.
 pub fn add(edit router: backend.Router) {
+  absence.add_routes(edit router)
   account.add_routes(edit router)
   disputes.add_routes(edit router)
   games.add_routes(edit router)

@@ -4,6 +4,7 @@ import server/scenarios { TestClient }
 import ../share/recipe { Recipe, Tray, TurnClock }
 import ../share/slicing { Line }
 import ../share/words { Word }
+import ./absence
 import ./account { joined }
 import ./disputes
 import ./games { GameView }
@@ -62,6 +63,10 @@ pub fn Friend.pass(self) { @client.send(Server.turns.pass(@game_id, @turn_number
 
 pub fn Friend.skip(self) { @client.send(Server.turns.skip(@game_id, @turn_number())) }
 
+pub fn Friend.sit_out(self) { @client.send(Server.absence.sit_out(@game_id)) }
+pub fn Friend.come_back(self) { @client.send(Server.absence.come_back(@game_id)) }
+pub fn Friend.play_on(self) { @client.send(Server.absence.play_on(@game_id)) }
+
 pub fn Friend.dispute(self, number: Int, part: Part) {
   @client.send(Server.disputes.raise(@game_id, number, part))
 }
@@ -83,6 +88,10 @@ pub fn Friend.seats(self) -> List<Text> { @look().players.map(player => player.n
 
 pub fn Friend.awaited(self) -> List<Text> {
   @look().players.filter(player => player.is_awaited).map(player => player.name)
+}
+
+pub fn Friend.sitting_out(self) -> List<Text> {
+  @look().players.filter(player => player.is_sitting_out).map(player => player.name)
 }
 
 pub fn Friend.winners(self) -> List<Text> {

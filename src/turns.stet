@@ -4,7 +4,7 @@ import server/backend { Tx, User }
 import ../share/slicing { Line, coils_crossed, is_claimable }
 import ../share/words { Word, rolled_on }
 import ./access
-import ./game { Game, Handover, Turn, max_plays }
+import ./game { Game, Handover, max_plays }
 import ./game_rules { is_lawful, the_server }
 import ./plays { Entry, Play, Slice }
 import ./state { State }
@@ -61,7 +61,7 @@ fn after_timeout(game: Game, now: Moment) -> Game {
   claim only_ends_turn(game, result, :timeout, now)
   claim is_lawful(game, result, the_server, now)
 
-  Game { ..game, turn: game.turn?.next(:timeout, now) }
+  game.with_turn_ended(:timeout, now)
 }
 
 fn after_pass(game: Game, player: Str, turn_number: Int, now: Moment) -> Game {
@@ -72,10 +72,10 @@ fn after_pass(game: Game, player: Str, turn_number: Int, now: Moment) -> Game {
   claim if succeeds { only_ends_turn(game, result, :pass, now) }
   claim if succeeds { is_lawful(game, result, player, now) }
 
-  turn = numbered_turn(game, turn_number)
+  check_turn_number(game, turn_number)
   access.check_is_up(game, player)
   check_has_time(game, now)
-  Game { ..game, turn: turn.next(:pass, now) }
+  game.with_turn_ended(:pass, now)
 }
 
 fn after_skip(game: Game, player: Str, turn_number: Int, now: Moment) -> Game {
@@ -90,13 +90,14 @@ fn after_skip(game: Game, player: Str, turn_number: Int, now: Moment) -> Game {
   claim if succeeds { only_ends_turn(game, result, :skip, now) }
   claim if succeeds { is_lawful(game, result, player, now) }
 
-  turn = numbered_turn(game, turn_number)
+  check_turn_number(game, turn_number)
   if access.skip_refusal(game, player, now) is some(reason) { fail calls.forbidden(reason) }
-  Game { ..game, turn: turn.next(:skip, now) }
+  game.with_turn_ended(:skip, now)
 }
 
-spec fn only_ends_turn(was: Game, game: Game, handover: Handover, now: Moment) -> Bool {
-  is_next_turn(was, game, handover, now) and game == Game { ..was, turn: game.turn }
+pub spec fn only_ends_turn(was: Game, game: Game, handover: Handover, now: Moment) -> Bool {
+  is_next_turn(was, game, handover, now)
+    and game == Game { ..was, turn: game.turn, sitting_out: game.sitting_out, missed: game.missed }
 }
 
 pub fn after_move(game: Game, player: Str, move: Move, now: Moment) -> Game {
@@ -143,7 +144,7 @@ pub fn after_move(game: Game, player: Str, move: Move, now: Moment) -> Game {
     )
   }
 
-  turn = current_turn(game)
+  check_under_way(game)
   access.check_is_up(game, player)
   check_has_time(game, now)
   if game.plays.size >= max_plays {
@@ -161,11 +162,10 @@ pub fn after_move(game: Game, player: Str, move: Move, now: Moment) -> Game {
   }
 
   Game {
-    ..game,
+    ..game.with_turn_ended(:word, now),
     strip,
     strip_version: game.strip_version + 1,
     plays: game.plays + [Play { entry }],
-    turn: turn.next(:word, now),
   }
 }
 
@@ -182,9 +182,25 @@ spec fn records(play: Play, move: Move, start: Int, now: Moment) -> Bool {
 spec fn is_next_turn(was: Game, game: Game, handover: Handover, now: Moment) -> Bool {
   was.turn is some(ended)
     and game.turn is some(turn)
-    and turn.number == ended.number + 1
+    and goes_to_next_player(game, ended.number)
     and turn.since == now
     and turn.handover == handover
+}
+
+// The turn after `ended` goes to the first player round the table who isn't sitting out. If that's
+// nobody, or the same player, the game is paused.
+spec fn goes_to_next_player(game: Game, ended: Size) -> Bool {
+  turn = game.turn else return false
+  if every player in game.players {
+    player == game.player_of(ended) or game.sitting_out.has(player)
+  } {
+    return turn.is_paused and turn.number == ended
+  }
+
+  not turn.is_paused
+    and ended < turn.number < ended + game.players.size
+    and not game.sitting_out.has(game.player_of(turn.number))
+    and every number in ended + 1..turn.number { game.sitting_out.has(game.player_of(number)) }
 }
 
 fn cut(line: Line, strip: Str, new_from: Int) -> Slice {
@@ -197,16 +213,15 @@ fn check_has_time(game: Game, now: Moment) {
   if game.is_out_of_time(now) { fail calls.invalid("Your time has run out.") }
 }
 
-fn current_turn(game: Game) -> Turn {
+pub fn check_under_way(game: Game) {
   if game.is_full() {
     fail calls.invalid("The tray is full, so there are no more turns.")
   }
 
-  game.turn else fail calls.invalid("The host hasn't started the game yet.")
+  if not game.has_started() { fail calls.invalid("The host hasn't started the game yet.") }
 }
 
-fn numbered_turn(game: Game, number: Int) -> Turn {
-  turn = current_turn(game)
-  if turn.number != number { fail calls.invalid("That turn is already over.") }
-  turn
+fn check_turn_number(game: Game, number: Int) {
+  check_under_way(game)
+  if game.turn?.number != number { fail calls.invalid("That turn is already over.") }
 }

@@ -6,6 +6,7 @@ import ./account { joined }
 import ./main { play }
 import ./scenes { Friend, be, errs, he, her, hosting, nearly_full, oar, three_friends }
 import ./screens { at_table, catch_up, drawn_rows, marked, says }
+import ./game { Turn }
 import ./games
 
 with scenarios
@@ -219,6 +220,11 @@ test "a turn runs out by itself, and its player's word is then refused" {
     expect ann.who_is_up() == "Cy"
     expect bo.add("DOUGH") fails e and e.message == "It isn't your turn."
     cy.add("DOUGH")
+
+    // His pass clears the count of missed turns.
+    for friend in [copy ann, bo, cy, copy ann] { friend.pass() }
+    wait(3m + 5s)
+    expect ann.who_is_up() == "Cy" and ann.sitting_out() == []
   })
 }
 
@@ -239,7 +245,7 @@ test "a peeling restarts the clock, and an outage costs just one turn" {
     start([])
     expect scenarios.becomes_true(5s, () => ann.who_is_up() == "Ann")
     wait(2m + 59s)
-    expect ann.who_is_up() == "Ann"
+    expect ann.who_is_up() == "Ann" and ann.sitting_out() == []
   })
 }
 

@@ -15,6 +15,9 @@ pub view Status(game: GameView) {
     <h2 role="status">{wording.headline(game.phase, game.players)}</h2>
     match game.phase {
       :rolling if game.turn is some(turn) => <Waiting game={game} turn={turn}/>
+      :paused => <p>
+        "Nobody gets two turns running, so the game is waiting for someone to come back."
+      </p>
       :finished => <Result game={game}/>
       else => <p>
         "The tray is full. There will be a winner once the host has settled every dispute."
@@ -54,13 +57,14 @@ view Waiting(game: GameView, turn: Turn) {
 // A pass or a missed turn leaves no word behind, so this explains why the turn has moved on.
 pub view MissedTurn(game: GameView) {
   turn = game.turn else return
-  previous = game.players[(turn.number - 1).floor_mod(game.players.size)]
+  ended = if turn.is_paused { turn.number } else { turn.number - 1 - turn.passed_over }
+  previous = game.players[ended.floor_mod(game.players.size)]
 
   match turn.handover {
     :pass => <p>"{previous.name} passed."</p>
     :skip => <p>"{previous.name}'s turn was skipped."</p>
     :timeout => <p>"{previous.name}'s time ran out."</p>
-    :start | :word => {}
+    :start | :word | :resume => {}
   }
 }
 

@@ -23,6 +23,7 @@ pub fn headline(phase: Phase, players: [Player]) -> Text {
   match phase {
     :gathering => "Waiting to start"
     :rolling => whose_turn(players.first_where(player => player.is_up) else panic("someone is up"))
+    :paused => "The game is paused"
     :settling => "Waiting for a ruling"
     :finished => who_won(players.filter(player => player.has_won))
   }
