@@ -103,6 +103,8 @@ h1, h2, .card { overflow-wrap: anywhere }
 .seats > li { align-items: center; gap: 0.75rem }
 .invitation { display: block; padding: 0.6rem 0.75rem; user-select: all }
 .game-status { --gap: 0.6rem }
+.presence { display: flex; align-items: center; justify-content: space-between; gap: 1rem }
+.presence button { flex: none }
 .room { text-align: center }
 .result { text-align: center; align-items: center; justify-items: center; background: var(--sponge-tint) }
 .result > svg { width: 2.75rem; height: 2.75rem; color: var(--primary-text) }

@@ -1,15 +1,17 @@
 import tasks
+import test_tabs { css }
 import server/scenarios { wait }
 import ../share/recipe { Recipe }
 import ./game { Turn }
 import ./league
-import ./lobby
 import ./main { play }
 import ./scenes { Friend, he, hosting, nearly_full, oar, three_friends }
+import ./screens { at_table, catch_up, says }
 
 with scenarios
 
-test "a player who misses two turns in a row sits out, and the game ends without them" {
+test "a player who misses two turns in a row sits out, and the game ends without them"
+    with test_tabs {
   play(() => {
     (ann, bo, cy) = three_friends(:three_minutes)
     ann.add("TOAST", oar)
@@ -30,8 +32,7 @@ test "a player who misses two turns in a row sits out, and the game ends without
         == [("Ann", 1, 1), ("Cy", 1, 0)]
     }
 
-    invitation = bo.client.send(Server.lobby.invitation(ann.rematch().look().invitation))
-    expect invitation.recipe.clock is :three_minutes
+    expect says(bo.client.open_tab("/join/{ann.rematch().look().invitation}"), "3 minutes per turn")
   })
 }
 
@@ -185,5 +186,61 @@ test "of those who race to end a pause, just one gets a turn" {
     turn = ann.look().turn else panic("it has started")
     expect ann.sitting_out() == [] and turn.number == turn.passed_over + 1
     expect (ann.who_is_up() == "Ann") == (replies[0].status() == 200)
+  })
+}
+
+// ## Through the page
+
+test "a player sits out and comes back, and the others see it" with test_tabs {
+  play(() => {
+    (ann, bo, cy) = three_friends()
+    ann.add("TOAST")
+    (bos, cys) = (at_table(bo), at_table(cy))
+    bos.set_network(each(:ok, :lost_reply(1), :repeat(5s)))
+    bos.click("Sit out")
+    wait(10s)
+    expect cys.texts(css(".scoreboard div")) == ["Ann host", "Bo Sitting out", "Cy you"]
+    expect says(cys, "Bo passed.") and says(bos, "You're sitting out.")
+
+    cy.pass()
+    ann.pass()
+    catch_up()
+    expect says(cys, "Your turn") and says(cys, "Ann passed.")
+    bos.click("I'm back")
+    catch_up()
+    expect not says(cys, "Sitting out") and says(bos, "Cy's turn")
+  })
+}
+
+test "a double click doesn't undo itself" with test_tabs {
+  play(() => {
+    (ann, bo, _) = three_friends()
+    tab = at_table(bo)
+    tab.double_click("Sit out")
+    catch_up()
+    expect ann.sitting_out() == ["Bo"]
+    tab.double_click("I'm back")
+    catch_up()
+    expect ann.sitting_out() == []
+  })
+}
+
+test "a pause is explained, and after a day only its last player is offered a turn" with test_tabs {
+  play(() => {
+    (ann, bo, cy) = three_friends(:three_minutes)
+    for friend in [copy bo, cy] { friend.sit_out() }
+    wait(3m + 5s)
+    wait(23h + 59m)
+    (anns, bos) = (at_table(ann), at_table(bo))
+    expect says(anns, "You had the last turn") and says(bos, "Ann had the last turn")
+    for tab in [anns, bos] {
+      expect says(tab, "The game is paused") and says(tab, "Ann's time ran out.")
+      expect tab.count(css(".countdown")) == 0 and not tab.is_visible("Play on")
+    }
+
+    wait(2m)
+    expect not bos.is_visible("Play on")
+    anns.click("Play on")
+    expect says(anns, "Your turn") and anns.texts(css(".countdown")) == ["3:00"]
   })
 }

@@ -63,6 +63,7 @@ pub data GameView {
   turn: Turn?,
   time_left: time.Milliseconds?,  // It's none unless a clock is running.
   may_skip: Bool,
+  may_play_on: Bool,
   may_call_off: Bool,
   rematch_id: Text?,
   final_at: Moment?,  // It's none unless the tray is full and the result may still change.
@@ -83,6 +84,7 @@ export query one(user: User, db: State, now: Now, id: Text) -> GameView {
     turn: game.turn,
     time_left: game.deadline().map(deadline => deadline - now),
     may_skip: game.phase(now) is :rolling and access.skip_refusal(game, user.id, now) is none,
+    may_play_on: access.play_on_refusal(game, user.id, now) is none,
     may_call_off: game_rules.may_delete(game, user.id),
     rematch_id: access.rematch_of(db, user, id),
     final_at: if game.is_final(now) { none } else { game.final_at() },

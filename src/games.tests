@@ -3,7 +3,7 @@ import test_tabs { BrowserTab, css }
 import server/scenarios
 import ./account { joined }
 import ./main { play }
-import ./scenes { errs, he, hosted_by, nearly_full, offered_rematch }
+import ./scenes { errs, he, hosted_by, nearly_full, offered_rematch, three_friends }
 import ./screens { catch_up, drawn_rows, says }
 
 with scenarios
@@ -66,6 +66,21 @@ test "a rematch is listed as awaiting a guest's answer, until they give it" with
     catch_up()
     expect cards(bos, "Waiting for you").is_empty()
     expect cards(bos, "In the oven") == cards(anns, "In the oven")
+  })
+}
+
+test "a player's own list says that they're sitting out" with test_tabs {
+  play(() => {
+    (ann, bo, cy) = three_friends()
+    bo.sit_out()
+    (bos, cys) = (bo.client.open_tab("/"), cy.client.open_tab("/"))
+    expect cards(bos, "In the oven")[2..] == ["Ann's turn", "You're sitting out"]
+    expect cards(cys, "In the oven")[2..] == ["Ann's turn"]
+
+    cy.sit_out()
+    ann.pass()
+    catch_up()
+    expect cards(cys, "In the oven")[2..] == ["The game is paused", "You're sitting out"]
   })
 }
 

@@ -299,7 +299,7 @@ fn Model.check_game(self, friend: Friend, seat: Int) {
   expect (shown.final_at is not none) == (@is_full() and not @is_final())
   expect shown.time_left.map(left => left.ms().ceil_div(3_600_000))
     == if @has_clock and @is_up(@next_seat) { @turn_began + 24 - @hour } else { none }
-  expect shown.may_skip == @may_skip(seat)
+  expect shown.may_skip == @may_skip(seat) and shown.may_play_on == @may_play_on(seat)
   expect shown.may_call_off == (seat == 0 and not @is_full() and not @sights.has(:reopened))
   expect shown.plays.size == @lines.size
   for number, line in @lines { @check_play(shown.plays[number], line, seat) }

@@ -79,6 +79,10 @@ view GameCard(game: Summary) {
           {wording.headline(game.phase, game.players)}
         }
       </span>
+      if game.phase is not :finished
+          and game.players.any(player => player.is_you and player.is_sitting_out) {
+        <span class="badge warning">"You're sitting out"</span>
+      }
     </div>
   </a>
 }

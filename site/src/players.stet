@@ -28,7 +28,10 @@ pub view Scoreboard(players: [Player]) {
         aria-current={if player.is_up { "true" }}
       >
         <Token seat={seat} name={player.name}/>
-        <div><PlayerName player={player}/></div>
+        <div>
+          <PlayerName player={player}/>
+          if player.is_sitting_out { <small class="warning">"Sitting out"</small> }
+        </div>
         <strong class="score">"{player.score}"</strong>
       </li>
     }

@@ -6,7 +6,7 @@ import ./history_list { HistoryList }
 import ./players { Scoreboard }
 import ./roll { Highlight, Roll }
 import ./slice_picker { SlicePicker }
-import ./status { Status }
+import ./status { Presence, Status }
 import ./turn_draft { TurnDraft }
 import ./turn_form { TurnForm }
 import ./dispute_views { OpenDisputes }
@@ -35,7 +35,7 @@ pub view Playing(game: GameView) {
     @draft.follow_strip()
   }
 
-  // A turn can also end by a skip, or on the player's other device.
+  // A turn can also end by a skip, by its clock, or on the player's other device.
   task forget_draft {
     restart on @is_up
 
@@ -73,6 +73,7 @@ pub view Playing(game: GameView) {
     } else {
       <Status game={game}/>
     }
+    <Presence game={game}/>
     <OpenDisputes game={game}/>
     <HistoryList
       game={game}

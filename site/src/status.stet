@@ -3,6 +3,7 @@ import icons { Icon }
 import router
 import widgets/dialog
 import widgets/relative_time { RelativeTime }
+import ../../src/absence
 import ../../src/game { Turn }
 import ../../src/games { GameView }
 import ../../src/lobby
@@ -15,9 +16,7 @@ pub view Status(game: GameView) {
     <h2 role="status">{wording.headline(game.phase, game.players)}</h2>
     match game.phase {
       :rolling if game.turn is some(turn) => <Waiting game={game} turn={turn}/>
-      :paused => <p>
-        "Nobody gets two turns running, so the game is waiting for someone to come back."
-      </p>
+      :paused if game.turn is some(turn) => <Pause game={game} turn={turn}/>
       :finished => <Result game={game}/>
       else => <p>
         "The tray is full. There will be a winner once the host has settled every dispute."
@@ -38,7 +37,7 @@ view Waiting(game: GameView, turn: Turn) {
     name = game.players[number % game.players.size].name
     if await dialog.confirm(
       "Skip {name}'s turn?",
-      "They'll play again next time round.",
+      "If they miss two turns in a row, they'll sit out until they come back.",
       accept: "Skip it",
     ) {
       await Server.turns.skip(game.id, number)
@@ -52,6 +51,50 @@ view Waiting(game: GameView, turn: Turn) {
       <button class="end" on.click={await skip_turn()}>"Skip their turn"</button>
     }
   </div>
+}
+
+view Pause(game: GameView, turn: Turn) {
+  live last = game.players[turn.number % game.players.size]
+
+  <MissedTurn game={game}/>
+  <p>
+    if @last.is_you {
+      "You had the last turn, and everyone else is sitting out. Play goes on when one of them comes back, or you may play on after a day."
+    } else {
+      "{@last.name} had the last turn, and everyone else is sitting out. Play goes on when one of you comes back, or {@last.name} may play on after a day."
+    }
+  </p>
+  <div class="row">
+    <p class="muted">"Paused " <RelativeTime at={turn.since} is_past={true}/> "."</p>
+    if game.may_play_on {
+      <button class="primary end" on.click={await Server.absence.play_on(game.id)}>
+        "Play on"
+      </button>
+    }
+  </div>
+}
+
+// Where a player sits out or comes back.
+pub view Presence(game: GameView) {
+  if game.phase is not :rolling | :paused { return }
+
+  you = game.players.first_where(player => player.is_you) else return
+
+  <section class="presence" class.card={you.is_sitting_out}>
+    if you.is_sitting_out {
+      <p>"You're sitting out. You keep your seat and your points."</p>
+      <button class="primary" on.click={await Server.absence.come_back(game.id)}>"I'm back"</button>
+    } else {
+      <p class="muted">
+        if you.is_up {
+          "Need a break? This passes your turn."
+        } else {
+          "Need a break? Turns will go round without you."
+        }
+      </p>
+      <button on.click={await Server.absence.sit_out(game.id)}>"Sit out"</button>
+    }
+  </section>
 }
 
 // A pass or a missed turn leaves no word behind, so this explains why the turn has moved on.
