@@ -1,6 +1,6 @@
 import tasks
 import test_tabs { css }
-import server/scenarios { wait }
+import server/scenarios { checkpoint, wait }
 import ../share/recipe { Recipe }
 import ./game { Turn }
 import ./league
@@ -70,6 +70,7 @@ test "a player who is left alone waits a day for each turn, until someone comes 
     ann = hosting("Ann", clock: :three_minutes)
     bo = ann.invite("Bo")
     ann.start()
+    since = checkpoint()
     bo.sit_out()
     expect ann.who_is_up() == "Ann"
     ann.add("TOAST")
@@ -86,6 +87,8 @@ test "a player who is left alone waits a day for each turn, until someone comes 
     wait(1h)
     bo.come_back()
     expect ann.who_is_up() == "Bo" and ann.look().time_left is some(left) and 179s < left <= 3m
+    wait(10s)
+    expect since.outgoing_calls("MAIL").is_empty()
   })
 }
 

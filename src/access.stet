@@ -40,6 +40,24 @@ pub fn due_game(db: State, tx: Tx, id: Str) -> Game {
   stored.read(private_rows.read_as(id)) else panic("a game's row is owned by its id")
 }
 
+// The game's name, which is all that a reminder tells, if this player can still take that turn.
+pub fn title_to_remind_of(db: State, player: Str, id: Str, turn_number: Int, now: Moment) -> Text? {
+  claim result
+    == if db.game_at(id) is some(saved)
+        and saved.player_up() == player
+        and saved.turn?.number == turn_number
+        and not saved.is_out_of_time(now) {
+          saved.recipe.title
+        } else {
+          none
+        }
+
+  stored = try db.games.get(id)
+  found = try stored.read(private_rows.read_as(id))
+  is_up = found.player_up() == player and found.turn?.number == turn_number
+  if is_up and not found.is_out_of_time(now) { found.recipe.title } else { none }
+}
+
 // The user's games with their ids, newest first.
 pub fn own_games(db: State, user: User) -> List<(Text, Game)> {
   claim every listed in result {

@@ -6,6 +6,7 @@ import ./main { play }
 import ./people { invited }
 import ./scenes { Friend, he, hosted_by, hosting, nearly_full, oar }
 import ./turns { Move }
+import ./absence
 import ./lobby
 import ./reset
 
@@ -42,6 +43,7 @@ test "an outsider can't tell what's been played in a game" with scenarios {
       _ = post_first_word(outsider, ann.game_id, "TEA")
       _ = outsider.post_call(Server.lobby.remove_player(ann.game_id, bo_id))
       _ = outsider.post_call(Server.lobby.rematch(ann.game_id))
+      post_absence(outsider, ann.game_id)
     }
 
     reset_a_password()
@@ -67,6 +69,7 @@ test "a player who has left a rematch can't tell how it ended" with scenarios {
     )
     _ = bo.client.post_call(Server.turns.add_word(cy.game_id, last_word))
     _ = bo.client.post_call(Server.turns.skip(cy.game_id, 1))
+    post_absence(bo.client, cy.game_id)
     reset_a_password()
   })
 }
@@ -83,6 +86,12 @@ fn post_first_word(client: TestClient, game_id: Str, word: Str) -> Reply {
   client.post_call(Server.turns.add_word(game_id, Move { strip_version: 0, word, slice: none }))
 }
 
+fn post_absence(client: TestClient, game_id: Str) {
+  _ = client.post_call(Server.absence.sit_out(game_id))
+  _ = client.post_call(Server.absence.come_back(game_id))
+  _ = client.post_call(Server.absence.play_on(game_id))
+}
+
 test "only staff can tell what a member's email address is" with scenarios {
   set_time_limit(5m)
   two_worlds.run(play, worlds => {
@@ -93,7 +102,10 @@ test "only staff can tell what a member's email address is" with scenarios {
       () => admin.post_call(Server.people.invite("Ann", "ann@example.com", :member)),
       () => admin.post_call(Server.people.invite("Ann", "amy@example.com", :member)),
     )
-    for outsider in [bo, anonymous()] { _ = post_first_word(outsider, "no-such-game", "TEA") }
+    for outsider in [bo, anonymous()] {
+      _ = post_first_word(outsider, "no-such-game", "TEA")
+      post_absence(outsider, "no-such-game")
+    }
   })
 }
 

@@ -2,7 +2,7 @@
 import calls
 import server/backend { Tx, User }
 import ./access
-import ./game { Game, Turn }
+import ./game { Game, time_to_remind }
 import ./game_rules { is_lawful }
 import ./plays { Dispute, Part, Play, Ruling }
 import ./state { State }
@@ -178,10 +178,13 @@ pub proof fn peeling_undoes_a_word(
 // turn's clock starts over, unless their time is already up. A pause that has begun goes on.
 fn peel(edit game: Game, number: Int, now: Moment) {
   restarts = not game.is_out_of_time(now) and not game.is_paused()
+  if restarts and edit game.turn is some(turn) { turn.since = now }
+
+  // Nobody was up while the tray was full, so that turn only begins now.
+  if game.is_full() and edit game.turn is some(turn) { turn.remind_at = now + time_to_remind }
   game.plays[number].is_peeled = true
   game.strip.truncate(game.plays[number].entry.start)
   game.strip_version += 1
-  if restarts and edit game.turn is some(turn) { turn.since = now }
 }
 
 fn numbered_play(game: Game, number: Int) -> Play {

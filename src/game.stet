@@ -13,10 +13,19 @@ pub data Turn {
   handover: Handover = :start,
   passed_over: Size = 0,  // How many seats lie between the last turn's and this one's.
   is_paused: Bool = false,
+  remind_at: Moment? = none,  // It's none once the reminder has been queued.
 }
 
+pub const time_to_remind = 1h
+
 pub fn Turn.next(self, handover: Handover, now: Moment, passed_over: Size = 0) -> Turn {
-  Turn { number: @number + 1 + passed_over, since: now, handover, passed_over }
+  Turn {
+    number: @number + 1 + passed_over,
+    since: now,
+    handover,
+    passed_over,
+    remind_at: now + time_to_remind,
+  }
 }
 
 // The largest tray holds only 56 words, but those that are peeled off stay among a game's plays.
@@ -129,6 +138,10 @@ pub fn Game.deadline(self) -> Moment? {
 }
 
 pub fn Game.is_out_of_time(self, now: Moment) -> Bool { @deadline() is some(end) and now >= end }
+
+pub fn Game.remind_at(self) -> Moment? {
+  if @player_up() is none { none } else { @turn?.remind_at }
+}
 
 // How long a turn is its player's alone to end.
 pub spec fn Game.full_time(self) -> Duration {

@@ -1,6 +1,6 @@
 // How a saved game may change, whichever mutation changes it. `State.rules` applies each of these.
 import ../share/words { rolled_on }
-import ./game { Game, max_plays }
+import ./game { Game, Turn, max_plays }
 import ./plays { Dispute, Entry }
 
 pub fn is_fresh(game: Game, user: Str) -> Bool {
@@ -31,7 +31,7 @@ pub const the_server = ""
 pub data Change { was: Game, now: Game, user: Text, time: Moment }
 
 pub table Rule | wording: Literal {
-  players      | "only its players change a game, apart from its clock"
+  players      | "only its players change a game, apart from its clock and reminders"
   setup        | "a game keeps its host, its recipe and its starting players"
   lobby        | "only the host starts a game or removes a player"
   seats        | "people seat only themselves, and the seats keep their order"
@@ -54,12 +54,13 @@ pub table Rule | wording: Literal {
   peeling      | "a word is peeled just when it's struck out at the strip's end"
   disputes     | "a dispute is about another's turn, whose word still counts"
   times        | "turns and words are saved with their true time"
+  reminder     | "a turn has one reminder"
   final        | "a final result never changes"
 }
 
 pub fn Change.keeps(self, rule: Rule) -> Bool {
   match rule {
-    :players => @is_by_player() or (@user == the_server and @only_runs_out())
+    :players => @is_by_player() or (@user == the_server and (@only_runs_out() or @only_reminds()))
     :setup => @keeps_setup()
     :lobby => @leaves_lobby_to_host()
     :seats => @keeps_seats_in_order()
@@ -82,6 +83,7 @@ pub fn Change.keeps(self, rule: Rule) -> Bool {
     :peeling => @peels_what_it_should()
     :disputes => @disputes_fairly()
     :times => @tells_true_time()
+    :reminder => @reminds_once()
     :final => not @was.is_final(@time)
   }
 }
@@ -111,6 +113,12 @@ fn Change.is_by_player(self) -> Bool {
 fn Change.only_runs_out(self) -> Bool {
   @was.is_out_of_time(@time)
     and @now == Game { ..@was, turn: @now.turn, sitting_out: @now.sitting_out, missed: @now.missed }
+}
+
+fn Change.only_reminds(self) -> Bool {
+  @was.remind_at() is some(due)
+    and @time >= due
+    and @now == Game { ..@was, turn: @was.turn.map(turn => Turn { ..turn, remind_at: none }) }
 }
 
 fn Change.keeps_setup(self) -> Bool {
@@ -259,10 +267,17 @@ fn Change.tells_true_time(self) -> Bool {
   turn = @now.turn else return true
   restarts = @is_peeling() and not @was.is_out_of_time(@time) and not @was.is_paused()
   if @was.turn is some(earlier) and not @moves_on() and not restarts {
-    turn == earlier
+    turn == Turn { ..earlier, remind_at: turn.remind_at }
   } else {
     turn.since == @time
   }
+}
+
+fn Change.reminds_once(self) -> Bool {
+  @moves_on()
+    or (@was.is_full() and @is_peeling())
+    or @now.turn?.remind_at == @was.turn?.remind_at
+    or (@user == the_server and @only_reminds())
 }
 
 fn Change.has_fair_slice(self) -> Bool {

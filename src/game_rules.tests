@@ -430,3 +430,12 @@ test "it takes two missed turns in a row to sit someone out" {
   expect breaks("in a row", "ann", trio(0, missed: ["ann"]), trio(1, missed: ["ann"]))
   expect breaks("in a row", "ann", gathering(), Game { ..gathering(), missed: ids(["cy"]) })
 }
+
+test "only the server takes a turn's reminder, when it's due, and a peeling brings no other" {
+  due = Moment.epoch() + 1h
+  reminded = Game { ..toast(), turn: toast().turn.map(turn => Turn { ..turn, remind_at: none }) }
+  expect broken_rule(the_server, toast(), reminded, due) is none
+  expect breaks("its players change", the_server, toast(), reminded, due - 1ms)
+  expect breaks("one reminder", "ann", toast(), reminded, due)
+  expect breaks("one reminder", "ann", disputed(reminded), with_turn_since(peeled(), due), due)
+}

@@ -5,7 +5,7 @@ import ../share/recipe { Recipe }
 import ./access
 import ./account
 import ./fair_play { has_word_at_last_cell }
-import ./game { Game, Turn }
+import ./game { Game, Turn, time_to_remind }
 import ./game_rules { is_fresh, is_lawful, may_follow }
 import ./state { State, max_games }
 
@@ -197,6 +197,8 @@ fn after_start(game: Game, seen_players: calls.Seen<List<Text>>, now: Moment) ->
     result.turn is not none and is_lawful(game, result, game.host, now)
   }
 
+  claim if succeeds { result.turn?.remind_at == now + 1h }
+
   check_gathering(game)
   seen_players.check_unchanged(
     game.players,
@@ -207,7 +209,7 @@ fn after_start(game: Game, seen_players: calls.Seen<List<Text>>, now: Moment) ->
     fail calls.invalid("The game can't start until everyone has accepted.")
   }
 
-  Game { ..game, turn: Turn { number: 0, since: now } }
+  Game { ..game, turn: Turn { number: 0, since: now, remind_at: now + time_to_remind } }
 }
 
 export mutation call_off(user: User, edit db: State, id: Text) {

@@ -24,6 +24,7 @@ claim never uses private_rows.read_as except [
   access.due_game,
   access.find_game,
   access.invited_game,
+  access.title_to_remind_of,
   state.State.rules,
 ]
 

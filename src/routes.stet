@@ -10,6 +10,7 @@ import ./games
 import ./league
 import ./lobby
 import ./people
+import ./reminders
 import ./reset
 import ./state { database }
 import ./turns
@@ -30,6 +31,7 @@ pub fn add(edit router: backend.Router) {
   league.add_routes(edit router)
   lobby.add_routes(edit router)
   people.add_routes(edit router)
+  reminders.add_routes(edit router)
   reset.add_routes(edit router)
   turns.add_routes(edit router)
   backend.add_sign_out(edit router, database)
@@ -38,6 +40,10 @@ pub fn add(edit router: backend.Router) {
   router.background(
     () => jobs.when_due(database, db => db.games.times(it => it.deadline), turns.run_out)
   )
+  router.background(
+    () => jobs.when_due(database, db => db.games.times(it => it.reminder), reminders.queue)
+  )
+  router.background(() => reminders.send_queued())
 }
 
 // Says who sent each request.

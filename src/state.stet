@@ -15,11 +15,14 @@ pub type UserName = Text
 // Keeps one account from filling the store. It's over five games a day for five years.
 pub const max_games = 10_000
 
+pub data Reminding {}
+
 pub data GameIndexes {
   player: store.Index<Text>,
   invitation: store.Index<Text>,
   follows: store.Index<Text>,
   deadline: store.Due,
+  reminder: store.Due<Reminding>,
 }
 
 pub GameIndexes is store.Indexes<Text, Private<Game>> {
@@ -41,12 +44,16 @@ pub GameIndexes is store.Indexes<Text, Private<Game>> {
     @invitation.add_unique(stored.read_for_index(@invitation).invitation)
     if stored.read_for_index(@follows).follows is some(earlier) { @follows.add_unique(earlier) }
     @deadline.add(stored.read_for_index(@deadline).deadline())
+    @reminder.add(stored.read_for_index(@reminder).remind_at())
   }
 }
 
 pub type State {
   // By user id. Show these to others, and not email addresses.
   pub names: store.Table<Text, UserName> = store.Table(),
+
+  // By user id. Someone with no row gets reminders.
+  pub reminder_choices: store.Table<Text, Bool> = store.Table(),
 
   // By id. Players share a game, so each row's owner is the game's own id.
   pub games: store.Table<Text, Private<Game>, store.InMemory, GameIndexes> = store.Table(),
@@ -65,6 +72,8 @@ pub fn State.save(edit self, id: Str, take game: Game) {
 }
 
 pub fn State.game_count(self, player: Text) -> Int { @games.count_by(it => it.player, player) }
+
+pub fn State.wants_reminders(self, player: Str) -> Bool { @reminder_choices.get(player) else true }
 
 // The game that's saved under an id. Only claims can call this.
 pub spec fn State.game_at(self, id: Str) -> Game? {
@@ -100,7 +109,7 @@ pub State is saved_state.Stored {
   // nothing is saved. Each `proved require` shows that none of them can break that rule.
   fn rules(before: State, after: State, edit tx: saved_state.Tx) {
     // A new table won't compile until it's listed here. Give it a rule, or write `name: _`.
-    State { names, games } = after
+    State { names, reminder_choices, games } = after
 
     only_own_name = names.all_changes(before.names, (member_id, _, _) => member_id == tx.user_id)
     kept_only_own_name = tx.keeps_rule(
@@ -108,6 +117,13 @@ pub State is saved_state.Stored {
       only_own_name or tx.role >= Role.staff.rank(),
     )
     proved require kept_only_own_name
+
+    only_own_choice = reminder_choices.all_changes(
+      before.reminder_choices,
+      (member_id, _, _) => member_id == tx.user_id,
+    )
+    kept_only_own_choice = tx.keeps_rule("people choose only their own reminders", only_own_choice)
+    proved require kept_only_own_choice
 
     owned_by_id = games.all_changes(before.games, (id, _, row) => row is none or row?.owner == id)
     kept_owned_by_id = tx.keeps_rule("a game's row is owned by its id", owned_by_id)

@@ -15,6 +15,15 @@ test "only staff can set someone else's name" {
   expect not may_name_ann("bo", :member)
 }
 
+test "people choose only their own reminders" {
+  before = State {}
+  var after = copy before
+  after.reminder_choices.put("ann", false)
+  expect first_broken(before, after, "ann", Moment.epoch()) is none
+  expect first_broken(before, after, "bo", Moment.epoch())
+    == "people choose only their own reminders"
+}
+
 // Returns the name of the first rule that's broken if `user_id` replaces one game with another.
 // `earlier` is saved beside it, under the id "earlier".
 pub fn broken_rule(

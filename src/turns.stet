@@ -185,6 +185,7 @@ spec fn is_next_turn(was: Game, game: Game, handover: Handover, now: Moment) -> 
     and goes_to_next_player(game, ended.number)
     and turn.since == now
     and turn.handover == handover
+    and (turn.is_paused or turn.remind_at == now + 1h)
 }
 
 // The turn after `ended` goes to the first player round the table who isn't sitting out. If that's

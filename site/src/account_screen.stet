@@ -1,9 +1,12 @@
 // A user's own account.
 import ../../src/account
+import ../../src/reminders
 import ./layout { Field, FormLayout }
 
 view AccountScreen() at "/account" in FormLayout {
   live is_staff = await Server.account.is_staff()
+  live are_on = await Server.reminders.are_on()
+  live wants_reminders = Server.reminders.choose.pending.last()?.args.is_wanted else @are_on
   var is_changed = false
 
   <title>"Your account"</title>
@@ -12,6 +15,17 @@ view AccountScreen() at "/account" in FormLayout {
     if @is_staff { <a href="/people">"People"</a> }
   </nav>
   <h1>"Your account"</h1>
+  <div class="card">
+    <label>
+      <input
+        type="checkbox"
+        role="switch"
+        checked={@wants_reminders}
+        on.change={Server.reminders.choose(checked)}
+      />
+      "Email me when my turn has lasted an hour"
+    </label>
+  </div>
   <form
     class="card"
     on.submit={
