@@ -78,12 +78,33 @@ h1, h2, .card { overflow-wrap: anywhere }
 }
 
 .game > header { display: flex; justify-content: space-between; align-items: start; gap: 1rem }
+.game.is-timed { scroll-margin-top: 100vh }
+.game.is-timed > header { display: grid; grid-template-columns: minmax(0, 1fr) auto auto; align-items: center; gap: 0 }
+.is-timed > header > hgroup { display: contents }
+.is-timed > header > hgroup > p { grid-area: 2 / 1 / auto / -1; margin: 0 }
+.is-timed h1 { overflow: hidden; text-overflow: ellipsis; white-space: nowrap }
 .board { display: grid; gap: 0.5rem }
 .panels { display: contents }
 
 /* On a phone, whatever there is to do comes first. */
 @media (max-width: 53.99rem) {
+  .game > header, .presence.card { order: -1 }
   .board.is-waiting, .scoreboard, .history { order: 1 }
+
+  /* Against the clock, the tray leaves room for the countdown, the form and its messages. */
+  .game.is-timed { gap: 0.4rem; padding-top: 0.4rem }
+  .is-timed .board { grid-template-columns: min(100%, max(16rem, 100svh - 30.5rem)); justify-content: center; gap: 0 }
+  .is-timed h1 { font-size: 1.25rem }
+  .is-timed > header hgroup p, .is-timed .room { font-size: 0.8rem }
+  .is-timed form.turn { grid-template-columns: minmax(0, 1fr); gap: 0.35rem; padding: 0.5rem 0.75rem; font-size: 0.875rem }
+  .is-timed .turn hgroup { display: flex; align-items: baseline; gap: 0.75rem }
+  .is-timed .turn hgroup > * { white-space: nowrap }
+  .is-timed .turn hgroup p { margin: 0; overflow: hidden; text-overflow: ellipsis }
+  .is-timed .turn label { grid-template-columns: auto minmax(0, 1fr); align-items: center; gap: 0.75rem }
+  .is-timed .turn input { grid-column: 2; padding-block: 0.35rem; font-size: 1.1rem; letter-spacing: 0.1em }
+  .is-timed .turn .alert { margin: 0; padding: 0.25rem 0.5rem; font-size: 0.8rem }
+  .is-timed .turn label ~ * { margin: 0; font-size: 0.8rem }
+  .is-timed .turn .slice-step { row-gap: 0 }
 }
 
 @media (min-width: 54rem) {
@@ -104,6 +125,7 @@ h1, h2, .card { overflow-wrap: anywhere }
 .invitation { display: block; padding: 0.6rem 0.75rem; user-select: all }
 .game-status { --gap: 0.6rem }
 .presence { display: flex; align-items: center; justify-content: space-between; gap: 1rem }
+.presence p { margin: 0 }
 .presence button { flex: none }
 .room { text-align: center }
 .result { text-align: center; align-items: center; justify-items: center; background: var(--sponge-tint) }
@@ -125,6 +147,6 @@ h1, h2, .card { overflow-wrap: anywhere }
 .dispute { border-color: #d99a45; background: var(--sponge-tint); --gap: 0.6rem }
 .dispute h2 { display: flex; align-items: center; gap: 0.5rem }
 .dispute .row button { background: var(--card); border: 1px solid #d99a45 }
-.dispute-note { grid-column: 1 / -1; padding-inline-start: 3.5rem }
+.dispute-note { grid-column: 1 / -1; padding-inline-start: 3.5rem; overflow-wrap: anywhere }
 
 .league { max-width: 52rem }

@@ -42,13 +42,16 @@ test "a visitor and a member both see an example that matches its caption"
   })
 }
 
-test "a visitor and a member are both told what the host may judge" with scenarios, test_tabs {
+test "a visitor and a member are both told about judging, the clock and sitting out"
+    with scenarios, test_tabs {
   play(() => {
     visitors = open_tab("/")
     visitors.click("How to play")
     for tab in [visitors, joined("Ann").open_tab("/rules")] {
       expect says(tab, "may raise a dispute and settle it, and may rule on their own words.")
       expect says(tab, "Everyone sees each ruling.")
+      expect says(tab, "the turn runs out by itself")
+        and says(tab, "if you miss two turns in a row")
     }
   })
 }

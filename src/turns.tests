@@ -536,3 +536,53 @@ test "everyone sees the countdown, even on a wrong clock, and then whose time ra
     }
   })
 }
+
+test "the hint asks for a word only until one is typed" with test_tabs {
+  play(() => {
+    tab = at_table(three_friends().0)
+    expect says(tab, "Type your word")
+    tab.type(word_field, "toast")
+    expect tab.texts(css(".verdict")) == ["Press the slice's first letter on the tray."]
+  })
+}
+
+// All that a turn needs has to lie between the bars at the top and the bottom of a phone.
+fn expect_turn_in_view(tab: BrowserTab) {
+  (top, bottom) = (tab.bounding_box(css(".shell > header")), tab.bounding_box(css(".shell nav")))
+  for part in [".countdown", ".tray", ".turn input", ".turn button.primary"] {
+    box = tab.bounding_box(css(part))
+    expect box.y >= top.height and box.y + box.height <= bottom.y
+  }
+
+  expect not tab.overflows_horizontally(css("html"))
+}
+
+test "with a clock, a whole turn fits on a phone, whatever its names and messages" with test_tabs {
+  set_time_limit(2m)
+  play(() => {
+    host = hosting("W".repeat(33), each(:taster, :banquet), :one_day)
+    bo = host.invite("Bo")
+    host.start()
+    host.add("MARSHMALLOWS")
+    bo.add("OX")
+    host.dispute(1, :word)
+    tab = at_table(bo)
+    tab.resize(390, 800)
+    tab.scroll_by(css(".tray"), 0.0, 400.0)
+    host.pass()
+    catch_up()
+    expect_turn_in_view(tab)
+
+    tab.type(word_field, "gingerbreads")
+    tab.click(css("#letter-24"))
+    tab.click(css("#letter-0"))
+    expect_turn_in_view(tab)
+
+    tab.type(word_field, "café au lait")
+    host.settle(1, :word, :struck)
+    catch_up()
+    tab.press_in(word_field, "enter")
+    expect says(tab, "land elsewhere") and says(tab, "A word is 2 to 12 letters")
+    expect_turn_in_view(tab)
+  })
+}

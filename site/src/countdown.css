@@ -1,9 +1,8 @@
 .countdown {
   display: flex;
-  flex: none;
   align-items: center;
   gap: 0.35rem;
-  margin-inline-start: auto;
+  margin: 0;
   padding: 0.2rem 0.7rem;
   border-radius: var(--radius);
   background: var(--sponge-tint);

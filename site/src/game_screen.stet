@@ -26,7 +26,7 @@ view GameScreen(id: Text) at "/games/{id}" in Shell {
   }
 
   <title>"{wording.headline(@game.phase, @game.players)} · {@game.recipe.title}"</title>
-  <main class="game">
+  <main class="game" id="game" class.is-timed={@game.time_left is not none}>
     <header>
       <hgroup><h1>{@game.recipe.title}</h1><p>{wording.ingredients(@game.recipe)}</p></hgroup>
       if @game.time_left is some(time_left) and @game.turn is some(turn) {

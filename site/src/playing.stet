@@ -42,6 +42,13 @@ pub view Playing(game: GameView) {
     if not @is_up { @draft = TurnDraft {} }
   }
 
+  // They may have been reading further down, and their time has begun.
+  task bring_turn_into_view {
+    run while @is_up and game.recipe.clock is not :no_clock
+
+    Window.scroll_to("game")
+  }
+
   task return_to_present {
     restart on game.strip_version, @draft
 

@@ -56,6 +56,14 @@ pub view Rules() {
       "The host may raise a dispute and settle it, and may rule on their own words. Everyone sees each ruling."
     </li>
     <li>
+      <h2>"Mind the clock"</h2>
+      "The host chooses 3 minutes for a turn, a day, or no clock. When time is up, the turn runs out by itself. A peeling restarts the clock, and a dispute doesn't stop it. With no clock, anyone may skip a turn that has lasted a day."
+    </li>
+    <li>
+      <h2>"Sit out, and come back"</h2>
+      "Press “Sit out”, and turns go round without you until you press “I'm back”. You also sit out if you miss two turns in a row. You keep your seat and your points. If only the last player is left, the game is paused until someone comes back, and after a day they may play on for one more turn."
+    </li>
+    <li>
       <h2>"Fill the tray"</h2>
       "The last word is trimmed to fit, and the highest score wins. There's then a day for any last disputes."
     </li>

@@ -94,6 +94,8 @@ view SliceStep(strip: Str, new_from: Int, edit draft: TurnDraft) {
         <SliceWorth line={line} strip={strip} new_from={new_from}/>
       } else if @draft.anchor is not none {
         <span class="muted">"Now press its last letter. Any that would score are circled."</span>
+      } else if strip.size > new_from {
+        <span class="muted">"Press the slice's first letter on the tray."</span>
       } else {
         <span class="muted">
           "Type your word, and then press the slice's first letter on the tray."
