@@ -3,9 +3,9 @@ import calls
 import server/backend { Tx, User }
 import ./access
 import ./game { Game }
-import ./game_rules { is_lawful }
+import ./game_rules { Change, is_lawful, waits_for_the_right_player }
 import ./state { State }
-import ./turns { check_under_way }
+import ./turns { check_under_way, only_ends_turn }
 
 export mutation sit_out(user: User, edit db: State, edit tx: Tx, id: Text) {
   spec saved = access.as_player(old db, user, id)
@@ -47,18 +47,37 @@ fn after_sitting_out(game: Game, player: Str, now: Moment) -> Game {
   proved require game.players.has(player)
   claim succeeds == (game.has_started() and not game.is_full())
   claim if succeeds { is_lawful(game, result, player, now) }
+  claim if succeeds { result.sitting_out.has(player) }
+  claim if succeeds {
+    if game.player_up() == player {
+      only_ends_turn(game, result, if game.is_out_of_time(now) { :timeout } else { :pass }, now)
+    } else {
+      result == Game { ..game, sitting_out: result.sitting_out }
+    }
+  }
 
   check_under_way(game)
   var away = game
   away.sitting_out.add(player)
   if game.player_up() != player { return away }
-  away.with_turn_ended(if game.is_out_of_time(now) { :timeout } else { :pass }, now)
+  passed = away.with_turn_ended(if game.is_out_of_time(now) { :timeout } else { :pass }, now)
+  prove Change { was: game, now: passed, user: player, time: now }.keeps(:order)
+  passed
 }
 
 fn after_coming_back(game: Game, player: Str, now: Moment) -> Game {
   proved require game.players.has(player)
   claim succeeds == (game.has_started() and not game.is_full())
   claim if succeeds { is_lawful(game, result, player, now) }
+  claim if succeeds { not result.sitting_out.has(player) }
+  claim if succeeds and not game.sitting_out.has(player) { result == game }
+
+  // The turn stays as it is, unless this ends a pause.
+  spec ends_pause = game.is_paused() and game.latest_player() != player
+  claim if succeeds and not ends_pause { result.turn == game.turn }
+  claim if succeeds and ends_pause and waits_for_the_right_player(game) {
+    result.player_up() == player and result.turn?.remind_at == now + 1h
+  }
 
   check_under_way(game)
   if not game.sitting_out.has(player) { return game }
@@ -73,6 +92,7 @@ fn after_coming_back(game: Game, player: Str, now: Moment) -> Game {
 }
 
 fn after_playing_on(game: Game, player: Str, now: Moment) -> Game {
+  require waits_for_the_right_player(game)
   claim succeeds
     == (game.is_paused()
       and game.latest_player() == player
@@ -80,6 +100,11 @@ fn after_playing_on(game: Game, player: Str, now: Moment) -> Game {
       and game.turn is some(pause)
       and now >= pause.since + 24h)
   claim if succeeds { is_lawful(game, result, player, now) }
+  claim if succeeds {
+    result.player_up() == player and result.turn?.remind_at == now + 1h
+  }
+
+  claim if succeeds { result == Game { ..game, turn: result.turn } }
 
   if access.play_on_refusal(game, player, now) is some(reason) { fail calls.forbidden(reason) }
   Game { ..game, turn: game.turn?.next(:resume, now, passed_over: game.players.size - 1) }

@@ -1,7 +1,9 @@
 // What must never happen to a player. These follow from the rules alone, so they also hold of any
 // mutation that's added later, and they fail if a rule is loosened too far. Nothing calls them.
-import ./game { Game }
-import ./game_rules { Change, is_fresh, is_lawful, may_delete, may_follow }
+import ./game { Game, Turn }
+import ./game_rules {
+  Change, is_fresh, is_lawful, may_delete, may_follow, the_server, waits_for_the_right_player,
+}
 
 pub proof fn only_the_host_takes_points_away(was: Game, now: Game, user: Text, time: Moment) {
   require is_lawful(was, now, user, time)
@@ -33,10 +35,103 @@ pub proof fn no_two_strips_share_a_version(was: Game, now: Game, user: Text, tim
 // again.
 pub proof fn nobody_cuts_anothers_turn_short(was: Game, now: Game, user: Text, time: Moment) {
   require is_lawful(was, now, user, time) and was.player_up() != user
-  require was.turn is some(turn) and time < turn.since + was.full_time()
+  require was.turn is some(turn) and time < turn.since + was.full_time() and not was.is_paused()
+
+  spec reminded = was.turn.map(it => Turn { ..it, remind_at: none })
+  spec is_same_turn = now.turn == was.turn or (user == the_server and now.turn == reminded)
   claim if was.player_up() is some(player) { now.player_up() == player }
-  claim now.turn?.number == was.turn?.number and (now.turn == was.turn or now.turn?.since == time)
-  claim user == was.host or (now.turn == was.turn and now.strip == was.strip)
+  claim now.turn?.number == was.turn?.number and (is_same_turn or now.turn?.since == time)
+  claim user == was.host or (is_same_turn and now.strip == was.strip)
+}
+
+// However late a change comes, whoever it makes up has all of their time ahead of them.
+pub proof fn no_turn_begins_in_the_past(was: Game, now: Game, user: Text, time: Moment) {
+  require is_lawful(was, now, user, time) and now.player_up() != was.player_up()
+  claim if now.deadline() is some(end) { end == time + was.full_time() }
+}
+
+pub proof fn nobody_plays_after_their_time(was: Game, now: Game, user: Text, time: Moment) {
+  require is_lawful(was, now, user, time) and was.recipe.clock is not :no_clock
+  require was.turn is some(turn) and time >= turn.since + was.full_time()
+  claim now.plays.size == was.plays.size
+}
+
+// Whoever was given the latest turn gets the next only by their own request, a day into a pause.
+// A pause remembers who that was, and is never dated earlier than it began.
+pub proof fn nobody_gets_two_turns_running(was: Game, now: Game, user: Text, time: Moment) {
+  require is_lawful(was, now, user, time)
+  claim if was.turn is some(last) and now.turn is some(next) {
+    if next.is_paused {
+      now.latest_player() == was.latest_player()
+        and (next.since == time or (last.is_paused and next.since == last.since))
+    } else if now.latest_player() == was.latest_player()
+        and (last.is_paused or next.number != last.number) {
+      was.is_paused() and time >= last.since + 24h and now.latest_player() == user
+    }
+  }
+}
+
+pub proof fn nobody_brings_another_back(was: Game, now: Game, user: Text, time: Moment) {
+  require is_lawful(was, now, user, time)
+  claim every player in was.players {
+    if player != user and was.sitting_out.has(player) { now.sitting_out.has(player) }
+  }
+}
+
+// Whoever ends their own turn in time has no miss against them.
+pub proof fn playing_clears_the_count(was: Game, now: Game, user: Text, time: Moment) {
+  require is_lawful(was, now, user, time) and not was.is_out_of_time(time)
+  require was.player_up() == user and now.player_up() != user
+  claim not now.missed.has(user)
+}
+
+// From then on, whatever the others and the server do, they're only sat out once two of their
+// turns have had their full time.
+pub proof fn nobody_is_sat_out_before_two_misses(first: Game, changes: [Change], player: Text) {
+  require is_lawful_run(first, changes) and first.has_started() and first.players.has(player)
+  require not first.missed.has(player) and not first.sitting_out.has(player)
+  require every change in changes { change.user != player }
+
+  spec game = changes.last()?.now else first
+  spec misses = changes.count(change => ends_whole_turn(change, player))
+  claim game.has_started() and game.players.has(player)
+  claim if game.missed.has(player) { misses >= 1 }
+  claim if game.sitting_out.has(player) { misses >= 2 }
+
+  if changes.last() is some(last) {
+    nobody_is_sat_out_before_two_misses(first, changes[..changes.size - 1], player)
+    only_a_whole_turn_counts_as_missed(last, player)
+  }
+}
+
+proof fn only_a_whole_turn_counts_as_missed(change: Change, player: Text) {
+  require is_lawful(change.was, change.now, change.user, change.time)
+  require change.was.has_started() and change.was.players.has(player) and change.user != player
+  claim change.now.has_started() and change.now.players.has(player)
+  claim if change.now.missed.has(player) and not change.was.missed.has(player) {
+    ends_whole_turn(change, player)
+  }
+
+  claim if change.now.sitting_out.has(player) and not change.was.sitting_out.has(player) {
+    change.was.missed.has(player) and ends_whole_turn(change, player)
+  }
+}
+
+spec fn ends_whole_turn(change: Change, player: Str) -> Bool {
+  change.was.player_up() == player
+    and change.now.player_up() != player
+    and change.was.turn is some(turn)
+    and change.time >= turn.since + change.was.full_time()
+}
+
+// No game ever waits for someone who is sitting out, or stays paused while another could play.
+pub proof fn no_game_waits_needlessly(made: Game, host: Text, changes: [Change]) {
+  require is_fresh(made, host) and is_lawful_run(made, changes)
+  claim waits_for_the_right_player(changes.last()?.now else made)
+
+  if not changes.is_empty() {
+    no_game_waits_needlessly(made, host, changes[..changes.size - 1])
+  }
 }
 
 pub proof fn no_edit_seats_another(was: Game, now: Game, user: Text, time: Moment) {

@@ -97,6 +97,18 @@ pub fn Game.player_up(self) -> Text? {
 
 // Ends the present turn, and counts it against its player if they missed it.
 pub fn Game.with_turn_ended(self, handover: Handover, now: Moment) -> Game {
+  spec is_missed = handover is :skip | :timeout
+  claim every anyone: Text {
+    result.missed.has(anyone)
+      == if @player_up() == anyone { is_missed } else { @missed.has(anyone) }
+  }
+
+  claim every anyone: Text {
+    result.sitting_out.has(anyone)
+      == (@sitting_out.has(anyone)
+        or (@player_up() == anyone and is_missed and @missed.has(anyone)))
+  }
+
   player = @player_up() else panic("a turn only ends while someone is up")
   var game = self
   if handover is :skip | :timeout {
@@ -111,14 +123,50 @@ pub fn Game.with_turn_ended(self, handover: Handover, now: Moment) -> Game {
 
 // The turn of the next player who isn't sitting out, or a pause if there's none but the latest.
 pub fn Game.next_turn(self, handover: Handover, now: Moment) -> Turn {
+  claim @turn is some(ended) and @is_next_after(ended.number, result)
+  claim result.since == now and result.handover == handover
+  claim result.is_paused or result.remind_at == now + 1h
+
   last = @turn else panic("the game has started")
+  proof a_round_has_each_player_once(self, last.number)
   for passed_over in 0..@players.size - 1 {
+    invariant every number in last.number + 1..last.number + 1 + passed_over {
+      @sitting_out.has(@player_of(number))
+    }
+
     if not @sitting_out.has(@player_of(last.number + 1 + passed_over)) {
       return last.next(handover, now, passed_over)
     }
   }
 
   Turn { ..last, since: now, handover, is_paused: true }
+}
+
+// The turn after `ended` goes to the first player round the table who isn't sitting out. If that's
+// nobody, or the same player, the game is paused.
+pub spec fn Game.is_next_after(self, ended: Size, turn: Turn) -> Bool {
+  last = @player_of(ended)
+  if every player in @players { player == last or @sitting_out.has(player) } {
+    return turn.is_paused and turn.number == ended
+  }
+
+  not turn.is_paused
+    and ended < turn.number < ended + @players.size
+    and @player_of(turn.number) != last
+    and not @sitting_out.has(@player_of(turn.number))
+    and every number in ended + 1..turn.number { @sitting_out.has(@player_of(number)) }
+}
+
+proof fn a_round_has_each_player_once(game: Game, first: Size) {
+  spec seats = game.players.size
+  claim every number in first + 1..first + seats {
+    game.players[number % seats] != game.player_of(first)
+  }
+
+  // This names the turn in the round at which each seat is reached.
+  claim every seat, player in game.players {
+    game.players[(first + (seat + seats - first % seats) % seats) % seats] == player
+  }
 }
 
 // After each player comes the one who sat down next, and after the last comes the first.
@@ -137,7 +185,15 @@ pub fn Game.deadline(self) -> Moment? {
   if @player_up() is none { none } else { (try @turn).since + (try @recipe.clock.limit) }
 }
 
-pub fn Game.is_out_of_time(self, now: Moment) -> Bool { @deadline() is some(end) and now >= end }
+pub fn Game.is_out_of_time(self, now: Moment) -> Bool {
+  claim result
+    == (@player_up() is not none
+      and @recipe.clock is not :no_clock
+      and @turn is some(turn)
+      and now >= turn.since + @full_time())
+
+  @deadline() is some(end) and now >= end
+}
 
 pub fn Game.remind_at(self) -> Moment? {
   if @player_up() is none { none } else { @turn?.remind_at }

@@ -52,6 +52,11 @@ export mutation skip(user: User, edit db: State, edit tx: Tx, id: Text, turn_num
 // A job calls this at a game's deadline. The next turn begins now and not at that deadline, so it
 // gets its whole time even after an outage.
 pub fn run_out(edit db: State, edit tx: Tx, id: Str) {
+  claim (old db).game_at(id) is some(was)
+    and was.is_out_of_time(tx.now)
+    and db.holds(id, after_timeout(was, tx.now))
+  claim db.games.differs_only_at(old db.games, id)
+
   game = access.due_game(db, tx, id)
   db.save(id, after_timeout(game, tx.now))
 }
@@ -182,26 +187,10 @@ spec fn records(play: Play, move: Move, start: Int, now: Moment) -> Bool {
 spec fn is_next_turn(was: Game, game: Game, handover: Handover, now: Moment) -> Bool {
   was.turn is some(ended)
     and game.turn is some(turn)
-    and goes_to_next_player(game, ended.number)
+    and game.is_next_after(ended.number, turn)
     and turn.since == now
     and turn.handover == handover
     and (turn.is_paused or turn.remind_at == now + 1h)
-}
-
-// The turn after `ended` goes to the first player round the table who isn't sitting out. If that's
-// nobody, or the same player, the game is paused.
-spec fn goes_to_next_player(game: Game, ended: Size) -> Bool {
-  turn = game.turn else return false
-  if every player in game.players {
-    player == game.player_of(ended) or game.sitting_out.has(player)
-  } {
-    return turn.is_paused and turn.number == ended
-  }
-
-  not turn.is_paused
-    and ended < turn.number < ended + game.players.size
-    and not game.sitting_out.has(game.player_of(turn.number))
-    and every number in ended + 1..turn.number { game.sitting_out.has(game.player_of(number)) }
 }
 
 fn cut(line: Line, strip: Str, new_from: Int) -> Slice {
