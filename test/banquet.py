@@ -2,7 +2,7 @@
 """Plays the largest game on the built server: eight players fill an 11 by 11 tray.
 
 The server is then killed and started again, and has to show the same result. The host then makes
-as many games as one person may. Last, all eight agree to a rematch.
+as many games as one person may. Last, all eight agree to a rematch, and sit out of it.
 """
 import json
 import os
@@ -114,10 +114,29 @@ def start_rematch(host, guests, finished_id):
     assert "last a day" in host.refusal("turns/skip", id=rematch_id, turn_number=0)
 
 
-(host, *guests), game_id = with_server(play_banquet)
-game = with_server(lambda: host.call("games/one", id=game_id))
-assert game["strip"] == "BLUEBERRY" + "MARSHMALLOWS" * 9 + "MARS", game["strip"]
-assert [player["score"] for player in game["players"]] == [0, 6, 0, 0, 0, 0, 0, 0], game["players"]
-assert [player["name"] for player in game["players"] if player["has_won"]] == ["player1"]
-with_server(lambda: host_to_the_limit(host, game_id))
-with_server(lambda: start_rematch(host, guests, game_id))
+def desert(players, finished_id):
+    rematch_id = players[0].call("lobby/rematch", id=finished_id)
+    for player in players:
+        player.call("absence/sit_out", id=rematch_id)
+    return rematch_id
+
+
+def return_to(players, game_id):
+    # The last to sit out had the last turn, so it takes another to end the pause.
+    for player in (players[7], players[3]):
+        assert player.call("games/one", id=game_id)["phase"] == "paused"
+        player.call("absence/come_back", id=game_id)
+    seats = players[0].call("games/one", id=game_id)["players"]
+    assert [seat["name"] for seat in seats if seat["is_up"]] == ["player3"]
+
+
+if __name__ == "__main__":
+    (host, *guests), game_id = with_server(play_banquet)
+    game = with_server(lambda: host.call("games/one", id=game_id))
+    assert game["strip"] == "BLUEBERRY" + "MARSHMALLOWS" * 9 + "MARS", game["strip"]
+    assert [player["score"] for player in game["players"]] == [0, 6, 0, 0, 0, 0, 0, 0], game
+    assert [player["name"] for player in game["players"] if player["has_won"]] == ["player1"]
+    with_server(lambda: host_to_the_limit(host, game_id))
+    with_server(lambda: start_rematch(host, guests, game_id))
+    deserted_id = with_server(lambda: desert([host, *guests], game_id))
+    with_server(lambda: return_to([host, *guests], deserted_id))
