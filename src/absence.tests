@@ -74,7 +74,7 @@ test "a player who is left alone waits a day for each turn, until someone comes 
     bo.sit_out()
     expect ann.who_is_up() == "Ann"
     ann.add("TOAST")
-    expect ann.look().phase is :paused and ann.who_is_up() is none and ann.look().time_left is none
+    expect ann.look().phase is :paused and ann.who_is_up() is none and ann.time_left() is none
     expect ann.add("DOUGH") fails e and e.message == "The game is paused."
     wait(23h + 59m)
     expect ann.play_on() fails e and e.message.contains("A pause has to last a day first.")
@@ -86,7 +86,7 @@ test "a player who is left alone waits a day for each turn, until someone comes 
 
     wait(1h)
     bo.come_back()
-    expect ann.who_is_up() == "Bo" and ann.look().time_left is some(left) and 179s < left <= 3m
+    expect ann.who_is_up() == "Bo" and ann.time_left() is some(left) and 179s < left <= 3m
     wait(10s)
     expect since.outgoing_calls("MAIL").is_empty()
   })

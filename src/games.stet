@@ -1,5 +1,4 @@
 // What players are shown of their games.
-import time
 import server/backend { Now, User }
 import ../share/recipe { Recipe }
 import ./access
@@ -61,7 +60,7 @@ pub data GameView {
   strip_version: Int,
   plays: List<PlayView>,
   turn: Turn?,
-  time_left: time.Milliseconds?,  // It's none unless a clock is running.
+  deadline: Moment?,  // It's none unless a clock is running.
   may_skip: Bool,
   may_play_on: Bool,
   may_call_off: Bool,
@@ -82,7 +81,7 @@ export query one(user: User, db: State, now: Now, id: Text) -> GameView {
     strip_version: game.strip_version,
     plays: List.filled_by(game.plays.size, number => history.describe(db, user, game, number, now)),
     turn: game.turn,
-    time_left: game.deadline().map(deadline => deadline - now),
+    deadline: game.deadline(),
     may_skip: game.phase(now) is :rolling and access.skip_refusal(game, user.id, now) is none,
     may_play_on: access.play_on_refusal(game, user.id, now) is none,
     may_call_off: game_rules.may_delete(game, user.id),
@@ -90,6 +89,10 @@ export query one(user: User, db: State, now: Now, id: Text) -> GameView {
     final_at: if game.is_final(now) { none } else { game.final_at() },
   }
 }
+
+// This isn't part of a GameView, or a page that follows a game would be sent all of it again and
+// again.
+export query server_time(_user: User, now: Now) -> Moment { now }
 
 fn players_of(db: State, user: User, game: Game, now: Moment) -> List<Player> {
   game.players.map(id => Player {

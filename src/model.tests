@@ -297,7 +297,7 @@ fn Model.check_game(self, friend: Friend, seat: Int) {
   expect shown.players.map(it => (it.score, it.is_up, it.has_won, it.is_sitting_out))
     == List.filled_by(@seats, it => (@scores()[it], @is_up(it), @has_won(it), @away.has(it)))
   expect (shown.final_at is not none) == (@is_full() and not @is_final())
-  expect shown.time_left.map(left => left.ms().ceil_div(3_600_000))
+  expect friend.time_left().map(left => left.ms().ceil_div(3_600_000))
     == if @has_clock and @is_up(@next_seat) { @turn_began + 24 - @hour } else { none }
   expect shown.may_skip == @may_skip(seat) and shown.may_play_on == @may_play_on(seat)
   expect shown.may_call_off == (seat == 0 and not @is_full() and not @sights.has(:reopened))

@@ -94,6 +94,10 @@ pub fn Friend.sitting_out(self) -> List<Text> {
   @look().players.filter(player => player.is_sitting_out).map(player => player.name)
 }
 
+pub fn Friend.time_left(self) -> Duration? {
+  (try @look().deadline) - @client.send(Server.games.server_time())
+}
+
 pub fn Friend.winners(self) -> List<Text> {
   @look().players.filter(player => player.has_won).map(player => player.name)
 }

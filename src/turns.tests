@@ -537,6 +537,14 @@ test "everyone sees the countdown, even on a wrong clock, and then whose time ra
   })
 }
 
+test "a countdown doesn't have its game sent again" with test_tabs {
+  play(() => {
+    tab = at_table(three_friends(:three_minutes).0)
+    wait(20s)
+    expect tab.received_text().split_text("strip_version").list().size == 2
+  })
+}
+
 test "the hint asks for a word only until one is typed" with test_tabs {
   play(() => {
     tab = at_table(three_friends().0)

@@ -1,18 +1,28 @@
 // How long the present turn has left.
 import icons { Icon }
+import tab
+import ../../src/games
 
-// `time_left` is the server's latest answer, so it doesn't matter if this device's clock is wrong.
-pub view Countdown(time_left: Duration) {
-  var left = time_left
+pub view Countdown(deadline: Moment) {
+  var lag = 0s  // How far this device's clock is behind the server's.
+  var left = deadline - Clock.now()
+
+  task compare_clocks {
+    run while tab.visible
+    restart on deadline
+
+    // If the server is out of reach, the page says so already, and the last answer will do.
+    server_time = await Server.games.server_time() catch _ { return }
+    @lag = server_time - Clock.now()
+  }
 
   task tick {
-    restart on time_left
+    restart on deadline, @lag
 
-    deadline = Clock.now() + time_left
-    @left = time_left
-    while @left > 0s {
+    loop {
+      @left = deadline - Clock.now() - @lag
+      if @left <= 0s { return }
       await sleep(@left - 1s * (whole_seconds(@left) - 1))
-      @left = deadline - Clock.now()
     }
   }
 

@@ -26,12 +26,10 @@ view GameScreen(id: Text) at "/games/{id}" in Shell {
   }
 
   <title>"{wording.headline(@game.phase, @game.players)} · {@game.recipe.title}"</title>
-  <main class="game" id="game" class.is-timed={@game.time_left is not none}>
+  <main class="game" id="game" class.is-timed={@game.deadline is not none}>
     <header>
       <hgroup><h1>{@game.recipe.title}</h1><p>{wording.ingredients(@game.recipe)}</p></hgroup>
-      if @game.time_left is some(time_left) and @game.turn is some(turn) {
-        <Countdown key={turn.since.ms()} time_left={time_left}/>
-      }
+      if @game.deadline is some(deadline) { <Countdown deadline={deadline}/> }
       if @game.may_call_off { <HostMenu game={@game}/> }
     </header>
     if @game.phase is :gathering { <Gathering game={@game}/> } else { <Playing game={@game}/> }
