@@ -1,7 +1,7 @@
 # Notes
 
 ## Open questions
-None.
+- Should a peeling restart the hour before a reminder, as it restarts the clock? The ticket only says that it brings no second mail. For now the hour counts from when the turn began.
 
 ## Who may do what
 - **A visitor** may read how to play, make an account and sign in.
@@ -80,4 +80,4 @@ None.
 - When a turn has lasted an hour, its player gets one mail with the game's name and a link to it. Turns from before there were reminders get none.
 - A peeling neither puts that mail off nor brings another. A turn that comes of reopening a full tray begins at the peeling.
 - Reminders are on until someone turns them off on their account page. Turning them on again brings none that was left out. A disabled account gets none.
-- Play goes on if mail can't be sent. A reminder is tried again for up to three days, but not once its turn is over or its time is up.
+- Play goes on if mail can't be sent. A reminder is tried again for up to three days, but not once its turn is over or its time is up. If the relay's answer is lost, the same mail may come twice.
