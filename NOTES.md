@@ -1,7 +1,7 @@
 # Notes
 
 ## Open questions
-- Should a peeling restart the hour before a reminder, as it restarts the clock? The ticket only says that it brings no second mail. For now the hour counts from when the turn began.
+None.
 
 ## Who may do what
 - **A visitor** may read how to play, make an account and sign in.
@@ -30,6 +30,8 @@
 16. With a clock, nobody skips a turn, and once its time is up, a word or a pass is refused.
 17. A player sits out only by choice or after two missed turns in a row, and only they can bring themselves back.
 18. Nobody gets two turns running, unless the game was paused for a day between them.
+19. Only a word that a player typed for this turn is played for them, and only once.
+20. With no clock, nothing is played unless its player presses Play.
 
 ## Other rules
 - The host chooses a filling, such as RASPBERRY. Its nine letters begin the strip, so that the first player has something to slice.
@@ -68,6 +70,15 @@
 - Everyone sees a countdown, which goes by the server's time, and whose time has just run out.
 - With a clock, the page scrolls to its top when your turn comes. On a 390 by 800 phone, the countdown, the tray, the word's field and Play are then all in view.
 
+### When time runs short
+- When the countdown reaches 0:03 and the word's field holds a word, its player's page plays it without asking. That's an ordinary turn. It's only promised while the game's page is open, in view and connected.
+- The picked slice goes with it, unless it's half picked or would be refused.
+- The page looks once. A word that's finished after 0:03 needs Play, and nothing is sent on top of a word or a pass that's already on its way.
+- Playing it closes an open question about passing, or about playing without a slice. With no word to play, the question stays.
+- A word that was typed before a peeling is still for the same turn, and is played when the restarted clock runs short.
+- A word that arrives after its turn is refused, even if its player is up again on the same strip. The field starts each timed turn empty.
+- Until 0:03, the form names the word that would be played. Afterward, the page that sent it says what became of it, until it's reloaded or the player's next turn is over.
+
 ### Sitting out
 - "Sit out" passes the player's turn if they're up. If its time is already up, they still sit out, and the turn has run out.
 - A turn is missed if it runs out or is skipped. A word, a pass or coming back clears the count, and "Play on" doesn't. Skips from before there was sitting out don't count.
@@ -78,6 +89,6 @@
 
 ### Reminders
 - When a turn has lasted an hour, its player gets one mail with the game's name and a link to it. Turns from before there were reminders get none.
-- A peeling neither puts that mail off nor brings another. A turn that comes of reopening a full tray begins at the peeling.
+- The hour counts from when the turn began, so a peeling neither puts that mail off nor brings another. A turn that comes of reopening a full tray begins at the peeling.
 - Reminders are on until someone turns them off on their account page. Turning them on again brings none that was left out. A disabled account gets none.
 - Play goes on if mail can't be sent. A reminder is tried again for up to three days, but not once its turn is over or its time is up. If the relay's answer is lost, the same mail may come twice.
