@@ -41,6 +41,7 @@ test "an outsider can't tell what's been played in a game" with scenarios {
     )
     for outsider in outsiders {
       _ = post_first_word(outsider, ann.game_id, "TEA")
+      post_autoplay(outsider, ann.game_id)
       _ = outsider.post_call(Server.lobby.remove_player(ann.game_id, bo_id))
       _ = outsider.post_call(Server.lobby.rematch(ann.game_id))
       post_absence(outsider, ann.game_id)
@@ -69,6 +70,7 @@ test "a player who has left a rematch can't tell how it ended" with scenarios {
     )
     _ = bo.client.post_call(Server.turns.add_word(cy.game_id, last_word))
     _ = bo.client.post_call(Server.turns.skip(cy.game_id, 1))
+    post_autoplay(bo.client, cy.game_id)
     post_absence(bo.client, cy.game_id)
     reset_a_password()
   })
@@ -84,6 +86,11 @@ fn reset_a_password() {
 
 fn post_first_word(client: TestClient, game_id: Str, word: Str) -> Reply {
   client.post_call(Server.turns.add_word(game_id, Move { strip_version: 0, word, slice: none }))
+}
+
+fn post_autoplay(client: TestClient, game_id: Str) {
+  move = Move { strip_version: 1, word: "TEA", slice: none }
+  _ = client.post_call(Server.turns.autoplay(game_id, 1, move))
 }
 
 fn post_absence(client: TestClient, game_id: Str) {
@@ -104,6 +111,7 @@ test "only staff can tell what a member's email address is" with scenarios {
     )
     for outsider in [bo, anonymous()] {
       _ = post_first_word(outsider, "no-such-game", "TEA")
+      post_autoplay(outsider, "no-such-game")
       post_absence(outsider, "no-such-game")
     }
   })
@@ -124,7 +132,7 @@ fn set_up_users(name: Str) -> Customer {
     (invited("clerk-{name}", :staff), invited("left-{name}", :staff))
   friend = joined("pal-{name}")
   play_a_little(hosted_by(user, name), friend, leaver)
-  play_to_a_rematch(hosted_by(user, name, :taster), friend)
+  play_to_a_rematch(hosted_by(user, name, :taster, :one_day), friend)
   Customer {
     people: [user, friend],
     staff: [copy admin, copy clerk],  // They may see every user's data.
@@ -159,6 +167,6 @@ fn play_to_a_rematch(host: Friend, friend: TestClient) {
   guest = host.seat(friend)
   host.start()
   host.add("GINGERBREAD")
-  guest.add("SCONE")
+  guest.autoplay(1, "SCONE")
   guest.beside(host.rematch()).accept()
 }

@@ -57,6 +57,11 @@ pub fn Friend.add(self, word: Word, slice: Line? = none) {
   @client.send(Server.turns.add_word(@game_id, move))
 }
 
+pub fn Friend.autoplay(self, turn_number: Int, word: Word, slice: Line? = none) {
+  move = Move { strip_version: @look().strip_version, word, slice }
+  @client.send(Server.turns.autoplay(@game_id, turn_number, move))
+}
+
 fn Friend.turn_number(self) -> Int { @look().turn?.number else 0 }
 
 pub fn Friend.pass(self) { @client.send(Server.turns.pass(@game_id, @turn_number())) }

@@ -24,6 +24,28 @@ export mutation add_word(user: User, edit db: State, edit tx: Tx, id: Text, move
   db.save(id, after_move(game, user.id, move, tx.now))
 }
 
+// A page sends this by itself when its player's time is nearly up. Passes leave the strip as it is,
+// so it takes the turn's number to keep a word that arrives late out of a later turn.
+export mutation autoplay(
+  user: User,
+  edit db: State,
+  edit tx: Tx,
+  id: Text,
+  turn_number: Int,
+  move: Move,
+) {
+  spec saved = access.as_player(old db, user, id)
+  claim succeeds
+    == (saved is some(was) and after_autoplay(was, user.id, turn_number, move, tx.now) succeeds)
+  claim if succeeds and saved is some(was) {
+    db.holds(id, after_autoplay(was, user.id, turn_number, move, tx.now))
+      and db.games.differs_only_at(old db.games, id)
+  }
+
+  game = access.game(db, user, id, :play)
+  db.save(id, after_autoplay(game, user.id, turn_number, move, tx.now))
+}
+
 // The turn's number keeps a pass that arrives late from costing a later turn.
 export mutation pass(user: User, edit db: State, edit tx: Tx, id: Text, turn_number: Int) {
   spec saved = access.as_player(old db, user, id)
@@ -172,6 +194,24 @@ pub fn after_move(game: Game, player: Str, move: Move, now: Moment) -> Game {
     strip_version: game.strip_version + 1,
     plays: game.plays + [Play { entry }],
   }
+}
+
+fn after_autoplay(game: Game, player: Str, turn_number: Int, move: Move, now: Moment) -> Game {
+  claim succeeds
+    == (game.recipe.clock is not :no_clock
+      and game.turn?.number == turn_number
+      and after_move(game, player, move, now) succeeds)
+
+  // It's an ordinary turn.
+  claim if succeeds { result == after_move(game, player, move, now) }
+  claim if succeeds { is_lawful(game, result, player, now) }
+
+  if game.recipe.clock is :no_clock {
+    fail calls.invalid("This game has no clock, so a word is only played when you press Play.")
+  }
+
+  check_turn_number(game, turn_number)
+  after_move(game, player, move, now)
 }
 
 spec fn records(play: Play, move: Move, start: Int, now: Moment) -> Bool {
