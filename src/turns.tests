@@ -531,6 +531,22 @@ test "a typed word outlasts a reload, and can be sliced with a finger on a phone
   })
 }
 
+test "a timed turn begins with an empty field, even if the page missed the turns in between"
+    with test_tabs {
+  play(() => {
+    (ann, bo, cy) = three_friends(:three_minutes)
+    tab = at_table(ann)
+    draft_toast(tab)
+    tab.set_network(:offline)
+    for friend in [ann, bo, cy] { friend.pass() }
+    catch_up()
+    expect tab.value(word_field) == "toast"
+    tab.set_network(:ok)
+    catch_up()
+    expect says(tab, "Cy passed.") and tab.value(word_field) == "" and marked(tab, "sliced") == ""
+  })
+}
+
 test "the host chooses a clock, which the game and its invitation show" with test_tabs {
   play(() => {
     (choice, shown) =

@@ -17,6 +17,10 @@ pub view Playing(game: GameView) {
   live strip = rolled_on(game.strip, if @is_up { @draft.letters() } else { "" }, game.recipe.tray)
   live is_drafting = @strip.size > game.strip.size
 
+  // The number of the turn whose clock is running, and of the one that the draft is for.
+  live timed_turn = if game.deadline is none { none } else { game.turn?.number }
+  var drafted_turn = @timed_turn
+
   // The tray picks out the word that the player has chosen to look at, or else their own draft, or
   // else the latest word.
   var chosen: Int? = none
@@ -35,11 +39,13 @@ pub view Playing(game: GameView) {
     @draft.follow_strip()
   }
 
-  // A turn can also end by a skip, by its clock, or on the player's other device.
+  // A turn can also end by a skip, by its clock, or on the player's other device. A page that was
+  // out of touch may go straight from one of its player's turns to the next.
   task forget_draft {
-    restart on @is_up
+    restart on @is_up, @timed_turn
 
-    if not @is_up { @draft = TurnDraft {} }
+    if not @is_up or @drafted_turn != @timed_turn { @draft = TurnDraft {} }
+    @drafted_turn = @timed_turn
   }
 
   // They may have been reading further down, and their time has begun.
