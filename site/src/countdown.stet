@@ -3,31 +3,49 @@ import icons { Icon }
 import tab
 import ../../src/games
 
-pub view Countdown(deadline: Moment) {
-  var lag = 0s  // How far this device's clock is behind the server's.
-  var left = deadline - Clock.now()
+// A typed word is played for its player when this much time is left.
+const last_call = 3s
 
+// `deadline` is by the server's clock, and is none unless a turn is being timed.
+pub helper turn_timer(deadline: Moment?) {
+  var lag: Duration? = none  // How far this device's clock is behind the server's, once it's known.
+  var ticked_at = Clock.now()
+
+  pub live left = deadline.map(end => end - @ticked_at - (@lag else 0s))
+
+  // The device's own clock isn't trusted with this, or a fast one would play a word early.
+  pub live is_last_call = @lag is not none and @left is some(left) and 0s < left <= last_call
+
+  // Over a day's turn, the clocks can drift apart by more than the last call allows for.
   task compare_clocks {
-    run while tab.visible
+    run while tab.visible and deadline is not none
     restart on deadline
 
-    // If the server is out of reach, the page says so already, and the last answer will do.
-    server_time = await Server.games.server_time() catch _ { return }
-    @lag = server_time - Clock.now()
+    loop {
+      // If the server is out of reach, the page says so already, and the last answer will do.
+      server_time: Moment? = await Server.games.server_time() catch _ { none }
+      if server_time is some(time) { @lag = time - Clock.now() }
+      await sleep(if @lag is none { 2s } else { 1m })
+    }
   }
 
   task tick {
     restart on deadline, @lag
 
     loop {
-      @left = deadline - Clock.now() - @lag
-      if @left <= 0s { return }
-      await sleep(@left - 1s * (whole_seconds(@left) - 1))
+      @ticked_at = Clock.now()
+      remaining = @left else return
+      if remaining <= 0s { return }
+      await sleep(remaining - 1s * (whole_seconds(remaining) - 1))
     }
   }
+}
 
-  <p class="countdown" class.danger={@left <= 30s} role="timer" aria-label="Time left in this turn">
-    <Icon name={icons.timer}/><time>{clock_face(@left)}</time>
+pub view Countdown(timer: turn_timer) {
+  left = timer.left else return
+
+  <p class="countdown" class.danger={left <= 30s} role="timer" aria-label="Time left in this turn">
+    <Icon name={icons.timer}/><time>{clock_face(left)}</time>
   </p>
 }
 

@@ -6,7 +6,7 @@ import widgets/dialog
 import widgets/menus
 import ../../src/games { GameView }
 import ../../src/lobby
-import ./countdown { Countdown }
+import ./countdown { Countdown, turn_timer }
 import ./gathering { Gathering }
 import ./layout { Shell }
 import ./playing { Playing }
@@ -14,6 +14,7 @@ import ./wording
 
 view GameScreen(id: Text) at "/games/{id}" in Shell {
   live game = await Server.games.one(id)
+  live timer = turn_timer(@game.deadline)
 
   // Live changes rest while the tab is hidden, but its title should still say "Your turn".
   task refresh_while_hidden {
@@ -29,10 +30,14 @@ view GameScreen(id: Text) at "/games/{id}" in Shell {
   <main class="game" id="game" class.is-timed={@game.deadline is not none}>
     <header>
       <hgroup><h1>{@game.recipe.title}</h1><p>{wording.ingredients(@game.recipe)}</p></hgroup>
-      if @game.deadline is some(deadline) { <Countdown deadline={deadline}/> }
+      <Countdown timer={@timer}/>
       if @game.may_call_off { <HostMenu game={@game}/> }
     </header>
-    if @game.phase is :gathering { <Gathering game={@game}/> } else { <Playing game={@game}/> }
+    if @game.phase is :gathering {
+      <Gathering game={@game}/>
+    } else {
+      <Playing game={@game} timer={@timer}/>
+    }
   </main>
 }
 

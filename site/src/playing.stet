@@ -1,7 +1,10 @@
 // A game that has started: the tray, and the panels beside it.
-import ../../share/words { rolled_on }
+import widgets/toasts
+import ../../share/words { Word, rolled_on }
 import ../../src/games { GameView }
 import ../../src/history { PlayView }
+import ../../src/turns { Move }
+import ./countdown { turn_timer }
 import ./history_list { HistoryList }
 import ./players { Scoreboard }
 import ./roll { Highlight, Roll }
@@ -11,7 +14,7 @@ import ./turn_draft { TurnDraft }
 import ./turn_form { TurnForm }
 import ./dispute_views { OpenDisputes }
 
-pub view Playing(game: GameView) {
+pub view Playing(game: GameView, timer: turn_timer) {
   var draft = TurnDraft {}
   live is_up = game.players.any(player => player.is_you and player.is_up)
   live strip = rolled_on(game.strip, if @is_up { @draft.letters() } else { "" }, game.recipe.tray)
@@ -20,6 +23,9 @@ pub view Playing(game: GameView) {
   // The number of the turn whose clock is running, and of the one that the draft is for.
   live timed_turn = if game.deadline is none { none } else { game.turn?.number }
   var drafted_turn = @timed_turn
+
+  // A word that's on its way without its player having pressed Play.
+  var sending: Word? = none
 
   // The tray picks out the word that the player has chosen to look at, or else their own draft, or
   // else the latest word.
@@ -46,6 +52,32 @@ pub view Playing(game: GameView) {
 
     if not @is_up or @drafted_turn != @timed_turn { @draft = TurnDraft {} }
     @drafted_turn = @timed_turn
+  }
+
+  task answer_last_call {
+    run while timer.is_last_call
+
+    // The player may just have ended the turn themselves.
+    if not (Server.turns.add_word.pending.is_empty() and Server.turns.pass.pending.is_empty()) { return }
+    if @drafted_turn is some(number) and @draft.as_it_stands(game) is some(move) {
+      autoplay(number, move)
+    }
+  }
+
+  // This is apart from its task, which stops when the turn ends, and may do so before the reply.
+  action autoplay(turn_number: Int, move: Move) {
+    skip if running
+
+    @sending = move.word
+    on_exit(() => { @sending = none })
+    await Server.turns.autoplay(game.id, turn_number, move) catch e {
+      if e.kind is :uncertain { fail e }
+      apology = "Time ran short, but this page couldn't play {move.word}. {e.message}"
+      toasts.show(apology, kind: :warning, duration: 20s)
+      return
+    }
+
+    @draft = TurnDraft {}
   }
 
   // They may have been reading further down, and their time has begun.
@@ -81,7 +113,10 @@ pub view Playing(game: GameView) {
     <RoomLeft count={game.recipe.tray.capacity() - @strip.size}/>
   </div>
   <div class="panels">
-    if @is_up and game.turn is some(turn) {
+    // With the form gone, Play can't be pressed too, and the word isn't reported as unsaved typing.
+    if @is_up and @sending is some(word) {
+      <section class="card"><h2 role="status">"Playing {word}…"</h2></section>
+    } else if @is_up and game.turn is some(turn) {
       <TurnForm game={game} turn_number={turn.number} strip={@strip} draft={edit @draft}/>
     } else {
       <Status game={game}/>

@@ -1,7 +1,9 @@
 // The turn that a player is putting together, before it's sent.
-import ../../share/slicing { Line }
+import ../../share/slicing { Line, is_claimable }
 import ../../share/spiral { Cell }
-import ../../share/words { Word, max_word_size }
+import ../../share/words { Word, max_word_size, rolled_on }
+import ../../src/games { GameView }
+import ../../src/turns { Move }
 
 pub data TurnDraft {
   typed: Text = "",
@@ -12,6 +14,21 @@ pub data TurnDraft {
 }
 
 pub fn TurnDraft.word(self) -> Word? { Word.of(@typed.trim().upper_ascii()) }
+
+// What to play if time runs short. A slice that would be refused mustn't cost the word.
+pub fn TurnDraft.as_it_stands(self, game: GameView) -> Move? {
+  claim result?.word == @word()
+  claim if result is some(move) {
+    letters = rolled_on(game.strip, move.word, game.recipe.tray).size
+    is_fair = @slice is some(line) and is_claimable(line, letters, game.strip.size)
+    move.strip_version == game.strip_version and move.slice == if is_fair { @slice } else { none }
+  }
+
+  word = try @word()
+  strip = rolled_on(game.strip, word, game.recipe.tray)
+  is_flawed = @slice?.flaw(strip, new_from: game.strip.size) is not none
+  Move { strip_version: game.strip_version, word, slice: if is_flawed { none } else { @slice } }
+}
 
 // What to lay on the tray, even if it isn't a word yet.
 pub fn TurnDraft.letters(self) -> Text {

@@ -1,0 +1,255 @@
+// A page plays its player's typed word when their time runs short.
+import test_tabs { BrowserTab, css }
+import server/scenarios { move_clock, wait }
+import ../share/recipe { TurnClock }
+import ./main { play }
+import ./scenes { Friend, three_friends }
+import ./screens { at_table, catch_up, says }
+import ./games
+
+with scenarios, test_tabs
+
+const word_field = "1. Add a word"
+
+// Ann has just added TOAST, so Bo is up, and `tab` is his page.
+data BosTurn { ann: Friend, bo: Friend, cy: Friend, tab: BrowserTab }
+
+fn bos_turn(clock: TurnClock = :three_minutes) -> BosTurn {
+  (ann, bo, cy) = three_friends(clock)
+  ann.add("TOAST")
+  BosTurn { tab: at_table(bo), ann, bo, cy }
+}
+
+// Waits until the present turn has lasted this long, by the server's clock.
+fn BosTurn.wait_until(self, time: Duration) {
+  turn = @ann.look().turn else panic("the game has started")
+  wait(turn.since + time - @ann.client.send(Server.games.server_time()))
+}
+
+fn BosTurn.strip(self) -> Text { @ann.look().strip }
+
+fn BosTurn.pick_her(self) {
+  @tab.click("H, row 4, column 2")
+  @tab.click("R, row 4, column 4")
+}
+
+// The messages at the foot of the window.
+fn complaints(tab: BrowserTab) -> List<Text> { tab.texts(css("#notices > *, [data-kind=warning]")) }
+
+test "at 0:03 a typed word is played with its slice, even on a wrong clock" {
+  set_time_limit(2m)
+  play(() => {
+    move_clock(each(0s, 10m, 0s - 10m))
+    game = bos_turn()
+    game.tab.type(word_field, "dough")
+    game.pick_her()
+    game.wait_until(2m + 56s + 900ms)
+    expect game.ann.who_is_up() == "Bo" and game.strip() == "RASPBERRYTOAST"
+
+    game.wait_until(2m + 57s + 500ms)
+    expect game.strip() == "RASPBERRYTOASTDOUGH" and game.ann.scores() == [0, 3, 0]
+    wait(8s)
+    expect game.ann.who_is_up() == "Cy" and complaints(game.tab) == []
+    for tab in [copy game.tab, at_table(game.ann), at_table(game.cy)] {
+      expect not says(tab, "time ran out")
+    }
+  })
+}
+
+test "a slice that's half picked, or would be refused, is left out" {
+  set_time_limit(2m)
+  play(() => {
+    game = bos_turn()
+    word = each("DOUGH", "DOUG")
+    game.tab.type(word_field, "DOUGH")
+    if word == "DOUGH" {
+      game.tab.click("H, row 4, column 2")
+    } else {
+      game.pick_her()
+      game.tab.type(word_field, word)
+    }
+
+    game.wait_until(2m + 59s)
+    expect game.strip() == "RASPBERRYTOAST{word}" and game.ann.scores() == [0, 0, 0]
+    expect game.ann.look().plays[1].slice is none
+  })
+}
+
+test "with no word in the field at 0:03, nothing is sent and the turn runs out" {
+  set_time_limit(2m)
+  play(() => {
+    game = bos_turn()
+    game.tab.type(word_field, "DOUGH")
+    typed = each("D", "DO UGH", "")
+    game.tab.type(word_field, typed)
+    game.wait_until(2m + 58s)
+
+    // This would be half of a longer word, so it's too late to be played without asking.
+    if typed == "D" { game.tab.type(word_field, "DO") }
+    game.wait_until(3m + 5s)
+    expect game.strip() == "RASPBERRYTOAST" and game.ann.who_is_up() == "Cy"
+    expect says(game.tab, "Bo's time ran out.") and not says(game.tab, "couldn't play")
+  })
+}
+
+test "a turn that's played for someone isn't a missed one" {
+  set_time_limit(2m)
+  play(() => {
+    game = bos_turn()
+    for typed in ["", "DOUGH", ""] {
+      catch_up()
+      if typed != "" { game.tab.type(word_field, typed) }
+      game.wait_until(3m + 5s)
+      game.cy.pass()
+      game.ann.pass()
+    }
+
+    expect game.strip() == "RASPBERRYTOASTDOUGH" and game.ann.sitting_out() == []
+  })
+}
+
+test "of two devices with a word each, just one plays it" {
+  set_time_limit(2m)
+  play(() => {
+    game = bos_turn()
+    phone = game.bo.client.open_tab("/games/{game.bo.game_id}", browser: "phone")
+    game.tab.type(word_field, "DOUGH")
+    phone.type(word_field, "DATES")
+    game.wait_until(3m + 5s)
+    expect ["RASPBERRYTOASTDOUGH", "RASPBERRYTOASTDATES"].has(game.strip())
+    expect game.ann.who_is_up() == "Cy"
+  })
+}
+
+test "a word that couldn't be sent in time isn't played in a later turn" {
+  set_time_limit(2m)
+  play(() => {
+    game = bos_turn()
+    game.tab.type(word_field, "DOUGH")
+    game.wait_until(2m + 50s)
+    game.tab.set_network(:offline)
+    wait(20s)
+    expect complaints(game.tab).any(text => text.contains("couldn't be brought up to date"))
+
+    // If Bo is up again before he's back, his page is still trying to send the word.
+    is_back_first = each(true, false)
+    if is_back_first {
+      game.tab.set_network(:ok)
+      wait(10s)
+      expect says(game.tab, "Bo's time ran out.")
+    }
+
+    expect game.ann.who_is_up() == "Cy"
+    game.cy.pass()
+    game.ann.pass()
+    game.tab.set_network(:ok)
+    catch_up()
+    expect complaints(game.tab) is [apology]
+      and apology.contains("this page couldn't play DOUGH. That turn is already over.")
+    expect game.ann.who_is_up() == "Bo" and game.tab.value(word_field) == ""
+    game.wait_until(3m + 5s)
+    expect game.strip() == "RASPBERRYTOAST"
+  })
+}
+
+test "a word that a reload puts back is played, but not before the clocks have been compared" {
+  set_time_limit(2m)
+  play(() => {
+    // By this device's own clock, the turn begins with two seconds left.
+    move_clock(0s - 2m - 58s)
+    game = bos_turn()
+    game.tab.type(word_field, "DOUGH")
+    game.tab.set_network(:lost_request(5), only: "server_time")
+    game.tab.reload()
+    game.wait_until(2m + 55s)
+    expect game.ann.who_is_up() == "Bo"
+    game.wait_until(2m + 59s)
+    expect game.strip() == "RASPBERRYTOASTDOUGH"
+  })
+}
+
+test "a word that was left on the page isn't put back and played in a later turn" {
+  set_time_limit(2m)
+  play(() => {
+    game = bos_turn()
+    game.tab.type(word_field, "DOUGH")
+    is_closed = each(false, true)
+    if is_closed { game.tab.close() } else { game.tab.click("League") }
+    for friend in [copy game.bo, copy game.cy, copy game.ann] { friend.pass() }
+    if not is_closed { game.tab.back() }
+    tab = if is_closed { at_table(game.bo) } else { copy game.tab }
+    game.wait_until(3m + 5s)
+    expect game.strip() == "RASPBERRYTOAST" and says(tab, "Bo's time ran out.")
+  })
+}
+
+test "a peeling puts the word off until the restarted clock runs short, and drops its slice" {
+  set_time_limit(2m)
+  play(() => {
+    game = bos_turn()
+    game.tab.type(word_field, "DOUGH")
+    game.pick_her()
+    game.cy.dispute(0, :word)
+    game.wait_until(2m + 56s)
+    game.ann.settle(0, :word, :struck)
+    game.wait_until(2m + 55s)
+    expect game.strip() == "RASPBERRY"
+    game.wait_until(2m + 59s)
+    expect game.strip() == "RASPBERRYDOUGH" and game.ann.scores() == [0, 0, 0]
+  })
+}
+
+test "the word is played once, whatever the network does" {
+  set_time_limit(2m)
+  play(() => {
+    game = bos_turn()
+    game.tab.type(word_field, "DOUGH")
+    game.tab.set_network(each(:lost_request(1), :lost_reply(1), :late_reply(5s), :repeat(5s)))
+    game.wait_until(3m + 15s)
+    expect game.strip() == "RASPBERRYTOASTDOUGH" and game.ann.who_is_up() == "Cy"
+    expect complaints(game.tab) == []
+  })
+}
+
+test "nothing is sent on top of a word or a pass that's on its way" {
+  set_time_limit(2m)
+  play(() => {
+    game = bos_turn()
+    (button, answer, added) =
+      each(("Play the word", "Play it anyway", "DOUGH"), ("Pass", "Pass my turn", ""))
+    game.tab.type(word_field, "DOUGH")
+    game.tab.click(button)
+    game.wait_until(2m + 56s)
+    game.tab.set_network(:lost_request(1))
+    game.tab.click(answer)
+    wait(9s)
+    expect game.strip() == "RASPBERRYTOAST{added}" and complaints(game.tab) == []
+  })
+}
+
+test "a day's clock plays a word too, even if the device's has drifted" {
+  set_time_limit(2m)
+  play(() => {
+    (ann, bo, cy) = three_friends(:one_day)
+    ann.add("TOAST")
+    wait(23h + 50m)  // Waiting with an open tab would take real time.
+    game = BosTurn { tab: at_table(bo), ann, bo, cy }
+    game.tab.type(word_field, "DOUGH")
+    move_clock(each(0s, 5s))
+    game.wait_until(24h - 5s)
+    expect game.strip() == "RASPBERRYTOAST"
+    game.wait_until(24h - 1s)
+    expect game.strip() == "RASPBERRYTOASTDOUGH"
+  })
+}
+
+test "with no clock, a typed word waits" {
+  set_time_limit(2m)
+  play(() => {
+    game = bos_turn(:no_clock)
+    game.tab.type(word_field, "DOUGH")
+    wait(48h, jumps: 10)
+    expect game.ann.who_is_up() == "Bo" and game.strip() == "RASPBERRYTOAST"
+    expect game.tab.value(word_field) == "DOUGH" and not says(game.tab, "couldn't play")
+  })
+}
