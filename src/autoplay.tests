@@ -75,6 +75,33 @@ test "a slice that's half picked, or would be refused, is left out" {
   })
 }
 
+test "an unanswered question doesn't stop the word, and closes" {
+  set_time_limit(2m)
+  play(() => {
+    game = bos_turn()
+    (button, question) =
+      each(("Play the word", "Play DOUGH without a slice?"), ("Pass", "Pass your turn?"))
+    game.tab.type(word_field, "DOUGH")
+    game.tab.click(button)
+    game.wait_until(2m + 55s)
+    expect says(game.tab, question)
+    game.wait_until(2m + 59s)
+    expect game.strip() == "RASPBERRYTOASTDOUGH" and game.ann.who_is_up() == "Cy"
+    expect not says(game.tab, question) and complaints(game.tab) == []
+  })
+}
+
+test "with no word to play, the question about passing can still be answered" {
+  set_time_limit(2m)
+  play(() => {
+    game = bos_turn()
+    game.tab.click("Pass")
+    game.wait_until(2m + 59s)
+    game.tab.click("Pass my turn")
+    expect says(game.tab, "Bo passed.")
+  })
+}
+
 test "with no word in the field at 0:03, nothing is sent and the turn runs out" {
   set_time_limit(2m)
   play(() => {

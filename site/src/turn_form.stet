@@ -23,7 +23,7 @@ pub view TurnForm(game: GameView, turn_number: Int, strip: Str, edit draft: Turn
     move = Move { strip_version: game.strip_version, word, slice: @draft.slice }
     detail = "Only a slice scores points."
     if move.slice is not none
-        or await dialog.confirm(
+        or await ask(
           "Play {word} without a slice?",
           detail,
           accept: "Play it anyway",
@@ -36,7 +36,7 @@ pub view TurnForm(game: GameView, turn_number: Int, strip: Str, edit draft: Turn
 
   fn pass_turn() {
     number = turn_number
-    if await dialog.confirm(
+    if await ask(
       "Pass your turn?",
       "You won't add a word this time round.",
       accept: "Pass my turn",
@@ -84,6 +84,14 @@ pub view TurnForm(game: GameView, turn_number: Int, strip: Str, edit draft: Turn
       <button type="button" class="ghost end" on.click={await pass_turn()}>"Pass"</button>
     </div>
   </form>
+}
+
+// Asks a question about the turn, and withdraws it if time runs short and the word is sent.
+fn ask(question: Str, detail: Str, accept: Str? = none, decline: Str? = none) -> Bool {
+  await race(() => await dialog.confirm(question, detail, accept: accept, decline: decline), () => {
+    await until not Server.turns.autoplay.pending.is_empty()
+    false
+  })
 }
 
 view SliceStep(strip: Str, new_from: Int, edit draft: TurnDraft) {
