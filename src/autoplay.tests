@@ -33,6 +33,10 @@ fn BosTurn.pick_her(self) {
   @tab.click("R, row 4, column 4")
 }
 
+fn forecast(tab: BrowserTab) -> List<Text> { tab.texts(css(".forecast")) }
+
+fn reports(tab: BrowserTab, word: Str) -> Bool { says(tab, "{word} was played for you.") }
+
 // The messages at the foot of the window.
 fn complaints(tab: BrowserTab) -> List<Text> { tab.texts(css("#notices > *, [data-kind=warning]")) }
 
@@ -45,9 +49,12 @@ test "at 0:03 a typed word is played with its slice, even on a wrong clock" {
     game.pick_her()
     game.wait_until(2m + 56s + 900ms)
     expect game.ann.who_is_up() == "Bo" and game.strip() == "RASPBERRYTOAST"
+    expect forecast(game.tab) == ["If time runs short, DOUGH will be played."]
+    expect not reports(game.tab, "DOUGH")
 
     game.wait_until(2m + 57s + 500ms)
     expect game.strip() == "RASPBERRYTOASTDOUGH" and game.ann.scores() == [0, 3, 0]
+    expect reports(game.tab, "DOUGH")
     wait(8s)
     expect game.ann.who_is_up() == "Cy" and complaints(game.tab) == []
     for tab in [copy game.tab, at_table(game.ann), at_table(game.cy)] {
@@ -109,10 +116,12 @@ test "with no word in the field at 0:03, nothing is sent and the turn runs out" 
     game.tab.type(word_field, "DOUGH")
     typed = each("D", "DO UGH", "")
     game.tab.type(word_field, typed)
+    expect forecast(game.tab) == []
     game.wait_until(2m + 58s)
 
     // This would be half of a longer word, so it's too late to be played without asking.
     if typed == "D" { game.tab.type(word_field, "DO") }
+    expect forecast(game.tab) == []
     game.wait_until(3m + 5s)
     expect game.strip() == "RASPBERRYTOAST" and game.ann.who_is_up() == "Cy"
     expect says(game.tab, "Bo's time ran out.") and not says(game.tab, "couldn't play")
@@ -123,10 +132,12 @@ test "a turn that's played for someone isn't a missed one" {
   set_time_limit(2m)
   play(() => {
     game = bos_turn()
-    for typed in ["", "DOUGH", ""] {
+    for round, typed in ["", "DOUGH", ""] {
       catch_up()
+      expect reports(game.tab, "DOUGH") == (round == 2)
       if typed != "" { game.tab.type(word_field, typed) }
       game.wait_until(3m + 5s)
+      expect reports(game.tab, "DOUGH") == (round == 1)
       game.cy.pass()
       game.ann.pass()
     }
@@ -144,6 +155,8 @@ test "of two devices with a word each, just one plays it" {
     phone.type(word_field, "DATES")
     game.wait_until(3m + 5s)
     expect ["RASPBERRYTOASTDOUGH", "RASPBERRYTOASTDATES"].has(game.strip())
+    expect reports(game.tab, "") == game.strip().ends_with("DOUGH")
+    expect reports(phone, "") == game.strip().ends_with("DATES")
     expect game.ann.who_is_up() == "Cy"
   })
 }
@@ -174,6 +187,7 @@ test "a word that couldn't be sent in time isn't played in a later turn" {
     expect complaints(game.tab) is [apology]
       and apology.contains("this page couldn't play DOUGH. That turn is already over.")
     expect game.ann.who_is_up() == "Bo" and game.tab.value(word_field) == ""
+    expect not reports(game.tab, "DOUGH")
     game.wait_until(3m + 5s)
     expect game.strip() == "RASPBERRYTOAST"
   })
@@ -234,7 +248,7 @@ test "the word is played once, whatever the network does" {
     game.tab.set_network(each(:lost_request(1), :lost_reply(1), :late_reply(5s), :repeat(5s)))
     game.wait_until(3m + 15s)
     expect game.strip() == "RASPBERRYTOASTDOUGH" and game.ann.who_is_up() == "Cy"
-    expect complaints(game.tab) == []
+    expect reports(game.tab, "DOUGH") and complaints(game.tab) == []
   })
 }
 
@@ -275,8 +289,23 @@ test "with no clock, a typed word waits" {
   play(() => {
     game = bos_turn(:no_clock)
     game.tab.type(word_field, "DOUGH")
+    expect forecast(game.tab) == []
     wait(48h, jumps: 10)
     expect game.ann.who_is_up() == "Bo" and game.strip() == "RASPBERRYTOAST"
     expect game.tab.value(word_field) == "DOUGH" and not says(game.tab, "couldn't play")
+  })
+}
+
+test "a word that fills the tray is trimmed, and its player is told beside the result" {
+  set_time_limit(2m)
+  play(() => {
+    game = bos_turn()
+    for friend in [copy game.bo, copy game.cy] { friend.add("MARSHMALLOWS") }
+    game.ann.add("CRUMPETS")
+    catch_up()
+    game.tab.type(word_field, "DOUGH")
+    game.wait_until(2m + 59s)
+    expect game.strip().ends_with("CRUMPETSDOU") and says(game.tab, "share the win")
+    expect reports(game.tab, "DOUGH")
   })
 }

@@ -52,6 +52,8 @@ test "a visitor and a member are both told about judging, the clock and sitting 
       expect says(tab, "Everyone sees each ruling.")
       expect says(tab, "the turn runs out by itself")
         and says(tab, "if you miss two turns in a row")
+      expect says(tab, "when your countdown reaches 0:03, it's played for you")
+        and says(tab, "while the game's page is open, in view and connected")
     }
   })
 }

@@ -636,5 +636,9 @@ test "with a clock, a whole turn fits on a phone, whatever its names and message
     tab.press_in(word_field, "enter")
     expect says(tab, "land elsewhere") and says(tab, "A word is 2 to 12 letters")
     expect_turn_in_view(tab)
+
+    tab.type(word_field, "w".repeat(12))
+    expect says(tab, "land elsewhere") and says(tab, "WWWWWWWWWWWW will be played.")
+    expect_turn_in_view(tab)
   })
 }

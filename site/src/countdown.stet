@@ -12,6 +12,7 @@ pub helper turn_timer(deadline: Moment?) {
   var ticked_at = Clock.now()
 
   pub live left = deadline.map(end => end - @ticked_at - (@lag else 0s))
+  pub live is_before_last_call = @left is some(left) and left > last_call
 
   // The device's own clock isn't trusted with this, or a fast one would play a word early.
   pub live is_last_call = @lag is not none and @left is some(left) and 0s < left <= last_call

@@ -24,8 +24,9 @@ pub view Playing(game: GameView, timer: turn_timer) {
   live timed_turn = if game.deadline is none { none } else { game.turn?.number }
   var drafted_turn = @timed_turn
 
-  // A word that's on its way without its player having pressed Play.
+  // The word that this page is playing for its player, and the last that it did play.
   var sending: Word? = none
+  var autoplayed: Autoplayed? = none
 
   // The tray picks out the word that the player has chosen to look at, or else their own draft, or
   // else the latest word.
@@ -78,6 +79,7 @@ pub view Playing(game: GameView, timer: turn_timer) {
     }
 
     @draft = TurnDraft {}
+    @autoplayed = Autoplayed { turn_number, word: move.word }
   }
 
   // They may have been reading further down, and their time has begun.
@@ -117,10 +119,11 @@ pub view Playing(game: GameView, timer: turn_timer) {
     if @is_up and @sending is some(word) {
       <section class="card"><h2 role="status">"Playing {word}…"</h2></section>
     } else if @is_up and game.turn is some(turn) {
-      <TurnForm game={game} turn_number={turn.number} strip={@strip} draft={edit @draft}/>
+      <TurnForm game={game} turn_number={turn.number} strip={@strip} timer={timer} draft={edit @draft}/>
     } else {
       <Status game={game}/>
     }
+    <AutoplayNote game={game} autoplayed={@autoplayed} is_up={@is_up}/>
     <Presence game={game}/>
     <OpenDisputes game={game}/>
     <HistoryList
@@ -139,6 +142,20 @@ fn highlight_of(play: PlayView, game: GameView) -> Highlight {
     start: play.start,
     end: min(play.start + play.word.size, game.strip.size),
     slice: play.slice?.line,
+  }
+}
+
+data Autoplayed { turn_number: Int, word: Word }
+
+// This stays through the player's next turn, since that may come before they've read it.
+view AutoplayNote(game: GameView, autoplayed: Autoplayed?, is_up: Bool) {
+  (some(played), some(turn)) = (autoplayed, game.turn) else return
+  next_turn = played.turn_number + game.players.size
+
+  if turn.number < next_turn or (turn.number == next_turn and is_up) {
+    <p class="alert autoplayed" role="alert">
+      "Time was short on your last turn, so {played.word} was played for you."
+    </p>
   }
 }
 

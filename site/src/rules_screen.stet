@@ -60,6 +60,10 @@ pub view Rules() {
       "The host chooses 3 minutes for a turn, a day, or no clock. When time is up, the turn runs out by itself. A peeling restarts the clock, and a dispute doesn't stop it. With no clock, anyone may skip a turn that has lasted a day."
     </li>
     <li>
+      <h2>"When time runs short"</h2>
+      "With a clock, if you've typed a word when your countdown reaches 0:03, it's played for you as an ordinary turn. Your slice goes with it, unless that's half picked or would be refused. You can only count on this while the game's page is open, in view and connected."
+    </li>
+    <li>
       <h2>"Sit out, and come back"</h2>
       "Press “Sit out”, and turns go round without you until you press “I'm back”. You also sit out if you miss two turns in a row. You keep your seat and your points. If only the last player is left, the game is paused until someone comes back, and after a day they may play on for one more turn."
     </li>

@@ -6,12 +6,13 @@ import ../../share/slicing { Line }
 import ../../share/words { max_word_size }
 import ../../src/games { GameView }
 import ../../src/turns { Move }
+import ./countdown { turn_timer }
 import ./status { MissedTurn }
 import ./turn_draft { TurnDraft }
 import ./wording
 
 // `strip` is the game's, with the draft's letters rolled on.
-pub view TurnForm(game: GameView, turn_number: Int, strip: Str, edit draft: TurnDraft) {
+pub view TurnForm(game: GameView, turn_number: Int, strip: Str, timer: turn_timer, edit draft: TurnDraft) {
   live flaw = @draft.slice?.flaw(strip, new_from: game.strip.size)
   live trimmed = game.strip.size + @draft.letters().size - strip.size
 
@@ -70,6 +71,9 @@ pub view TurnForm(game: GameView, turn_number: Int, strip: Str, edit draft: Turn
         <small class="muted">
           "That fills the tray, with {@trimmed.with_noun("letter", "letters")} trimmed off."
         </small>
+      }
+      if timer.is_before_last_call and @draft.word() is some(word) {
+        <small class="muted forecast">"If time runs short, {word} will be played."</small>
       }
     </div>
     <SliceStep strip={strip} new_from={game.strip.size} draft={edit @draft}/>
