@@ -223,6 +223,9 @@ pub fn waits_for_the_right_player(game: Game) -> Bool {
 fn Change.goes_round_in_order(self) -> Bool {
   if waits_for_the_right_player(@was) and not waits_for_the_right_player(@now) { return false }
   (some(last), some(next)) = (@was.turn, @now.turn) else return true
+
+  // A request names its turn by number, so the turn after a pause can't have the last one's.
+  if last.is_paused and not next.is_paused and next.number == last.number { return false }
   last.number <= next.number <= last.number + @was.players.size
     and (next.number == last.number or not next.is_paused)
     and every number in last.number + 1..next.number {

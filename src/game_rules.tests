@@ -390,6 +390,7 @@ test "turns go round those who aren't sitting out" {
   expect breaks("go round", "ann", trio(0), trio(0, ["ann"]))
   expect breaks("go round", "ann", trio(0, ["bo"]), paused(trio(0, ["bo"])))
   expect breaks("go round", "cy", paused(trio(0, ["bo", "cy"])), paused(trio(0, ["bo"])))
+  expect breaks("go round", "ann", paused(trio(0, ["bo", "cy"])), trio(0, ["bo", "cy"]))
 }
 
 test "nobody gets two turns running without a day's pause, or without asking" {

@@ -200,6 +200,7 @@ fn after_autoplay(game: Game, player: Str, turn_number: Int, move: Move, now: Mo
   claim succeeds
     == (game.recipe.clock is not :no_clock
       and game.turn?.number == turn_number
+      and game.player_up() == player
       and after_move(game, player, move, now) succeeds)
 
   // It's an ordinary turn.
@@ -212,6 +213,34 @@ fn after_autoplay(game: Game, player: Str, turn_number: Int, move: Move, now: Mo
 
   check_turn_number(game, turn_number)
   after_move(game, player, move, now)
+}
+
+// A word that's played for someone ends its turn, no later change brings that turn back, and
+// nothing is played for a turn that has ended.
+pub proof fn no_turn_is_autoplayed_twice(
+  was: Game,
+  game: Game,
+  user: Text,
+  turn_number: Int,
+  move: Move,
+  now: Moment,
+) {
+  claim if after_autoplay(was, user, turn_number, move, now) returns played {
+    has_ended(played, turn_number)
+  }
+
+  claim if has_ended(was, turn_number) and is_lawful(was, game, user, now) {
+    has_ended(game, turn_number)
+  }
+
+  claim if has_ended(was, turn_number) {
+    not (after_autoplay(was, user, turn_number, move, now) succeeds)
+  }
+}
+
+spec fn has_ended(game: Game, turn_number: Int) -> Bool {
+  game.turn is some(turn)
+    and (turn.number > turn_number or (turn.number == turn_number and turn.is_paused))
 }
 
 spec fn records(play: Play, move: Move, start: Int, now: Moment) -> Bool {

@@ -59,7 +59,10 @@ pub view Playing(game: GameView, timer: turn_timer) {
     run while timer.is_last_call
 
     // The player may just have ended the turn themselves.
-    if not (Server.turns.add_word.pending.is_empty() and Server.turns.pass.pending.is_empty()) { return }
+    if not (Server.turns.add_word.pending.is_empty() and Server.turns.pass.pending.is_empty()) {
+      return
+    }
+
     if @drafted_turn is some(number) and @draft.as_it_stands(game) is some(move) {
       autoplay(number, move)
     }
@@ -119,7 +122,13 @@ pub view Playing(game: GameView, timer: turn_timer) {
     if @is_up and @sending is some(word) {
       <section class="card"><h2 role="status">"Playing {word}…"</h2></section>
     } else if @is_up and game.turn is some(turn) {
-      <TurnForm game={game} turn_number={turn.number} strip={@strip} timer={timer} draft={edit @draft}/>
+      <TurnForm
+        game={game}
+        turn_number={turn.number}
+        strip={@strip}
+        timer={timer}
+        draft={edit @draft}
+      />
     } else {
       <Status game={game}/>
     }

@@ -12,7 +12,13 @@ import ./turn_draft { TurnDraft }
 import ./wording
 
 // `strip` is the game's, with the draft's letters rolled on.
-pub view TurnForm(game: GameView, turn_number: Int, strip: Str, timer: turn_timer, edit draft: TurnDraft) {
+pub view TurnForm(
+  game: GameView,
+  turn_number: Int,
+  strip: Str,
+  timer: turn_timer,
+  edit draft: TurnDraft,
+) {
   live flaw = @draft.slice?.flaw(strip, new_from: game.strip.size)
   live trimmed = game.strip.size + @draft.letters().size - strip.size
 
@@ -92,10 +98,13 @@ pub view TurnForm(game: GameView, turn_number: Int, strip: Str, timer: turn_time
 
 // Asks a question about the turn, and withdraws it if time runs short and the word is sent.
 fn ask(question: Str, detail: Str, accept: Str? = none, decline: Str? = none) -> Bool {
-  await race(() => await dialog.confirm(question, detail, accept: accept, decline: decline), () => {
-    await until not Server.turns.autoplay.pending.is_empty()
-    false
-  })
+  await race(
+    () => await dialog.confirm(question, detail, accept: accept, decline: decline),
+    () => {
+      await until not Server.turns.autoplay.pending.is_empty()
+      false
+    },
+  )
 }
 
 view SliceStep(strip: Str, new_from: Int, edit draft: TurnDraft) {
