@@ -2,7 +2,8 @@
 """Plays the largest game on the built server: eight players fill an 11 by 11 tray.
 
 The server is then killed and started again, and has to show the same result. The host then makes
-as many games as one person may. Last, all eight agree to a rematch, and sit out of it.
+as many games as one person may. Last, all eight agree to a rematch, and sit out of it. They
+also fill a tray against a clock, with every word sent as a page sends it when time runs short.
 """
 import json
 import os
@@ -67,23 +68,38 @@ class Player:
         raise SystemExit(f"{export} wasn't refused.")
 
 
-def play_banquet():
-    players = [Player(f"player{seat}") for seat in range(8)]
+def start_banquet(players, **options):
     host = players[0]
-    recipe = {"title": "Banquet", "tray": "banquet", "filling": "blueberry"}
+    recipe = {"title": "Banquet", "tray": "banquet", "filling": "blueberry", **options}
     game_id = host.call("lobby/create", recipe=recipe)
     for guest in players[1:]:
         guest.call("lobby/sit_down", code=host.call("games/one", id=game_id)["invitation"])
     seated = [player["id"] for player in host.call("games/one", id=game_id)["players"]]
     host.call("lobby/start", id=game_id, seen_players=seated)
+    return game_id
 
+
+def move_for(turn):
     # The tenth word fills the tray, and its slice runs from corner to corner.
     diagonal = {"first": {"x": 5, "y": -5}, "last": {"x": -5, "y": 5}}
+    return {"strip_version": turn, "word": "MARSHMALLOWS", "slice": diagonal if turn == 9 else None}
+
+
+def play_banquet():
+    players = [Player(f"player{seat}") for seat in range(8)]
+    game_id = start_banquet(players)
     for turn in range(10):
-        cut = diagonal if turn == 9 else None
-        move = {"strip_version": turn, "word": "MARSHMALLOWS", "slice": cut}
-        players[turn % 8].call("turns/add_word", id=game_id, move=move)
+        players[turn % 8].call("turns/add_word", id=game_id, move=move_for(turn))
     return players, game_id
+
+
+def autoplay_banquet(players):
+    game_id = start_banquet(players, clock="one_day")
+    for turn in range(10):
+        request = {"id": game_id, "turn_number": turn, "move": move_for(turn)}
+        players[turn % 8].call("turns/autoplay", **request)
+        players[turn % 8].refusal("turns/autoplay", **request)
+    return players[0].call("games/one", id=game_id)
 
 
 def host_to_the_limit(host, finished_id):
@@ -140,3 +156,6 @@ if __name__ == "__main__":
     with_server(lambda: start_rematch(host, guests, game_id))
     deserted_id = with_server(lambda: desert([host, *guests], game_id))
     with_server(lambda: return_to([host, *guests], deserted_id))
+    timed = with_server(lambda: autoplay_banquet([*guests, host]))
+    assert timed["strip"] == game["strip"], timed["strip"]
+    assert [player["score"] for player in timed["players"]] == [0, 6, 0, 0, 0, 0, 0, 0], timed
