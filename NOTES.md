@@ -67,17 +67,18 @@ None.
 ### The clock
 - The host chooses 3 minutes, a day or no clock, which is the default and what older games have. A rematch keeps it.
 - A turn runs out by itself within five seconds after its time. A dispute doesn't stop the clock, and a full tray still has a day for disputes.
-- Everyone sees a countdown, which goes by the server's time, and whose time has just run out.
+- Everyone sees a countdown, which is set by the server's time once a minute, and whose time has just run out.
 - With a clock, the page scrolls to its top when your turn comes. On a 390 by 800 phone, the countdown, the tray, the word's field and Play are then all in view.
 
 ### When time runs short
 - When the countdown reaches 0:03 and the word's field holds a word, its player's page plays it without asking. That's an ordinary turn. It's only promised while the game's page is open, in view and connected.
-- The picked slice goes with it, unless it's half picked or would be refused.
+- A page that has yet to learn the server's time plays nothing. One that's hidden still tries.
+- The picked slice goes with the word, unless it's half picked or would be refused.
 - The page looks once. A word that's finished after 0:03 needs Play, and nothing is sent on top of a word or a pass that's already on its way.
 - Playing it closes an open question about passing, or about playing without a slice. With no word to play, the question stays.
 - A word that was typed before a peeling is still for the same turn, and is played when the restarted clock runs short.
-- A word that arrives after its turn is refused, even if its player is up again on the same strip. The field starts each timed turn empty.
-- Until 0:03, the form names the word that would be played. Afterward, the page that sent it says what became of it, until it's reloaded or the player's next turn is over.
+- If the word arrives after its turn it's refused, even if its player is up again on the same strip. The field starts each timed turn empty.
+- Until 0:03, the form names the word that would be played. While it's on its way, "Playing DOUGH…" takes the form's place. The page that played it then says so, until it's left or reloaded, or the player's next turn is over. One that couldn't says why, for 20 seconds.
 
 ### Sitting out
 - "Sit out" passes the player's turn if they're up. If its time is already up, they still sit out, and the turn has run out.
