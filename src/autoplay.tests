@@ -1,10 +1,11 @@
 // A page plays its player's typed word when their time runs short.
 import test_tabs { BrowserTab, css }
-import server/scenarios { move_clock, wait }
+import server/scenarios { wait }
 import ../share/recipe { TurnClock }
+import ../site/src/device_clock { DeviceClock }
 import ./main { play }
 import ./scenes { Friend, three_friends }
-import ./screens { at_table, catch_up, says }
+import ./screens { WrongClock, at_table, catch_up, says }
 import ./games
 
 with scenarios, test_tabs
@@ -40,10 +41,10 @@ fn reports(tab: BrowserTab, word: Str) -> Bool { says(tab, "{word} was played fo
 // The messages at the foot of the window.
 fn complaints(tab: BrowserTab) -> List<Text> { tab.texts(css("#notices > *, [data-kind=warning]")) }
 
-test "at 0:03 a typed word is played with its slice, even on a wrong clock" {
+test "at 0:03 a typed word is played with its slice, even on a wrong clock"
+    with DeviceClock = WrongClock { ahead: each(0s, 10m, -10m) } {
   set_time_limit(2m)
   play(() => {
-    move_clock(each(0s, 10m, 0s - 10m))
     game = bos_turn()
     game.tab.type(word_field, "dough")
     game.pick_her()
@@ -169,6 +170,7 @@ test "a word that couldn't be sent in time isn't played in a later turn" {
     game.wait_until(2m + 50s)
     game.tab.set_network(:offline)
     wait(20s)
+    expect says(game.tab, "Playing DOUGH")
     expect complaints(game.tab).any(text => text.contains("couldn't be brought up to date"))
 
     // If Bo is up again before he's back, his page is still trying to send the word.
@@ -193,15 +195,18 @@ test "a word that couldn't be sent in time isn't played in a later turn" {
   })
 }
 
-test "a word that a reload puts back is played, but not before the clocks have been compared" {
+// By this device's own clock, the turn begins with ten seconds left.
+test "a word that a reload puts back is played, but not before the clocks have been compared"
+    with DeviceClock = WrongClock { ahead: 2m + 50s } {
   set_time_limit(2m)
   play(() => {
-    // By this device's own clock, the turn begins with two seconds left.
-    move_clock(0s - 2m - 58s)
     game = bos_turn()
     game.tab.type(word_field, "DOUGH")
-    game.tab.set_network(:lost_request(5), only: "server_time")
+    game.tab.set_network(:lost_request(1000), only: "server_time")
     game.tab.reload()
+    wait(20s)
+    expect game.tab.texts(css(".countdown")) == ["0:00"]
+    game.tab.set_network(:ok)
     game.wait_until(2m + 55s)
     expect game.ann.who_is_up() == "Bo"
     game.wait_until(2m + 59s)
@@ -261,14 +266,18 @@ test "nothing is sent on top of a word or a pass that's on its way" {
     game.tab.type(word_field, "DOUGH")
     game.tab.click(button)
     game.wait_until(2m + 56s)
-    game.tab.set_network(:lost_request(1))
+    game.tab.set_network(:offline)
     game.tab.click(answer)
+    game.wait_until(2m + 58s)
+    expect not says(game.tab, "Playing DOUGH")
+    game.tab.set_network(:ok)
     wait(9s)
     expect game.strip() == "RASPBERRYTOAST{added}" and complaints(game.tab) == []
   })
 }
 
-test "a day's clock plays a word too, even if the device's has drifted" {
+test "a day's clock plays a word too, even if the device's has drifted"
+    with DeviceClock = WrongClock { drifts: each(false, true) } {
   set_time_limit(2m)
   play(() => {
     (ann, bo, cy) = three_friends(:one_day)
@@ -276,7 +285,6 @@ test "a day's clock plays a word too, even if the device's has drifted" {
     wait(23h + 50m)  // Waiting with an open tab would take real time.
     game = BosTurn { tab: at_table(bo), ann, bo, cy }
     game.tab.type(word_field, "DOUGH")
-    move_clock(each(0s, 5s))
     game.wait_until(24h - 5s)
     expect game.strip() == "RASPBERRYTOAST"
     game.wait_until(24h - 1s)

@@ -1,6 +1,7 @@
 // Helpers that read the page, and the scenes that need no game.
 import test_tabs { BrowserTab, css, open_tab }
 import server/scenarios
+import ../site/src/device_clock { DeviceClock }
 import ./account { joined }
 import ./main { play }
 import ./scenes { Friend }
@@ -9,6 +10,16 @@ pub fn at_table(friend: Friend) -> BrowserTab { friend.client.open_tab("/games/{
 
 // Gives every page time to show what the others have done, and to take clicks again.
 pub fn catch_up() { scenarios.wait(3s) }
+
+// A device's clock that's ahead of the server's. One that drifts loses a second in every hundred.
+pub data WrongClock { ahead: Duration = 0s, drifts: Bool = false }
+
+pub WrongClock is DeviceClock {
+  fn now(self) -> Moment {
+    now = Clock.now()
+    now + @ahead - if @drifts { (now - Moment.epoch()) / 100 } else { 0s }
+  }
+}
 
 // The drawn tray, row by row, with a dot for each empty cell.
 pub fn drawn_rows(tab: BrowserTab, radius: Int) -> List<Text> {

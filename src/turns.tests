@@ -2,10 +2,11 @@ import tasks
 import test_tabs { BrowserTab, css }
 import server/scenarios { kill, move_clock, start, wait }
 import ../share/recipe { Recipe }
+import ../site/src/device_clock { DeviceClock }
 import ./account { joined }
 import ./main { play }
 import ./scenes { Friend, be, errs, he, her, hosting, nearly_full, oar, three_friends }
-import ./screens { at_table, catch_up, drawn_rows, marked, says }
+import ./screens { WrongClock, at_table, catch_up, drawn_rows, marked, says }
 import ./game { Turn }
 import ./games
 
@@ -565,10 +566,9 @@ test "the host chooses a clock, which the game and its invitation show" with tes
 }
 
 test "everyone sees the countdown, even on a wrong clock, and then whose time ran out"
-    with test_tabs {
+    with test_tabs, DeviceClock = WrongClock { ahead: each(0s, 10m, -10m) } {
   set_time_limit(2m)
   play(() => {
-    move_clock(each(0s, 10m))
     (ann, bo, cy) = three_friends(:three_minutes)
     tabs = [at_table(ann), at_table(bo), at_table(cy)]
     ann.add("TOAST")

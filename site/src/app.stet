@@ -2,6 +2,7 @@
 // import that file here.
 import calls { CallError }
 import site
+import ./device_clock { BrowserClock, DeviceClock }
 import ./layout { Layout }
 import ./account_screen
 import ./game_screen
@@ -13,6 +14,8 @@ import ./people_screen
 import ./reset_screens
 import ./rules_screen
 import ./welcome { Welcome }
+
+with DeviceClock = BrowserClock {}
 
 // The page's settings, which an ordinary app leaves as they are.
 const config = site.Config {}

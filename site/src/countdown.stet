@@ -2,6 +2,7 @@
 import icons { Icon }
 import tab
 import ../../src/games
+import ./device_clock { DeviceClock }
 
 // A typed word is played for its player when this much time is left.
 const last_call = 3s
@@ -9,7 +10,7 @@ const last_call = 3s
 // `deadline` is by the server's clock, and is none unless a turn is being timed.
 pub helper turn_timer(deadline: Moment?) {
   var lag: Duration? = none  // How far this device's clock is behind the server's, once it's known.
-  var ticked_at = Clock.now()
+  var ticked_at = DeviceClock.now()
 
   pub live left = deadline.map(end => end - @ticked_at - (@lag else 0s))
   pub live is_before_last_call = @left is some(left) and left > last_call
@@ -25,7 +26,7 @@ pub helper turn_timer(deadline: Moment?) {
     loop {
       // If the server is out of reach, the page says so already, and the last answer will do.
       server_time: Moment? = await Server.games.server_time() catch _ { none }
-      if server_time is some(time) { @lag = time - Clock.now() }
+      if server_time is some(time) { @lag = time - DeviceClock.now() }
       await sleep(if @lag is none { 2s } else { 1m })
     }
   }
@@ -34,7 +35,7 @@ pub helper turn_timer(deadline: Moment?) {
     restart on deadline, @lag
 
     loop {
-      @ticked_at = Clock.now()
+      @ticked_at = DeviceClock.now()
       remaining = @left else return
       if remaining <= 0s { return }
       await sleep(remaining - 1s * (whole_seconds(remaining) - 1))
