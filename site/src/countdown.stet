@@ -10,7 +10,7 @@ const last_call = 3s
 // `deadline` is by the server's clock, and is none unless a turn is being timed.
 pub helper turn_timer(deadline: Moment?) {
   var lag: Duration? = none  // How far this device's clock is behind the server's, once it's known.
-  var ticked_at = DeviceClock.now()
+  var ticked_at = Clock.now()  // The server draws the first screen, and has no DeviceClock.
 
   pub live left = deadline.map(end => end - @ticked_at - (@lag else 0s))
   pub live is_before_last_call = @left is some(left) and left > last_call
