@@ -30,3 +30,29 @@ I saw each of these. They may be meant, but could hurt a player.
 - **Should the countdown survive a change of the device's clock?** With the page's clock set back ten seconds at 2:10, the countdown showed 0:16 at 2:55, and the word and the turn were lost as in bug 1.
 - **May a host undo a win once they've offered a rematch?** On the smallest tray, Bo fills it and wins 3 to 0, and Ann offers a rematch. She then disputes his last word and strikes it out. The game is under way again at 0 to 0, and is gone from the league. She has a day in which to do that.
 - **Should there be a way out of a game that has had 200 words?** If its tray was once full and has been reopened, it takes no more words, and can be neither finished nor called off. That took 199 peelings on the smallest tray, so it's unlikely by accident.
+
+## 2027-01-08, a second review, of 87c4d68
+
+The code is the same as above, so that review's two bugs and six questions are still open. I didn't repeat its cases.
+
+### What I tried
+All of this was on the built server, with Chromium and the real clock, apart from the question about sitting out, which was a scene.
+- **Presses:** one that lands just as the page changes, a double press on a ruling, and a whole game by mouse, finger and keys, with a peeling, a rematch that's declined and called off, and Back.
+- **Devices:** a phone keyboard that's still composing its word, typing before the script has come, a page that's frozen for two minutes, seven tabs, a session that ends in mid-turn, two people at one browser, six window sizes, dark mode, and names with markup, line breaks or right-to-left letters.
+- **Reminders, over a real hour and a restart,** through a relay that deferred, refused or hung on 35 mails. The nine good ones each came once and on time, with odd titles and an accented address.
+- **Saved data:** upgrades from the releases before clocks and before accepting, with old pages left open, and going back, which is refused. A log that's cut short loses its last word and says so. A damaged or missing one, or a second server on the folder, stops the start. I didn't try out/backup.
+- **Size:** with 9,990 finished games of eight players, the list takes 0.4 s and the league 0.3 s. Asking for that league 100 times at once didn't make another game's word at 0:03 late.
+
+I found one bug, in the page, and none in the server. Each case has the seats Ann, Bo and Cy, with Ann as host, and the 7 by 7 tray with RASPBERRY and a 3-minute clock, unless it says otherwise. Times count from the start of the turn.
+
+### Bug
+**3. A press that's meant for the turn's form at 0:03 makes a final ruling, or sits its player out.**
+- Input: Ann and Bo pass, Cy adds TOAST with the slice OAR, and Bo disputes the slice. Ann is up, on a 390 by 800 phone whose requests take 300 ms. She types DOUGH, picks HER, and at 2:57.2 taps the middle of where "Play for 3 points" was until 2:57.
+- Right answer: DOUGH is played once, and the dispute is still open. She was only hurrying to beat the clock, and a ruling can't be taken back. When another player's change moves a button under a click, the page does nothing and says "That changed just as you pressed it".
+- What it did: DOUGH was played, and her tap landed on "It stands", which had just moved there. That ruling was saved with no question, so Cy keeps the 3 points for good. I saw it twice. With no delay, or in a 1280 by 800 window, that press hit nothing.
+- It needs no dispute and no delay to sit someone out. After Ann's TOAST, Bo types DOUGH and picks HER. At 2:57.25 he taps where Pass was on that phone, or clicks where Clear was at 1280 by 800. DOUGH is played, and he's then sitting out until he presses "I'm back", though rule 17 allows that only by choice or after two missed turns. It was the same at 2:57.5 and 2:58, in all six tries.
+
+### For the owner to decide
+- **Should "It stands" ask first, as "Strike it out" does?** With no clock, at 1280 by 800, Ann points at "It stands" for a dispute about the slice HER. Cy then disputes the earlier slice OAR, whose card takes that place. Her click 0.9 seconds later lets OAR stand for good, and leaves HER open. At 0.4 seconds the click is dropped.
+- **Should sitting out beat the clock in a game of two?** Ann adds TOAST and sits out, and Bo adds DOUGH, which pauses the game. She can study the tray for 23 hours, come back, and have a whole 3 minutes, with no turn lost. Nothing stops her doing so on every turn. NOTES.md allows each step.
+- **Should a timed turn fit a small laptop too?** With eight players on the 11 by 11 tray, in a 1366 by 625 window, Play is below the window's foot. The clock's ticket said that nobody should have to scroll in mid-turn, but NOTES.md promises that only for a 390 by 800 phone.
