@@ -1,51 +1,19 @@
 // A page plays its player's typed word when their time runs short.
-import test_tabs { BrowserTab, css }
+import test_tabs { css }
 import server/scenarios { wait }
-import ../share/recipe { TurnClock }
 import ../site/src/device_clock { DeviceClock }
+import ./bos_turn { BosTurn, after_toast, complaints, forecast, reports, word_field }
 import ./main { play }
-import ./scenes { Friend, three_friends }
+import ./scenes { three_friends }
 import ./screens { WrongClock, at_table, catch_up, says }
-import ./games
 
 with scenarios, test_tabs
-
-const word_field = "1. Add a word"
-
-// Ann has just added TOAST, so Bo is up, and `tab` is his page.
-data BosTurn { ann: Friend, bo: Friend, cy: Friend, tab: BrowserTab }
-
-fn bos_turn(clock: TurnClock = :three_minutes) -> BosTurn {
-  (ann, bo, cy) = three_friends(clock)
-  ann.add("TOAST")
-  BosTurn { tab: at_table(bo), ann, bo, cy }
-}
-
-// Waits until the present turn has lasted this long, by the server's clock.
-fn BosTurn.wait_until(self, time: Duration) {
-  turn = @ann.look().turn else panic("the game has started")
-  wait(turn.since + time - @ann.client.send(Server.games.server_time()))
-}
-
-fn BosTurn.strip(self) -> Text { @ann.look().strip }
-
-fn BosTurn.pick_her(self) {
-  @tab.click("H, row 4, column 2")
-  @tab.click("R, row 4, column 4")
-}
-
-fn forecast(tab: BrowserTab) -> List<Text> { tab.texts(css(".forecast")) }
-
-fn reports(tab: BrowserTab, word: Str) -> Bool { says(tab, "{word} was played for you.") }
-
-// The messages at the foot of the window.
-fn complaints(tab: BrowserTab) -> List<Text> { tab.texts(css("#notices > *, [data-kind=warning]")) }
 
 test "at 0:03 a typed word is played with its slice, even on a wrong clock"
     with DeviceClock = WrongClock { ahead: each(0s, 10m, -10m) } {
   set_time_limit(2m)
   play(() => {
-    game = bos_turn()
+    game = after_toast()
     game.tab.type(word_field, "dough")
     game.pick_her()
     game.wait_until(2m + 56s + 900ms)
@@ -67,7 +35,7 @@ test "at 0:03 a typed word is played with its slice, even on a wrong clock"
 test "a slice that's half picked, or would be refused, is left out" {
   set_time_limit(2m)
   play(() => {
-    game = bos_turn()
+    game = after_toast()
     word = each("DOUGH", "DOUG")
     game.tab.type(word_field, "DOUGH")
     if word == "DOUGH" {
@@ -86,7 +54,7 @@ test "a slice that's half picked, or would be refused, is left out" {
 test "an unanswered question doesn't stop the word, and closes" {
   set_time_limit(2m)
   play(() => {
-    game = bos_turn()
+    game = after_toast()
     (button, question) =
       each(("Play the word", "Play DOUGH without a slice?"), ("Pass", "Pass your turn?"))
     game.tab.type(word_field, "DOUGH")
@@ -102,7 +70,7 @@ test "an unanswered question doesn't stop the word, and closes" {
 test "with no word to play, the question about passing can still be answered" {
   set_time_limit(2m)
   play(() => {
-    game = bos_turn()
+    game = after_toast()
     game.tab.click("Pass")
     game.wait_until(2m + 59s)
     game.tab.click("Pass my turn")
@@ -113,7 +81,7 @@ test "with no word to play, the question about passing can still be answered" {
 test "with no word in the field at 0:03, nothing is sent and the turn runs out" {
   set_time_limit(2m)
   play(() => {
-    game = bos_turn()
+    game = after_toast()
     game.tab.type(word_field, "DOUGH")
     typed = each("D", "DO UGH", "")
     game.tab.type(word_field, typed)
@@ -132,7 +100,7 @@ test "with no word in the field at 0:03, nothing is sent and the turn runs out" 
 test "a turn that's played for someone isn't a missed one" {
   set_time_limit(2m)
   play(() => {
-    game = bos_turn()
+    game = after_toast()
     for round, typed in ["", "DOUGH", ""] {
       catch_up()
       expect reports(game.tab, "DOUGH") == (round == 2)
@@ -150,7 +118,7 @@ test "a turn that's played for someone isn't a missed one" {
 test "of two devices with a word each, just one plays it" {
   set_time_limit(2m)
   play(() => {
-    game = bos_turn()
+    game = after_toast()
     phone = game.bo.client.open_tab("/games/{game.bo.game_id}", browser: "phone")
     game.tab.type(word_field, "DOUGH")
     phone.type(word_field, "DATES")
@@ -165,7 +133,7 @@ test "of two devices with a word each, just one plays it" {
 test "a word that couldn't be sent in time isn't played in a later turn" {
   set_time_limit(2m)
   play(() => {
-    game = bos_turn()
+    game = after_toast()
     game.tab.type(word_field, "DOUGH")
     game.wait_until(2m + 50s)
     game.tab.set_network(:offline)
@@ -200,7 +168,7 @@ test "a word that a reload puts back is played, but not before the clocks have b
     with DeviceClock = WrongClock { ahead: 2m + 50s } {
   set_time_limit(2m)
   play(() => {
-    game = bos_turn()
+    game = after_toast()
     game.tab.type(word_field, "DOUGH")
     game.tab.set_network(:lost_request(1000), only: "server_time")
     game.tab.reload()
@@ -217,7 +185,7 @@ test "a word that a reload puts back is played, but not before the clocks have b
 test "a word that was left on the page isn't put back and played in a later turn" {
   set_time_limit(2m)
   play(() => {
-    game = bos_turn()
+    game = after_toast()
     game.tab.type(word_field, "DOUGH")
     is_closed = each(false, true)
     if is_closed { game.tab.close() } else { game.tab.click("League") }
@@ -232,7 +200,7 @@ test "a word that was left on the page isn't put back and played in a later turn
 test "a peeling puts the word off until the restarted clock runs short, and drops its slice" {
   set_time_limit(2m)
   play(() => {
-    game = bos_turn()
+    game = after_toast()
     game.tab.type(word_field, "DOUGH")
     game.pick_her()
     game.cy.dispute(0, :word)
@@ -248,7 +216,7 @@ test "a peeling puts the word off until the restarted clock runs short, and drop
 test "the word is played once, whatever the network does" {
   set_time_limit(2m)
   play(() => {
-    game = bos_turn()
+    game = after_toast()
     game.tab.type(word_field, "DOUGH")
     game.tab.set_network(each(:lost_request(1), :lost_reply(1), :late_reply(5s), :repeat(5s)))
     game.wait_until(3m + 15s)
@@ -260,7 +228,7 @@ test "the word is played once, whatever the network does" {
 test "nothing is sent on top of a word or a pass that's on its way" {
   set_time_limit(2m)
   play(() => {
-    game = bos_turn()
+    game = after_toast()
     (button, answer, added) =
       each(("Play the word", "Play it anyway", "DOUGH"), ("Pass", "Pass my turn", ""))
     game.tab.type(word_field, "DOUGH")
@@ -295,7 +263,7 @@ test "a day's clock plays a word too, even if the device's has drifted"
 test "with no clock, a typed word waits" {
   set_time_limit(2m)
   play(() => {
-    game = bos_turn(:no_clock)
+    game = after_toast(:no_clock)
     game.tab.type(word_field, "DOUGH")
     expect forecast(game.tab) == []
     wait(48h, jumps: 10)
@@ -307,7 +275,7 @@ test "with no clock, a typed word waits" {
 test "a word that fills the tray is trimmed, and its player is told beside the result" {
   set_time_limit(2m)
   play(() => {
-    game = bos_turn()
+    game = after_toast()
     for friend in [copy game.bo, copy game.cy] { friend.add("MARSHMALLOWS") }
     game.ann.add("CRUMPETS")
     catch_up()
