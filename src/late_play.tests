@@ -1,0 +1,66 @@
+// A Play that's held up on its way counts for the turn in which it was pressed, or not at all.
+import test_tabs
+import server/scenarios { move_clock, wait }
+import ./bos_turn { after_toast, complaints, word_field }
+import ./main { play }
+import ./screens { catch_up, says }
+
+with scenarios, test_tabs
+
+const refusal = "That turn is already over, so your word wasn't played."
+
+test "a Play that's pressed offline doesn't use up the next turn" {
+  set_time_limit(2m)
+  play(() => {
+    game = after_toast()
+    game.tab.type(word_field, "DOUGH")
+    game.pick_her()
+    game.wait_until(2m + 50s)
+    game.tab.set_network(:offline)
+    game.tab.click("Play for 3 points")
+    wait(15s)
+    game.cy.pass()
+    game.ann.pass()
+    wait(5s)
+    game.tab.set_network(:ok)
+    wait(30s)
+    expect game.ann.who_is_up() == "Bo" and game.strip() == "RASPBERRYTOAST"
+    expect says(game.tab, refusal) and game.tab.value(word_field) == ""
+  })
+}
+
+test "a Play that's pressed offline is played once if it arrives in time" {
+  set_time_limit(2m)
+  play(() => {
+    game = after_toast()
+    game.tab.type(word_field, "DOUGH")
+    game.pick_her()
+    game.wait_until(2m + 50s)
+    game.tab.set_network(:offline)
+    game.tab.click("Play for 3 points")
+    game.wait_until(2m + 53s)
+    game.tab.set_network(:ok)
+    wait(15s)
+    expect game.strip() == "RASPBERRYTOASTDOUGH" and game.ann.scores() == [0, 3, 0]
+    expect game.ann.who_is_up() == "Cy" and complaints(game.tab) == []
+  })
+}
+
+test "with no clock, a Play for a turn that has been skipped doesn't use up the next" {
+  play(() => {
+    game = after_toast(:no_clock)
+    move_clock(24h)
+    catch_up()
+    game.tab.type(word_field, "DOUGH")
+    game.pick_her()
+    game.tab.set_network(:offline)
+    game.tab.click("Play for 3 points")
+    game.ann.skip()
+    game.cy.pass()
+    game.ann.pass()
+    game.tab.set_network(:ok)
+    wait(30s)
+    expect game.ann.who_is_up() == "Bo" and game.strip() == "RASPBERRYTOAST"
+    expect says(game.tab, refusal)
+  })
+}
