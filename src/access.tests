@@ -62,7 +62,7 @@ test "a player who has left a rematch can't tell how it ended" with scenarios {
     cy = host.invite("Cy")
     host.start()
     host.add("TOAST", oar)
-    last_word = Move { strip_version: 1, word: "GINGERBREAD", slice: none }
+    last_word = Move { turn_number: 1, strip_version: 1, word: "GINGERBREAD", slice: none }
     _ = worlds.secretly(
       owner: cy.client,
       outsiders: [copy bo.client],
@@ -85,12 +85,13 @@ fn reset_a_password() {
 }
 
 fn post_first_word(client: TestClient, game_id: Str, word: Str) -> Reply {
-  client.post_call(Server.turns.add_word(game_id, Move { strip_version: 0, word, slice: none }))
+  move = Move { turn_number: 0, strip_version: 0, word, slice: none }
+  client.post_call(Server.turns.add_word(game_id, move))
 }
 
 fn post_autoplay(client: TestClient, game_id: Str) {
-  move = Move { strip_version: 1, word: "TEA", slice: none }
-  _ = client.post_call(Server.turns.autoplay(game_id, 1, move))
+  move = Move { turn_number: 1, strip_version: 1, word: "TEA", slice: none }
+  _ = client.post_call(Server.turns.autoplay(game_id, move))
 }
 
 fn post_absence(client: TestClient, game_id: Str) {

@@ -35,4 +35,6 @@ pub fn forecast(tab: BrowserTab) -> List<Text> { tab.texts(css(".forecast")) }
 pub fn reports(tab: BrowserTab, word: Str) -> Bool { says(tab, "{word} was played for you.") }
 
 // The messages at the foot of the window.
-pub fn complaints(tab: BrowserTab) -> List<Text> { tab.texts(css("#notices > *, [data-kind=warning]")) }
+pub fn complaints(tab: BrowserTab) -> List<Text> {
+  tab.texts(css("#notices > *, [data-kind=warning]"))
+}

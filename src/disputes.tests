@@ -28,7 +28,7 @@ test "a struck word is peeled off the end, and a word that was written after it 
     (ann, bo, cy) = three_friends()
     ann.add("TOAST", oar)
     bo.add("DOUGH", he)
-    written = Move { strip_version: cy.look().strip_version, word: "TEA", slice: none }
+    written = cy.write("TEA")
     ann.dispute(1, :word)
     ann.settle(1, :word, :struck)
     expect cy.client.send(Server.turns.add_word(cy.game_id, written)) fails e
@@ -139,7 +139,7 @@ test "a word that races a ruling lands where its player saw it, or not at all" {
     (ann, bo, _) = three_friends()
     ann.add("TOAST")
     bo.dispute(0, :word)
-    move = Move { strip_version: bo.look().strip_version, word: "DOUGH", slice: none }
+    move = bo.write("DOUGH")
     _ = simulate(only: [], () => tasks.map_index(2, i => {
       if i == 0 {
         return ann.client.post_call(Server.disputes.settle(ann.game_id, 0, :word, :struck))

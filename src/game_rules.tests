@@ -135,7 +135,13 @@ test "only the host replaces the invitation, and has to when they remove a playe
 }
 
 fn after_word(game: Game, word: Word, slice: Line? = none) -> Game {
-  move = Move { strip_version: game.strip_version, word, slice }
+  move = Move {
+    turn_number: game.turn?.number else 0,
+    strip_version: game.strip_version,
+    word,
+    slice,
+  }
+
   after_move(game, game.player_up() else panic("it's over"), move, Moment.epoch())
 }
 

@@ -171,16 +171,19 @@ fn Model.try_word(edit self, edit rng: random.Rng, friends: [Friend]) {
   strip = Text((@strip() + word).first_bytes(@capacity))
   run = random_run(edit rng, strip.size)
   (has_slice, is_stale) = (rng.below(6) > 0, rng.below(10) == 0)
+  is_late = rng.below(20) == 0  // It was meant for the same seat's turn in the round before.
   coils = if has_slice { worth(run, strip.size, laid) } else { 0 }
 
   friend = friends[seat]
+  shown = friend.look()
   move = Move {
-    strip_version: friend.look().strip_version - if is_stale { 1 } else { 0 },
+    turn_number: (shown.turn?.number else 0) - if is_late { @seats } else { 0 },
+    strip_version: shown.strip_version - if is_stale { 1 } else { 0 },
     word,
     slice: if has_slice { slicing.line(run[0], run[run.size - 1]) } else { none },
   }
 
-  is_allowed = @is_up(seat) and coils is not none and not is_stale
+  is_allowed = @is_up(seat) and coils is not none and not is_stale and not is_late
   if not attempt(
     is_allowed,
     () => friend.client.send(Server.turns.add_word(friend.game_id, move)),

@@ -52,14 +52,18 @@ pub fn three_friends(clock: TurnClock = :no_clock) -> (Friend, Friend, Friend) {
   (ann, bo, cy)
 }
 
+// A word for the turn and the strip as they are now.
+pub fn Friend.write(self, word: Word, slice: Line? = none) -> Move {
+  game = @look()
+  Move { turn_number: game.turn?.number else 0, strip_version: game.strip_version, word, slice }
+}
+
 pub fn Friend.add(self, word: Word, slice: Line? = none) {
-  move = Move { strip_version: @look().strip_version, word, slice }
-  @client.send(Server.turns.add_word(@game_id, move))
+  @client.send(Server.turns.add_word(@game_id, @write(word, slice)))
 }
 
 pub fn Friend.autoplay(self, turn_number: Int, word: Word, slice: Line? = none) {
-  move = Move { strip_version: @look().strip_version, word, slice }
-  @client.send(Server.turns.autoplay(@game_id, turn_number, move))
+  @client.send(Server.turns.autoplay(@game_id, Move { ..@write(word, slice), turn_number }))
 }
 
 fn Friend.turn_number(self) -> Int { @look().turn?.number else 0 }

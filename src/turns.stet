@@ -9,8 +9,9 @@ import ./game_rules { is_lawful, the_server }
 import ./plays { Entry, Play, Slice }
 import ./state { State }
 
-// `strip_version` is that of the strip which the player was looking at.
-pub data Move { strip_version: Int, word: Word, slice: Line? }
+// A move names the turn and the strip that its player was looking at. It takes both, since a pass
+// leaves the strip as it is, and a peeling leaves the turn.
+pub data Move { turn_number: Int, strip_version: Int, word: Word, slice: Line? }
 
 export mutation add_word(user: User, edit db: State, edit tx: Tx, id: Text, move: Move) {
   spec saved = access.as_player(old db, user, id)
@@ -24,26 +25,17 @@ export mutation add_word(user: User, edit db: State, edit tx: Tx, id: Text, move
   db.save(id, after_move(game, user.id, move, tx.now))
 }
 
-// A page sends this by itself when its player's time is nearly up. Passes leave the strip as it is,
-// so it takes the turn's number to keep a word that arrives late out of a later turn.
-export mutation autoplay(
-  user: User,
-  edit db: State,
-  edit tx: Tx,
-  id: Text,
-  turn_number: Int,
-  move: Move,
-) {
+// A page sends this by itself when its player's time is nearly up.
+export mutation autoplay(user: User, edit db: State, edit tx: Tx, id: Text, move: Move) {
   spec saved = access.as_player(old db, user, id)
-  claim succeeds
-    == (saved is some(was) and after_autoplay(was, user.id, turn_number, move, tx.now) succeeds)
+  claim succeeds == (saved is some(was) and after_autoplay(was, user.id, move, tx.now) succeeds)
   claim if succeeds and saved is some(was) {
-    db.holds(id, after_autoplay(was, user.id, turn_number, move, tx.now))
+    db.holds(id, after_autoplay(was, user.id, move, tx.now))
       and db.games.differs_only_at(old db.games, id)
   }
 
   game = access.game(db, user, id, :play)
-  db.save(id, after_autoplay(game, user.id, turn_number, move, tx.now))
+  db.save(id, after_autoplay(game, user.id, move, tx.now))
 }
 
 // The turn's number keeps a pass that arrives late from costing a later turn.
@@ -131,6 +123,7 @@ pub fn after_move(game: Game, player: Str, move: Move, now: Moment) -> Game {
   spec letters = rolled_on(game.strip, move.word, game.recipe.tray).size
   claim succeeds
     == (move.strip_version == game.strip_version
+      and game.turn?.number == move.turn_number
       and game.player_up() == player
       and not game.is_out_of_time(now)
       and game.plays.size < 200
@@ -196,10 +189,10 @@ pub fn after_move(game: Game, player: Str, move: Move, now: Moment) -> Game {
   }
 }
 
-fn after_autoplay(game: Game, player: Str, turn_number: Int, move: Move, now: Moment) -> Game {
+fn after_autoplay(game: Game, player: Str, move: Move, now: Moment) -> Game {
   claim succeeds
     == (game.recipe.clock is not :no_clock
-      and game.turn?.number == turn_number
+      and game.turn?.number == move.turn_number
       and game.player_up() == player
       and after_move(game, player, move, now) succeeds)
 
@@ -211,30 +204,27 @@ fn after_autoplay(game: Game, player: Str, turn_number: Int, move: Move, now: Mo
     fail calls.invalid("This game has no clock, so a word is only played when you press Play.")
   }
 
-  check_turn_number(game, turn_number)
+  check_turn_number(game, move.turn_number)
   after_move(game, player, move, now)
 }
 
-// A word that's played for someone ends its turn, no later change brings that turn back, and
-// nothing is played for a turn that has ended.
-pub proof fn no_turn_is_autoplayed_twice(
+// A word ends the turn that it was meant for, no later change brings that turn back, and no word is
+// played for a turn that has ended, whether its player or their page sends it.
+pub proof fn a_word_is_only_played_in_its_own_turn(
   was: Game,
   game: Game,
   user: Text,
-  turn_number: Int,
   move: Move,
   now: Moment,
 ) {
-  claim if after_autoplay(was, user, turn_number, move, now) returns played {
-    has_ended(played, turn_number)
+  claim if after_move(was, user, move, now) returns played { has_ended(played, move.turn_number) }
+  claim if has_ended(was, move.turn_number) and is_lawful(was, game, user, now) {
+    has_ended(game, move.turn_number)
   }
 
-  claim if has_ended(was, turn_number) and is_lawful(was, game, user, now) {
-    has_ended(game, turn_number)
-  }
-
-  claim if has_ended(was, turn_number) {
-    not (after_autoplay(was, user, turn_number, move, now) succeeds)
+  claim if has_ended(was, move.turn_number) {
+    not (after_move(was, user, move, now) succeeds)
+      and not (after_autoplay(was, user, move, now) succeeds)
   }
 }
 

@@ -37,7 +37,7 @@ test "a word that runs straight on into the next coil can be its own slice" {
 test "a word written against an older strip is refused, even on its player's turn" {
   play(() => {
     (ann, bo, _) = three_friends()
-    early = Move { strip_version: bo.look().strip_version, word: "DOUGH", slice: none }
+    early = Move { ..bo.write("DOUGH"), turn_number: 1 }
     ann.add("TOAST")
     expect bo.client.send(Server.turns.add_word(bo.game_id, early)) fails e
       and e.message.contains("would land elsewhere")
@@ -65,7 +65,7 @@ test "nobody plays before the start, out of turn, or without a seat" {
     ann.start()
     expect bo.add("TOAST") fails e and e.message == "It isn't your turn."
     expect bo.pass() fails e and e.message == "It isn't your turn."
-    move = Move { strip_version: 0, word: "TOAST", slice: none }
+    move = ann.write("TOAST")
     expect mal.client.send(Server.turns.add_word(mal.game_id, move)) fails e
       and e.kind is :not_found
   })
@@ -75,7 +75,7 @@ test "the server refuses a word that isn't 2 to 12 capital letters" {
   play(() => {
     (ann, _, _) = three_friends()
     for word in ["", "A", "THIRTEENTHING", "TEA CUP", "CAFÉ", "toast", "TWELVELETTER"] {
-      move = "\{\"strip_version\":0,\"word\":\"{word}\",\"slice\":null}"
+      move = "\{\"turn_number\":0,\"strip_version\":0,\"word\":\"{word}\",\"slice\":null}"
       caller = ann.client.with_header("idempotency-key", "key-{word.bytes.sum(it => Int(it))}")
       reply = caller.post("/_calls/turns/add_word", "\{\"id\":\"{ann.game_id}\",\"move\":{move}}")
       expect reply.contains("A word is 2 to 12 letters") == (word != "TWELVELETTER")
@@ -175,7 +175,13 @@ test "of two words and a skip that race for one turn, exactly one counts" {
         return ann.client.post_call(Server.turns.skip(ann.game_id, 1))
       }
 
-      move = Move { strip_version: 0, word: if i == 1 { "JAM" } else { "TEA" }, slice: none }
+      move = Move {
+        turn_number: 1,
+        strip_version: 0,
+        word: if i == 1 { "JAM" } else { "TEA" },
+        slice: none,
+      }
+
       bo.client.post_call(Server.turns.add_word(bo.game_id, move))
     }))
 
@@ -190,8 +196,7 @@ test "a word is played once, even if the server crashes or its disk fails" {
   play(() => {
     (ann, _, _) = three_friends()
     same_call = ann.client.with_header("idempotency-key", "first-word")
-    adding =
-      Server.turns.add_word(ann.game_id, Move { strip_version: 0, word: "TOAST", slice: oar })
+    adding = Server.turns.add_word(ann.game_id, ann.write("TOAST", oar))
     _ = simulate(() => same_call.post_call(adding))
     same_call.send(adding)
     expect ann.look().strip == "RASPBERRYTOAST" and ann.scores() == [3, 0, 0]
@@ -275,7 +280,8 @@ test "from the instant that time is up, a word, a pass and a skip are all refuse
     "code",
   )
   game = Game { ..made, players: ["ann", "bo"], turn: Turn { number: 0, since: Moment.epoch() } }
-  (move, due) = (Move { strip_version: 0, word: "JAM", slice: none }, Moment.epoch() + 24h)
+  move = Move { turn_number: 0, strip_version: 0, word: "JAM", slice: none }
+  due = Moment.epoch() + 24h
   expect after_move(game, "ann", move, due - 1ms).player_up() == "bo"
   expect after_pass(game, "ann", 0, due - 1ms).player_up() == "bo"
   expect after_move(game, "ann", move, due) fails _

@@ -82,13 +82,16 @@ def start_banquet(players, **options):
 def move_for(turn):
     # The tenth word fills the tray, and its slice runs from corner to corner.
     diagonal = {"first": {"x": 5, "y": -5}, "last": {"x": -5, "y": 5}}
-    return {"strip_version": turn, "word": "MARSHMALLOWS", "slice": diagonal if turn == 9 else None}
+    line = diagonal if turn == 9 else None
+    return {"turn_number": turn, "strip_version": turn, "word": "MARSHMALLOWS", "slice": line}
 
 
 def play_banquet():
     players = [Player(f"player{seat}") for seat in range(8)]
     game_id = start_banquet(players)
     for turn in range(10):
+        late = {**move_for(turn), "turn_number": turn - 8}
+        assert "already over" in players[turn % 8].refusal("turns/add_word", id=game_id, move=late)
         players[turn % 8].call("turns/add_word", id=game_id, move=move_for(turn))
     return players, game_id
 
@@ -96,7 +99,7 @@ def play_banquet():
 def autoplay_banquet(players):
     game_id = start_banquet(players, clock="one_day")
     for turn in range(10):
-        request = {"id": game_id, "turn_number": turn, "move": move_for(turn)}
+        request = {"id": game_id, "move": move_for(turn)}
         players[turn % 8].call("turns/autoplay", **request)
         players[turn % 8].refusal("turns/autoplay", **request)
     return players[0].call("games/one", id=game_id)

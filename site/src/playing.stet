@@ -63,18 +63,18 @@ pub view Playing(game: GameView, timer: turn_timer) {
       return
     }
 
-    if @drafted_turn is some(number) and @draft.as_it_stands(game) is some(move) {
-      autoplay(number, move)
+    if @drafted_turn is some(number) and @draft.as_it_stands(game, number) is some(move) {
+      autoplay(move)
     }
   }
 
   // This is apart from its task, which stops when the turn ends, and may do so before the reply.
-  action autoplay(turn_number: Int, move: Move) {
+  action autoplay(move: Move) {
     skip if running
 
     @sending = move.word
     on_exit(() => { @sending = none })
-    await Server.turns.autoplay(game.id, turn_number, move) catch e {
+    await Server.turns.autoplay(game.id, move) catch e {
       if e.kind is :uncertain { fail e }
       apology = "Time ran short, but this page couldn't play {move.word}. {e.message}"
       toasts.show(apology, kind: :warning, duration: 20s)
@@ -82,7 +82,7 @@ pub view Playing(game: GameView, timer: turn_timer) {
     }
 
     @draft = TurnDraft {}
-    @autoplayed = Autoplayed { turn_number, word: move.word }
+    @autoplayed = Autoplayed { turn_number: move.turn_number, word: move.word }
   }
 
   // They may have been reading further down, and their time has begun.

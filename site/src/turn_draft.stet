@@ -16,7 +16,7 @@ pub data TurnDraft {
 pub fn TurnDraft.word(self) -> Word? { Word.of(@typed.trim().upper_ascii()) }
 
 // What to play if time runs short. A slice that would be refused mustn't cost the word.
-pub fn TurnDraft.as_it_stands(self, game: GameView) -> Move? {
+pub fn TurnDraft.as_it_stands(self, game: GameView, turn_number: Int) -> Move? {
   claim result?.word == @word()
   claim if result is some(move) {
     letters = rolled_on(game.strip, move.word, game.recipe.tray).size
@@ -27,7 +27,12 @@ pub fn TurnDraft.as_it_stands(self, game: GameView) -> Move? {
   word = try @word()
   strip = rolled_on(game.strip, word, game.recipe.tray)
   is_flawed = @slice?.flaw(strip, new_from: game.strip.size) is not none
-  Move { strip_version: game.strip_version, word, slice: if is_flawed { none } else { @slice } }
+  Move {
+    turn_number,
+    strip_version: game.strip_version,
+    word,
+    slice: if is_flawed { none } else { @slice },
+  }
 }
 
 // What to lay on the tray, even if it isn't a word yet.

@@ -26,8 +26,8 @@ pub view TurnForm(
     word = @draft.word()
       else fail calls.invalid("A word is 2 to 12 letters, from A to Z.", field: "word")
 
-    // The move is made up before asking, so that it's refused if the strip changes meanwhile.
-    move = Move { strip_version: game.strip_version, word, slice: @draft.slice }
+    // The move is made up before asking, so that it's refused if the game moves on meanwhile.
+    move = Move { turn_number, strip_version: game.strip_version, word, slice: @draft.slice }
     detail = "Only a slice scores points."
     if move.slice is not none
         or await ask(
