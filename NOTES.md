@@ -30,7 +30,7 @@ None.
 16. With a clock, nobody skips a turn, and once its time is up, a word or a pass is refused.
 17. A player sits out only by choice or after two missed turns in a row, and only they can bring themselves back.
 18. Nobody gets two turns running, unless the game was paused for a day between them.
-19. Only a word that a player typed for this turn is played for them, and only once.
+19. A word is only played in the turn that its player meant it for, and only once.
 20. With no clock, nothing is played unless its player presses Play.
 
 ## Other rules
@@ -44,6 +44,7 @@ None.
 - A game takes at most 200 words, counting those peeled off. One that's still not full by then, which takes at least 145 peelings, can't be finished.
 - A slice may run across, down or diagonally, in either direction. A line inside one coil is refused, but a word that runs straight into the next coil may be its own slice.
 - A player sees their word on the tray, picks a slice, and sends both as one turn.
+- A word that arrives after its turn is refused, with or without a clock, even if its player is up again on the same strip. Their page says why.
 - With no clock, the page offers no skip until a turn has lasted a day, and the refusal says that a turn has to last a day first.
 - Each word and each slice can be disputed once. Play goes on meanwhile, and its points count unless it's struck out.
 - The host may raise a dispute and settle it, and may rule on their own words. Every player sees each ruling.
@@ -77,7 +78,7 @@ None.
 - The page looks once. A word that's finished after 0:03 needs Play, and nothing is sent on top of a word or a pass that's already on its way.
 - Playing it closes an open question about passing, or about playing without a slice. With no word to play, the question stays.
 - A word that was typed before a peeling is still for the same turn, and is played when the restarted clock runs short.
-- If the word arrives after its turn it's refused, even if its player is up again on the same strip. The field starts each timed turn empty.
+- The field starts each timed turn empty.
 - Until 0:03, the form names the word that would be played. While it's on its way, "Playing DOUGH…" takes the form's place. The page that played it then says so, until it's left or reloaded, or the player's next turn is over. One that couldn't says why, for 20 seconds.
 
 ### Sitting out

@@ -7,7 +7,7 @@ import ./screens { catch_up, says }
 
 with scenarios, test_tabs
 
-const refusal = "That turn is already over, so your word wasn't played."
+const refusal = "That turn is already over. Your word wasn't played."
 
 test "a Play that's pressed offline doesn't use up the next turn" {
   set_time_limit(2m)

@@ -158,6 +158,10 @@ pub fn after_move(game: Game, player: Str, move: Move, now: Moment) -> Game {
 
   claim if succeeds { is_lawful(game, result, player, now) }
 
+  if game.turn is some(turn) and turn.number != move.turn_number {
+    fail calls.invalid("That turn is already over. Your word wasn't played.")
+  }
+
   if move.strip_version != game.strip_version {
     fail calls.invalid(
       "The strip has changed since you wrote that, so your letters would land elsewhere. Your word wasn't played."
@@ -191,10 +195,7 @@ pub fn after_move(game: Game, player: Str, move: Move, now: Moment) -> Game {
 
 fn after_autoplay(game: Game, player: Str, move: Move, now: Moment) -> Game {
   claim succeeds
-    == (game.recipe.clock is not :no_clock
-      and game.turn?.number == move.turn_number
-      and game.player_up() == player
-      and after_move(game, player, move, now) succeeds)
+    == (game.recipe.clock is not :no_clock and after_move(game, player, move, now) succeeds)
 
   // It's an ordinary turn.
   claim if succeeds { result == after_move(game, player, move, now) }
@@ -204,7 +205,6 @@ fn after_autoplay(game: Game, player: Str, move: Move, now: Moment) -> Game {
     fail calls.invalid("This game has no clock, so a word is only played when you press Play.")
   }
 
-  check_turn_number(game, move.turn_number)
   after_move(game, player, move, now)
 }
 

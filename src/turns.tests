@@ -308,7 +308,8 @@ test "a word that's played for someone is an ordinary turn, and only the one tha
     ann.add("TOAST")
     expect cy.autoplay(1, "DOUGH") fails e and e.message == "It isn't your turn."
     for friend in [copy bo, copy cy, copy ann] { friend.pass() }
-    expect bo.autoplay(1, "DOUGH") fails e and e.message == "That turn is already over."
+    expect bo.autoplay(1, "DOUGH") fails e
+      and e.message == "That turn is already over. Your word wasn't played."
 
     bo.autoplay(4, "DOUGH", her)
     expect ann.scores() == [0, 3, 0] and ann.who_is_up() == "Cy"
@@ -317,7 +318,8 @@ test "a word that's played for someone is an ordinary turn, and only the one tha
     cy.dispute(1, :word)
     ann.settle(1, :word, :struck)
     for friend in [cy, copy ann] { friend.pass() }
-    expect bo.autoplay(4, "DOUGH") fails e and e.message == "That turn is already over."
+    expect bo.autoplay(4, "DOUGH") fails e
+      and e.message == "That turn is already over. Your word wasn't played."
     expect ann.look().strip == "RASPBERRYTOAST" and ann.who_is_up() == "Bo"
   })
 }
