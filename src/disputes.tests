@@ -298,6 +298,26 @@ test "the host is told what each ruling would do, and the winner waits for the l
   })
 }
 
+test "a host is asked before a dispute stands, and rules on no other that takes its place"
+    with test_tabs {
+  play(() => {
+    (ann, bo, cy) = three_friends()
+    ann.add("TOAST", oar)
+    bo.add("DOUGH", her)
+    cy.dispute(1, :slice)
+    tab = at_table(ann)
+    tab.click("It stands")
+    cy.dispute(0, :slice)
+    catch_up()
+    expect says(tab, "Cy disputes the slice OAR") and says(tab, "Let the slice HER stand?")
+
+    agrees = each(true, false)
+    tab.click(if agrees { "Yes, it stands" } else { "Cancel" })
+    expect ann.look().plays.map(it => it.disputes[0].outcome)
+      == [:open, if agrees { :stands } else { :open }]
+  })
+}
+
 test "a final game offers no disputes or rulings" with test_tabs {
   play(() => {
     (ann, bo) = nearly_full(he)
