@@ -2,6 +2,8 @@
 // import that file here.
 import calls { CallError }
 import site
+import widgets/dialog
+import ../../src/disputes
 import ./device_clock { BrowserClock, DeviceClock }
 import ./layout { Layout }
 import ./account_screen
@@ -16,6 +18,9 @@ import ./rules_screen
 import ./welcome { Welcome }
 
 with DeviceClock = BrowserClock {}
+
+// A ruling is final, and a button can move under a press, so no screen makes one without asking.
+claim before Server.disputes.settle() { dialog.confirm returned true }
 
 // The page's settings, which an ordinary app leaves as they are.
 const config = site.Config {}
