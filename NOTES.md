@@ -48,6 +48,7 @@ None.
 - With no clock, the page offers no skip until a turn has lasted a day, and the refusal says that a turn has to last a day first.
 - Each word and each slice can be disputed once. Play goes on meanwhile, and its points count unless it's struck out.
 - The host may raise a dispute and settle it, and may rule on their own words. Every player sees each ruling.
+- "It stands" and "Strike it out" both ask first, and name the word or the slice. The answer is for that one, whatever is disputed meanwhile.
 - A struck word's turn scores nothing. The word is peeled off if it's at the end of the strip when the ruling is saved. If another follows it then, it keeps its letters, even if that one is peeled off afterward.
 - While a dispute is open, a full tray has no winner. One that's still open when the result becomes final lapses, however late it was raised, and the word stands.
 - If the word that filled the tray is peeled off, play goes on with the next player, or a pause begins. A peeling restarts the present turn's clock, or the day before it can be skipped, unless its time is already up.

@@ -290,6 +290,7 @@ test "the host is told what each ruling would do, and the winner waits for the l
     catch_up()
     expect says(tab, "Waiting for a ruling") and says(tab, "Bo disputes the slice ERRS")
     tab.click("It stands")
+    tab.click("Yes, it stands")
     expect says(tab, "You win!")
     expect tab.texts(css(".dispute-note")) == [
       "Bo disputed the slice. The host let it stand.",

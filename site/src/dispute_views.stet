@@ -5,7 +5,7 @@ import widgets/menus
 import ../../src/disputes
 import ../../src/games { GameView }
 import ../../src/history { DisputeView, Outcome, PlayView }
-import ../../src/plays { Part }
+import ../../src/plays { Part, Ruling }
 import ./wording
 
 // Such as "the slice OAR".
@@ -59,23 +59,20 @@ fn consequence(play: PlayView, part: Part) -> Text {
 }
 
 view Rulings(game_id: Text, play: PlayView, part: Part) {
-  fn strike() {
-    question = "Strike out {named(play, part)}?"
-    if await dialog.confirm(
-      question,
-      "A ruling is final.",
-      accept: "Yes, strike it",
-      is_destructive: true,
-    ) {
-      await Server.disputes.settle(game_id, play.number, part, :struck)
+  fn rule(ruling: Ruling, question: Str, accept: Str) {
+    is_destructive = ruling is :struck
+    if await dialog.confirm(question, "A ruling is final.", accept: accept, is_destructive: is_destructive) {
+      await Server.disputes.settle(game_id, play.number, part, ruling)
     }
   }
 
   <div class="row">
-    <button on.click={await Server.disputes.settle(game_id, play.number, part, :stands)}>
+    <button on.click={await rule(:stands, "Let {named(play, part)} stand?", "Yes, it stands")}>
       <Icon name={icons.check}/>"It stands"
     </button>
-    <button on.click={await strike()}><Icon name={icons.x}/>"Strike it out"</button>
+    <button on.click={await rule(:struck, "Strike out {named(play, part)}?", "Yes, strike it")}>
+      <Icon name={icons.x}/>"Strike it out"
+    </button>
   </div>
 }
 
