@@ -222,10 +222,8 @@ pub proof fn a_word_is_only_played_in_its_own_turn(
     has_ended(game, move.turn_number)
   }
 
-  claim if has_ended(was, move.turn_number) {
-    not (after_move(was, user, move, now) succeeds)
-      and not (after_autoplay(was, user, move, now) succeeds)
-  }
+  claim if after_move(was, user, move, now) returns _ { not has_ended(was, move.turn_number) }
+  claim if after_autoplay(was, user, move, now) returns _ { not has_ended(was, move.turn_number) }
 }
 
 spec fn has_ended(game: Game, turn_number: Int) -> Bool {
