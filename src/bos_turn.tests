@@ -2,7 +2,6 @@
 import test_tabs { BrowserTab, css }
 import server/scenarios { wait }
 import ../share/recipe { TurnClock }
-import ./games
 import ./scenes { Friend, three_friends }
 import ./screens { at_table, says }
 
@@ -11,23 +10,24 @@ pub const word_field = "1. Add a word"
 // Ann has just added TOAST, so Bo is up, and `tab` is his page.
 pub data BosTurn { ann: Friend, bo: Friend, cy: Friend, tab: BrowserTab }
 
-pub fn after_toast(clock: TurnClock = :three_minutes) -> BosTurn {
+// Waiting with an open tab takes real time, so a scene may have his page open later.
+pub fn after_toast(clock: TurnClock = :three_minutes, opens_at: Duration = 0s) -> BosTurn {
   (ann, bo, cy) = three_friends(clock)
   ann.add("TOAST")
+  wait(opens_at)
   BosTurn { tab: at_table(bo), ann, bo, cy }
 }
 
 // Waits until the present turn has lasted this long, by the server's clock.
-pub fn BosTurn.wait_until(self, time: Duration) {
-  turn = @ann.look().turn else panic("the game has started")
-  wait(turn.since + time - @ann.client.send(Server.games.server_time()))
-}
+pub fn BosTurn.wait_until(self, time: Duration) { @ann.wait_until(@ann.turn_began() + time) }
 
 pub fn BosTurn.strip(self) -> Text { @ann.look().strip }
 
-pub fn BosTurn.pick_her(self) {
-  @tab.click("H, row 4, column 2")
-  @tab.click("R, row 4, column 4")
+pub fn BosTurn.pick_her(self) { slice_her(@tab) }
+
+pub fn slice_her(tab: BrowserTab) {
+  tab.click("H, row 4, column 2")
+  tab.click("R, row 4, column 4")
 }
 
 pub fn forecast(tab: BrowserTab) -> List<Text> { tab.texts(css(".forecast")) }

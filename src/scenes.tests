@@ -1,6 +1,6 @@
 // What the scenes share: a game with some friends at it, and shorthand for what they do.
 import calls { Seen }
-import server/scenarios { TestClient }
+import server/scenarios { TestClient, wait }
 import ../share/recipe { Recipe, Tray, TurnClock }
 import ../share/slicing { Line }
 import ../share/words { Word }
@@ -105,6 +105,13 @@ pub fn Friend.sitting_out(self) -> List<Text> {
 
 pub fn Friend.time_left(self) -> Duration? {
   (try @look().deadline) - @client.send(Server.games.server_time())
+}
+
+pub fn Friend.turn_began(self) -> Moment { @look().turn?.since else panic("the game has started") }
+
+// `moment` is by the server's clock.
+pub fn Friend.wait_until(self, moment: Moment) {
+  wait(moment - @client.send(Server.games.server_time()))
 }
 
 pub fn Friend.winners(self) -> List<Text> {
