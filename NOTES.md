@@ -32,6 +32,7 @@ None.
 18. Nobody gets two turns running, unless the game was paused for a day between them.
 19. A word is only played in the turn that its player meant it for, and only once.
 20. With no clock, nothing is played unless its player presses Play.
+21. Nobody is sat out, and no ruling is made, by a press that was meant for the turn's form.
 
 ## Other rules
 - The host chooses a filling, such as RASPBERRY. Its nine letters begin the strip, so that the first player has something to slice.
@@ -80,6 +81,7 @@ None.
 - Playing it closes an open question about passing, or about playing without a slice. With no word to play, the question stays.
 - A word that was typed before a peeling is still for the same turn, and is played when the restarted clock runs short.
 - The field starts each timed turn empty.
+- From when the word is sent until a second after the turn's deadline, the game takes no presses, unless that turn's form comes back. Nor does it for a second after the form goes in any other way, with or without a clock.
 - Until 0:03, the form names the word that would be played. While it's on its way, "Playing DOUGH…" takes the form's place. The page that played it then says so, until it's left or reloaded, or the player's next turn is over. One that couldn't says why, for 20 seconds.
 
 ### Sitting out

@@ -84,7 +84,10 @@ h1, h2, .card { overflow-wrap: anywhere }
 .is-timed > header > hgroup > p { grid-area: 2 / 1 / auto / -1; margin: 0 }
 .is-timed h1 { overflow: hidden; text-overflow: ellipsis; white-space: nowrap }
 .board { display: grid; gap: 0.5rem }
-.panels { display: contents }
+.panels { display: contents; min-width: 0; margin: 0; padding: 0; border: 0 }
+
+/* A disabled fieldset leaves out links, and the host's menu above it. */
+.game:has(> .panels:disabled) { pointer-events: none }
 
 /* On a phone, whatever there is to do comes first. */
 @media (max-width: 53.99rem) {

@@ -7,6 +7,7 @@ import ../../src/turns { Move }
 import ./countdown { turn_timer }
 import ./history_list { HistoryList }
 import ./players { Scoreboard }
+import ./press_guard { press_guard }
 import ./roll { Highlight, Roll }
 import ./slice_picker { SlicePicker }
 import ./status { Presence, Status }
@@ -27,6 +28,7 @@ pub view Playing(game: GameView, timer: turn_timer) {
   // The word that this page is playing for its player, and the last that it did play.
   var sending: Word? = none
   var autoplayed: Autoplayed? = none
+  live guard = press_guard(if @is_up and @sending is none { game.turn?.number } else { none }, timer)
 
   // The tray picks out the word that the player has chosen to look at, or else their own draft, or
   // else the latest word.
@@ -117,7 +119,7 @@ pub view Playing(game: GameView, timer: turn_timer) {
     </Roll>
     <RoomLeft count={game.recipe.tray.capacity() - @strip.size}/>
   </div>
-  <div class="panels">
+  <fieldset class="panels" role="none" disabled={@guard.is_on}>
     // With the form gone, Play can't be pressed too, and the word isn't reported as unsaved typing.
     if @is_up and @sending is some(word) {
       <section class="card"><h2 role="status">"Playing {word}…"</h2></section>
@@ -143,7 +145,7 @@ pub view Playing(game: GameView, timer: turn_timer) {
         Window.scroll_into_view("board")
       }
     />
-  </div>
+  </fieldset>
 }
 
 fn highlight_of(play: PlayView, game: GameView) -> Highlight {
