@@ -12,12 +12,19 @@ pub fn at_table(friend: Friend) -> BrowserTab { friend.client.open_tab("/games/{
 pub fn catch_up() { scenarios.wait(3s) }
 
 // A device's clock that's ahead of the server's. One that drifts loses a second in every hundred.
-pub data WrongClock { ahead: Duration = 0s, drifts: Bool = false }
+// At `reset_at`, someone sets it forward by `reset_by`.
+pub data WrongClock {
+  ahead: Duration = 0s,
+  drifts: Bool = false,
+  reset_at: Moment = Moment.epoch(),
+  reset_by: Duration = 0s,
+}
 
 pub WrongClock is DeviceClock {
   fn now(self) -> Moment {
     now = Clock.now()
-    now + @ahead - if @drifts { (now - Moment.epoch()) / 100 } else { 0s }
+    lost = if @drifts { (now - Moment.epoch()) / 100 } else { 0s }
+    now + @ahead - lost + if now >= @reset_at { @reset_by } else { 0s }
   }
 }
 

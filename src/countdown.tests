@@ -1,0 +1,70 @@
+// The countdown follows the server's clock, whatever the network or the device's clock does.
+import test_tabs { css }
+import time
+import server/scenarios { wait }
+import ../site/src/device_clock { DeviceClock }
+import ./bos_turn { BosTurn, word_field }
+import ./main { play }
+import ./scenes { three_friends }
+import ./screens { WrongClock, at_table }
+
+with scenarios, test_tabs
+
+// Bo's turn begins at a known time, so that a WrongClock can be told when to change.
+const start = time.parse("2027-03-01T09:01:00Z") else panic("that's a time")
+
+// Bo opens his page, types DOUGH and picks HER.
+fn dough_at(opens_at: Duration) -> BosTurn {
+  (ann, bo, cy) = three_friends(:three_minutes)
+  ann.wait_until(start)
+  ann.add("TOAST")
+  wait(opens_at)
+  game = BosTurn { tab: at_table(bo), ann, bo, cy }
+  game.tab.type(word_field, "DOUGH")
+  game.pick_her()
+  game
+}
+
+// A fault only holds up one reply, so it's set again and again, and a second try is held up too.
+// The replies then arrive in order.
+fn BosTurn.hold_replies(self, from: Duration, until: Duration) {
+  @wait_until(from)
+  for left in reverse 1..=(until - from).ms() / 250 {
+    @tab.set_network(:late_reply(249ms * left), only: "/_calls/", optional: true)
+    wait(250ms)
+  }
+
+  @tab.set_network(:ok)
+}
+
+// Whether the countdown is within a second of the truth, once the turn has lasted this long.
+fn BosTurn.is_right_at(self, lasted: Duration) -> Bool {
+  @wait_until(lasted)
+  (minutes, some(seconds)) = @tab.texts(css(".countdown"))[0].cut(':') else return false
+  shown = 1m * (minutes.to_int() else return false) + 1s * (seconds.to_int() else return false)
+  -1s <= shown - (3m - lasted) <= 1s
+}
+
+fn BosTurn.expect_played_on_time(self) {
+  expect @is_right_at(2m + 55s)
+  @wait_until(2m + 56s + 800ms)
+  expect @ann.who_is_up() == "Bo" and @strip() == "RASPBERRYTOAST"
+  wait(700ms)
+  expect @strip() == "RASPBERRYTOASTDOUGH" and @ann.scores() == [0, 3, 0]
+}
+
+test "a word is played at 0:03, though the server's replies were held up a minute before" {
+  set_time_limit(2m)
+  play(() => {
+    game = dough_at(1m)
+    (from, until) = each((2m - 250ms, 2m + 5s), (1m + 59s, 2m + 10s))
+    game.hold_replies(from, until)
+    game.expect_played_on_time()
+  })
+}
+
+test "a word is played at 0:03, though the device's clock was reset"
+    with DeviceClock = WrongClock { reset_at: start + 2m + 10s, reset_by: each(-10s, 10m) } {
+  set_time_limit(2m)
+  play(() => dough_at(2m).expect_played_on_time())
+}
