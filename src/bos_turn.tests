@@ -25,6 +25,11 @@ pub fn BosTurn.strip(self) -> Text { @ann.look().strip }
 
 pub fn BosTurn.pick_her(self) { slice_her(@tab) }
 
+pub fn BosTurn.draft_dough(self) {
+  @tab.type(word_field, "DOUGH")
+  @pick_her()
+}
+
 pub fn slice_her(tab: BrowserTab) {
   tab.click("H, row 4, column 2")
   tab.click("R, row 4, column 4")

@@ -3,7 +3,7 @@ import test_tabs { css }
 import time
 import server/scenarios { wait }
 import ../site/src/device_clock { DeviceClock }
-import ./bos_turn { BosTurn, word_field }
+import ./bos_turn { BosTurn }
 import ./main { play }
 import ./scenes { three_friends }
 import ./screens { WrongClock, at_table }
@@ -13,23 +13,20 @@ with scenarios, test_tabs
 // Bo's turn begins at a known time, so that a WrongClock can be told when to change.
 const start = time.parse("2027-03-01T09:01:00Z") else panic("that's a time")
 
-// Bo opens his page, types DOUGH and picks HER.
-fn dough_at(opens_at: Duration) -> BosTurn {
+fn bos_turn_at(opens_at: Duration) -> BosTurn {
   (ann, bo, cy) = three_friends(:three_minutes)
   ann.wait_until(start)
   ann.add("TOAST")
   wait(opens_at)
-  game = BosTurn { tab: at_table(bo), ann, bo, cy }
-  game.tab.type(word_field, "DOUGH")
-  game.pick_her()
-  game
+  BosTurn { tab: at_table(bo), ann, bo, cy }
 }
+
+fn BosTurn.lasted(self) -> Duration { 3m - (@ann.time_left() else panic("a clock is running")) }
 
 // A fault only holds up one reply, so it's set again and again, and a second try is held up too.
 // The replies then arrive in order.
-fn BosTurn.hold_replies(self, from: Duration, until: Duration) {
-  @wait_until(from)
-  for left in reverse 1..=(until - from).ms() / 250 {
+fn BosTurn.hold_replies(self, until: Duration) {
+  for left in reverse 1..=(until - @lasted()).ms() / 250 {
     @tab.set_network(:late_reply(249ms * left), only: "/_calls/", optional: true)
     wait(250ms)
   }
@@ -56,9 +53,11 @@ fn BosTurn.expect_played_on_time(self) {
 test "a word is played at 0:03, though the server's replies were held up a minute before" {
   set_time_limit(2m)
   play(() => {
-    game = dough_at(1m)
+    game = bos_turn_at(1m)
+    game.draft_dough()
     (from, until) = each((2m - 250ms, 2m + 5s), (1m + 59s, 2m + 10s))
-    game.hold_replies(from, until)
+    game.wait_until(from)
+    game.hold_replies(until)
     game.expect_played_on_time()
   })
 }
@@ -66,5 +65,40 @@ test "a word is played at 0:03, though the server's replies were held up a minut
 test "a word is played at 0:03, though the device's clock was reset"
     with DeviceClock = WrongClock { reset_at: start + 2m + 10s, reset_by: each(-10s, 10m) } {
   set_time_limit(2m)
-  play(() => dough_at(2m).expect_played_on_time())
+  play(() => {
+    game = bos_turn_at(2m)
+    game.draft_dough()
+    game.expect_played_on_time()
+  })
+}
+
+// These are in seconds.
+type StallEnd = Int where 140 <= it <= 165
+type StallLength = Int where 1 <= it <= 20
+
+test "ten seconds after any stall and any reset, the countdown is right and the word is on time" (
+  end: StallEnd,
+  length: StallLength,
+  holds_first_answer: Bool,
+  reset_ms: i32,
+) with DeviceClock = WrongClock { reset_at: start + 1s * end, reset_by: 1ms * Int(reset_ms) } {
+  set_time_limit(3m)
+  (from, until) = (1s * (end - length), 1s * end)
+  play(() => {
+    // The page asks for the time when it's loaded, and whenever it comes back into view.
+    game = bos_turn_at(from - 1s)
+    game.wait_until(from)
+    game.tab.set_network(:late_reply(until - from), only: "server_time")
+    if holds_first_answer {
+      game.tab.reload()
+    } else {
+      game.tab.hide()
+      game.tab.show()
+    }
+
+    game.hold_replies(until)
+    game.draft_dough()
+    expect game.is_right_at(until + 10s)
+    game.expect_played_on_time()
+  })
 }
