@@ -33,6 +33,7 @@ None.
 19. A word is only played in the turn that its player meant it for, and only once.
 20. With no clock, nothing is played unless its player presses Play.
 21. Nobody is sat out, and no ruling is made, by a press that was meant for the turn's form.
+22. A word that the form promises to play is played, within the limits that README.md gives.
 
 ## Other rules
 - The host chooses a filling, such as RASPBERRY. Its nine letters begin the strip, so that the first player has something to slice.
@@ -70,11 +71,11 @@ None.
 ### The clock
 - The host chooses 3 minutes, a day or no clock, which is the default and what older games have. A rematch keeps it.
 - A turn runs out by itself within five seconds after its time. A dispute doesn't stop the clock, and a full tray still has a day for disputes.
-- Everyone sees a countdown, which is set by the server's time once a minute, and whose time has just run out.
+- Everyone sees a countdown, and whose time has just run out. The countdown follows the server's time, and is right to a second within ten seconds after a stall, or a change of the device's clock.
 - With a clock, the page scrolls to its top when your turn comes. On a 390 by 800 phone, the countdown, the tray, the word's field and Play are then all in view.
 
 ### When time runs short
-- When the countdown reaches 0:03 and the word's field holds a word, its player's page plays it without asking. That's an ordinary turn. It's only promised while the game's page is open, in view and connected.
+- When the countdown reaches 0:03 and the word's field holds a word, its player's page plays it without asking. That's an ordinary turn.
 - A page that has yet to learn the server's time plays nothing. One that's hidden still tries.
 - The picked slice goes with the word, unless it's half picked or would be refused.
 - The page looks once. A word that's finished after 0:03 needs Play, and nothing is sent on top of a word or a pass that's already on its way.

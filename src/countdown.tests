@@ -62,12 +62,37 @@ test "a word is played at 0:03, though the server's replies were held up a minut
   })
 }
 
+test "a page whose first answer took a second doesn't play its word a second late" {
+  set_time_limit(2m)
+  play(() => {
+    game = bos_turn_at(2m + 20s)
+    game.tab.set_network(:late_reply(950ms), only: "server_time")
+    game.tab.reload()
+    game.draft_dough()
+    game.expect_played_on_time()
+  })
+}
+
 test "a word is played at 0:03, though the device's clock was reset"
     with DeviceClock = WrongClock { reset_at: start + 2m + 10s, reset_by: each(-10s, 10m) } {
   set_time_limit(2m)
   play(() => {
     game = bos_turn_at(2m)
     game.draft_dough()
+    game.expect_played_on_time()
+  })
+}
+
+test "a word is played at 0:03, though the device slept and woke with no network"
+    with DeviceClock = WrongClock { reset_at: start + 2m + 30s, slept: 20s } {
+  set_time_limit(2m)
+  play(() => {
+    game = bos_turn_at(2m + 5s)
+    game.draft_dough()
+    game.wait_until(2m + 29s)
+    game.tab.set_network(:offline)
+    game.wait_until(2m + 40s)
+    game.tab.set_network(:ok)
     game.expect_played_on_time()
   })
 }
