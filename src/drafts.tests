@@ -1,9 +1,12 @@
 // A typed word and its slice belong to one player, one turn and one strip.
-import test_tabs
+import test_tabs { css }
 import server/scenarios { wait }
+import ../share/recipe { TurnClock }
+import ./account { sign_in_by_form }
 import ./bos_turn { BosTurn, after_toast, complaints, reports, word_field }
 import ./main { play }
-import ./screens { catch_up, marked, says }
+import ./scenes { hosted_by }
+import ./screens { at_table, catch_up, marked, says }
 
 with scenarios, test_tabs
 
@@ -50,5 +53,97 @@ test "after Back, neither a word nor its slice is there in a later turn" {
     expect game.tab.value(word_field) == "" and marked(game.tab, "sliced") == ""
     game.wait_until(3m + 5s)
     expect game.strip() == "RASPBERRYTOAST" and says(game.tab, "Bo's time ran out.")
+  })
+}
+
+// The ways to leave a game's page and return to it.
+type Trip = reload | back | back_after_reload | link | closed_tab
+
+fn BosTurn.leave(self, trip: Trip) {
+  match trip {
+    :reload => {}
+    :back | :back_after_reload | :link => @tab.click("How to play")
+    :closed_tab => @tab.close()
+  }
+}
+
+fn BosTurn.finish(edit self, trip: Trip) {
+  if trip is :reload | :back_after_reload { @tab.reload() }
+  match trip {
+    :reload => {}
+    :back | :back_after_reload => @tab.back()
+    :link => {
+      @tab.click("Games")
+      @tab.click(css("a[href='/games/{@bo.game_id}']"))
+    }
+    :closed_tab => @tab = at_table(@bo)
+  }
+
+  catch_up()
+}
+
+// The word in the field, and the slice's letters on the tray.
+fn BosTurn.shown(self) -> (Text, Text) { (@tab.value(word_field), marked(@tab, "sliced")) }
+
+test "after any trip, a turn's form is just as it was left, and nothing is said to be lost" {
+  set_time_limit(2m)
+  play(() => {
+    var game = after_toast(each(TurnClock.no_clock, :three_minutes))
+    trip = each(Trip.all)
+    game.draft_dough()
+    game.leave(trip)
+    game.cy.dispute(0, :word)
+    game.finish(trip)
+    expect game.shown() == ("DOUGH", "REH") and complaints(game.tab) == []
+
+    game.tab.click("Clear")
+    game.tab.type(word_field, "")
+    game.leave(trip)
+    game.finish(trip)
+    expect game.shown() == ("", "") and complaints(game.tab) == []
+
+    game.draft_dough()
+    game.leave(trip)
+    game.finish(trip)
+    game.tab.click("Play for 3 points")
+    game.go_round()
+    expect game.ann.scores() == [0, 3, 0] and game.shown().0 == "" and complaints(game.tab) == []
+  })
+}
+
+test "after any trip that outlasts a turn, the next one's form is empty" {
+  set_time_limit(2m)
+  play(() => {
+    var game = after_toast(each(TurnClock.no_clock, :three_minutes))
+    trip = each(Trip.all)
+    game.tab.type(word_field, "DOUGH")
+    if each(true, false) { game.pick_her() }
+    game.leave(trip)
+    game.bo.pass()
+    game.go_round()
+    game.finish(trip)
+    expect game.shown() == ("", "")
+  })
+}
+
+test "a word doesn't turn up in another game, another tab, or someone else's turn" {
+  play(() => {
+    game = after_toast()
+    twin = hosted_by(game.ann.client, "Twin", clock: :three_minutes)
+    _ = twin.seat(game.bo.client)
+    twin.start()
+    twin.add("TOAST")
+    game.draft_dough()
+    expect at_table(game.bo).value(word_field) == ""
+    game.tab.visit("/games/{twin.game_id}")
+    expect game.shown() == ("", "")
+    game.tab.back()
+    expect game.shown() == ("DOUGH", "REH")
+
+    game.tab.click("Sign out")
+    game.bo.pass()
+    sign_in_by_form(game.tab, "Cy", "a-password")
+    game.tab.visit("/games/{game.bo.game_id}")
+    expect game.shown() == ("", "") and not says(game.tab, "DOUGH")
   })
 }
