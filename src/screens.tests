@@ -31,7 +31,9 @@ pub WrongClock is DeviceClock {
     Moment.epoch() + @counted() + @ahead + if Clock.now() >= @reset_at { @reset_by } else { 0s }
   }
 
-  fn uptime(self) -> Duration { @counted() - if Clock.now() >= @reset_at { @slept } else { 0s } }
+  fn uptime(self) -> Duration {
+    @counted() - if Clock.now() >= @reset_at { @slept } else { 0s }
+  }
 }
 
 // The drawn tray, row by row, with a dot for each empty cell.

@@ -61,7 +61,12 @@ fn consequence(play: PlayView, part: Part) -> Text {
 view Rulings(game_id: Text, play: PlayView, part: Part) {
   fn rule(ruling: Ruling, question: Str, accept: Str) {
     is_destructive = ruling is :struck
-    if await dialog.confirm(question, "A ruling is final.", accept: accept, is_destructive: is_destructive) {
+    if await dialog.confirm(
+      question,
+      "A ruling is final.",
+      accept: accept,
+      is_destructive: is_destructive,
+    ) {
       await Server.disputes.settle(game_id, play.number, part, ruling)
     }
   }

@@ -1,4 +1,5 @@
-// When a turn's form goes, other controls take its place, under a hand that may be on its way to it.
+// When a turn's form goes, other controls take its place, under a hand that may be on its way to
+// it.
 import ./countdown { turn_timer }
 
 const time_to_react = 1s
