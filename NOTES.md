@@ -46,6 +46,7 @@ None.
 - A game takes at most 200 words, counting those peeled off. One that's still not full by then, which takes at least 145 peelings, can't be finished.
 - A slice may run across, down or diagonally, in either direction. A line inside one coil is refused, but a word that runs straight into the next coil may be its own slice.
 - A player sees their word on the tray, picks a slice, and sends both as one turn.
+- The field starts each turn empty. Within a turn, a typed word and its slice come back after a reload, a visit to another screen or a closed tab, with no notice. Each open tab has its own, and signing out erases them.
 - A word that arrives after its turn is refused, with or without a clock, even if its player is up again on the same strip. Their page says why.
 - With no clock, the page offers no skip until a turn has lasted a day, and the refusal says that a turn has to last a day first.
 - Each word and each slice can be disputed once. Play goes on meanwhile, and its points count unless it's struck out.
@@ -81,7 +82,6 @@ None.
 - The page looks once. A word that's finished after 0:03 needs Play, and nothing is sent on top of a word or a pass that's already on its way.
 - Playing it closes an open question about passing, or about playing without a slice. With no word to play, the question stays.
 - A word that was typed before a peeling is still for the same turn, and is played when the restarted clock runs short.
-- The field starts each timed turn empty.
 - From when the word is sent until a second after the turn's deadline, the game takes no presses, unless that turn's form comes back. Nor does it for a second after the form goes in any other way, with or without a clock.
 - Until 0:03, the form names the word that would be played. While it's on its way, "Playing DOUGH…" takes the form's place. The page that played it then says so, until it's left or reloaded, or the player's next turn is over. One that couldn't says why, for 20 seconds.
 

@@ -141,9 +141,21 @@ test "a word doesn't turn up in another game, another tab, or someone else's tur
     expect game.shown() == ("DOUGH", "REH")
 
     game.tab.click("Sign out")
-    game.bo.pass()
+    wait(3m + 5s)
     sign_in_by_form(game.tab, "Cy", "a-password")
     game.tab.visit("/games/{game.bo.game_id}")
     expect game.shown() == ("", "") and not says(game.tab, "DOUGH")
+  })
+}
+
+test "signing out erases a word" {
+  play(() => {
+    game = after_toast()
+    game.draft_dough()
+    game.tab.click("Sign out")
+    expect not game.tab.stored_keys(:device).any(key => key.starts_with("draft"))
+    sign_in_by_form(game.tab, "Bo", "a-password")
+    game.tab.visit("/games/{game.bo.game_id}")
+    expect game.shown() == ("", "")
   })
 }

@@ -6,29 +6,29 @@ import ../../src/history { PlayView }
 import ../../src/turns { Move }
 import ./countdown { turn_timer }
 import ./history_list { HistoryList }
+import ./kept_draft
 import ./players { Scoreboard }
 import ./press_guard { press_guard }
 import ./roll { Highlight, Roll }
 import ./slice_picker { SlicePicker }
 import ./status { Presence, Status }
-import ./turn_draft { TurnDraft }
+import ./turn_draft { TurnDraft, own_turn }
 import ./turn_form { TurnForm }
 import ./dispute_views { OpenDisputes }
 
+// This is the open game's. In a view's var, Stet would put its text back after Back too, and later
+// report that as unsaved.
+var draft = TurnDraft {}
+
 pub view Playing(game: GameView, timer: turn_timer) {
-  var draft = TurnDraft {}
-  live is_up = game.players.any(player => player.is_you and player.is_up)
+  live is_up = own_turn(game) is not none
   live strip = rolled_on(game.strip, if @is_up { @draft.letters() } else { "" }, game.recipe.tray)
   live is_drafting = @strip.size > game.strip.size
-
-  // The number of the turn whose clock is running, and of the one that the draft is for.
-  live timed_turn = if game.deadline is none { none } else { game.turn?.number }
-  var drafted_turn = @timed_turn
 
   // The word that this page is playing for its player, and the last that it did play.
   var sending: Word? = none
   var autoplayed: Autoplayed? = none
-  live guard = press_guard(if @is_up and @sending is none { game.turn?.number } else { none }, timer)
+  live guard = press_guard(if @sending is none { own_turn(game) } else { none }, timer)
 
   // The tray picks out the word that the player has chosen to look at, or else their own draft, or
   // else the latest word.
@@ -42,19 +42,29 @@ pub view Playing(game: GameView, timer: turn_timer) {
     slice: if @is_drafting { @draft.cut() } else { none },
   }
 
-  task follow_strip {
-    restart on game.strip_version
-
-    @draft.follow_strip()
-  }
-
   // A turn can also end by a skip, by its clock, or on the player's other device. A page that was
   // out of touch may go straight from one of its player's turns to the next.
-  task forget_draft {
-    restart on @is_up, @timed_turn
+  task follow_game {
+    restart on own_turn(game), game.strip_version
 
-    if not @is_up or @drafted_turn != @timed_turn { @draft = TurnDraft {} }
-    @drafted_turn = @timed_turn
+    @draft = @draft.carried_into(game)
+  }
+
+  // After Back, an older game is shown for a moment, so what's kept is left alone until it changes.
+  task keep_draft {
+    @draft = kept_draft.recall(game.id).carried_into(game)
+    loop {
+      was = @draft
+      await until @draft != was
+      kept_draft.keep_for_this_tab(game.id, @draft)
+    }
+  }
+
+  task hand_draft_on {
+    loop {
+      await Window.wait_for(["pagehide"])
+      kept_draft.keep_for_next_tab(game.id, @draft)
+    }
   }
 
   task answer_last_call {
@@ -65,9 +75,7 @@ pub view Playing(game: GameView, timer: turn_timer) {
       return
     }
 
-    if @drafted_turn is some(number) and @draft.as_it_stands(game, number) is some(move) {
-      autoplay(move)
-    }
+    if @draft.as_it_stands(game) is some(move) { autoplay(move) }
   }
 
   // This is apart from its task, which stops when the turn ends, and may do so before the reply.
@@ -83,7 +91,7 @@ pub view Playing(game: GameView, timer: turn_timer) {
       return
     }
 
-    @draft = TurnDraft {}
+    @draft.clear()
     @autoplayed = Autoplayed { turn_number: move.turn_number, word: move.word }
   }
 
@@ -120,7 +128,7 @@ pub view Playing(game: GameView, timer: turn_timer) {
     <RoomLeft count={game.recipe.tray.capacity() - @strip.size}/>
   </div>
   <fieldset class="panels" role="none" disabled={@guard.is_on}>
-    // With the form gone, Play can't be pressed too, and the word isn't reported as unsaved typing.
+    // With the form gone, Play can't be pressed too.
     if @is_up and @sending is some(word) {
       <section class="card"><h2 role="status">"Playing {word}…"</h2></section>
     } else if @is_up and game.turn is some(turn) {

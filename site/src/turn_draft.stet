@@ -1,4 +1,5 @@
 // The turn that a player is putting together, before it's sent.
+import json { Json }
 import ../../share/slicing { Line, is_claimable }
 import ../../share/spiral { Cell }
 import ../../share/words { Word, max_word_size, rolled_on }
@@ -6,6 +7,8 @@ import ../../src/games { GameView }
 import ../../src/turns { Move }
 
 pub data TurnDraft {
+  turn_number: Int? = none,  // The turn that it's for, and the strip that it's laid on.
+  strip_version: Int = 0,
   typed: Text = "",
   anchor: Cell? = none,  // A slice's first letter, while its last is being chosen.
   aim: Line? = none,     // The slice that the pointer would choose from where it is.
@@ -13,22 +16,31 @@ pub data TurnDraft {
   has_moved: Bool = false,  // Whether the strip has changed since the word was typed.
 }
 
+pub TurnDraft is Json
+
+// The present turn's number, if it's this player's.
+pub fn own_turn(game: GameView) -> Int? {
+  if game.players.any(player => player.is_you and player.is_up) { game.turn?.number } else { none }
+}
+
 pub fn TurnDraft.word(self) -> Word? { Word.of(@typed.trim().upper_ascii()) }
 
 // What to play if time runs short. A slice that would be refused mustn't cost the word.
-pub fn TurnDraft.as_it_stands(self, game: GameView, turn_number: Int) -> Move? {
-  claim result?.word == @word()
+pub fn TurnDraft.as_it_stands(self, game: GameView) -> Move? {
+  claim result?.word == if @turn_number is none { none } else { @word() }
   claim if result is some(move) {
     letters = rolled_on(game.strip, move.word, game.recipe.tray).size
     is_fair = @slice is some(line) and is_claimable(line, letters, game.strip.size)
-    move.strip_version == game.strip_version and move.slice == if is_fair { @slice } else { none }
+    move.turn_number == @turn_number
+      and move.strip_version == game.strip_version
+      and move.slice == if is_fair { @slice } else { none }
   }
 
   word = try @word()
   strip = rolled_on(game.strip, word, game.recipe.tray)
   is_flawed = @slice?.flaw(strip, new_from: game.strip.size) is not none
   Move {
-    turn_number,
+    turn_number: try @turn_number,
     strip_version: game.strip_version,
     word,
     slice: if is_flawed { none } else { @slice },
@@ -50,7 +62,13 @@ pub fn TurnDraft.press(edit self, cell: Cell) {
   if first is none { @anchor = cell }
 }
 
-pub fn TurnDraft.choose(edit self, slice: Line?) { self = TurnDraft { typed: @typed, slice } }
+pub fn TurnDraft.choose(edit self, slice: Line?) {
+  self = TurnDraft { ..self, anchor: none, aim: none, slice, has_moved: false }
+}
+
+pub fn TurnDraft.clear(edit self) {
+  self = TurnDraft { turn_number: @turn_number, strip_version: @strip_version }
+}
 
 // The line to draw on the tray.
 pub fn TurnDraft.cut(self) -> Line? {
@@ -58,9 +76,19 @@ pub fn TurnDraft.cut(self) -> Line? {
   @anchor.map(cell => Line { first: cell, last: cell })
 }
 
-// The word now lands elsewhere, so its slice would spell something else.
-pub fn TurnDraft.follow_strip(edit self) {
-  self = TurnDraft { typed: @typed, has_moved: not @typed.is_blank() }
+// What's left of the draft in the game as it is now. After a peeling the word lands elsewhere, so
+// its slice would spell something else.
+pub fn TurnDraft.carried_into(self, game: GameView) -> TurnDraft {
+  claim result.turn_number == own_turn(game) and result.strip_version == game.strip_version
+  spec is_same_turn = @turn_number is not none and @turn_number == own_turn(game)
+  claim result.typed == if is_same_turn { @typed } else { "" }
+  claim result.slice
+    == if is_same_turn and @strip_version == game.strip_version { @slice } else { none }
+
+  blank = TurnDraft { turn_number: own_turn(game), strip_version: game.strip_version }
+  if @turn_number is none or @turn_number != blank.turn_number { return blank }
+  if @strip_version == game.strip_version { return self }
+  TurnDraft { ..blank, typed: @typed, has_moved: not @typed.is_blank() }
 }
 
 expect TurnDraft { typed: " Toast " }.word() == "TOAST"

@@ -37,7 +37,7 @@ pub view TurnForm(
           decline: "Keep looking",
         ) {
       await Server.turns.add_word(game.id, move)
-      @draft = TurnDraft {}
+      @draft.clear()
     }
   }
 
@@ -49,11 +49,11 @@ pub view TurnForm(
       accept: "Pass my turn",
     ) {
       await Server.turns.pass(game.id, number)
-      @draft = TurnDraft {}
+      @draft.clear()
     }
   }
 
-  <form class="card turn" key={turn_number} on.submit={await play_word()}>
+  <form class="card turn" key={turn_number} data-never-store="" on.submit={await play_word()}>
     <hgroup><h2 role="status">"Your turn"</h2><MissedTurn game={game}/></hgroup>
     if @draft.has_moved {
       <p class="alert warning" role="alert">
