@@ -27,7 +27,9 @@ pub fn TurnDraft.word(self) -> Word? { Word.of(@typed.trim().upper_ascii()) }
 
 // What to play if time runs short. A slice that would be refused mustn't cost the word.
 pub fn TurnDraft.as_it_stands(self, game: GameView) -> Move? {
-  claim result?.word == if @turn_number is none { none } else { @word() }
+  spec is_current =
+    @turn_number is not none and @strip_version == game.strip_version and not @has_moved
+  claim result?.word == if is_current { @word() } else { none }
   claim if result is some(move) {
     letters = rolled_on(game.strip, move.word, game.recipe.tray).size
     is_fair = @slice is some(line) and is_claimable(line, letters, game.strip.size)
@@ -89,6 +91,18 @@ pub fn TurnDraft.carried_into(self, game: GameView) -> TurnDraft {
   if @turn_number is none or @turn_number != blank.turn_number { return blank }
   if @strip_version == game.strip_version { return self }
   TurnDraft { ..blank, typed: @typed, has_moved: not @typed.is_blank() }
+}
+
+// A word that its player has left alone is only sent for its own turn and its own strip, whatever
+// games the page has been shown since.
+pub proof fn an_untouched_word_stays_where_it_was_written(
+  draft: TurnDraft,
+  between: GameView,
+  game: GameView,
+) {
+  claim if draft.carried_into(between).carried_into(game).as_it_stands(game) returns some(move) {
+    move.turn_number == draft.turn_number and move.strip_version == draft.strip_version
+  }
 }
 
 expect TurnDraft { typed: " Toast " }.word() == "TOAST"
