@@ -30,7 +30,7 @@ None.
 16. With a clock, nobody skips a turn, and once its time is up, a word or a pass is refused.
 17. A player sits out only by choice or after two missed turns in a row, and only they can bring themselves back.
 18. Nobody gets two turns running, unless the game was paused for a day between them.
-19. A word is only played in the turn that its player meant it for, and only once.
+19. A word is only played in the turn that its player meant it for, and only once. A page only plays one by itself on the strip that it was written against.
 20. With no clock, nothing is played unless its player presses Play.
 21. Nobody is sat out, and no ruling is made, by a press that was meant for the turn's form.
 22. A word that the form promises to play is played, within the limits that README.md gives.
@@ -81,7 +81,7 @@ None.
 - The picked slice goes with the word, unless it's half picked or would be refused.
 - The page looks once. A word that's finished after 0:03 needs Play, and nothing is sent on top of a word or a pass that's already on its way.
 - Playing it closes an open question about passing, or about playing without a slice. With no word to play, the question stays.
-- A word that was typed before a peeling is still for the same turn, and is played when the restarted clock runs short.
+- A peeling leaves a typed word in its field with a warning, and drops its slice. The word is neither promised nor played until its player changes its letters or presses a letter on the new tray, which ends the warning. Play still plays it.
 - From when the word is sent until a second after the turn's deadline, the game takes no presses, unless that turn's form comes back. Nor does it for a second after the form goes in any other way, with or without a clock.
 - Until 0:03, the form names the word that would be played. While it's on its way, "Playing DOUGH…" takes the form's place. The page that played it then says so, until it's left or reloaded, or the player's next turn is over. One that couldn't says why, for 20 seconds.
 

@@ -197,7 +197,7 @@ test "a word that was left on the page isn't put back and played in a later turn
   })
 }
 
-test "a peeling puts the word off until the restarted clock runs short, and drops its slice" {
+test "after a late peeling, a new word waits for the restarted clock, and has no slice" {
   set_time_limit(2m)
   play(() => {
     game = after_toast()
@@ -206,10 +206,12 @@ test "a peeling puts the word off until the restarted clock runs short, and drop
     game.cy.dispute(0, :word)
     game.wait_until(2m + 56s)
     game.ann.settle(0, :word, :struck)
+    catch_up()
+    game.tab.type(word_field, "DOUGHS")
     game.wait_until(2m + 55s)
     expect game.strip() == "RASPBERRY"
     game.wait_until(2m + 59s)
-    expect game.strip() == "RASPBERRYDOUGH" and game.ann.scores() == [0, 0, 0]
+    expect game.strip() == "RASPBERRYDOUGHS" and game.ann.scores() == [0, 0, 0]
   })
 }
 

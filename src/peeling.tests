@@ -86,3 +86,24 @@ test "Play still plays a word that was written before a peeling" {
     expect game.strip() == "RASPBERRYDOUGH"
   })
 }
+
+test "a word only counts as written again once its letters change" {
+  play(() => {
+    game = after_toast()
+    game.draft_dough()
+    game.cy.dispute(0, :word)
+    game.ann.settle(0, :word, :struck)
+    catch_up()
+    game.tab.hover("O, row 4, column 6")
+    game.tab.press_in(word_field, "space")
+    game.tab.click("Play the word")
+    game.tab.click("Keep looking")
+    game.tab.reload()
+    expect game.is_warned() and forecast(game.tab) == []
+
+    game.tab.type(word_field, "DOUGH")
+    game.tab.reload()
+    expect not game.is_warned()
+    expect forecast(game.tab) == ["If time runs short, DOUGH will be played."]
+  })
+}

@@ -646,7 +646,7 @@ test "with a clock, a whole turn fits on a phone, whatever its names and message
     expect_turn_in_view(tab)
 
     tab.type(word_field, "w".repeat(12))
-    expect says(tab, "land elsewhere") and says(tab, "WWWWWWWWWWWW will be played.")
+    expect not says(tab, "land elsewhere") and says(tab, "WWWWWWWWWWWW will be played.")
     expect_turn_in_view(tab)
   })
 }

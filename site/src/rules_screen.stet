@@ -61,7 +61,7 @@ pub view Rules() {
     </li>
     <li>
       <h2>"When time runs short"</h2>
-      "With a clock, if you've typed a word when your countdown reaches 0:03, it's played for you as an ordinary turn. Your slice goes with it, unless that's half picked or would be refused. You can only count on this while the game's page is open, in view and connected. Trouble with the network or your device's clock in the last fifteen seconds may still cost you the turn."
+      "With a clock, if you've typed a word when your countdown reaches 0:03, it's played for you as an ordinary turn. Your slice goes with it, unless that's half picked or would be refused. After a peeling, change your word or press a letter on the tray, or it won't be played for you. You can only count on this while the game's page is open, in view and connected. Trouble with the network or your device's clock in the last fifteen seconds may still cost you the turn."
     </li>
     <li>
       <h2>"Sit out, and come back"</h2>

@@ -13,7 +13,9 @@ pub data TurnDraft {
   anchor: Cell? = none,  // A slice's first letter, while its last is being chosen.
   aim: Line? = none,     // The slice that the pointer would choose from where it is.
   slice: Line? = none,
-  has_moved: Bool = false,  // Whether the strip has changed since the word was typed.
+
+  // The word that the strip changed under, until its player changes it or presses a letter.
+  stale_word: Text? = none,
 }
 
 pub TurnDraft is Json
@@ -23,12 +25,18 @@ pub fn own_turn(game: GameView) -> Int? {
   if game.players.any(player => player.is_you and player.is_up) { game.turn?.number } else { none }
 }
 
-pub fn TurnDraft.word(self) -> Word? { Word.of(@typed.trim().upper_ascii()) }
+fn TurnDraft.spelling(self) -> Text { @typed.trim().upper_ascii() }
+pub fn TurnDraft.word(self) -> Word? { Word.of(@spelling()) }
+
+// A phone's keyboard may enter the same word again, or add a space, with nothing being typed.
+pub fn TurnDraft.note_typing(edit self) {
+  if @stale_word != @spelling() { @stale_word = none }
+}
 
 // What to play if time runs short. A slice that would be refused mustn't cost the word.
 pub fn TurnDraft.as_it_stands(self, game: GameView) -> Move? {
   spec is_current =
-    @turn_number is not none and @strip_version == game.strip_version and not @has_moved
+    @turn_number is not none and @strip_version == game.strip_version and @stale_word is none
   claim result?.word == if is_current { @word() } else { none }
   claim if result is some(move) {
     letters = rolled_on(game.strip, move.word, game.recipe.tray).size
@@ -38,12 +46,14 @@ pub fn TurnDraft.as_it_stands(self, game: GameView) -> Move? {
       and move.slice == if is_fair { @slice } else { none }
   }
 
+  if @stale_word is not none or @strip_version != game.strip_version { return none }
+
   word = try @word()
   strip = rolled_on(game.strip, word, game.recipe.tray)
   is_flawed = @slice?.flaw(strip, new_from: game.strip.size) is not none
   Move {
     turn_number: try @turn_number,
-    strip_version: game.strip_version,
+    strip_version: @strip_version,
     word,
     slice: if is_flawed { none } else { @slice },
   }
@@ -65,7 +75,7 @@ pub fn TurnDraft.press(edit self, cell: Cell) {
 }
 
 pub fn TurnDraft.choose(edit self, slice: Line?) {
-  self = TurnDraft { ..self, anchor: none, aim: none, slice, has_moved: false }
+  self = TurnDraft { ..self, anchor: none, aim: none, slice, stale_word: none }
 }
 
 pub fn TurnDraft.clear(edit self) {
@@ -90,7 +100,11 @@ pub fn TurnDraft.carried_into(self, game: GameView) -> TurnDraft {
   blank = TurnDraft { turn_number: own_turn(game), strip_version: game.strip_version }
   if @turn_number is none or @turn_number != blank.turn_number { return blank }
   if @strip_version == game.strip_version { return self }
-  TurnDraft { ..blank, typed: @typed, has_moved: not @typed.is_blank() }
+  TurnDraft {
+    ..blank,
+    typed: @typed,
+    stale_word: if @spelling() == "" { none } else { @spelling() },
+  }
 }
 
 // A word that its player has left alone is only sent for its own turn and its own strip, whatever

@@ -55,7 +55,7 @@ pub view TurnForm(
 
   <form class="card turn" key={turn_number} data-never-store="" on.submit={await play_word()}>
     <hgroup><h2 role="status">"Your turn"</h2><MissedTurn game={game}/></hgroup>
-    if @draft.has_moved {
+    if @draft.stale_word is not none {
       <p class="alert warning" role="alert">
         "The strip has changed, so your letters now land elsewhere. Look again before you play."
       </p>
@@ -66,6 +66,7 @@ pub view TurnForm(
         <input
           name="word"
           value={edit @draft.typed}
+          on.input={@draft.note_typing()}
           maxlength={max_word_size}
           autocomplete="off"
           autocapitalize="characters"
@@ -78,8 +79,8 @@ pub view TurnForm(
           "That fills the tray, with {@trimmed.with_noun("letter", "letters")} trimmed off."
         </small>
       }
-      if timer.is_before_last_call and @draft.word() is some(word) {
-        <small class="muted forecast">"If time runs short, {word} will be played."</small>
+      if timer.is_before_last_call and @draft.as_it_stands(game) is some(move) {
+        <small class="muted forecast">"If time runs short, {move.word} will be played."</small>
       }
     </div>
     <SliceStep strip={strip} new_from={game.strip.size} draft={edit @draft}/>
