@@ -43,7 +43,7 @@ None.
 - Players go in the order in which they sat down, leaving out those who are sitting out.
 - A word is 2 to 12 letters from A to Z, in either case. It may have been played before. There's no dictionary.
 - A word that runs past the end of the tray is trimmed to fit.
-- A game takes at most 200 words, counting those peeled off. One that's still not full by then, which takes at least 145 peelings, can't be finished.
+- A game takes at most 200 words, counting those peeled off. One that's still not full by then, which takes at least 145 peelings, can't be finished. If its tray was once full, it can't be called off either.
 - A slice may run across, down or diagonally, in either direction. A line inside one coil is refused, but a word that runs straight into the next coil may be its own slice.
 - A player sees their word on the tray, picks a slice, and sends both as one turn.
 - The field starts each turn empty. Within a turn, a typed word and its slice come back after a reload, a visit to another screen or a closed tab, with no notice. Each open tab has its own, and signing out erases them.
@@ -57,6 +57,7 @@ None.
 - If the word that filled the tray is peeled off, play goes on with the next player, or a pause begins. A peeling restarts the present turn's clock, or the day before it can be skipped, unless its time is already up.
 - Removing a player replaces the invitation link.
 - The host may call a game off, even while losing or in another's turn, which deletes it for everyone. Once its tray has filled, a game can't be called off, even if the last word is peeled off.
+- Offering a rematch doesn't shorten the day for disputes, so a ruling may still change that game's result.
 - A finished game can have one rematch, which keeps seats for the host and everyone who added a word, with the next one going first. The others may come by its link.
 - Each guest has to accept a rematch, and it can't start while anyone seated has yet to. The host needn't accept, and may remove those who are awaited.
 - Taking a seat by the link counts as accepting, even if the seat was being kept. Looking at the rematch or its link doesn't. Accepting moves no seat, and accepting again changes nothing, even after the start.
@@ -73,24 +74,24 @@ None.
 - The host chooses 3 minutes, a day or no clock, which is the default and what older games have. A rematch keeps it.
 - A turn runs out by itself within five seconds after its time. A dispute doesn't stop the clock, and a full tray still has a day for disputes.
 - Everyone sees a countdown, and whose time has just run out. The countdown follows the server's time, and is right to a second within ten seconds after a stall, or a change of the device's clock.
-- With a clock, the page scrolls to its top when your turn comes. On a 390 by 800 phone, the countdown, the tray, the word's field and Play are then all in view.
+- With a clock, the page scrolls to its top when your turn comes. On a 390 by 800 phone, the countdown, the tray, the word's field and Play are then all in view. No other screen is promised a turn without scrolling.
 
 ### When time runs short
-- When the countdown reaches 0:03 and the word's field holds a word, its player's page plays it without asking. That's an ordinary turn.
+- When the countdown reaches 0:03 and the form promises a word, its player's page plays it without asking. That's an ordinary turn.
 - A page that has yet to learn the server's time plays nothing. One that's hidden still tries.
 - The picked slice goes with the word, unless it's half picked or would be refused.
 - The page looks once. A word that's finished after 0:03 needs Play, and nothing is sent on top of a word or a pass that's already on its way.
 - Playing it closes an open question about passing, or about playing without a slice. With no word to play, the question stays.
 - A peeling leaves a typed word in its field with a warning, and drops its slice. The word is neither promised nor played until its player changes its letters or presses a letter on the new tray, which ends the warning. Play still plays it.
 - From when the word is sent until a second after the turn's deadline, the game takes no presses, unless that turn's form comes back. Nor does it for a second after the form goes in any other way, with or without a clock.
-- Until 0:03, the form names the word that would be played. While it's on its way, "Playing DOUGH…" takes the form's place. The page that played it then says so, until it's left or reloaded, or the player's next turn is over. One that couldn't says why, for 20 seconds.
+- Until 0:03, the form promises the word in its field, by name. While it's on its way, "Playing DOUGH…" takes the form's place. The page that played it then says so, until it's left or reloaded, or the player's next turn is over. One that couldn't says why, for 20 seconds.
 
 ### Sitting out
 - "Sit out" passes the player's turn if they're up. If its time is already up, they still sit out, and the turn has run out.
 - A turn is missed if it runs out or is skipped. A word, a pass or coming back clears the count, and "Play on" doesn't. Skips from before there was sitting out don't count.
 - Someone who is sitting out keeps their seat and points, and may still win, dispute and, as host, settle. Everyone sees it on the game's page, and they see it in their list of games. It doesn't carry over to a rematch.
 - After "I'm back", they play when their seat next comes round. From someone who isn't sitting out it changes nothing, not even their count, and nor does a second "Sit out". Both are refused before the start, and while the tray is full.
-- If the next turn would go to nobody, or to whoever had the last one, the game is paused. Nobody is up, and no clock runs.
+- If the next turn would go to nobody, or to whoever had the last one, the game is paused. Nobody is up, and no clock runs, even in a game of two, where sitting out can buy time to think.
 - When anyone but that last player comes back, they're up. Once the pause has lasted a day, the last player, if not sitting out, may "Play on" for one more turn. Neither a peeling nor their own coming and going restarts that day.
 
 ### Reminders
