@@ -4,7 +4,7 @@ import server/scenarios { wait }
 import ../site/src/device_clock { DeviceClock }
 import ./bos_turn { BosTurn, after_toast, complaints, forecast, reports, word_field }
 import ./main { play }
-import ./scenes { three_friends }
+import ./scenes { hosting, three_friends }
 import ./screens { WrongClock, at_table, catch_up, says }
 
 with scenarios, test_tabs
@@ -29,6 +29,20 @@ test "at 0:03 a typed word is played with its slice, even on a wrong clock"
     for tab in [copy game.tab, at_table(game.ann), at_table(game.cy)] {
       expect not says(tab, "time ran out")
     }
+  })
+}
+
+test "a hidden tab plays its word too" {
+  set_time_limit(2m)
+  play(() => {
+    game = after_toast()
+    game.draft_dough()
+    game.wait_until(30s)
+    game.tab.hide()
+    game.wait_until(2m + 55s)
+    expect game.strip() == "RASPBERRYTOAST"
+    game.wait_until(2m + 59s)
+    expect game.strip() == "RASPBERRYTOASTDOUGH" and game.ann.scores() == [0, 3, 0]
   })
 }
 
@@ -285,5 +299,29 @@ test "a word that fills the tray is trimmed, and its player is told beside the r
     game.wait_until(2m + 59s)
     expect game.strip().ends_with("CRUMPETSDOU") and says(game.tab, "share the win")
     expect reports(game.tab, "DOUGH")
+  })
+}
+
+test "once a game has had its 200 words, the page says why it couldn't play another" {
+  set_time_limit(2m)
+  play(() => {
+    ann = hosting("Ann", :banquet, :three_minutes)
+    friends = [copy ann, ann.invite("Bo")]
+    ann.start()
+    for number in 0..200 {
+      friends[number % 2].add("OX")
+      friends[(number + 1) % 2].dispute(number, :word)
+      ann.settle(number, :word, :struck)
+    }
+
+    (began, tab) = (ann.turn_began(), at_table(ann))
+    tab.type(word_field, "DOUGH")
+    ann.wait_until(began + 2m + 59s)
+    expect says(
+      tab,
+      "Time ran short, but this page couldn't play DOUGH. A game can't have more than 200 words, counting those peeled off.",
+    )
+    ann.wait_until(began + 3m + 5s)
+    expect ann.look().strip == "RASPBERRY" and ann.who_is_up() == "Bo"
   })
 }

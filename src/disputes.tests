@@ -319,6 +319,20 @@ test "a host is asked before a dispute stands, and rules on no other that takes 
   })
 }
 
+test "a host is asked before a word is struck out, and may cancel" with test_tabs {
+  play(() => {
+    (ann, _, cy) = three_friends()
+    ann.add("TOAST")
+    cy.dispute(0, :word)
+    tab = at_table(ann)
+    tab.click("Strike it out")
+    expect says(tab, "Strike out the word TOAST?")
+    tab.click("Cancel")
+    catch_up()
+    expect ann.look().strip == "RASPBERRYTOAST" and ann.look().plays[0].disputes[0].outcome is :open
+  })
+}
+
 test "a final game offers no disputes or rulings" with test_tabs {
   play(() => {
     (ann, bo) = nearly_full(he)

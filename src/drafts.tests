@@ -5,7 +5,7 @@ import ../share/recipe { TurnClock }
 import ./account { sign_in_by_form }
 import ./bos_turn { BosTurn, after_toast, complaints, reports, word_field }
 import ./main { play }
-import ./scenes { hosted_by }
+import ./scenes { Friend, hosted_by }
 import ./screens { at_table, catch_up, marked, says }
 
 with scenarios, test_tabs
@@ -41,6 +41,19 @@ test "a word and its slice come back after a reload or Back, and are played with
   })
 }
 
+test "a slice that's half picked can be finished after a reload" {
+  play(() => {
+    game = after_toast()
+    game.tab.type(word_field, "DOUGH")
+    game.tab.click("H, row 4, column 2")
+    game.tab.reload()
+    expect says(game.tab, "Now press its last letter.")
+    game.tab.click("R, row 4, column 4")
+    game.tab.click("Play for 3 points")
+    expect game.strip() == "RASPBERRYTOASTDOUGH" and game.ann.scores() == [0, 3, 0]
+  })
+}
+
 test "after Back, neither a word nor its slice is there in a later turn" {
   set_time_limit(2m)
   play(() => {
@@ -59,6 +72,11 @@ test "after Back, neither a word nor its slice is there in a later turn" {
 // The ways to leave a game's page and return to it.
 type Trip = reload | back | back_after_reload | link | closed_tab
 
+fn BosTurn.open_card(self, game_id: Str) {
+  @tab.click("Games")
+  @tab.click(css("a[href='/games/{game_id}']"))
+}
+
 fn BosTurn.leave(self, trip: Trip) {
   match trip {
     :reload => {}
@@ -72,10 +90,7 @@ fn BosTurn.finish(edit self, trip: Trip) {
   match trip {
     :reload => {}
     :back | :back_after_reload => @tab.back()
-    :link => {
-      @tab.click("Games")
-      @tab.click(css("a[href='/games/{@bo.game_id}']"))
-    }
+    :link => @open_card(@bo.game_id)
     :closed_tab => @tab = at_table(@bo)
   }
 
@@ -126,13 +141,52 @@ test "after any trip that outlasts a turn, the next one's form is empty" {
   })
 }
 
+test "a turn begins with an empty form, even if the page missed the turns in between" {
+  play(() => {
+    game = after_toast(each(TurnClock.no_clock, :three_minutes))
+    game.draft_dough()
+    game.tab.set_network(:offline)
+    game.bo.pass()
+    game.go_round()
+    expect game.shown() == ("DOUGH", "REH")
+    game.tab.set_network(:ok)
+    catch_up()
+    expect says(game.tab, "Your turn") and says(game.tab, "Ann passed.")
+    expect game.shown() == ("", "")
+  })
+}
+
+// A second game like the first, without Cy. Returns Ann, who has just added TOAST to it.
+fn BosTurn.start_twin(self) -> Friend {
+  twin = hosted_by(@ann.client, "Twin", clock: :three_minutes)
+  _ = twin.seat(@bo.client)
+  twin.start()
+  twin.add("TOAST")
+  twin
+}
+
+test "each game keeps its own word, and only the open game's is played" {
+  set_time_limit(2m)
+  play(() => {
+    game = after_toast()
+    twin = game.start_twin()
+    game.draft_dough()
+    game.open_card(twin.game_id)
+    expect game.shown() == ("", "")
+    game.tab.type(word_field, "DATES")
+    game.open_card(game.bo.game_id)
+    expect game.shown() == ("DOUGH", "REH")
+
+    twin.wait_until(twin.turn_began() + 3m + 5s)
+    expect game.strip() == "RASPBERRYTOASTDOUGH" and game.ann.scores() == [0, 3, 0]
+    expect twin.look().strip == "RASPBERRYTOAST" and twin.who_is_up() == "Ann"
+  })
+}
+
 test "a word doesn't turn up in another game, another tab, or someone else's turn" {
   play(() => {
     game = after_toast()
-    twin = hosted_by(game.ann.client, "Twin", clock: :three_minutes)
-    _ = twin.seat(game.bo.client)
-    twin.start()
-    twin.add("TOAST")
+    twin = game.start_twin()
     game.draft_dough()
     expect at_table(game.bo).value(word_field) == ""
     game.tab.visit("/games/{twin.game_id}")

@@ -1,5 +1,5 @@
 import test_tabs { css }
-import server/scenarios
+import server/scenarios { wait }
 import ./main { play }
 import ./scenes { errs, he, her, hosted_by, hosting, nearly_full, oar, three_friends }
 import ./screens { says }
@@ -61,5 +61,24 @@ test "a game with a clock isn't counted for someone with no word, even a host wh
       expect friend.client.open_tab("/league").texts(css("tbody tr"))
         == rows[if has_clock { 1 } else { 0 }..]
     }
+  })
+}
+
+test "a ruling changes a game's result and the league, even once its rematch has begun"
+    with scenarios, test_tabs {
+  play(() => {
+    (ann, bo) = nearly_full(he)
+    ann.add("TEACUPS", errs)
+    expect ann.winners() == ["Ann"] and ann.scores() == [3, 2]
+    rematch = ann.rematch()
+    bo.beside(rematch).accept()
+    rematch.start()
+
+    wait(23h)
+    bo.dispute(2, :slice)
+    ann.settle(2, :slice, :struck)
+    expect bo.winners() == ["Bo"] and rematch.who_is_up() == "Bo"
+    expect bo.client.open_tab("/league").texts(css("tbody tr"))
+      == ["Bo 1 1 2 HE 2 points", "Ann 0 1 0 None yet"]
   })
 }

@@ -54,6 +54,21 @@ test "once the word has been sent, a press on Pass or Clear doesn't sit its play
   })
 }
 
+test "with no clock too, a form that goes leaves Sit out dead for a moment" {
+  play(() => {
+    game = after_toast(:no_clock)
+    game.tab.type(word_field, "DOUGH")
+    game.bo.pass()
+    wait(500ms)
+    expect not game.tab.is_visible(word_field)
+    Device.desktop.press_middle(game.tab, game.tab.bounding_box("Sit out"))
+    wait(2s)
+    expect game.ann.sitting_out() == []
+    Device.desktop.press_middle(game.tab, game.tab.bounding_box("Sit out"))
+    expect game.ann.sitting_out() == ["Bo"]
+  })
+}
+
 test "while the word is on its way, a host's tap on Play doesn't reach a dispute" {
   set_time_limit(2m)
   play(() => {
