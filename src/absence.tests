@@ -1,8 +1,7 @@
 import tasks
 import test_tabs { css }
 import server/scenarios { checkpoint, wait }
-import ../share/recipe { Recipe }
-import ./game { Turn }
+import ./game { started }
 import ./league
 import ./main { play }
 import ./scenes { Friend, he, hosting, nearly_full, oar, three_friends }
@@ -166,10 +165,7 @@ test "reopening a tray can begin a pause, whose day nothing restarts" {
 }
 
 test "sitting out just after time is up isn't a pass" {
-  recipe = Recipe { title: "Roll", tray: :taster, filling: :raspberry, clock: :three_minutes }
-  turn = Turn { number: 0, since: Moment.epoch() }
-  game = Game { ..Game(recipe, "ann", "code"), players: ["ann", "bo"], turn }
-  away = after_sitting_out(game, "ann", Moment.epoch() + 3m)
+  away = after_sitting_out(started(:taster, :three_minutes), "ann", Moment.epoch() + 3m)
   expect away.sitting_out.has("ann") and away.turn?.handover == :timeout
 }
 

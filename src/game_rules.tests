@@ -2,7 +2,7 @@
 import ../share/recipe { Recipe, TurnClock }
 import ../share/slicing { Line }
 import ../share/words { Word }
-import ./game { Turn }
+import ./game { Turn, fresh, gathering, started }
 import ./plays { Part, Ruling, Slice }
 import ./scenes { be, he, oar }
 import ./state { broken_rule }
@@ -12,31 +12,19 @@ fn breaks(rule: Str, user: Str, was: Game?, now: Game?, time: Moment = Moment.ep
   broken_rule(user, was, now, time) is some(name) and name.contains(rule)
 }
 
-// Ann is the host, and Bo has sat down.
-fn gathering() -> Game {
-  recipe = Recipe { title: "Roll", tray: :teatime, filling: :raspberry }
-  Game { ..Game(recipe, "ann", invitation: "code"), players: ["ann", "bo"] }
-}
-
-fn started() -> Game {
-  Game { ..gathering(), turn: Turn { number: 0, since: Moment.epoch() } }
-}
-
 test "only its host adds a game, or deletes an unfinished one" {
-  fresh = Game { ..gathering(), players: ["ann"] }
-  expect broken_rule("ann", none, fresh) is none
-  expect breaks("host adds", "bo", none, fresh)
+  expect broken_rule("ann", none, fresh()) is none
+  expect breaks("host adds", "bo", none, fresh())
   expect breaks("host adds", "ann", none, gathering())
-  expect breaks("host adds", "ann", none, Game { ..fresh, turn: started().turn })
+  expect breaks("host adds", "ann", none, Game { ..fresh(), turn: started().turn })
   expect broken_rule("ann", started(), none) is none
   expect breaks("host adds", "bo", started(), none)
   expect breaks("host adds", "ann", Game { ..started(), strip: "A".repeat(49) }, none)
 }
 
 test "a new game has no plays, and no letters but its filling" {
-  fresh = Game { ..gathering(), players: ["ann"] }
-  expect breaks("host adds", "ann", none, Game { ..fresh, plays: toast().plays })
-  expect breaks("host adds", "ann", none, Game { ..fresh, strip: toast().strip })
+  expect breaks("host adds", "ann", none, Game { ..fresh(), plays: toast().plays })
+  expect breaks("host adds", "ann", none, Game { ..fresh(), strip: toast().strip })
 }
 
 test "only a finished game's host adds its rematch, and only with those who took part" {
@@ -416,9 +404,8 @@ test "nobody sits another out or brings them back, or sits out while there are n
   expect breaks("sits out", "bo", filled(), Game { ..filled(), sitting_out: ids(["bo"]) })
   expect breaks("go round", "bo", gathering(), Game { ..gathering(), sitting_out: ids(["bo"]) })
 
-  fresh = Game { ..gathering(), players: ["ann"] }
-  expect breaks("host adds", "ann", none, Game { ..fresh, sitting_out: ids(["bo"]) })
-  expect breaks("host adds", "ann", none, Game { ..fresh, missed: ids(["bo"]) })
+  expect breaks("host adds", "ann", none, Game { ..fresh(), sitting_out: ids(["bo"]) })
+  expect breaks("host adds", "ann", none, Game { ..fresh(), missed: ids(["bo"]) })
 }
 
 test "it takes two missed turns in a row to sit someone out" {

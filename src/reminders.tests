@@ -1,7 +1,7 @@
 import test_tabs
 import server/scenarios { Checkpoint, checkpoint, kill, last_as_reply, set_peer, start, wait }
-import ../share/recipe { Recipe }
 import ./account { joined, signed_in }
+import ./game { gathering }
 import ./main { play }
 import ./people
 import ./scenes { he, hosted_by, nearly_full, three_friends }
@@ -153,6 +153,5 @@ test "no name for a game stops its reminder, or sends it to someone else" {
 }
 
 test "a turn that was saved before there were reminders gets none" {
-  made = Game(Recipe { title: "Roll", tray: :taster, filling: :raspberry }, "ann", "code")
-  expect Game { ..made, turn: Turn { number: 0, since: Moment.epoch() } }.remind_at() is none
+  expect Game { ..gathering(), turn: Turn { number: 0, since: Moment.epoch() } }.remind_at() is none
 }

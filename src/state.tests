@@ -1,6 +1,6 @@
 // These tests break each rule in `State.rules` on purpose. The mutations never do, so nothing else
 // would notice if a rule were weakened or removed.
-import ../share/recipe { Recipe }
+import ./game { fresh }
 
 fn may_name_ann(user_id: Str, role: Role) -> Bool {
   before = State {}
@@ -48,21 +48,19 @@ fn first_broken(before: State, after: State, user_id: Str, time: Moment) -> Text
 }
 
 test "a game's row is owned by its id, or its players couldn't open it" {
-  game = Game(Recipe { title: "Roll", tray: :taster, filling: :raspberry }, "ann", "code")
   before = State {}
   var after = copy before
-  after.games.put("1", Private("ann", game))
+  after.games.put("1", Private("ann", fresh()))
   expect first_broken(before, after, "ann", Moment.epoch()) == "a game's row is owned by its id"
 }
 
 test "nobody adds a game past their limit of games, but someone who is past it can remove one" {
-  recipe = Recipe { title: "Roll", tray: :taster, filling: :raspberry }
   count = each(9999, 10_000, 10_002)
   var before = State {}
-  for number in 0..count { before.add("{number}", Game(recipe, "ann", "{number}")) }
+  for number in 0..count { before.add("{number}", fresh(invitation: "{number}")) }
 
   var more = copy before, fewer = copy before
-  more.add("new", Game(recipe, "ann", "new"))
+  more.add("new", fresh(invitation: "new"))
   fewer.games.remove("0")
   expect first_broken(before, more, "ann", Moment.epoch())
     == if count == 9999 { none } else { "nobody adds a game past their limit of games" }

@@ -1,13 +1,12 @@
 import tasks
 import test_tabs { BrowserTab, css }
 import server/scenarios { kill, move_clock, start, wait }
-import ../share/recipe { Recipe }
 import ../site/src/device_clock { DeviceClock }
 import ./account { joined }
 import ./main { play }
 import ./scenes { Friend, be, errs, he, her, hosting, nearly_full, oar, three_friends }
 import ./screens { WrongClock, at_table, catch_up, drawn_rows, marked, says }
-import ./game { Turn }
+import ./game { started }
 import ./games
 
 with scenarios
@@ -274,12 +273,7 @@ test "a dispute doesn't stop the clock, but a full tray does, and has a day for 
 }
 
 test "from the instant that time is up, a word, a pass and a skip are all refused" {
-  made = Game(
-    Recipe { title: "Roll", tray: :taster, filling: :raspberry, clock: :one_day },
-    "ann",
-    "code",
-  )
-  game = Game { ..made, players: ["ann", "bo"], turn: Turn { number: 0, since: Moment.epoch() } }
+  game = started(:taster, :one_day)
   move = Move { turn_number: 0, strip_version: 0, word: "JAM", slice: none }
   due = Moment.epoch() + 24h
   expect after_move(game, "ann", move, due - 1ms).player_up() == "bo"
