@@ -6,7 +6,7 @@ import ./account { joined }
 import ./main { play }
 import ./scenes { Friend, be, errs, he, her, hosting, nearly_full, oar, three_friends }
 import ./screens { WrongClock, at_table, catch_up, drawn_rows, marked, says }
-import ./game { started }
+import ./game { Turn, gathering, started }
 import ./games
 
 with scenarios
@@ -211,6 +211,58 @@ test "a game carries on after a restart" {
     bo.add("DOUGH", he)
     expect ann.scores() == [3, 2, 0] and ann.who_is_up() == "Cy"
   })
+}
+
+// ## Which refusal a request gets, if it's wrong in several ways
+
+fn timed() -> Game { started(:taster, :three_minutes) }
+fn full() -> Game { Game { ..timed(), strip: "A".repeat(25) } }
+
+fn paused() -> Game {
+  turn = Turn { number: 0, since: Moment.epoch(), is_paused: true }
+  Game { ..timed(), turn, sitting_out: Set.of([Text("bo")]) }
+}
+
+fn with_200_words() -> Game {
+  move = Move { turn_number: 0, strip_version: 0, word: "OX", slice: none }
+  Game {
+    ..timed(),
+    plays: List.filled(200, after_move(timed(), "ann", move, Moment.epoch()).plays[0]),
+  }
+}
+
+// Ann's turn is number 0, and the strip's version is 0. Each row has the faults of those below it,
+// as far as one game can.
+test "a word is refused first for its turn, and then for its strip" {
+  (game, player, turn_number, strip_version, lasted, reason) = each(
+    (full(), "bo", 1, 1, 3m, "That turn is already over. Your word wasn't played."),
+    (full(), "bo", 0, 1, 3m, "The strip has changed since you wrote that"),
+    (gathering(), "bo", 1, 1, 3m, "The strip has changed since you wrote that"),
+    (full(), "bo", 0, 0, 3m, "The tray is full, so there are no more turns."),
+    (gathering(), "bo", 1, 0, 3m, "The host hasn't started the game yet."),
+    (paused(), "bo", 0, 0, 3m, "The game is paused."),
+    (with_200_words(), "bo", 0, 0, 3m, "It isn't your turn."),
+    (with_200_words(), "ann", 0, 0, 3m, "Your time has run out."),
+    (with_200_words(), "ann", 0, 0, 0s, "A game can't have more than 200 words"),
+    (timed(), "ann", 0, 0, 0s, "A slice has to cross at least two coils."),
+  )
+  move = Move { turn_number, strip_version, word: "OX", slice: be }
+  expect after_move(game, player, move, Moment.epoch() + lasted) fails e
+    and e.message.starts_with(reason)
+}
+
+test "a pass and a skip are refused first if there are no turns, and then for their turn" {
+  (game, turn_number, to_pass, to_skip) = each(
+    (full(), 1, "The tray is full", "The tray is full"),
+    (gathering(), 1, "The host hasn't started", "The host hasn't started"),
+    (paused(), 1, "That turn is already over.", "That turn is already over."),
+    (paused(), 0, "The game is paused.", "Nobody can skip a turn in a game with a clock."),
+    (timed(), 0, "It isn't your turn.", "Nobody can skip a turn in a game with a clock."),
+    (started(), 0, "It isn't your turn.", "It's too soon to skip."),
+  )
+  now = Moment.epoch() + 3m
+  expect after_pass(game, "bo", turn_number, now) fails e and e.message.starts_with(to_pass)
+  expect after_skip(game, "bo", turn_number, now) fails e and e.message.starts_with(to_skip)
 }
 
 // ## With a clock
