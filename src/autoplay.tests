@@ -177,6 +177,26 @@ test "a word that couldn't be sent in time isn't played in a later turn" {
   })
 }
 
+test "a page that first hears of its player's next turn at 0:02 sends nothing from the last" {
+  set_time_limit(2m)
+  play(() => {
+    game = after_toast(opens_at: 2m + 50s)
+    game.wait_until(2m + 58s)
+    game.tab.type(word_field, "DOUGH")
+    game.tab.hide()
+    game.tab.set_network(:offline)
+    wait(7s)
+    game.cy.pass()
+    game.ann.pass()
+    game.wait_until(2m + 57s + 500ms)
+    game.tab.set_network(:ok)
+    game.tab.show()
+    game.wait_until(2m + 59s)
+    expect game.tab.value(word_field) == "" and not says(game.tab, "couldn't play")
+    expect game.tab.texts(css(".countdown")) == ["0:01"]
+  })
+}
+
 // By this device's own clock, the turn begins with ten seconds left.
 test "a word that a reload puts back is played, but not before the clocks have been compared"
     with DeviceClock = WrongClock { ahead: 2m + 50s } {

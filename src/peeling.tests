@@ -107,3 +107,16 @@ test "a word only counts as written again once its letters change" {
     expect forecast(game.tab) == ["If time runs short, DOUGH will be played."]
   })
 }
+
+test "dragging a slice on the new tray ends the warning too" {
+  play(() => {
+    game = after_toast()
+    game.draft_dough()
+    game.cy.dispute(0, :word)
+    game.ann.settle(0, :word, :struck)
+    catch_up()
+    expect game.is_warned()
+    game.tab.drag("O, row 4, column 6", "R, row 4, column 4")
+    expect not game.is_warned() and game.tab.is_enabled("Play for 3 points")
+  })
+}
