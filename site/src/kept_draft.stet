@@ -3,9 +3,9 @@ import json
 import page { StorageArea }
 import ./turn_draft { TurnDraft }
 
-// Each tab has a draft of its own, so a word that's erased in one isn't played by another. A tab
-// that's closed leaves its draft for the next to take.
-pub fn recall(game_id: Str) -> TurnDraft {
+// Each tab has a draft of its own, so a word that's erased in one isn't played by another. This
+// returns the tab's own, or else one that a closed tab has left, which no other tab can then take.
+pub fn take_into_this_tab(game_id: Str) -> TurnDraft {
   key = key_for(game_id)
   kept = Storage.get(:session, key) else Storage.get(:local, key)
   _ = Storage.set(:session, key, kept)

@@ -1,9 +1,8 @@
 // A game that has started: the tray, and the panels beside it.
-import widgets/toasts
-import ../../share/words { Word, rolled_on }
+import ../../share/words { rolled_on }
 import ../../src/games { GameView }
 import ../../src/history { PlayView }
-import ../../src/turns { Move }
+import ./autoplay { AutoplayNote, autoplayer }
 import ./countdown { turn_timer }
 import ./history_list { HistoryList }
 import ./kept_draft
@@ -16,19 +15,23 @@ import ./turn_draft { TurnDraft, own_turn }
 import ./turn_form { TurnForm }
 import ./dispute_views { OpenDisputes }
 
-// This is the open game's. In a view's var, Stet would put its text back after Back too, and later
-// report that as unsaved.
+// The open game's draft. `draft_keeper` stores it and puts it back, so Stet mustn't do that too.
+// Stet restores a field's text by itself if that's in a view's var, and would then warn that it
+// was never saved. It leaves a file's var alone.
 var draft = TurnDraft {}
 
 pub view Playing(game: GameView, timer: turn_timer) {
+  live _keeper = draft_keeper(game)
   live is_up = own_turn(game) is not none
   live strip = rolled_on(game.strip, if @is_up { @draft.letters() } else { "" }, game.recipe.tray)
   live is_drafting = @strip.size > game.strip.size
 
-  // The word that this page is playing for its player, and the last that it did play.
-  var sending: Word? = none
-  var autoplayed: Autoplayed? = none
-  live guard = press_guard(if @sending is none { own_turn(game) } else { none }, timer)
+  live autoplay = autoplayer(game, timer, @draft, on.played: @draft.clear())
+
+  // The turn whose form is showing. The form goes while a word is being played for its player, so
+  // that Play can't be pressed too.
+  live form_turn = if @autoplay.sending is none { own_turn(game) } else { none }
+  live guard = press_guard(@form_turn, timer)
 
   // The tray picks out the word that the player has chosen to look at, or else their own draft, or
   // else the latest word.
@@ -40,59 +43,6 @@ pub view Playing(game: GameView, timer: turn_timer) {
     start: game.strip.size,
     end: @strip.size,
     slice: if @is_drafting { @draft.cut() } else { none },
-  }
-
-  // A turn can also end by a skip, by its clock, or on the player's other device. A page that was
-  // out of touch may go straight from one of its player's turns to the next.
-  task follow_game {
-    restart on own_turn(game), game.strip_version
-
-    @draft = @draft.carried_into(game)
-  }
-
-  // After Back, an older game is shown for a moment, so what's kept is left alone until it changes.
-  task keep_draft {
-    @draft = kept_draft.recall(game.id).carried_into(game)
-    loop {
-      was = @draft
-      await until @draft != was
-      kept_draft.keep_for_this_tab(game.id, @draft)
-    }
-  }
-
-  task hand_draft_on {
-    loop {
-      await Window.wait_for(["pagehide"])
-      kept_draft.keep_for_next_tab(game.id, @draft)
-    }
-  }
-
-  task answer_last_call {
-    run while timer.is_last_call
-
-    // The player may just have ended the turn themselves.
-    if not (Server.turns.add_word.pending.is_empty() and Server.turns.pass.pending.is_empty()) {
-      return
-    }
-
-    if @draft.as_it_stands(game) is some(move) { autoplay(move) }
-  }
-
-  // This is apart from its task, which stops when the turn ends, and may do so before the reply.
-  action autoplay(move: Move) {
-    skip if running
-
-    @sending = move.word
-    on_exit(() => { @sending = none })
-    await Server.turns.autoplay(game.id, move) catch e {
-      if e.kind is :uncertain { fail e }
-      apology = "Time ran short, but this page couldn't play {move.word}. {e.message}"
-      toasts.show(apology, kind: :warning, duration: 20s)
-      return
-    }
-
-    @draft.clear()
-    @autoplayed = Autoplayed { turn_number: move.turn_number, word: move.word }
   }
 
   // They may have been reading further down, and their time has begun.
@@ -128,21 +78,20 @@ pub view Playing(game: GameView, timer: turn_timer) {
     <RoomLeft count={game.recipe.tray.capacity() - @strip.size}/>
   </div>
   <fieldset class="panels" role="none" disabled={@guard.is_on}>
-    // With the form gone, Play can't be pressed too.
-    if @is_up and @sending is some(word) {
-      <section class="card"><h2 role="status">"Playing {word}…"</h2></section>
-    } else if @is_up and game.turn is some(turn) {
+    if @form_turn is some(turn_number) {
       <TurnForm
         game={game}
-        turn_number={turn.number}
+        turn_number={turn_number}
         strip={@strip}
         timer={timer}
         draft={edit @draft}
       />
+    } else if @is_up and @autoplay.sending is some(word) {
+      <section class="card"><h2 role="status">"Playing {word}…"</h2></section>
     } else {
       <Status game={game}/>
     }
-    <AutoplayNote game={game} autoplayed={@autoplayed} is_up={@is_up}/>
+    <AutoplayNote game={game} autoplayed={@autoplay.last_played}/>
     <Presence game={game}/>
     <OpenDisputes game={game}/>
     <HistoryList
@@ -156,25 +105,42 @@ pub view Playing(game: GameView, timer: turn_timer) {
   </fieldset>
 }
 
+// Keeps `draft` in step with the game, and on the device. It's in this file because no other may
+// change that var.
+helper draft_keeper(game: GameView) {
+  // A turn can also end by a skip, by its clock, or on the player's other device. A page that was
+  // out of touch may go straight from one of its player's turns to the next.
+  task follow_game {
+    restart on own_turn(game), game.strip_version
+
+    @draft = @draft.carried_into(game)
+  }
+
+  // After the browser's Back button, `game` is at first the one that was last on this screen, which
+  // may be out of date. The draft that fits it could be blank, and storing that would lose the real
+  // one. So the draft isn't stored as it's restored, but only when it next changes.
+  task restore_and_store {
+    @draft = kept_draft.take_into_this_tab(game.id).carried_into(game)
+    loop {
+      was = @draft
+      await until @draft != was
+      kept_draft.keep_for_this_tab(game.id, @draft)
+    }
+  }
+
+  task hand_on_to_next_tab {
+    loop {
+      await Window.wait_for(["pagehide"])
+      kept_draft.keep_for_next_tab(game.id, @draft)
+    }
+  }
+}
+
 fn highlight_of(play: PlayView, game: GameView) -> Highlight {
   Highlight {
     start: play.start,
     end: min(play.start + play.word.size, game.strip.size),
     slice: play.slice?.line,
-  }
-}
-
-data Autoplayed { turn_number: Int, word: Word }
-
-// This stays through the player's next turn, since that may come before they've read it.
-view AutoplayNote(game: GameView, autoplayed: Autoplayed?, is_up: Bool) {
-  (some(played), some(turn)) = (autoplayed, game.turn) else return
-  next_turn = played.turn_number + game.players.size
-
-  if turn.number < next_turn or (turn.number == next_turn and is_up) {
-    <p class="alert autoplayed" role="alert">
-      "Time was short on your last turn, so {played.word} was played for you."
-    </p>
   }
 }
 
