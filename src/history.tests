@@ -35,6 +35,28 @@ test "the tray, the scores and the list of words follow the other players" with 
   })
 }
 
+test "a word that's being looked at gives way to the player's typing, and to a new word"
+    with test_tabs {
+  play(() => {
+    (ann, bo, cy) = three_friends()
+    ann.add("TOAST")
+    bo.add("DOUGH")
+    tab = at_table(cy)
+    tab.click(css(".play", showing: "TOAST"))
+    expect marked(tab, "fresh") == "TOAST"
+    tab.type("1. Add a word", "TEA")
+    expect marked(tab, "fresh") == "TEA"
+
+    cy.pass()
+    catch_up()
+    tab.click(css(".play", showing: "TOAST"))
+    expect marked(tab, "fresh") == "TOAST"
+    ann.add("JAM")
+    catch_up()
+    expect marked(tab, "fresh") == "JAM"
+  })
+}
+
 test "a skip is explained to the others, and the next is offered only after another day"
     with test_tabs {
   play(() => {

@@ -1,19 +1,19 @@
 // A game that has started: the tray, and the panels beside it.
 import ../../share/words { rolled_on }
 import ../../src/games { GameView }
-import ../../src/history { PlayView }
 import ./autoplay { AutoplayNote, autoplayer }
 import ./countdown { turn_timer }
+import ./dispute_views { OpenDisputes }
 import ./history_list { HistoryList }
 import ./kept_draft
 import ./players { Scoreboard }
 import ./press_guard { press_guard }
-import ./roll { Highlight, Roll }
+import ./roll { Roll }
 import ./slice_picker { SlicePicker }
+import ./spotlight { word_spotlight }
 import ./status { Presence, Status }
 import ./turn_draft { TurnDraft, own_turn }
 import ./turn_form { TurnForm }
-import ./dispute_views { OpenDisputes }
 
 // The open game's draft. `draft_keeper` stores it and puts it back, so Stet mustn't do that too.
 // Stet restores a field's text by itself if that's in a view's var, and would then warn that it
@@ -24,26 +24,13 @@ pub view Playing(game: GameView, timer: turn_timer) {
   live _keeper = draft_keeper(game)
   live is_up = own_turn(game) is not none
   live strip = rolled_on(game.strip, if @is_up { @draft.letters() } else { "" }, game.recipe.tray)
-  live is_drafting = @strip.size > game.strip.size
-
+  live spotlight = word_spotlight(game, @strip, @draft)
   live autoplay = autoplayer(game, timer, @draft, on.played: @draft.clear())
 
   // The turn whose form is showing. The form goes while a word is being played for its player, so
   // that Play can't be pressed too.
   live form_turn = if @autoplay.sending is none { own_turn(game) } else { none }
   live guard = press_guard(@form_turn, timer)
-
-  // The tray picks out the word that the player has chosen to look at, or else their own draft, or
-  // else the latest word.
-  var chosen: Int? = none
-  live on_strip = game.plays.filter(play => not play.is_peeled)
-  live shown =
-    @on_strip.last_where(play => play.number == @chosen or (@chosen is none and not @is_drafting))
-  live highlight = @shown.map(play => highlight_of(play, game)) else Highlight {
-    start: game.strip.size,
-    end: @strip.size,
-    slice: if @is_drafting { @draft.cut() } else { none },
-  }
 
   // They may have been reading further down, and their time has begun.
   task bring_turn_into_view {
@@ -52,21 +39,15 @@ pub view Playing(game: GameView, timer: turn_timer) {
     Window.scroll_to("game")
   }
 
-  task return_to_present {
-    restart on game.strip_version, @draft
-
-    @chosen = none
-  }
-
   <Scoreboard players={game.players}/>
   <div class="board" id="board">
     <Roll
       tray={game.recipe.tray}
       filling={game.recipe.filling}
       strip={@strip}
-      highlight={@highlight}
+      highlight={@spotlight.highlight}
     >
-      if @is_drafting {
+      if @strip.size > game.strip.size {
         <SlicePicker
           tray={game.recipe.tray}
           strip={@strip}
@@ -96,9 +77,9 @@ pub view Playing(game: GameView, timer: turn_timer) {
     <OpenDisputes game={game}/>
     <HistoryList
       game={game}
-      shown={@shown?.number}
+      shown={@spotlight.shown?.number}
       on.show={
-        @chosen = value
+        @spotlight.show(value)
         Window.scroll_into_view("board")
       }
     />
@@ -133,14 +114,6 @@ helper draft_keeper(game: GameView) {
       await Window.wait_for(["pagehide"])
       kept_draft.keep_for_next_tab(game.id, @draft)
     }
-  }
-}
-
-fn highlight_of(play: PlayView, game: GameView) -> Highlight {
-  Highlight {
-    start: play.start,
-    end: min(play.start + play.word.size, game.strip.size),
-    slice: play.slice?.line,
   }
 }
 

@@ -19,7 +19,7 @@ pub view SlicePicker(tray: Tray, strip: Str, new_from: Int, edit draft: TurnDraf
   }
 
   fn let_go(cell: Cell) {
-    if @held is some(first) and first != cell { @draft.choose(Line { first, last: cell }) }
+    if @held is some(first) and first != cell { @draft.note_drag(Line { first, last: cell }) }
   }
 
   fn end_drag() {
@@ -52,7 +52,7 @@ pub view SlicePicker(tray: Tray, strip: Str, new_from: Int, edit draft: TurnDraf
         style.left="{F64(column) * share}%"
         style.top="{F64(row) * share}%"
         style.width="{share}%"
-        on.click={@draft.press(cell)}
+        on.click={@draft.note_press(cell)}
         on.focus={@focused = position}
         on.pointerdown={@held = cell}
         on.pointerenter={@draft.aim =

@@ -28,11 +28,6 @@ pub fn own_turn(game: GameView) -> Int? {
 fn TurnDraft.spelling(self) -> Text { @typed.trim().upper_ascii() }
 pub fn TurnDraft.word(self) -> Word? { Word.of(@spelling()) }
 
-// A phone's keyboard may enter the same word again, or add a space, with nothing being typed.
-pub fn TurnDraft.note_typing(edit self) {
-  if @stale_word != @spelling() { @stale_word = none }
-}
-
 // What to play if time runs short. A slice that would be refused mustn't cost the word.
 pub fn TurnDraft.as_it_stands(self, game: GameView) -> Move? {
   spec is_current =
@@ -65,25 +60,39 @@ pub fn TurnDraft.letters(self) -> Text {
   capitals.utf8_lossy().first_bytes(max_word_size)
 }
 
+// The warning about a peeling lasts until its player shows that they've seen the new strip, by
+// typing, pressing or dragging.
+fn TurnDraft.end_warning(edit self) { @stale_word = none }
+
+// A phone's keyboard may enter the same word again, or add a space, with nothing being typed.
+pub fn TurnDraft.note_typing(edit self) {
+  if @stale_word != @spelling() { @end_warning() }
+}
+
 // The first press begins a slice and the second ends it. Pressing one letter twice gives up.
-pub fn TurnDraft.press(edit self, cell: Cell) {
+pub fn TurnDraft.note_press(edit self, cell: Cell) {
+  @end_warning()
   first = @anchor
-  @choose(
+  @set_slice(
     if first is some(begun) and begun != cell { Line { first: begun, last: cell } } else { none }
   )
   if first is none { @anchor = cell }
 }
 
-pub fn TurnDraft.choose(edit self, slice: Line?) {
-  self = TurnDraft { ..self, anchor: none, aim: none, slice, stale_word: none }
+pub fn TurnDraft.note_drag(edit self, line: Line) {
+  @end_warning()
+  @set_slice(line)
+}
+
+pub fn TurnDraft.set_slice(edit self, slice: Line?) {
+  self = TurnDraft { ..self, anchor: none, aim: none, slice }
 }
 
 pub fn TurnDraft.clear(edit self) {
   self = TurnDraft { turn_number: @turn_number, strip_version: @strip_version }
 }
 
-// The line to draw on the tray.
-pub fn TurnDraft.cut(self) -> Line? {
+pub fn TurnDraft.line_to_draw(self) -> Line? {
   if (@aim else @slice) is some(line) and line.is_straight() { return line }
   @anchor.map(cell => Line { first: cell, last: cell })
 }

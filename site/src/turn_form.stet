@@ -125,7 +125,7 @@ view SliceStep(strip: Str, new_from: Int, edit draft: TurnDraft) {
       }
     </p>
     if @draft.slice is not none or @draft.anchor is not none {
-      <button type="button" class="ghost small" on.click={@draft.choose(none)}>"Clear"</button>
+      <button type="button" class="ghost small" on.click={@draft.set_slice(none)}>"Clear"</button>
     }
   </div>
 }
