@@ -2,10 +2,11 @@
 import test_tabs { css }
 import server/scenarios { wait }
 import ../site/src/device_clock { DeviceClock }
-import ./bos_turn { BosTurn, after_toast, complaints, forecast, reports, word_field }
+import ./bos_turn { after_toast }
 import ./main { play }
-import ./scenes { hosting, three_friends }
-import ./screens { WrongClock, at_table, catch_up, says }
+import ./scenes { hosting }
+import ./screens { at_table, catch_up, complaints, forecast, reports, says, slice_her, word_field }
+import ./wrong_clock { WrongClock }
 
 with scenarios, test_tabs
 
@@ -15,7 +16,7 @@ test "at 0:03 a typed word is played with its slice, even on a wrong clock"
   play(() => {
     game = after_toast()
     game.tab.type(word_field, "dough")
-    game.pick_her()
+    slice_her(game.tab)
     game.wait_until(2m + 56s + 900ms)
     expect game.ann.who_is_up() == "Bo" and game.strip() == "RASPBERRYTOAST"
     expect forecast(game.tab) == ["If time runs short, DOUGH will be played."]
@@ -55,7 +56,7 @@ test "a slice that's half picked, or would be refused, is left out" {
     if word == "DOUGH" {
       game.tab.click("H, row 4, column 2")
     } else {
-      game.pick_her()
+      slice_her(game.tab)
       game.tab.type(word_field, word)
     }
 
@@ -121,8 +122,7 @@ test "a turn that's played for someone isn't a missed one" {
       if typed != "" { game.tab.type(word_field, typed) }
       game.wait_until(3m + 5s)
       expect reports(game.tab, "DOUGH") == (round == 1)
-      game.cy.pass()
-      game.ann.pass()
+      game.go_round()
     }
 
     expect game.strip() == "RASPBERRYTOASTDOUGH" and game.ann.sitting_out() == []
@@ -164,8 +164,7 @@ test "a word that couldn't be sent in time isn't played in a later turn" {
     }
 
     expect game.ann.who_is_up() == "Cy"
-    game.cy.pass()
-    game.ann.pass()
+    game.go_round()
     game.tab.set_network(:ok)
     catch_up()
     expect complaints(game.tab) is [apology]
@@ -186,8 +185,7 @@ test "a page that first hears of its player's next turn at 0:02 sends nothing fr
     game.tab.hide()
     game.tab.set_network(:offline)
     wait(7s)
-    game.cy.pass()
-    game.ann.pass()
+    game.go_round()
     game.wait_until(2m + 57s + 500ms)
     game.tab.set_network(:ok)
     game.tab.show()
@@ -223,7 +221,8 @@ test "a word that was left on the page isn't put back and played in a later turn
     game.tab.type(word_field, "DOUGH")
     is_closed = each(false, true)
     if is_closed { game.tab.close() } else { game.tab.click("League") }
-    for friend in [copy game.bo, copy game.cy, copy game.ann] { friend.pass() }
+    game.bo.pass()
+    game.go_round()
     if not is_closed { game.tab.back() }
     tab = if is_closed { at_table(game.bo) } else { copy game.tab }
     game.wait_until(3m + 5s)
@@ -235,8 +234,7 @@ test "after a late peeling, a new word waits for the restarted clock, and has no
   set_time_limit(2m)
   play(() => {
     game = after_toast()
-    game.tab.type(word_field, "DOUGH")
-    game.pick_her()
+    game.draft_dough()
     game.cy.dispute(0, :word)
     game.wait_until(2m + 56s)
     game.ann.settle(0, :word, :struck)
@@ -284,10 +282,7 @@ test "a day's clock plays a word too, even if the device's has drifted"
     with DeviceClock = WrongClock { drifts: each(false, true) } {
   set_time_limit(2m)
   play(() => {
-    (ann, bo, cy) = three_friends(:one_day)
-    ann.add("TOAST")
-    wait(23h + 50m)  // Waiting with an open tab would take real time.
-    game = BosTurn { tab: at_table(bo), ann, bo, cy }
+    game = after_toast(:one_day, opens_at: 23h + 50m)
     game.tab.type(word_field, "DOUGH")
     game.wait_until(24h - 5s)
     expect game.strip() == "RASPBERRYTOAST"

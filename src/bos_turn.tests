@@ -1,18 +1,22 @@
-// The turn that the scenes about a typed word begin with, and helpers that read its page.
-import test_tabs { BrowserTab, css }
+// The turn that the scenes about a typed word begin with, and shorthand for what happens in it.
+import test_tabs { BrowserTab }
 import server/scenarios { wait }
 import ../share/recipe { TurnClock }
 import ./scenes { Friend, three_friends }
-import ./screens { at_table, says }
-
-pub const word_field = "1. Add a word"
+import ./screens { at_table, catch_up, slice_her, word_field }
 
 // Ann has just added TOAST, so Bo is up, and `tab` is his page.
 pub data BosTurn { ann: Friend, bo: Friend, cy: Friend, tab: BrowserTab }
 
-// Waiting with an open tab takes real time, so a scene may have his page open later.
-pub fn after_toast(clock: TurnClock = :three_minutes, opens_at: Duration = 0s) -> BosTurn {
+// Waiting with an open tab takes real time, so a scene may have his page open once the turn has
+// lasted `opens_at`. One that has a WrongClock change in mid-turn says when the turn `begins`.
+pub fn after_toast(
+  clock: TurnClock = :three_minutes,
+  opens_at: Duration = 0s,
+  begins: Moment? = none,
+) -> BosTurn {
   (ann, bo, cy) = three_friends(clock)
+  if begins is some(moment) { ann.wait_until(moment) }
   ann.add("TOAST")
   wait(opens_at)
   BosTurn { tab: at_table(bo), ann, bo, cy }
@@ -23,23 +27,18 @@ pub fn BosTurn.wait_until(self, time: Duration) { @ann.wait_until(@ann.turn_bega
 
 pub fn BosTurn.strip(self) -> Text { @ann.look().strip }
 
-pub fn BosTurn.pick_her(self) { slice_her(@tab) }
-
 pub fn BosTurn.draft_dough(self) {
   @tab.type(word_field, "DOUGH")
-  @pick_her()
+  slice_her(@tab)
 }
 
-pub fn slice_her(tab: BrowserTab) {
-  tab.click("H, row 4, column 2")
-  tab.click("R, row 4, column 4")
+// Once Bo's turn is over, Cy and Ann pass, so that he's up again.
+pub fn BosTurn.go_round(self) {
+  @cy.pass()
+  @ann.pass()
 }
 
-pub fn forecast(tab: BrowserTab) -> List<Text> { tab.texts(css(".forecast")) }
-
-pub fn reports(tab: BrowserTab, word: Str) -> Bool { says(tab, "{word} was played for you.") }
-
-// The messages at the foot of the window.
-pub fn complaints(tab: BrowserTab) -> List<Text> {
-  tab.texts(css("#notices > *, [data-kind=warning]"))
+pub fn BosTurn.peel_toast(self) {
+  @cy.dispute(0, :word)
+  @ann.settle(0, :word, :struck)
 }

@@ -3,23 +3,14 @@ import test_tabs { css }
 import time
 import server/scenarios { wait }
 import ../site/src/device_clock { DeviceClock }
-import ./bos_turn { BosTurn }
+import ./bos_turn { BosTurn, after_toast }
 import ./main { play }
-import ./scenes { three_friends }
-import ./screens { WrongClock, at_table }
+import ./wrong_clock { WrongClock }
 
 with scenarios, test_tabs
 
 // Bo's turn begins at a known time, so that a WrongClock can be told when to change.
 const start = time.parse("2027-03-01T09:01:00Z") else panic("that's a time")
-
-fn bos_turn_at(opens_at: Duration) -> BosTurn {
-  (ann, bo, cy) = three_friends(:three_minutes)
-  ann.wait_until(start)
-  ann.add("TOAST")
-  wait(opens_at)
-  BosTurn { tab: at_table(bo), ann, bo, cy }
-}
 
 fn BosTurn.lasted(self) -> Duration { 3m - (@ann.time_left() else panic("a clock is running")) }
 
@@ -53,7 +44,7 @@ fn BosTurn.expect_played_on_time(self) {
 test "a word is played at 0:03, though the server's replies were held up a minute before" {
   set_time_limit(2m)
   play(() => {
-    game = bos_turn_at(1m)
+    game = after_toast(opens_at: 1m, begins: start)
     game.draft_dough()
     (from, until) = each((2m - 250ms, 2m + 5s), (1m + 59s, 2m + 10s))
     game.wait_until(from)
@@ -65,7 +56,7 @@ test "a word is played at 0:03, though the server's replies were held up a minut
 test "a page whose first answer took a second doesn't play its word a second late" {
   set_time_limit(2m)
   play(() => {
-    game = bos_turn_at(2m + 20s)
+    game = after_toast(opens_at: 2m + 20s, begins: start)
     game.tab.set_network(:late_reply(950ms), only: "server_time")
     game.tab.reload()
     game.draft_dough()
@@ -77,7 +68,7 @@ test "a word is played at 0:03, though the device's clock was reset"
     with DeviceClock = WrongClock { reset_at: start + 2m + 10s, reset_by: each(-10s, 10m) } {
   set_time_limit(2m)
   play(() => {
-    game = bos_turn_at(2m)
+    game = after_toast(opens_at: 2m, begins: start)
     game.draft_dough()
     game.expect_played_on_time()
   })
@@ -87,7 +78,7 @@ test "a word is played at 0:03, though the device slept and woke with no network
     with DeviceClock = WrongClock { reset_at: start + 2m + 30s, slept: 20s } {
   set_time_limit(2m)
   play(() => {
-    game = bos_turn_at(2m + 5s)
+    game = after_toast(opens_at: 2m + 5s, begins: start)
     game.draft_dough()
     game.wait_until(2m + 29s)
     game.tab.set_network(:offline)
@@ -111,7 +102,7 @@ test "ten seconds after any stall and any reset, the countdown is right and the 
   (from, until) = (1s * (end - length), 1s * end)
   play(() => {
     // The page asks for the time when it's loaded, and whenever it comes back into view.
-    game = bos_turn_at(from - 1s)
+    game = after_toast(opens_at: from - 1s, begins: start)
     game.wait_until(from)
     game.tab.set_network(:late_reply(until - from), only: "server_time")
     if holds_first_answer {

@@ -3,18 +3,12 @@ import test_tabs { css }
 import server/scenarios { wait }
 import ../share/recipe { TurnClock }
 import ./account { sign_in_by_form }
-import ./bos_turn { BosTurn, after_toast, complaints, reports, word_field }
+import ./bos_turn { BosTurn, after_toast }
 import ./main { play }
 import ./scenes { Friend, hosted_by }
-import ./screens { at_table, catch_up, marked, says }
+import ./screens { at_table, catch_up, complaints, marked, reports, says, slice_her, word_field }
 
 with scenarios, test_tabs
-
-fn BosTurn.go_round(self) {
-  @cy.pass()
-  @ann.pass()
-  catch_up()
-}
 
 test "a word and its slice come back after a reload or Back, and are played with no complaint" {
   set_time_limit(2m)
@@ -22,7 +16,7 @@ test "a word and its slice come back after a reload or Back, and are played with
     game = after_toast(opens_at: 55s)
     has_slice = each(true, false)
     game.tab.type(word_field, "dough")
-    if has_slice { game.pick_her() }
+    if has_slice { slice_her(game.tab) }
     game.wait_until(1m)
     if each(true, false) {
       game.tab.reload()
@@ -37,6 +31,7 @@ test "a word and its slice come back after a reload or Back, and are played with
     expect game.strip() == "RASPBERRYTOASTDOUGH" and reports(game.tab, "DOUGH")
     expect game.ann.scores() == [0, if has_slice { 3 } else { 0 }, 0] and complaints(game.tab) == []
     game.go_round()
+    catch_up()
     expect game.tab.value(word_field) == "" and complaints(game.tab) == []
   })
 }
@@ -62,6 +57,7 @@ test "after Back, neither a word nor its slice is there in a later turn" {
     game.tab.click("How to play")
     wait(20s)
     game.go_round()
+    catch_up()
     game.tab.back()
     expect game.tab.value(word_field) == "" and marked(game.tab, "sliced") == ""
     game.wait_until(3m + 5s)
@@ -122,6 +118,7 @@ test "after any trip, a turn's form is just as it was left, and nothing is said 
     game.finish(trip)
     game.tab.click("Play for 3 points")
     game.go_round()
+    catch_up()
     expect game.ann.scores() == [0, 3, 0] and game.shown().0 == "" and complaints(game.tab) == []
   })
 }
@@ -132,10 +129,11 @@ test "after any trip that outlasts a turn, the next one's form is empty" {
     var game = after_toast(each(TurnClock.no_clock, :three_minutes))
     trip = each(Trip.all)
     game.tab.type(word_field, "DOUGH")
-    if each(true, false) { game.pick_her() }
+    if each(true, false) { slice_her(game.tab) }
     game.leave(trip)
     game.bo.pass()
     game.go_round()
+    catch_up()
     game.finish(trip)
     expect game.shown() == ("", "")
   })
@@ -148,6 +146,7 @@ test "a turn begins with an empty form, even if the page missed the turns in bet
     game.tab.set_network(:offline)
     game.bo.pass()
     game.go_round()
+    catch_up()
     expect game.shown() == ("DOUGH", "REH")
     game.tab.set_network(:ok)
     catch_up()

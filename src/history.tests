@@ -1,10 +1,10 @@
 // What the page shows of a game that has started.
 import test_tabs { css }
 import server/scenarios { move_clock, wait }
+import ../share/slicing
 import ./main { play }
 import ./scenes { errs, he, her, nearly_full, oar, three_friends }
-import ./screens { at_table, catch_up, drawn_rows, marked, says }
-import ../share/slicing
+import ./screens { at_table, catch_up, drawn_rows, marked, says, word_field }
 
 with scenarios
 
@@ -44,7 +44,7 @@ test "a word that's being looked at gives way to the player's typing, and to a n
     tab = at_table(cy)
     tab.click(css(".play", showing: "TOAST"))
     expect marked(tab, "fresh") == "TOAST"
-    tab.type("1. Add a word", "TEA")
+    tab.type(word_field, "TEA")
     expect marked(tab, "fresh") == "TEA"
 
     cy.pass()

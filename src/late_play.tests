@@ -1,9 +1,9 @@
 // A Play that's held up on its way counts for the turn in which it was pressed, or not at all.
 import test_tabs
 import server/scenarios { move_clock, wait }
-import ./bos_turn { after_toast, complaints, word_field }
+import ./bos_turn { after_toast }
 import ./main { play }
-import ./screens { catch_up, says }
+import ./screens { catch_up, complaints, says, word_field }
 
 with scenarios, test_tabs
 
@@ -13,14 +13,12 @@ test "a Play that's pressed offline doesn't use up the next turn" {
   set_time_limit(2m)
   play(() => {
     game = after_toast()
-    game.tab.type(word_field, "DOUGH")
-    game.pick_her()
+    game.draft_dough()
     game.wait_until(2m + 50s)
     game.tab.set_network(:offline)
     game.tab.click("Play for 3 points")
     wait(15s)
-    game.cy.pass()
-    game.ann.pass()
+    game.go_round()
     wait(5s)
     game.tab.set_network(:ok)
     wait(30s)
@@ -33,8 +31,7 @@ test "a Play that's pressed offline is played once if it arrives in time" {
   set_time_limit(2m)
   play(() => {
     game = after_toast()
-    game.tab.type(word_field, "DOUGH")
-    game.pick_her()
+    game.draft_dough()
     game.wait_until(2m + 50s)
     game.tab.set_network(:offline)
     game.tab.click("Play for 3 points")
@@ -51,13 +48,11 @@ test "with no clock, a Play for a turn that has been skipped doesn't use up the 
     game = after_toast(:no_clock)
     move_clock(24h)
     catch_up()
-    game.tab.type(word_field, "DOUGH")
-    game.pick_her()
+    game.draft_dough()
     game.tab.set_network(:offline)
     game.tab.click("Play for 3 points")
     game.ann.skip()
-    game.cy.pass()
-    game.ann.pass()
+    game.go_round()
     game.tab.set_network(:ok)
     wait(30s)
     expect game.ann.who_is_up() == "Bo" and game.strip() == "RASPBERRYTOAST"

@@ -1,9 +1,9 @@
 // A page only plays a word by itself on the strip that it was written against.
 import test_tabs
 import server/scenarios
-import ./bos_turn { BosTurn, after_toast, forecast, word_field }
+import ./bos_turn { BosTurn, after_toast }
 import ./main { play }
-import ./screens { catch_up, says }
+import ./screens { catch_up, forecast, says, slice_oar, word_field }
 
 with scenarios, test_tabs
 
@@ -63,10 +63,7 @@ test "a word is played once it's changed or sliced on the new tray, or if nothin
     }
 
     if sequel is :new_word { game.tab.type(word_field, word) }
-    if sequel is :new_slice {
-      game.tab.click("O, row 4, column 6")
-      game.tab.click("R, row 4, column 4")
-    }
+    if sequel is :new_slice { slice_oar(game.tab) }
 
     expect forecast(game.tab) == ["If time runs short, {word} will be played."]
     game.wait_until(2m + 59s)
@@ -78,8 +75,7 @@ test "Play still plays a word that was written before a peeling" {
   play(() => {
     game = after_toast()
     game.draft_dough()
-    game.cy.dispute(0, :word)
-    game.ann.settle(0, :word, :struck)
+    game.peel_toast()
     catch_up()
     game.tab.click("Play the word")
     game.tab.click("Play it anyway")
@@ -91,8 +87,7 @@ test "a word only counts as written again once its letters change" {
   play(() => {
     game = after_toast()
     game.draft_dough()
-    game.cy.dispute(0, :word)
-    game.ann.settle(0, :word, :struck)
+    game.peel_toast()
     catch_up()
     game.tab.hover("O, row 4, column 6")
     game.tab.press_in(word_field, "space")
@@ -112,8 +107,7 @@ test "dragging a slice on the new tray ends the warning too" {
   play(() => {
     game = after_toast()
     game.draft_dough()
-    game.cy.dispute(0, :word)
-    game.ann.settle(0, :word, :struck)
+    game.peel_toast()
     catch_up()
     expect game.is_warned()
     game.tab.drag("O, row 4, column 6", "R, row 4, column 4")

@@ -2,10 +2,10 @@
 import test_tabs { BoundingBox, BrowserTab, css }
 import server/scenarios { wait }
 import ../share/words { Word }
-import ./bos_turn { after_toast, slice_her, word_field }
+import ./bos_turn { after_toast }
 import ./main { play }
 import ./scenes { Friend, oar, three_friends }
-import ./screens { at_table }
+import ./screens { at_table, slice_her, word_field }
 
 with scenarios, test_tabs
 
@@ -40,8 +40,7 @@ test "once the word has been sent, a press on Pass or Clear doesn't sit its play
     game = after_toast(opens_at: 2m + 50s)
     began = game.ann.turn_began()
     game.tab.resize(device.width, device.height)
-    game.tab.type(word_field, "DOUGH")
-    game.pick_her()
+    game.draft_dough()
     place = game.tab.bounding_box(button)
     game.ann.wait_until(began + 2m + each(57_250ms, 58s, 59_500ms))
     device.press_middle(game.tab, place)

@@ -3,11 +3,14 @@ import test_tabs { BrowserTab, css }
 import server/scenarios { kill, move_clock, start, wait }
 import ../site/src/device_clock { DeviceClock }
 import ./account { joined }
-import ./main { play }
-import ./scenes { Friend, be, errs, he, her, hosting, nearly_full, oar, three_friends }
-import ./screens { WrongClock, at_table, catch_up, drawn_rows, marked, says }
 import ./game { Turn, gathering, started }
 import ./games
+import ./main { play }
+import ./scenes { Friend, be, errs, he, her, hosting, nearly_full, oar, three_friends }
+import ./screens {
+  at_table, catch_up, draft_toast, drawn_rows, marked, says, slice_her, word_field,
+}
+import ./wrong_clock { WrongClock }
 
 with scenarios
 
@@ -380,15 +383,6 @@ test "with no clock, the server plays no word for anyone" {
 
 // ## Through the page
 
-const word_field = "1. Add a word"
-
-// Types TOAST as a game's first word, and slices OAR.
-fn draft_toast(tab: BrowserTab) {
-  tab.type(word_field, "toast")
-  tab.click("O, row 4, column 6")
-  tab.click("R, row 4, column 4")
-}
-
 test "a player sees where their word lands and what their slice scores, and plays both"
     with test_tabs {
   play(() => {
@@ -535,8 +529,7 @@ test "when the strip changes under a draft, its slice is dropped and its player 
     bo.dispute(0, :word)
     tab = at_table(bo)
     tab.type(word_field, "dough")
-    tab.click("H, row 4, column 2")
-    tab.click("R, row 4, column 4")
+    slice_her(tab)
 
     is_already_sent = each(false, true)
     if is_already_sent {
