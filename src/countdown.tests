@@ -5,6 +5,8 @@ import server/scenarios { wait }
 import ../site/src/device_clock { DeviceClock }
 import ./bos_turn { BosTurn, after_toast }
 import ./main { play }
+import ./scenes { three_friends }
+import ./screens { at_table, says }
 import ./wrong_clock { WrongClock }
 
 with scenarios, test_tabs
@@ -39,6 +41,30 @@ fn BosTurn.expect_played_on_time(self) {
   expect @ann.who_is_up() == "Bo" and @strip() == "RASPBERRYTOAST"
   wait(700ms)
   expect @strip() == "RASPBERRYTOASTDOUGH" and @ann.scores() == [0, 3, 0]
+}
+
+test "everyone sees the countdown, even on a wrong clock, and then whose time ran out"
+    with DeviceClock = WrongClock { ahead: each(0s, 10m, -10m) } {
+  set_time_limit(2m)
+  play(() => {
+    (ann, bo, cy) = three_friends(:three_minutes)
+    tabs = [at_table(ann), at_table(bo), at_table(cy)]
+    ann.add("TOAST")
+    wait(100s + 500ms)
+    for tab in tabs { expect tab.texts(css(".countdown")) == ["1:20"] }
+    wait(85s)
+    for tab in tabs {
+      expect says(tab, "Bo's time ran out.") and tab.texts(css(".countdown")) == ["2:55"]
+    }
+  })
+}
+
+test "a countdown doesn't have its game sent again" {
+  play(() => {
+    tab = at_table(three_friends(:three_minutes).0)
+    wait(20s)
+    expect tab.received_text().split_text("strip_version").list().size == 2
+  })
 }
 
 test "a word is played at 0:03, though the server's replies were held up a minute before" {

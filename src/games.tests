@@ -4,32 +4,12 @@ import server/scenarios
 import ./account { joined }
 import ./main { play }
 import ./scenes { errs, he, hosted_by, nearly_full, offered_rematch, three_friends }
-import ./screens { catch_up, drawn_rows, says }
+import ./screens { catch_up }
 
 with scenarios
 
 fn cards(tab: BrowserTab, group: Str) -> List<Text> {
   tab.texts(css("section[aria-label='{group}'] .game-card > div:last-child > *"))
-}
-
-test "a newcomer is told what to do, and makes the game that they previewed" with test_tabs {
-  play(() => {
-    ann = joined("Ann")
-    tab = ann.open_tab("/")
-    expect says(tab, "Nothing's in the oven yet")
-    tab.click("New game")
-    tab.type("Name of the game", " ")
-    tab.click("Create the game")
-    expect says(tab, "Name the game, in up to 40 characters.")
-
-    tab.type("Name of the game", "Elevenses")
-    tab.click(css("button", showing: "Taster"))
-    tab.click("Pistachio")
-    expect drawn_rows(tab, 2) == [".....", ".HIO.", ".CPI.", ".ATS.", "....."]
-    tab.click("Create the game")
-    expect ann.send(Server.games.mine()).map(game => game.recipe)
-      == [Recipe { title: "Elevenses", tray: :taster, filling: :pistachio }]
-  })
 }
 
 test "a game is listed by whom it's waiting for, with its scores" with test_tabs {

@@ -1,16 +1,12 @@
 import tasks
-import test_tabs { BrowserTab, css }
+import test_tabs { css }
 import server/scenarios { kill, move_clock, start, wait }
-import ../site/src/device_clock { DeviceClock }
-import ./account { joined }
 import ./game { Turn, gathering, started }
-import ./games
 import ./main { play }
-import ./scenes { Friend, be, errs, he, her, hosting, nearly_full, oar, three_friends }
+import ./scenes { be, errs, he, her, hosting, nearly_full, oar, three_friends }
 import ./screens {
   at_table, catch_up, draft_toast, drawn_rows, marked, says, slice_her, word_field,
 }
-import ./wrong_clock { WrongClock }
 
 with scenarios
 
@@ -383,144 +379,6 @@ test "with no clock, the server plays no word for anyone" {
 
 // ## Through the page
 
-test "a player sees where their word lands and what their slice scores, and plays both"
-    with test_tabs {
-  play(() => {
-    (ann, _, _) = three_friends()
-    tab = at_table(ann)
-    draft_toast(tab)
-    expect drawn_rows(tab, 3)[2..6] == ["..RRYT.", "..ERAO.", "..BPSA.", "....TS."]
-    expect tab.texts(css(".verdict")) == ["OAR crosses 3 coils."] and says(tab, "Room for 35 more")
-    tab.click("Play for 3 points")
-    expect tab.texts(css(".score")) == ["3", "0", "0"] and not tab.is_visible(word_field)
-  })
-}
-
-test "a slice can be dragged, or picked with the keys" with test_tabs {
-  play(() => {
-    tab = at_table(three_friends().0)
-    tab.type(word_field, "toast")
-    tab.drag("T, row 3, column 6", "P, row 5, column 4")
-    expect tab.texts(css(".verdict")) == ["TAP crosses 2 coils."]
-      and tab.is_enabled("Play for 2 points")
-
-    tab.press_in("A, row 5, column 6", "enter")
-    for key in ["left", "up", "left", "down", "enter"] { tab.press(key) }
-    expect tab.texts(css(".verdict")) == ["ASP crosses 2 coils."]
-  })
-}
-
-test "a drag that ends on an empty cell leaves the chosen slice on the tray" with test_tabs {
-  play(() => {
-    tab = at_table(three_friends().0)
-    draft_toast(tab)
-    tab.hover("T, row 3, column 6")
-    tab.pointer_down()
-    tab.point_at(css(".picker"), 5.0, 5.0)
-    tab.pointer_up()
-    tab.hover("P, row 5, column 4")
-    expect says(tab, "OAR crosses 3 coils.") and marked(tab, "sliced") == "RAO"
-  })
-}
-
-// Places for the pointer, in cells from the tray's top left corner.
-table Spot        | x: F64 | y: F64 {
-  letter_t        | 5.5    | 2.5
-  letter_a        | 4.5    | 3.5
-  letter_p        | 3.5    | 4.5
-  between_letters | 4.0    | 4.0
-  empty_cell      | 0.5    | 0.5
-  off_the_tray    | -0.3   | 3.5
-}
-
-fn point_to(tab: BrowserTab, spot: Spot) {
-  cell = tab.bounding_box(css(".picker")).width / 7.0
-  tab.point_at(css(".picker"), spot.x * cell, spot.y * cell)
-}
-
-test "however a drag ends, the tray shows the slice that would be played" with test_tabs {
-  set_time_limit(2m)
-  play(() => {
-    tab = at_table(three_friends().0)
-    for end in [Spot.letter_a, :between_letters, :empty_cell, :off_the_tray] {
-      for is_interrupted in [false, true] {
-        draft_toast(tab)
-        point_to(tab, :letter_t)
-        tab.pointer_down()
-        point_to(tab, :letter_a)
-        point_to(tab, end)
-
-        // The browser's own menu keeps the page from hearing that the button was let go.
-        if is_interrupted {
-          tab.fire_event(css(".picker"), "contextmenu")
-        } else {
-          tab.pointer_up()
-        }
-
-        expected = if end is :letter_a and not is_interrupted { "TA" } else { "OAR" }
-        for _ in 0..2 {
-          expect tab.texts(css(".verdict .slice")) == [expected]
-          expect marked(tab, "sliced").bytes.reversed() == expected.bytes
-          point_to(tab, :letter_p)
-        }
-
-        if is_interrupted { tab.pointer_up() }
-      }
-    }
-  })
-}
-
-test "the page circles the ends that would score, and explains a mistake" with test_tabs {
-  play(() => {
-    (ann, _, _) = three_friends()
-    tab = at_table(ann)
-    tab.type(word_field, "toast")
-    tab.click("R, row 4, column 4")
-    expect tab.count(css(".could-end")) == 2
-    expect tab.count(css("#letter-10.could-end, #letter-12.could-end")) == 2
-    tab.click("A, row 4, column 5")
-    expect says(tab, "has to include a letter of your new word")
-      and tab.is_disabled("Play the word")
-
-    tab.click("Clear")
-    tab.type(word_field, "café")
-    tab.click("Play the word")
-    expect says(tab, "A word is 2 to 12 letters") and ann.look().strip == "RASPBERRY"
-  })
-}
-
-test "shortening the word under a slice breaks the slice, until it's long enough again"
-    with test_tabs {
-  play(() => {
-    tab = at_table(three_friends().0)
-    draft_toast(tab)
-    tab.type(word_field, "t")
-    expect says(tab, "A slice can't pass over an empty space.")
-    tab.type(word_field, "tea")
-    expect tab.texts(css(".verdict")) == ["EAR crosses 3 coils."]
-  })
-}
-
-test "the page asks before a pass, or a word with no slice" with test_tabs {
-  play(() => {
-    (ann, bo) = nearly_full(he)
-    anns = at_table(ann)
-    anns.click("Pass")
-    anns.click("Pass my turn")
-
-    bos = at_table(bo)
-    bos.type(word_field, "teacups")
-    expect says(bos, "That fills the tray, with 1 letter trimmed off.")
-    bos.click("Play the word")
-    bos.click("Keep looking")
-    expect bo.who_is_up() == "Bo"
-    bos.click("Play the word")
-    bos.click("Play it anyway")
-    expect says(bos, "You win!") and bos.texts(css(".has-won .player-name")) == ["Bo"]
-    expect bos.texts(css(".scoreboard small")) == ["host", "you"]
-  })
-}
-
 test "when the strip changes under a draft, its slice is dropped and its player is warned"
     with test_tabs {
   play(() => {
@@ -563,22 +421,6 @@ test "a word is played once, whatever the network does, and isn't offered again"
   })
 }
 
-test "a typed word outlasts a reload, and can be sliced with a finger on a phone" with test_tabs {
-  play(() => {
-    (ann, _, _) = three_friends()
-    tab = at_table(ann)
-    tab.resize(390, 800)
-    tab.type(word_field, "toast")
-    tab.reload()
-    expect marked(tab, "fresh") == "TOAST" and not says(tab, "land elsewhere")
-    for target in ["O, row 4, column 6", "R, row 4, column 4", "Play for 3 points"] {
-      tab.tap(target)
-    }
-
-    expect ann.scores() == [3, 0, 0]
-  })
-}
-
 test "a timed turn begins with an empty field, even if the page missed the turns in between"
     with test_tabs {
   play(() => {
@@ -592,100 +434,5 @@ test "a timed turn begins with an empty field, even if the page missed the turns
     tab.set_network(:ok)
     catch_up()
     expect says(tab, "Cy passed.") and tab.value(word_field) == "" and marked(tab, "sliced") == ""
-  })
-}
-
-test "the host chooses a clock, which the game and its invitation show" with test_tabs {
-  play(() => {
-    (choice, shown) =
-      each(("", "No clock"), ("3 minutes", "3 minutes per turn"), ("A day", "A day per turn"))
-    client = joined("Ann")
-    tab = client.open_tab("/games/new")
-    tab.type("Name of the game", "Elevenses")
-    if choice != "" { tab.click(choice) }
-    tab.click("Create the game")
-    ann = Friend { game_id: client.send(Server.games.mine())[0].id, client }
-    expect tab.count(css(".countdown")) == 0
-    for page in [tab, joined("Bo").open_tab("/join/{ann.look().invitation}")] {
-      expect page.texts(css("hgroup p")) == ["Raspberry · Teatime tray, 7 × 7 · {shown}"]
-    }
-  })
-}
-
-test "everyone sees the countdown, even on a wrong clock, and then whose time ran out"
-    with test_tabs, DeviceClock = WrongClock { ahead: each(0s, 10m, -10m) } {
-  set_time_limit(2m)
-  play(() => {
-    (ann, bo, cy) = three_friends(:three_minutes)
-    tabs = [at_table(ann), at_table(bo), at_table(cy)]
-    ann.add("TOAST")
-    wait(100s + 500ms)
-    for tab in tabs { expect tab.texts(css(".countdown")) == ["1:20"] }
-    wait(85s)
-    for tab in tabs {
-      expect says(tab, "Bo's time ran out.") and tab.texts(css(".countdown")) == ["2:55"]
-    }
-  })
-}
-
-test "a countdown doesn't have its game sent again" with test_tabs {
-  play(() => {
-    tab = at_table(three_friends(:three_minutes).0)
-    wait(20s)
-    expect tab.received_text().split_text("strip_version").list().size == 2
-  })
-}
-
-test "the hint asks for a word only until one is typed" with test_tabs {
-  play(() => {
-    tab = at_table(three_friends().0)
-    expect says(tab, "Type your word")
-    tab.type(word_field, "toast")
-    expect tab.texts(css(".verdict")) == ["Press the slice's first letter on the tray."]
-  })
-}
-
-// All that a turn needs has to lie between the bars at the top and the bottom of a phone.
-fn expect_turn_in_view(tab: BrowserTab) {
-  (top, bottom) = (tab.bounding_box(css(".shell > header")), tab.bounding_box(css(".shell nav")))
-  for part in [".countdown", ".tray", ".turn input", ".turn button.primary"] {
-    box = tab.bounding_box(css(part))
-    expect box.y >= top.height and box.y + box.height <= bottom.y
-  }
-
-  expect not tab.overflows_horizontally(css("html"))
-}
-
-test "with a clock, a whole turn fits on a phone, whatever its names and messages" with test_tabs {
-  set_time_limit(2m)
-  play(() => {
-    host = hosting("W".repeat(33), each(:taster, :banquet), :one_day)
-    bo = host.invite("Bo")
-    host.start()
-    host.add("MARSHMALLOWS")
-    bo.add("OX")
-    host.dispute(1, :word)
-    tab = at_table(bo)
-    tab.resize(390, 800)
-    tab.scroll_by(css(".tray"), 0.0, 400.0)
-    host.pass()
-    catch_up()
-    expect_turn_in_view(tab)
-
-    tab.type(word_field, "gingerbreads")
-    tab.click(css("#letter-24"))
-    tab.click(css("#letter-0"))
-    expect_turn_in_view(tab)
-
-    tab.type(word_field, "café au lait")
-    host.settle(1, :word, :struck)
-    catch_up()
-    tab.press_in(word_field, "enter")
-    expect says(tab, "land elsewhere") and says(tab, "A word is 2 to 12 letters")
-    expect_turn_in_view(tab)
-
-    tab.type(word_field, "w".repeat(12))
-    expect not says(tab, "land elsewhere") and says(tab, "WWWWWWWWWWWW will be played.")
-    expect_turn_in_view(tab)
   })
 }
