@@ -4,7 +4,7 @@ import server/scenarios { wait }
 import ../site/src/device_clock { DeviceClock }
 import ./bos_turn { after_toast }
 import ./main { play }
-import ./scenes { hosting }
+import ./scenes { her, hosting, three_friends }
 import ./screens { at_table, catch_up, complaints, forecast, reports, says, slice_her, word_field }
 import ./wrong_clock { WrongClock }
 
@@ -338,5 +338,37 @@ test "once a game has had its 200 words, the page says why it couldn't play anot
     )
     ann.wait_until(began + 3m + 5s)
     expect ann.look().strip == "RASPBERRY" and ann.who_is_up() == "Bo"
+  })
+}
+
+// ## What the server accepts
+
+test "a word that's played for someone is an ordinary turn, and only the one that it was typed for" {
+  play(() => {
+    (ann, bo, cy) = three_friends(:three_minutes)
+    ann.add("TOAST")
+    expect cy.autoplay(1, "DOUGH") fails e and e.message == "It isn't your turn."
+    for friend in [copy bo, copy cy, copy ann] { friend.pass() }
+    expect bo.autoplay(1, "DOUGH") fails e
+      and e.message == "That turn is already over. Your word wasn't played."
+
+    bo.autoplay(4, "DOUGH", her)
+    expect ann.scores() == [0, 3, 0] and ann.who_is_up() == "Cy"
+
+    // It isn't played again, even once it has been peeled off and Bo is up.
+    cy.dispute(1, :word)
+    ann.settle(1, :word, :struck)
+    for friend in [cy, copy ann] { friend.pass() }
+    expect bo.autoplay(4, "DOUGH") fails e
+      and e.message == "That turn is already over. Your word wasn't played."
+    expect ann.look().strip == "RASPBERRYTOAST" and ann.who_is_up() == "Bo"
+  })
+}
+
+test "with no clock, the server plays no word for anyone" {
+  play(() => {
+    (ann, _, _) = three_friends()
+    expect ann.autoplay(0, "TOAST") fails e and e.message.contains("no clock")
+    expect ann.look().strip == "RASPBERRY" and ann.who_is_up() == "Ann"
   })
 }

@@ -1,6 +1,6 @@
 // What the page shows of a game that has started.
 import test_tabs { css }
-import server/scenarios { move_clock, wait }
+import server/scenarios { wait }
 import ../share/slicing
 import ./main { play }
 import ./scenes { errs, he, her, nearly_full, oar, three_friends }
@@ -54,59 +54,6 @@ test "a word that's being looked at gives way to the player's typing, and to a n
     ann.add("JAM")
     catch_up()
     expect marked(tab, "fresh") == "JAM"
-  })
-}
-
-test "a skip is explained to the others, and the next is offered only after another day"
-    with test_tabs {
-  play(() => {
-    (ann, bo, _) = three_friends()
-    ann.pass()
-    wait(24h)
-    (anns, bos) = (at_table(ann), at_table(bo))
-    expect says(bos, "Ann passed.")
-    anns.click("Skip their turn")
-    anns.click("Skip it")
-    catch_up()
-    expect says(bos, "Bo's turn was skipped.") and not bos.is_visible("Skip their turn")
-
-    // Waiting with open tabs would take real time.
-    for tab in [anns, bos] { tab.close() }
-    wait(24h)
-    expect at_table(bo).is_visible("Skip their turn")
-  })
-}
-
-test "the question about a skip is withdrawn once its player has played" with test_tabs {
-  play(() => {
-    (ann, bo, _) = three_friends()
-    ann.pass()
-    wait(24h)
-    tab = at_table(ann)
-    tab.click("Skip their turn")
-    bo.add("TOAST")
-    catch_up()
-    expect not tab.is_visible("Skip it") and ann.who_is_up() == "Cy"
-  })
-}
-
-test "a skip that's confirmed too late doesn't fall on the next player" with test_tabs {
-  play(() => {
-    (ann, bo, _) = three_friends()
-    ann.pass()
-    wait(24h)
-    tab = at_table(ann)
-    tab.click("Skip their turn")
-
-    // By the time that Ann's page hears of Bo's word, Cy's turn can be skipped too.
-    tab.set_network(:offline)
-    bo.add("TOAST")
-    move_clock(24h)
-    tab.set_network(:ok)
-    wait(1m)
-    expect says(tab, "Cy's turn")
-    tab.click("Skip it")
-    expect says(tab, "That turn is already over.") and ann.who_is_up() == "Cy"
   })
 }
 

@@ -1,9 +1,10 @@
 // A Play that's held up on its way counts for the turn in which it was pressed, or not at all.
-import test_tabs
+import test_tabs { css }
 import server/scenarios { move_clock, wait }
 import ./bos_turn { after_toast }
 import ./main { play }
-import ./screens { catch_up, complaints, says, word_field }
+import ./scenes { three_friends }
+import ./screens { at_table, catch_up, complaints, draft_toast, says, word_field }
 
 with scenarios, test_tabs
 
@@ -57,5 +58,22 @@ test "with no clock, a Play for a turn that has been skipped doesn't use up the 
     wait(30s)
     expect game.ann.who_is_up() == "Bo" and game.strip() == "RASPBERRYTOAST"
     expect says(game.tab, refusal)
+  })
+}
+
+test "a word is played once, whatever the network does, and isn't offered again" {
+  play(() => {
+    (ann, bo, cy) = three_friends()
+    tab = at_table(ann)
+    draft_toast(tab)
+    tab.set_network(each(:lost_request(1), :lost_reply(1), :repeat(5s)))
+    tab.click("Play for 3 points")
+    wait(45s)
+    expect ann.look().strip == "RASPBERRYTOAST" and tab.texts(css(".score"))[0] == "3"
+
+    bo.add("DOUGH")
+    cy.pass()
+    catch_up()
+    expect tab.value(word_field) == "" and not says(tab, "land elsewhere")
   })
 }

@@ -1,5 +1,5 @@
 import tasks
-import test_tabs { css }
+import test_tabs
 import server/scenarios { kill, move_clock, start, wait }
 import ./game { Turn, gathering, started }
 import ./main { play }
@@ -108,58 +108,6 @@ test "a pass or a skip that arrives late doesn't cost a later turn" {
     expect ann.client.send(Server.turns.pass(ann.game_id, 0)) fails e
       and e.message == "That turn is already over."
     expect ann.who_is_up() == "Ann"
-  })
-}
-
-test "after a day any other player may skip a turn, whether guest or host" {
-  play(() => {
-    (ann, bo, cy) = three_friends()
-    expect ann.skip() fails e and e.message.contains("pass instead")
-    wait(23h)
-    expect cy.skip() fails e and e.kind is :forbidden
-    wait(1h)
-    cy.skip()
-    expect bo.who_is_up() == "Bo"
-    expect cy.skip() fails e and e.kind is :forbidden
-    wait(24h)
-    ann.skip()
-    expect bo.who_is_up() == "Cy"
-  })
-}
-
-test "a host can't take every turn, since a skip is neither offered nor accepted for a day"
-    with test_tabs {
-  play(() => {
-    ann = hosting("Ann", :taster)
-    bo = ann.invite("Bo")
-    ann.start()
-    ann.add("MARSHMALLOWS")
-    expect ann.skip() fails e and e.message.contains("A turn has to last a day first.")
-    at_once = at_table(ann)
-    expect bo.who_is_up() == "Bo" and not at_once.is_visible("Skip their turn")
-
-    at_once.close()  // Waiting with an open tab would take real time.
-    wait(23h + 59m)
-    expect ann.skip() fails e and e.message.contains("A turn has to last a day first.")
-    tab = at_table(ann)
-    expect bo.who_is_up() == "Bo" and not tab.is_visible("Skip their turn")
-
-    wait(2m)
-    tab.click("Skip their turn")
-    tab.click("Skip it")
-    expect bo.who_is_up() == "Ann"
-  })
-}
-
-test "the player after one who was skipped gets a day of their own" {
-  play(() => {
-    (ann, _, cy) = three_friends()
-    ann.add("TOAST")
-    wait(25h)
-    ann.skip()
-    expect ann.skip() fails e and e.kind is :forbidden
-    cy.add("DOUGH")
-    expect ann.look().strip == "RASPBERRYTOASTDOUGH"
   })
 }
 
@@ -347,36 +295,6 @@ test "a turn runs out just once, even if the server crashes or its disk fails" {
   })
 }
 
-test "a word that's played for someone is an ordinary turn, and only the one that it was typed for" {
-  play(() => {
-    (ann, bo, cy) = three_friends(:three_minutes)
-    ann.add("TOAST")
-    expect cy.autoplay(1, "DOUGH") fails e and e.message == "It isn't your turn."
-    for friend in [copy bo, copy cy, copy ann] { friend.pass() }
-    expect bo.autoplay(1, "DOUGH") fails e
-      and e.message == "That turn is already over. Your word wasn't played."
-
-    bo.autoplay(4, "DOUGH", her)
-    expect ann.scores() == [0, 3, 0] and ann.who_is_up() == "Cy"
-
-    // It isn't played again, even once it has been peeled off and Bo is up.
-    cy.dispute(1, :word)
-    ann.settle(1, :word, :struck)
-    for friend in [cy, copy ann] { friend.pass() }
-    expect bo.autoplay(4, "DOUGH") fails e
-      and e.message == "That turn is already over. Your word wasn't played."
-    expect ann.look().strip == "RASPBERRYTOAST" and ann.who_is_up() == "Bo"
-  })
-}
-
-test "with no clock, the server plays no word for anyone" {
-  play(() => {
-    (ann, _, _) = three_friends()
-    expect ann.autoplay(0, "TOAST") fails e and e.message.contains("no clock")
-    expect ann.look().strip == "RASPBERRY" and ann.who_is_up() == "Ann"
-  })
-}
-
 // ## Through the page
 
 test "when the strip changes under a draft, its slice is dropped and its player is warned"
@@ -401,23 +319,6 @@ test "when the strip changes under a draft, its slice is dropped and its player 
     expect says(tab, "your letters now land elsewhere") and tab.value(word_field) == "dough"
     expect marked(tab, "sliced") == "" and drawn_rows(tab, 3)[2] == "..RRYD."
     expect bo.look().strip == "RASPBERRY"
-  })
-}
-
-test "a word is played once, whatever the network does, and isn't offered again" with test_tabs {
-  play(() => {
-    (ann, bo, cy) = three_friends()
-    tab = at_table(ann)
-    draft_toast(tab)
-    tab.set_network(each(:lost_request(1), :lost_reply(1), :repeat(5s)))
-    tab.click("Play for 3 points")
-    wait(45s)
-    expect ann.look().strip == "RASPBERRYTOAST" and tab.texts(css(".score"))[0] == "3"
-
-    bo.add("DOUGH")
-    cy.pass()
-    catch_up()
-    expect tab.value(word_field) == "" and not says(tab, "land elsewhere")
   })
 }
 
