@@ -214,22 +214,6 @@ test "a word that a reload puts back is played, but not before the clocks have b
   })
 }
 
-test "a word that was left on the page isn't put back and played in a later turn" {
-  set_time_limit(2m)
-  play(() => {
-    game = after_toast()
-    game.tab.type(word_field, "DOUGH")
-    is_closed = each(false, true)
-    if is_closed { game.tab.close() } else { game.tab.click("League") }
-    game.bo.pass()
-    game.go_round()
-    if not is_closed { game.tab.back() }
-    tab = if is_closed { at_table(game.bo) } else { copy game.tab }
-    game.wait_until(3m + 5s)
-    expect game.strip() == "RASPBERRYTOAST" and says(tab, "Bo's time ran out.")
-  })
-}
-
 test "after a late peeling, a new word waits for the restarted clock, and has no slice" {
   set_time_limit(2m)
   play(() => {

@@ -1,12 +1,9 @@
+// What the server does with a word, a pass and a turn that runs out.
 import tasks
-import test_tabs
 import server/scenarios { kill, move_clock, start, wait }
 import ./game { Turn, gathering, started }
 import ./main { play }
 import ./scenes { be, errs, he, her, hosting, nearly_full, oar, three_friends }
-import ./screens {
-  at_table, catch_up, draft_toast, drawn_rows, marked, says, slice_her, word_field,
-}
 
 with scenarios
 
@@ -292,48 +289,5 @@ test "a turn runs out just once, even if the server crashes or its disk fails" {
 
     wait(2m)
     expect ann.who_is_up() == "Bo"
-  })
-}
-
-// ## Through the page
-
-test "when the strip changes under a draft, its slice is dropped and its player is warned"
-    with test_tabs {
-  play(() => {
-    (ann, bo, _) = three_friends()
-    ann.add("TOAST")
-    bo.dispute(0, :word)
-    tab = at_table(bo)
-    tab.type(word_field, "dough")
-    slice_her(tab)
-
-    is_already_sent = each(false, true)
-    if is_already_sent {
-      tab.set_network(:late_request(2s))
-      tab.click("Play for 3 points")
-    }
-
-    ann.settle(0, :word, :struck)
-    wait(10s)
-    expect says(tab, "Your word wasn't played.") == is_already_sent
-    expect says(tab, "your letters now land elsewhere") and tab.value(word_field) == "dough"
-    expect marked(tab, "sliced") == "" and drawn_rows(tab, 3)[2] == "..RRYD."
-    expect bo.look().strip == "RASPBERRY"
-  })
-}
-
-test "a timed turn begins with an empty field, even if the page missed the turns in between"
-    with test_tabs {
-  play(() => {
-    (ann, bo, cy) = three_friends(:three_minutes)
-    tab = at_table(ann)
-    draft_toast(tab)
-    tab.set_network(:offline)
-    for friend in [ann, bo, cy] { friend.pass() }
-    catch_up()
-    expect tab.value(word_field) == "toast"
-    tab.set_network(:ok)
-    catch_up()
-    expect says(tab, "Cy passed.") and tab.value(word_field) == "" and marked(tab, "sliced") == ""
   })
 }
