@@ -7,8 +7,8 @@ import ./bos_turn { BosTurn, after_toast }
 import ./main { play }
 import ./scenes { Friend, hosted_by, three_friends }
 import ./screens {
-  at_table, catch_up, complaints, draft_toast, drawn_rows, forecast, marked, reports, says,
-  slice_her, slice_oar, word_field,
+  at_table, catch_up, complaints, drawn_rows, forecast, marked, reports, says, slice_her, slice_oar,
+  word_field,
 }
 
 with scenarios, test_tabs
@@ -69,7 +69,7 @@ test "after Back, neither a word nor its slice is there in a later turn" {
 }
 
 // The ways to leave a game's page and return to it.
-type Trip = reload | back | back_after_reload | link | closed_tab
+type Trip = reload | back | back_from_league | back_after_reload | link | closed_tab
 
 fn BosTurn.open_card(self, game_id: Str) {
   @tab.click("Games")
@@ -80,6 +80,7 @@ fn BosTurn.leave(self, trip: Trip) {
   match trip {
     :reload => {}
     :back | :back_after_reload | :link => @tab.click("How to play")
+    :back_from_league => @tab.click("League")
     :closed_tab => @tab.close()
   }
 }
@@ -88,7 +89,7 @@ fn BosTurn.finish(edit self, trip: Trip) {
   if trip is :reload | :back_after_reload { @tab.reload() }
   match trip {
     :reload => {}
-    :back | :back_after_reload => @tab.back()
+    :back | :back_from_league | :back_after_reload => @tab.back()
     :link => @open_card(@bo.game_id)
     :closed_tab => @tab = at_table(@bo)
   }
@@ -126,10 +127,11 @@ test "after any trip, a turn's form is just as it was left, and nothing is said 
   })
 }
 
-test "after any trip that outlasts a turn, the next one's form is empty" {
+test "after any trip that outlasts a turn, the next one's form is empty, and nothing is played" {
   set_time_limit(2m)
   play(() => {
-    var game = after_toast(each(TurnClock.no_clock, :three_minutes))
+    clock = each(TurnClock.no_clock, :three_minutes)
+    var game = after_toast(clock)
     trip = each(Trip.all)
     game.tab.type(word_field, "DOUGH")
     if each(true, false) { slice_her(game.tab) }
@@ -139,37 +141,10 @@ test "after any trip that outlasts a turn, the next one's form is empty" {
     catch_up()
     game.finish(trip)
     expect game.shown() == ("", "")
-  })
-}
+    if clock is :no_clock { return }
 
-test "a word that was left on the page isn't put back and played in a later turn" {
-  set_time_limit(2m)
-  play(() => {
-    game = after_toast()
-    game.tab.type(word_field, "DOUGH")
-    is_closed = each(false, true)
-    if is_closed { game.tab.close() } else { game.tab.click("League") }
-    game.bo.pass()
-    game.go_round()
-    if not is_closed { game.tab.back() }
-    tab = if is_closed { at_table(game.bo) } else { copy game.tab }
     game.wait_until(3m + 5s)
-    expect game.strip() == "RASPBERRYTOAST" and says(tab, "Bo's time ran out.")
-  })
-}
-
-test "a timed turn begins with an empty field, even if the page missed the turns in between" {
-  play(() => {
-    (ann, bo, cy) = three_friends(:three_minutes)
-    tab = at_table(ann)
-    draft_toast(tab)
-    tab.set_network(:offline)
-    for friend in [ann, bo, cy] { friend.pass() }
-    catch_up()
-    expect tab.value(word_field) == "toast"
-    tab.set_network(:ok)
-    catch_up()
-    expect says(tab, "Cy passed.") and tab.value(word_field) == "" and marked(tab, "sliced") == ""
+    expect game.strip() == "RASPBERRYTOAST" and says(game.tab, "Bo's time ran out.")
   })
 }
 

@@ -135,29 +135,6 @@ test "a host can't keep seating a friend who has stopped playing" {
   })
 }
 
-test "a guest who has left a rematch is seated again if it's called off and offered afresh" {
-  play(() => {
-    (ann, bo) = nearly_full(he)
-    ann.add("TEACUPS")
-    first_id = ann.rematch().game_id
-    bo.client.send(Server.lobby.leave(first_id))
-    ann.client.send(Server.lobby.call_off(first_id))
-    second_id = ann.rematch().game_id
-    expect bo.client.send(Server.games.mine()).map(it => it.id) == [second_id, bo.game_id]
-  })
-}
-
-test "a host can't start a rematch with a guest who turned the last one down" {
-  play(() => {
-    (ann, bo) = nearly_full(he)
-    ann.add("TEACUPS")
-    first_id = ann.rematch().game_id
-    bo.client.send(Server.lobby.leave(first_id))
-    ann.client.send(Server.lobby.call_off(first_id))
-    expect ann.rematch().start() fails e and e.kind is :invalid
-  })
-}
-
 test "a rematch starts once every guest has accepted, which moves no seat" {
   play(() => {
     (ann, bo, cy) = offered_rematch()
@@ -202,10 +179,13 @@ test "an answer is for one rematch only" {
     second = ann.rematch()
     expect cy.beside(first).accept() fails e and e.kind is :not_found
     expect second.awaited() == ["Bo", "Cy"]
+    expect bo.client.send(Server.games.mine()).map(it => it.id) == [second.game_id, bo.game_id]
     expect second.start() fails e and e.message.contains("until everyone has accepted")
 
-    bo.client.send(Server.lobby.leave(second.game_id))
+    // Bo turned the last one down, and is enough to hold this one up.
     cy.beside(second).accept()
+    expect second.start() fails e and e.kind is :invalid
+    bo.client.send(Server.lobby.leave(second.game_id))
     second.start()
     expect second.seats() == ["Cy", "Ann"]
     expect bo.client.send(Server.games.mine()).map(it => it.id) == [bo.game_id]
