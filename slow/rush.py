@@ -15,7 +15,7 @@ TOP = Path(__file__).resolve().parent.parent
 os.environ.update(PROGRAM=str(TOP / "tmp/main"), PORT="8097", URL="http://127.0.0.1:8097")
 sys.dont_write_bytecode = True
 sys.path.insert(0, str(TOP / "test"))
-from banquet import Player, with_server
+from client import Player, start_game, with_server
 
 
 def began(game):
@@ -27,10 +27,7 @@ def rush():
     recipe = {"title": "Rush", "tray": "banquet", "filling": "raspberry", "clock": "three_minutes"}
 
     def start(_):
-        game_id = host.call("lobby/create", recipe=recipe)
-        guest.call("lobby/sit_down", code=host.call("games/one", id=game_id)["invitation"])
-        seated = [player["id"] for player in host.call("games/one", id=game_id)["players"]]
-        host.call("lobby/start", id=game_id, seen_players=seated)
+        game_id = start_game([host, guest], recipe)
         return began(host.call("games/one", id=game_id)) + 180, game_id
 
     with ThreadPoolExecutor(4) as pool:
