@@ -61,7 +61,7 @@ fn after_sitting_out(game: Game, player: Str, now: Moment) -> Game {
   away.sitting_out.add(player)
   if game.player_up() != player { return away }
   passed = away.with_turn_ended(if game.is_out_of_time(now) { :timeout } else { :pass }, now)
-  prove Change { was: game, now: passed, user: player, time: now }.keeps(:order)
+  prove Change { was: game, game: passed, user: player, now }.keeps(:order)
   passed
 }
 

@@ -14,9 +14,9 @@ pub fn is_fresh(game: Game, user: Str) -> Bool {
 }
 
 // The host of a finished game may seat again those who took part in it.
-pub fn may_follow(rematch: Game, earlier: Game, time: Moment) -> Bool {
+pub fn may_follow(rematch: Game, earlier: Game, now: Moment) -> Bool {
   rematch.host == earlier.host
-    and earlier.phase(time) is :finished
+    and earlier.phase(now) is :finished
     and rematch.players.all(
       player => earlier.players.has(player) and earlier.has_taken_part(player)
     )
@@ -27,8 +27,8 @@ pub fn may_delete(game: Game, user: Str) -> Bool { game.host == user and not gam
 // The user of a change that a job makes.
 pub const the_server = ""
 
-// A game before and after a change, with who made the change and when.
-pub data Change { was: Game, now: Game, user: Text, time: Moment }
+// A game as it `was` and as a change leaves it, with who made the change and when.
+pub data Change { was: Game, game: Game, user: Text, now: Moment }
 
 pub table Rule | wording: Literal {
   players      | "only its players change a game, apart from its clock and reminders"
@@ -66,9 +66,9 @@ pub fn Change.keeps(self, rule: Rule) -> Bool {
     :seats => @keeps_seats_in_order()
     :start => @starts_fairly()
     :answers => @leaves_answers_to_guests()
-    :consent => @now.turn is none or @was.turn is not none or @was.awaited.is_empty()
+    :consent => @game.turn is none or @was.turn is not none or @was.awaited.is_empty()
     :history => @keeps_history()
-    :length => @now.plays.size <= max(max_plays, @was.plays.size)
+    :length => @game.plays.size <= max(max_plays, @was.plays.size)
     :version => @uses_current_strip()
     :in_turn => @is_in_turn()
     :turn_end => @ends_turn_fairly()
@@ -84,114 +84,115 @@ pub fn Change.keeps(self, rule: Rule) -> Bool {
     :disputes => @disputes_fairly()
     :times => @tells_true_time()
     :reminder => @reminds_once()
-    :final => not @was.is_final(@time)
+    :final => not @was.is_final(@now)
   }
 }
 
 pub fn Change.keeps_every_rule(self) -> Bool {
-  claim result == is_lawful(@was, @now, @user, @time)
+  claim result == is_lawful(@was, @game, @user, @now)
 
   Rule.all.all(rule => @keeps(rule))
 }
 
 // Each function that edits a game claims this. It's opaque, so that the proof of `State.rules` uses
 // those claims, and doesn't go through every rule again.
-pub spec fn is_lawful(was: Game, now: Game, user: Text, time: Moment) -> Bool {
+pub spec fn is_lawful(was: Game, game: Game, user: Text, now: Moment) -> Bool {
   opaque
 
-  every rule: Rule { Change { was, now, user, time }.keeps(rule) }
+  every rule: Rule { Change { was, game, user, now }.keeps(rule) }
 }
 
 // All that an outsider can do is sit down.
 fn Change.is_by_player(self) -> Bool {
   if @was.players.has(@user) { return true }
-  @now.players == @was.players + [@user]
-    and @now.invitation == @was.invitation
-    and @now.turn is none
+  @game.players == @was.players + [@user]
+    and @game.invitation == @was.invitation
+    and @game.turn is none
 }
 
 fn Change.only_runs_out(self) -> Bool {
-  @was.is_out_of_time(@time)
-    and @now == Game { ..@was, turn: @now.turn, sitting_out: @now.sitting_out, missed: @now.missed }
+  @was.is_out_of_time(@now)
+    and @game
+      == Game { ..@was, turn: @game.turn, sitting_out: @game.sitting_out, missed: @game.missed }
 }
 
 fn Change.only_reminds(self) -> Bool {
   @was.remind_at() is some(due)
-    and @time >= due
-    and @now == Game { ..@was, turn: @was.turn.map(turn => Turn { ..turn, remind_at: none }) }
+    and @now >= due
+    and @game == Game { ..@was, turn: @was.turn.map(turn => Turn { ..turn, remind_at: none }) }
 }
 
 fn Change.keeps_setup(self) -> Bool {
-  @now.recipe == @was.recipe
-    and @now.host == @was.host
-    and @now.follows == @was.follows
-    and (@was.turn is none or (@now.turn is not none and @now.players == @was.players))
+  @game.recipe == @was.recipe
+    and @game.host == @was.host
+    and @game.follows == @was.follows
+    and (@was.turn is none or (@game.turn is not none and @game.players == @was.players))
 }
 
 fn Change.leaves_lobby_to_host(self) -> Bool {
   @user == @was.host
     or (@removes_nobody_else()
-      and @now.invitation == @was.invitation
-      and (@now.turn is none) == (@was.turn is none))
+      and @game.invitation == @was.invitation
+      and (@game.turn is none) == (@was.turn is none))
 }
 
 fn Change.removes_nobody_else(self) -> Bool {
-  @was.players.all(player => player == @user or @now.players.has(player))
+  @was.players.all(player => player == @user or @game.players.has(player))
 }
 
 pub fn Change.shuts_out_the_removed(self) -> Bool {
-  @removes_nobody_else() or @now.invitation != @was.invitation
+  @removes_nobody_else() or @game.invitation != @was.invitation
 }
 
 // Either the user takes the last seat, or one player goes and the others keep their order.
 fn Change.keeps_seats_in_order(self) -> Bool {
-  @now.players == @was.players
-    or @now.players == @was.players + [@user]
-    or @was.players.any(gone => @now.players == @was.players.filter(player => player != gone))
+  @game.players == @was.players
+    or @game.players == @was.players + [@user]
+    or @was.players.any(gone => @game.players == @was.players.filter(player => player != gone))
 }
 
 fn Change.starts_fairly(self) -> Bool {
   if @was.turn is not none { return true }
-  first = @now.turn else return true
+  first = @game.turn else return true
   first.number == 0
     and not first.is_paused
-    and @now.players == @was.players
-    and @now.players.size >= 2
+    and @game.players == @was.players
+    and @game.players.size >= 2
 }
 
 // A guest is awaited until they accept or lose their seat, and nobody is asked a second time.
 fn Change.leaves_answers_to_guests(self) -> Bool {
-  @now.awaited.all(guest => @was.awaited.has(guest))
+  @game.awaited.all(guest => @was.awaited.has(guest))
     and @was.awaited.all(
-      guest => @now.awaited.has(guest) or guest == @user or not @now.players.has(guest)
+      guest => @game.awaited.has(guest) or guest == @user or not @game.players.has(guest)
     )
 }
 
 // The turn that this change has played, if any.
-fn Change.new_entry(self) -> Entry? { @now.plays.get(@was.plays.size)?.entry }
+fn Change.new_entry(self) -> Entry? { @game.plays.get(@was.plays.size)?.entry }
 
 fn Change.keeps_history(self) -> Bool {
-  @was.plays.size <= @now.plays.size <= @was.plays.size + 1
-    and every i in 0..@was.plays.size { @now.plays[i].entry == @was.plays[i].entry }
+  @was.plays.size <= @game.plays.size <= @was.plays.size + 1
+    and every i in 0..@was.plays.size { @game.plays[i].entry == @was.plays[i].entry }
 }
 
 // A version only tells strips apart if every change of the strip raises it, and nothing else does.
 fn Change.uses_current_strip(self) -> Bool {
-  step = if @now.strip != @was.strip or @is_peeling() { 1 } else { 0 }
-  if @now.strip_version != @was.strip_version + step { return false }
+  step = if @game.strip != @was.strip or @is_peeling() { 1 } else { 0 }
+  if @game.strip_version != @was.strip_version + step { return false }
   entry = @new_entry() else return true
   entry.strip_version == @was.strip_version and entry.start == @was.strip.size
 }
 
 // Whether a turn or a pause begins.
 fn Change.moves_on(self) -> Bool {
-  @now.turn?.number != @was.turn?.number or @now.turn?.is_paused != @was.turn?.is_paused
+  @game.turn?.number != @was.turn?.number or @game.turn?.is_paused != @was.turn?.is_paused
 }
 
 fn Change.ends_turn_of(self, player: Str) -> Bool { @was.player_up() == player and @moves_on() }
 
 fn Change.is_missed_by(self, player: Str) -> Bool {
-  @ends_turn_of(player) and (@user != player or @was.is_out_of_time(@time))
+  @ends_turn_of(player) and (@user != player or @was.is_out_of_time(@now))
 }
 
 fn Change.is_in_turn(self) -> Bool {
@@ -203,13 +204,13 @@ fn Change.ends_turn_fairly(self) -> Bool {
   turn = @was.turn else return true
   if not @moves_on() or @was.is_paused() { return true }
   not @was.is_full()
-    and (@was.player_up() == @user or @time >= turn.since + (@was.recipe.clock.limit else 24h))
+    and (@was.player_up() == @user or @now >= turn.since + (@was.recipe.clock.limit else 24h))
 }
 
 fn Change.keeps_deadline(self) -> Bool {
   if not @moves_on() { return true }
-  has_run_out = @now.turn?.handover == :timeout
-  if @was.is_out_of_time(@time) { has_run_out and @new_entry() is none } else { not has_run_out }
+  has_run_out = @game.turn?.handover == :timeout
+  if @was.is_out_of_time(@now) { has_run_out and @new_entry() is none } else { not has_run_out }
 }
 
 // Whoever is up isn't sitting out, and a game is only paused while all the others are.
@@ -221,80 +222,80 @@ pub fn waits_for_the_right_player(game: Game) -> Bool {
 }
 
 fn Change.goes_round_in_order(self) -> Bool {
-  if waits_for_the_right_player(@was) and not waits_for_the_right_player(@now) { return false }
-  (some(last), some(next)) = (@was.turn, @now.turn) else return true
+  if waits_for_the_right_player(@was) and not waits_for_the_right_player(@game) { return false }
+  (some(last), some(next)) = (@was.turn, @game.turn) else return true
 
   // A request names its turn by number, so the turn after a pause can't have the last one's.
   if last.is_paused and not next.is_paused and next.number == last.number { return false }
   last.number <= next.number <= last.number + @was.players.size
     and (next.number == last.number or not next.is_paused)
     and every number in last.number + 1..next.number {
-      @now.sitting_out.has(@was.player_of(number))
+      @game.sitting_out.has(@was.player_of(number))
     }
 }
 
 fn Change.pauses_between_own_turns(self) -> Bool {
-  (some(last), some(next)) = (@was.turn, @now.turn) else return true
+  (some(last), some(next)) = (@was.turn, @game.turn) else return true
   player = @was.player_of(next.number)
   if not @moves_on() or next.is_paused or player != @was.player_of(last.number) { return true }
-  last.is_paused and @time >= last.since + 24h and @user == player
+  last.is_paused and @now >= last.since + 24h and @user == player
 }
 
 fn Change.leaves_absence_to_player(self) -> Bool {
   may_choose = @was.has_started() and not @was.is_full()
   @was.players.all(player => {
     if @is_missed_by(player) and @was.missed.has(player) {
-      @now.sitting_out.has(player)
+      @game.sitting_out.has(player)
     } else {
-      @now.sitting_out.has(player) == @was.sitting_out.has(player)
+      @game.sitting_out.has(player) == @was.sitting_out.has(player)
         or (player == @user and may_choose)
     }
   })
 }
 
 fn Change.counts_misses(self) -> Bool {
-  @now.missed.all(player => @leaves_a_miss(player))
-    and @was.players.all(player => @now.missed.has(player) or not @leaves_a_miss(player))
+  @game.missed.all(player => @leaves_a_miss(player))
+    and @was.players.all(player => @game.missed.has(player) or not @leaves_a_miss(player))
 }
 
 fn Change.leaves_a_miss(self, player: Str) -> Bool {
   if @ends_turn_of(player) { return @is_missed_by(player) }
-  comes_back = @was.sitting_out.has(player) and not @now.sitting_out.has(player)
+  comes_back = @was.sitting_out.has(player) and not @game.sitting_out.has(player)
   @was.missed.has(player) and not comes_back
 }
 
 // These times say when a turn runs out or may be skipped, when a pause has lasted a day, and when
 // the result is final.
 fn Change.tells_true_time(self) -> Bool {
-  if @new_entry() is some(entry) and entry.at != @time { return false }
-  turn = @now.turn else return true
-  restarts = @is_peeling() and not @was.is_out_of_time(@time) and not @was.is_paused()
+  if @new_entry() is some(entry) and entry.at != @now { return false }
+  turn = @game.turn else return true
+  restarts = @is_peeling() and not @was.is_out_of_time(@now) and not @was.is_paused()
   if @was.turn is some(earlier) and not @moves_on() and not restarts {
     turn == Turn { ..earlier, remind_at: turn.remind_at }
   } else {
-    turn.since == @time
+    turn.since == @now
   }
 }
 
 fn Change.reminds_once(self) -> Bool {
   @moves_on()
     or (@was.is_full() and @is_peeling())
-    or @now.turn?.remind_at == @was.turn?.remind_at
+    or @game.turn?.remind_at == @was.turn?.remind_at
     or (@user == the_server and @only_reminds())
 }
 
 fn Change.has_fair_slice(self) -> Bool {
   slice = @new_entry()?.slice else return true
-  slice.line.flaw(@now.strip, new_from: @was.strip.size) is none
-    and slice.word == slice.line.spell(@now.strip)
+  slice.line.flaw(@game.strip, new_from: @was.strip.size) is none
+    and slice.word == slice.line.spell(@game.strip)
 }
 
 fn Change.keeps_letters(self) -> Bool {
   if @new_entry() is some(entry) {
-    return @now.strip == rolled_on(@was.strip, entry.word, @was.recipe.tray)
+    return @game.strip == rolled_on(@was.strip, entry.word, @was.recipe.tray)
   }
 
-  @now.strip == @was.strip
+  @game.strip == @was.strip
     or any number in 0..@was.plays.size { @strikes_off_end(number) and @cuts_back_to(number) }
 }
 
@@ -302,24 +303,24 @@ fn Change.keeps_letters(self) -> Bool {
 fn Change.strikes_off_end(self, number: Int) -> Bool {
   number < @was.plays.size
     and @was.plays[number].word_dispute?.ruling != :struck
-    and @now.plays.get(number)?.word_dispute?.ruling == :struck
+    and @game.plays.get(number)?.word_dispute?.ruling == :struck
     and every later in number + 1..@was.plays.size { @was.plays[later].is_peeled }
 }
 
 fn Change.is_peeling(self) -> Bool {
-  any number in 0..@was.plays.size { @strikes_off_end(number) and @now.plays[number].is_peeled }
+  any number in 0..@was.plays.size { @strikes_off_end(number) and @game.plays[number].is_peeled }
 }
 
 fn Change.cuts_back_to(self, number: Int) -> Bool {
-  @now.strip == @was.strip.first_bytes(@was.plays[number].entry.start)
+  @game.strip == @was.strip.first_bytes(@was.plays[number].entry.start)
 }
 
 fn Change.peels_what_it_should(self) -> Bool {
-  every number in 0..@now.plays.size {
+  every number in 0..@game.plays.size {
     if @strikes_off_end(number) {
-      @now.plays[number].is_peeled and @cuts_back_to(number)
+      @game.plays[number].is_peeled and @cuts_back_to(number)
     } else {
-      @now.plays[number].is_peeled == (@was.plays.get(number)?.is_peeled else false)
+      @game.plays[number].is_peeled == (@was.plays.get(number)?.is_peeled else false)
     }
   }
 }
@@ -327,7 +328,7 @@ fn Change.peels_what_it_should(self) -> Bool {
 // A dispute is only raised against someone else, and nothing about a struck word changes again.
 fn Change.disputes_fairly(self) -> Bool {
   every number, play in @was.plays {
-    @now.plays.get(number) is some(changed)
+    @game.plays.get(number) is some(changed)
       and (play.word_dispute?.ruling != :struck or changed == play)
       and (play.word_dispute is not none or changed.word_dispute?.raised_by != play.entry.player)
       and (play.slice_dispute is not none or changed.slice_dispute?.raised_by != play.entry.player)
@@ -335,15 +336,15 @@ fn Change.disputes_fairly(self) -> Bool {
 }
 
 fn Change.leaves_rulings_to_host(self) -> Bool {
-  every i in 0..@now.plays.size {
-    @allows(@was.plays.get(i)?.word_dispute, @now.plays[i].word_dispute)
-      and @allows(@was.plays.get(i)?.slice_dispute, @now.plays[i].slice_dispute)
+  every i in 0..@game.plays.size {
+    @allows(@was.plays.get(i)?.word_dispute, @game.plays[i].word_dispute)
+      and @allows(@was.plays.get(i)?.slice_dispute, @game.plays[i].slice_dispute)
   }
 }
 
 // A dispute is raised in the user's own name, and is then ruled on once, by the host.
-fn Change.allows(self, was: Dispute?, now: Dispute?) -> Bool {
-  if now == was { return true }
-  raised = was else return now == Dispute { raised_by: @user }
-  @user == @was.host and raised.ruling is none and now?.raised_by == raised.raised_by
+fn Change.allows(self, was: Dispute?, dispute: Dispute?) -> Bool {
+  if dispute == was { return true }
+  raised = was else return dispute == Dispute { raised_by: @user }
+  @user == @was.host and raised.ruling is none and dispute?.raised_by == raised.raised_by
 }

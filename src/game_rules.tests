@@ -8,8 +8,8 @@ import ./scenes { be, he, oar }
 import ./state { broken_rule }
 import ./turns { Move, after_move }
 
-fn breaks(rule: Str, user: Str, was: Game?, now: Game?, time: Moment = Moment.epoch()) -> Bool {
-  broken_rule(user, was, now, time) is some(name) and name.contains(rule)
+fn breaks(rule: Str, user: Str, was: Game?, game: Game?, now: Moment = Moment.epoch()) -> Bool {
+  broken_rule(user, was, game, now) is some(name) and name.contains(rule)
 }
 
 test "only its host adds a game, or deletes an unfinished one" {

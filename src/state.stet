@@ -175,8 +175,8 @@ fn is_fair_addition(before: State, game: Game, tx: saved_state.Tx) -> Bool {
 // Returns whether `rule` allows each edit that has been made to a game.
 fn all_edits(before: State, after: State, tx: saved_state.Tx, rule: fn(Change) -> Bool) -> Bool {
   after.games.all_changes(before.games, (_, old_row, new_row) => {
-    (some(was), some(now)) = (old_row, new_row) else return true
-    rule(Change { was: opened(was), now: opened(now), user: tx.user_id, time: tx.now })
+    (some(was), some(game)) = (old_row, new_row) else return true
+    rule(Change { was: opened(was), game: opened(game), user: tx.user_id, now: tx.now })
   })
 }
 

@@ -29,20 +29,20 @@ test "people choose only their own reminders" {
 pub fn broken_rule(
   user_id: Str,
   was: Game?,
-  now: Game?,
-  time: Moment = Moment.epoch(),
+  game: Game?,
+  now: Moment = Moment.epoch(),
   earlier: Game? = none,
 ) -> Text? {
   var before = State {}
-  if earlier is some(game) { before.save("earlier", game) }
-  if was is some(game) { before.save("1", game) }
+  if earlier is some(row) { before.save("earlier", row) }
+  if was is some(row) { before.save("1", row) }
   var after = copy before
-  if now is some(game) { after.save("1", game) } else { after.games.remove("1") }
-  first_broken(before, after, user_id, time)
+  if game is some(row) { after.save("1", row) } else { after.games.remove("1") }
+  first_broken(before, after, user_id, now)
 }
 
-fn first_broken(before: State, after: State, user_id: Str, time: Moment) -> Text? {
-  var tx = saved_state.fake_tx(user_id, time)
+fn first_broken(before: State, after: State, user_id: Str, now: Moment) -> Text? {
+  var tx = saved_state.fake_tx(user_id, now)
   saved_state.run_rules(before, after, edit tx)
   tx.broken_rule.map(rule => "{rule.text()}")
 }
