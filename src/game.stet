@@ -169,7 +169,8 @@ proof fn a_round_has_each_player_once(game: Game, first: Size) {
   }
 }
 
-// After each player comes the one who sat down next, and after the last comes the first.
+// The next number is that of whoever sat down next, and after the last player comes the first.
+// That's the next turn's unless they're sitting out, which `is_next_after` allows for.
 pub proof fn turns_go_round(game: Game, later: Game, seat: Size) {
   require later.players == game.players and later.player_up() is not none
   require game.turn is some(turn) and later.turn is some(next) and next.number == turn.number + 1
@@ -277,13 +278,12 @@ pub fn Game.awaits_ruling(self, now: Moment) -> Bool {
 }
 
 pub fn Game.is_won_by(self, player: Str, now: Moment) -> Bool {
-  claim if result { @strip.size == @recipe.tray.capacity() }
   claim if result {
     every other in @players { @score(other) <= @score(player) }
   }
 
-  // Nobody is told that they've won while the host could still rule on an open dispute.
-  claim if result and @has_open_dispute() { @is_final(now) }
+  // Nobody is told that they've won before the tray is full, or while the host could still rule on
+  // an open dispute.
   claim if result { @is_over(now) }
 
   // In a finished game, only being outscored keeps a player from winning.

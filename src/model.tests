@@ -39,7 +39,7 @@ fn worth(run: [Square], letters: Int, new_from: Int) -> Int? {
 }
 
 // `letters` are those that it has on the strip, and `slice` is what its slice spelled.
-data Line {
+data PlayedWord {
   seat: Int,
   letters: Text,
   slice: Text?,
@@ -47,7 +47,7 @@ data Line {
   disputes: Map<Part, Outcome> = Map(),
 }
 
-fn Line.points(self) -> Int {
+fn PlayedWord.points(self) -> Int {
   if @disputes.values().has(:struck) { 0 } else { @coils }
 }
 
@@ -71,7 +71,7 @@ data Model {
   capacity: Int,
   seats: Int,
   has_clock: Bool,
-  lines: List<Line> = [],
+  words: List<PlayedWord> = [],
   next_seat: Int = 0,  // In a pause, it's the one that had the last turn.
   is_stuck: Bool = false,
   away: List<Int> = [],
@@ -82,21 +82,21 @@ data Model {
   sights: List<Sight> = [],
 }
 
-fn Model.strip(self) -> Text { "RASPBERRY" + @lines.map(line => line.letters).join("") }
+fn Model.strip(self) -> Text { "RASPBERRY" + @words.map(word => word.letters).join("") }
 fn Model.is_full(self) -> Bool { @strip().size == @capacity }
 fn Model.is_final(self) -> Bool { @is_full() and @hour - @last_word_at >= 24 }
 fn Model.is_paused(self) -> Bool { @is_stuck and not @is_full() }
 fn Model.is_up(self, seat: Int) -> Bool { seat == @next_seat and not @is_full() and not @is_stuck }
 fn Model.has_lasted_a_day(self) -> Bool { @hour - @turn_began >= 24 }
 
-fn Model.outcome(self, line: Line, part: Part) -> Outcome? {
-  outcome = try line.disputes.get(part)
-  is_moot = @is_final() or line.disputes.get(:word) == :struck
+fn Model.outcome(self, word: PlayedWord, part: Part) -> Outcome? {
+  outcome = try word.disputes.get(part)
+  is_moot = @is_final() or word.disputes.get(:word) == :struck
   if outcome is :open and is_moot { :lapsed } else { outcome }
 }
 
 fn Model.has_dispute(self, outcome: Outcome) -> Bool {
-  @lines.any(line => Part.all.any(part => @outcome(line, part) == outcome))
+  @words.any(word => Part.all.any(part => @outcome(word, part) == outcome))
 }
 
 fn Model.phase(self) -> Phase {
@@ -105,7 +105,7 @@ fn Model.phase(self) -> Phase {
 }
 
 fn Model.scores(self) -> List<Int> {
-  List.filled_by(@seats, seat => @lines.filter(line => line.seat == seat).sum(it => it.points()))
+  List.filled_by(@seats, seat => @words.filter(word => word.seat == seat).sum(it => it.points()))
 }
 
 fn Model.has_won(self, seat: Int) -> Bool {
@@ -120,11 +120,11 @@ fn Model.may_play_on(self, seat: Int) -> Bool {
   @is_paused() and seat == @next_seat and not @away.has(seat) and @has_lasted_a_day()
 }
 
-fn Model.may_dispute(self, seat: Int, line: Line, part: Part) -> Bool {
-  seat != line.seat
-    and (part is :word or line.slice is not none)
-    and not line.disputes.has(part)
-    and line.disputes.get(:word) != :struck
+fn Model.may_dispute(self, seat: Int, word: PlayedWord, part: Part) -> Bool {
+  seat != word.seat
+    and (part is :word or word.slice is not none)
+    and not word.disputes.has(part)
+    and word.disputes.get(:word) != :struck
     and not @is_final()
 }
 
@@ -193,7 +193,7 @@ fn Model.try_word(edit self, edit rng: random.Rng, friends: [Friend]) {
 
   places = run.filter_map(square => walk(strip.size).find(square))
   slice = if has_slice { places.map(place => strip[place]).utf8_lossy() } else { none }
-  @lines.push(Line { seat, letters: strip[laid..], slice, coils: coils else 0 })
+  @words.push(PlayedWord { seat, letters: strip[laid..], slice, coils: coils else 0 })
   @last_word_at = @hour
   @end_turn()
   if @has_dispute(:open) { @sights.push(:word_during_dispute) }
@@ -249,29 +249,29 @@ fn Model.let_time_pass(edit self, hours: Int) {
 }
 
 fn Model.try_dispute(edit self, edit rng: random.Rng, friends: [Friend]) {
-  if @lines.is_empty() { return }
+  if @words.is_empty() { return }
   (seat, part) = (rng.below(@seats), Part.all[rng.below(2)])
-  number = if rng.below(3) == 0 { rng.below(@lines.size) } else { @lines.size - 1 }
-  if attempt(@may_dispute(seat, @lines[number], part), () => friends[seat].dispute(number, part)) {
-    @lines[number].disputes[part] = :open
+  number = if rng.below(3) == 0 { rng.below(@words.size) } else { @words.size - 1 }
+  if attempt(@may_dispute(seat, @words[number], part), () => friends[seat].dispute(number, part)) {
+    @words[number].disputes[part] = :open
   }
 }
 
 fn Model.try_ruling(edit self, edit rng: random.Rng, friends: [Friend]) {
-  if @lines.is_empty() { return }
+  if @words.is_empty() { return }
   (seat, part) = (@mostly(edit rng, 0), Part.all[rng.below(2)])
-  newest = @lines.find_last_where(line => line.disputes.get(part) == :open)
-  number = if rng.below(4) > 0 and newest is some(open) { open } else { rng.below(@lines.size) }
+  newest = @words.find_last_where(word => word.disputes.get(part) == :open)
+  number = if rng.below(4) > 0 and newest is some(open) { open } else { rng.below(@words.size) }
   ruling: Ruling = if rng.below(3) == 0 { :stands } else { :struck }
-  is_allowed = seat == 0 and @outcome(@lines[number], part) == :open
+  is_allowed = seat == 0 and @outcome(@words[number], part) == :open
   if not attempt(is_allowed, () => friends[seat].settle(number, part, ruling)) { return }
 
-  @lines[number].disputes[part] = if ruling is :stands { :stands } else { :struck }
+  @words[number].disputes[part] = if ruling is :stands { :stands } else { :struck }
   if part is :slice or ruling is :stands { return }
-  if @lines[number + 1..].any(later => later.letters != "") { return @sights.push(:struck_midway) }
+  if @words[number + 1..].any(later => later.letters != "") { return @sights.push(:struck_midway) }
   @sights.push(if @is_full() { :reopened } else { :peel })
   if not @is_paused() { @turn_began = @hour }
-  @lines[number].letters = ""
+  @words[number].letters = ""
 }
 
 fn Model.take_step(edit self, edit rng: random.Rng, friends: [Friend]) {
@@ -304,16 +304,16 @@ fn Model.check_game(self, friend: Friend, seat: Int) {
     == if @has_clock and @is_up(@next_seat) { @turn_began + 24 - @hour } else { none }
   expect shown.may_skip == @may_skip(seat) and shown.may_play_on == @may_play_on(seat)
   expect shown.may_call_off == (seat == 0 and not @is_full() and not @sights.has(:reopened))
-  expect shown.plays.size == @lines.size
-  for number, line in @lines { @check_play(shown.plays[number], line, seat) }
+  expect shown.plays.size == @words.size
+  for number, word in @words { @check_play(shown.plays[number], word, seat) }
 }
 
-fn Model.check_play(self, shown: PlayView, line: Line, seat: Int) {
-  expect shown.seat == line.seat and shown.points == line.points()
-  expect shown.slice?.word == line.slice and shown.is_peeled == (line.letters == "")
+fn Model.check_play(self, shown: PlayView, word: PlayedWord, seat: Int) {
+  expect shown.seat == word.seat and shown.points == word.points()
+  expect shown.slice?.word == word.slice and shown.is_peeled == (word.letters == "")
   expect shown.disputes.map(it => (it.part, it.outcome))
-    == Part.all.filter_map(part => (part, try @outcome(line, part)))
-  expect shown.may_dispute == Part.all.filter(part => @may_dispute(seat, line, part))
+    == Part.all.filter_map(part => (part, try @outcome(word, part)))
+  expect shown.may_dispute == Part.all.filter(part => @may_dispute(seat, word, part))
 }
 
 fn Model.errand(self, seat: Int) -> Errand? {
@@ -327,7 +327,7 @@ fn Model.check_lists(self, friend: Friend, seat: Int) {
     == [(@phase(), @errand(seat))]
   counted = List
     .filled_by(@seats, it => it)
-    .filter(it => not @has_clock or @lines.any(line => line.seat == it))
+    .filter(it => not @has_clock or @words.any(word => word.seat == it))
   results = counted.map(it => (if @has_won(it) { 1 } else { 0 }, @scores()[it]))
   expect friend.client.send(Server.league.standings()).map(it => (it.wins, it.points))
     == if @phase() is :finished { results.sorted().reversed() } else { [] }

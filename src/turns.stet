@@ -181,7 +181,11 @@ pub fn after_move(game: Game, player: Str, move: Move, now: Moment) -> Game {
     word: move.word,
     start: game.strip.size,
     strip_version: move.strip_version,
-    slice: if move.slice is some(line) { cut(line, strip, game.strip.size) } else { none },
+    slice: if move.slice is some(line) {
+      claimed_slice(line, strip, game.strip.size)
+    } else {
+      none
+    },
     at: now,
   }
 
@@ -250,7 +254,7 @@ spec fn is_next_turn(was: Game, game: Game, handover: Handover, now: Moment) -> 
     and (turn.is_paused or turn.remind_at == now + 1h)
 }
 
-fn cut(line: Line, strip: Str, new_from: Int) -> Slice {
+fn claimed_slice(line: Line, strip: Str, new_from: Int) -> Slice {
   if line.flaw(strip, new_from) is some(flaw) { fail calls.invalid(flaw.message) }
   Slice { line, word: line.spell(strip) }
 }
