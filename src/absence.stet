@@ -2,10 +2,10 @@
 import calls
 import server/backend { Tx, User }
 import ./access
-import ./game { Game }
+import ./game { Game, only_ends_turn }
 import ./game_rules { Change, is_lawful, waits_for_the_right_player }
 import ./state { State }
-import ./turns { check_under_way, only_ends_turn }
+import ./turn_checks { check_under_way, play_on_refusal }
 
 export mutation sit_out(user: User, edit db: State, edit tx: Tx, id: Text) {
   spec saved = access.as_player(old db, user, id)
@@ -106,6 +106,6 @@ fn after_playing_on(game: Game, player: Str, now: Moment) -> Game {
 
   claim if succeeds { result == Game { ..game, turn: result.turn } }
 
-  if access.play_on_refusal(game, player, now) is some(reason) { fail calls.forbidden(reason) }
+  if play_on_refusal(game, player, now) is some(reason) { fail calls.forbidden(reason) }
   Game { ..game, turn: game.turn?.next(:resume, now, passed_over: game.players.size - 1) }
 }

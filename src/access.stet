@@ -1,5 +1,5 @@
 // Who may see and do what. Games are private rows, and only this file can open one for a query, a
-// mutation or a job.
+// mutation or a job. What a player may then do about a turn is in turn_checks.stet.
 import calls
 import server/backend { Tx, User }
 import server/private_rows
@@ -147,45 +147,6 @@ pub fn invited_game(db: State, user: User, code: Str) -> (Text, Game) {
   }
 
   (id, found)
-}
-
-pub fn check_is_up(current: Game, player: Str) {
-  if current.is_paused() { fail calls.forbidden("The game is paused.") }
-  if current.player_up() != player { fail calls.forbidden("It isn't your turn.") }
-}
-
-// A missing player can only hold up a game for this long, by a turn with no clock or by a pause.
-const patience = 24h
-
-fn has_waited_a_day(current: Game, now: Moment) -> Bool {
-  current.turn is some(turn) and now >= turn.since + patience
-}
-
-// Why a player may not skip the present turn, or none if they may.
-pub fn skip_refusal(current: Game, player: Str, now: Moment) -> Str? {
-  if current.recipe.clock is not :no_clock {
-    return "Nobody can skip a turn in a game with a clock."
-  }
-
-  if current.is_paused() { return "The game is paused, so there's no turn to skip." }
-  if current.player_up() == player { return "It's your own turn, so pass instead." }
-  if has_waited_a_day(current, now) {
-    none
-  } else {
-    "It's too soon to skip. A turn has to last a day first."
-  }
-}
-
-// Why a player may not take another turn in a pause, or none if they may.
-pub fn play_on_refusal(current: Game, player: Str, now: Moment) -> Str? {
-  if not current.is_paused() { return "The game isn't paused." }
-  if current.sitting_out.has(player) { return "You're sitting out, so come back first." }
-  if current.latest_player() != player { return "Only whoever had the last turn can play on." }
-  if has_waited_a_day(current, now) {
-    none
-  } else {
-    "It's too soon to play on. A pause has to last a day first."
-  }
 }
 
 // Why a player may not dispute this part of a play, or none if they may.

@@ -157,6 +157,21 @@ pub spec fn Game.is_next_after(self, ended: Size, turn: Turn) -> Bool {
     and every number in ended + 1..turn.number { @sitting_out.has(@player_of(number)) }
 }
 
+// The turn that `was` had has just ended in this way, and the next one or a pause has begun.
+pub spec fn is_next_turn(was: Game, game: Game, handover: Handover, now: Moment) -> Bool {
+  was.turn is some(ended)
+    and game.turn is some(turn)
+    and game.is_next_after(ended.number, turn)
+    and turn.since == now
+    and turn.handover == handover
+    and (turn.is_paused or turn.remind_at == now + 1h)
+}
+
+pub spec fn only_ends_turn(was: Game, game: Game, handover: Handover, now: Moment) -> Bool {
+  is_next_turn(was, game, handover, now)
+    and game == Game { ..was, turn: game.turn, sitting_out: game.sitting_out, missed: game.missed }
+}
+
 proof fn a_round_has_each_player_once(game: Game, first: Size) {
   spec seats = game.players.size
   claim every number in first + 1..first + seats {

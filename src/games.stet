@@ -7,6 +7,7 @@ import ./game { Game, Phase, Turn }
 import ./game_rules
 import ./history { PlayView }
 import ./state { State }
+import ./turn_checks { play_on_refusal, skip_refusal }
 
 // What a game is waiting for this user to do.
 pub type Errand = answer_rematch | take_turn | settle_dispute
@@ -82,8 +83,8 @@ export query one(user: User, db: State, now: Now, id: Text) -> GameView {
     plays: List.filled_by(game.plays.size, number => history.describe(db, user, game, number, now)),
     turn: game.turn,
     deadline: game.deadline(),
-    may_skip: game.phase(now) is :rolling and access.skip_refusal(game, user.id, now) is none,
-    may_play_on: access.play_on_refusal(game, user.id, now) is none,
+    may_skip: game.phase(now) is :rolling and skip_refusal(game, user.id, now) is none,
+    may_play_on: play_on_refusal(game, user.id, now) is none,
     may_call_off: game_rules.may_delete(game, user.id),
     rematch_id: access.rematch_of(db, user, id),
     final_at: if game.is_final(now) { none } else { game.final_at() },

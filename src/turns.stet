@@ -4,10 +4,13 @@ import server/backend { Tx, User }
 import ../share/slicing { Line, coils_crossed, is_claimable }
 import ../share/words { Word, rolled_on }
 import ./access
-import ./game { Game, Handover, max_plays }
+import ./game { Game, is_next_turn, max_plays, only_ends_turn }
 import ./game_rules { is_lawful, the_server }
 import ./plays { Entry, Play, Slice }
 import ./state { State }
+import ./turn_checks {
+  check_has_time, check_is_up, check_turn_and_strip, check_turn_number, skip_refusal,
+}
 
 // A move names the turn and the strip that its player was looking at. It takes both, since a pass
 // leaves the strip as it is, and a peeling leaves the turn.
@@ -92,7 +95,7 @@ fn after_pass(game: Game, player: Str, turn_number: Int, now: Moment) -> Game {
   claim if succeeds { is_lawful(game, result, player, now) }
 
   check_turn_number(game, turn_number)
-  access.check_is_up(game, player)
+  check_is_up(game, player)
   check_has_time(game, now)
   game.with_turn_ended(:pass, now)
 }
@@ -110,13 +113,8 @@ fn after_skip(game: Game, player: Str, turn_number: Int, now: Moment) -> Game {
   claim if succeeds { is_lawful(game, result, player, now) }
 
   check_turn_number(game, turn_number)
-  if access.skip_refusal(game, player, now) is some(reason) { fail calls.forbidden(reason) }
+  if skip_refusal(game, player, now) is some(reason) { fail calls.forbidden(reason) }
   game.with_turn_ended(:skip, now)
-}
-
-pub spec fn only_ends_turn(was: Game, game: Game, handover: Handover, now: Moment) -> Bool {
-  is_next_turn(was, game, handover, now)
-    and game == Game { ..was, turn: game.turn, sitting_out: game.sitting_out, missed: game.missed }
 }
 
 pub fn after_move(game: Game, player: Str, move: Move, now: Moment) -> Game {
@@ -158,18 +156,8 @@ pub fn after_move(game: Game, player: Str, move: Move, now: Moment) -> Game {
 
   claim if succeeds { is_lawful(game, result, player, now) }
 
-  if game.turn is some(turn) and turn.number != move.turn_number {
-    fail calls.invalid("That turn is already over. Your word wasn't played.")
-  }
-
-  if move.strip_version != game.strip_version {
-    fail calls.invalid(
-      "The strip has changed since you wrote that, so your letters would land elsewhere. Your word wasn't played."
-    )
-  }
-
-  check_under_way(game)
-  access.check_is_up(game, player)
+  check_turn_and_strip(game, move.turn_number, move.strip_version)
+  check_is_up(game, player)
   check_has_time(game, now)
   if game.plays.size >= max_plays {
     fail calls.invalid("A game can't have more than {max_plays} words, counting those peeled off.")
@@ -245,34 +233,7 @@ spec fn records(play: Play, move: Move, start: Int, now: Moment) -> Bool {
     and play.slice_dispute is none
 }
 
-spec fn is_next_turn(was: Game, game: Game, handover: Handover, now: Moment) -> Bool {
-  was.turn is some(ended)
-    and game.turn is some(turn)
-    and game.is_next_after(ended.number, turn)
-    and turn.since == now
-    and turn.handover == handover
-    and (turn.is_paused or turn.remind_at == now + 1h)
-}
-
 fn claimed_slice(line: Line, strip: Str, new_from: Int) -> Slice {
   if line.flaw(strip, new_from) is some(flaw) { fail calls.invalid(flaw.message) }
   Slice { line, word: line.spell(strip) }
-}
-
-// The job that ends a turn may come a little late.
-fn check_has_time(game: Game, now: Moment) {
-  if game.is_out_of_time(now) { fail calls.invalid("Your time has run out.") }
-}
-
-pub fn check_under_way(game: Game) {
-  if game.is_full() {
-    fail calls.invalid("The tray is full, so there are no more turns.")
-  }
-
-  if not game.has_started() { fail calls.invalid("The host hasn't started the game yet.") }
-}
-
-fn check_turn_number(game: Game, number: Int) {
-  check_under_way(game)
-  if game.turn?.number != number { fail calls.invalid("That turn is already over.") }
 }
