@@ -9,6 +9,7 @@ import ../../src/games { GameView, Player }
 import ../../src/lobby
 import ./players { PlayerName, Token }
 import ./roll { Roll }
+import ./seats
 import ./wording
 
 pub view Gathering(game: GameView) {
@@ -18,7 +19,7 @@ pub view Gathering(game: GameView) {
     <Roll tray={game.recipe.tray} filling={game.recipe.filling} strip={game.strip}/>
   </div>
   <div class="panels">
-    if game.players.any(player => player.is_you and player.is_awaited) {
+    if seats.you(game.players)?.is_awaited == true {
       <RematchOffer game={game}/>
     }
     if game.players.size < game.recipe.tray.seats { <InvitationLink code={game.invitation}/> }

@@ -4,6 +4,7 @@ import ../../src/games { Summary }
 import ./layout { Shell }
 import ./roll { Roll }
 import ./rules_screen { Example }
+import ./seats
 import ./wording
 
 view HomeScreen() at "/" in Shell {
@@ -79,8 +80,7 @@ view GameCard(game: Summary) {
           {wording.headline(game.phase, game.players)}
         }
       </span>
-      if game.phase is not :finished
-          and game.players.any(player => player.is_you and player.is_sitting_out) {
+      if game.phase is not :finished and seats.you(game.players)?.is_sitting_out == true {
         <span class="badge warning">"You're sitting out"</span>
       }
     </div>

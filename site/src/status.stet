@@ -8,6 +8,7 @@ import ../../src/game { Turn }
 import ../../src/games { GameView }
 import ../../src/lobby
 import ../../src/turns
+import ./seats
 import ./wording
 
 pub view Status(game: GameView) {
@@ -34,7 +35,7 @@ view Waiting(game: GameView, turn: Turn) {
   fn skip_turn() {
     // This is read before asking, since the turn may move on meanwhile.
     number = turn.number
-    name = game.players[number % game.players.size].name
+    name = seats.player_of(game.players, number).name
     if await dialog.confirm(
       "Skip {name}'s turn?",
       "If they miss two turns in a row, they'll sit out until they come back.",
@@ -54,7 +55,7 @@ view Waiting(game: GameView, turn: Turn) {
 }
 
 view Pause(game: GameView, turn: Turn) {
-  live last = game.players[turn.number % game.players.size]
+  live last = seats.previous_player(game.players, turn)
 
   <MissedTurn game={game}/>
   <p>
@@ -78,7 +79,7 @@ view Pause(game: GameView, turn: Turn) {
 pub view Presence(game: GameView) {
   if game.phase is not :rolling | :paused { return }
 
-  you = game.players.first_where(player => player.is_you) else return
+  you = seats.you(game.players) else return
 
   <section class="presence" class.card={you.is_sitting_out}>
     if you.is_sitting_out {
@@ -100,8 +101,7 @@ pub view Presence(game: GameView) {
 // A pass or a missed turn leaves no word behind, so this explains why the turn has moved on.
 pub view MissedTurn(game: GameView) {
   turn = game.turn else return
-  ended = if turn.is_paused { turn.number } else { turn.number - 1 - turn.passed_over }
-  previous = game.players[ended.floor_mod(game.players.size)]
+  previous = seats.previous_player(game.players, turn)
 
   match turn.handover {
     :pass => <p>"{previous.name} passed."</p>

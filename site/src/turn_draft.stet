@@ -5,6 +5,7 @@ import ../../share/spiral { Cell }
 import ../../share/words { Word, max_word_size, rolled_on }
 import ../../src/games { GameView }
 import ../../src/turns { Move }
+import ./seats
 
 pub data TurnDraft {
   turn_number: Int? = none,  // The turn that it's for, and the strip that it's laid on.
@@ -22,7 +23,7 @@ pub TurnDraft is Json
 
 // The present turn's number, if it's this player's.
 pub fn own_turn(game: GameView) -> Int? {
-  if game.players.any(player => player.is_you and player.is_up) { game.turn?.number } else { none }
+  if seats.you(game.players)?.is_up == true { game.turn?.number } else { none }
 }
 
 fn TurnDraft.spelling(self) -> Text { @typed.trim().upper_ascii() }
