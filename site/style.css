@@ -65,77 +65,6 @@ h1, h2, .card { overflow-wrap: anywhere }
 .seat-6 { --seat: #6b4a36 }
 .seat-7 { --seat: #55606e }
 
-/* A game is one column on a phone. On a wider screen the tray stays in view beside the rest. */
-.game {
-  display: grid;
-  grid-template-columns: minmax(0, 1fr);
-  gap: 1rem;
-  align-content: start;
-  width: 100%;
-  max-width: 38rem;
-  margin-inline: auto;
-  padding: 1rem 0.75rem 2rem;
-}
-
-.game > header { display: flex; justify-content: space-between; align-items: start; gap: 1rem }
-.game.is-timed { scroll-margin-top: 100vh }
-.game.is-timed > header { display: grid; grid-template-columns: minmax(0, 1fr) auto auto; align-items: center; gap: 0 }
-.is-timed > header > hgroup { display: contents }
-.is-timed > header > hgroup > p { grid-area: 2 / 1 / auto / -1; margin: 0 }
-.is-timed h1 { overflow: hidden; text-overflow: ellipsis; white-space: nowrap }
-.board { display: grid; gap: 0.5rem }
-.panels { display: contents; min-width: 0; margin: 0; padding: 0; border: 0 }
-
-/* A disabled fieldset leaves out links, and the host's menu above it. */
-.game:has(> .panels:disabled) { pointer-events: none }
-
-/* On a phone, whatever there is to do comes first. */
-@media (max-width: 53.99rem) {
-  .game > header, .presence.card { order: -1 }
-  .board.is-waiting, .scoreboard, .history { order: 1 }
-
-  /* Against the clock, the tray leaves room for the countdown, the form and its messages. */
-  .game.is-timed { gap: 0.4rem; padding-top: 0.4rem }
-  .is-timed .board { grid-template-columns: min(100%, max(16rem, 100svh - 30.5rem)); justify-content: center; gap: 0 }
-  .is-timed h1 { font-size: 1.25rem }
-  .is-timed > header hgroup p, .is-timed .room { font-size: 0.8rem }
-  .is-timed form.turn { grid-template-columns: minmax(0, 1fr); gap: 0.35rem; padding: 0.5rem 0.75rem; font-size: 0.875rem }
-  .is-timed .turn hgroup { display: flex; align-items: baseline; gap: 0.75rem }
-  .is-timed .turn hgroup > * { white-space: nowrap }
-  .is-timed .turn hgroup p { margin: 0; overflow: hidden; text-overflow: ellipsis }
-  .is-timed .turn label { grid-template-columns: auto minmax(0, 1fr); align-items: center; gap: 0.75rem }
-  .is-timed .turn input { grid-column: 2; padding-block: 0.35rem; font-size: 1.1rem; letter-spacing: 0.1em }
-  .is-timed .turn .alert { margin: 0; padding: 0.25rem 0.5rem; font-size: 0.8rem }
-  .is-timed .turn label ~ * { margin: 0; font-size: 0.8rem }
-  .is-timed .turn .slice-step { row-gap: 0 }
-}
-
-@media (min-width: 54rem) {
-  .game {
-    grid-template-columns: minmax(22rem, calc(100dvh - 9rem)) minmax(25rem, 29rem);
-    grid-template-rows: auto auto 1fr;
-    justify-content: center;
-    column-gap: 2.5rem;
-    max-width: 88rem;
-    padding: 1.5rem;
-  }
-
-  .board { grid-area: 1 / 1 / span 3; position: sticky; top: 4.75rem; align-self: start }
-  .panels { display: grid; grid-template-columns: minmax(0, 1fr); gap: 1rem; align-content: start }
-}
-
-.seats > li { align-items: center; gap: 0.75rem }
-.invitation { display: block; padding: 0.6rem 0.75rem; user-select: all }
-.game-status { --gap: 0.6rem }
-.presence { display: flex; align-items: center; justify-content: space-between; gap: 1rem }
-.presence p { margin: 0 }
-.presence button { flex: none }
-.room { text-align: center }
-.result { text-align: center; align-items: center; justify-items: center; background: var(--sponge-tint) }
-.result > svg { width: 2.75rem; height: 2.75rem; color: var(--primary-text) }
-.result > * { align-self: center; justify-self: center }
-.result h2 { font-size: 1.75rem }
-
 .slice {
   display: inline-flex;
   align-items: center;
@@ -146,10 +75,5 @@ h1, h2, .card { overflow-wrap: anywhere }
   color: #fff;
   font: 700 0.9em/1.5 var(--font-heading);
 }
-
-.dispute { border-color: #d99a45; background: var(--sponge-tint); --gap: 0.6rem }
-.dispute h2 { display: flex; align-items: center; gap: 0.5rem }
-.dispute .row button { background: var(--card); border: 1px solid #d99a45 }
-.dispute-note { grid-column: 1 / -1; padding-inline-start: 3.5rem; overflow-wrap: anywhere }
 
 .league { max-width: 52rem }

@@ -7,7 +7,7 @@ import ./dispute_views { OpenDisputes }
 import ./history_list { HistoryList }
 import ./kept_draft
 import ./players { Scoreboard }
-import ./press_guard { press_guard }
+import ./press_guard { GuardedPanels, press_guard }
 import ./roll { Roll }
 import ./slice_picker { SlicePicker }
 import ./spotlight { word_spotlight }
@@ -58,7 +58,7 @@ pub view Playing(game: GameView, timer: turn_timer) {
     </Roll>
     <RoomLeft count={game.recipe.tray.capacity() - @strip.size}/>
   </div>
-  <fieldset class="panels" role="none" disabled={@guard.is_on}>
+  <GuardedPanels guard={@guard}>
     if @form_turn is some(turn_number) {
       <TurnForm
         game={game}
@@ -83,7 +83,7 @@ pub view Playing(game: GameView, timer: turn_timer) {
         Window.scroll_into_view("board")
       }
     />
-  </fieldset>
+  </GuardedPanels>
 }
 
 // Keeps `draft` in step with the game, and on the device. It's in this file because no other may

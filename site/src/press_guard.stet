@@ -19,3 +19,8 @@ pub helper press_guard(form_turn: Int?, timer: turn_timer) {
     @expected_form = form_turn
   }
 }
+
+// The panels beside the tray, which take no presses while the guard is on.
+pub view GuardedPanels(guard: press_guard, children: view()) {
+  <fieldset class="panels" role="none" disabled={guard.is_on}>children()</fieldset>
+}

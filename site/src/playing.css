@@ -1,0 +1,1 @@
+.room { text-align: center }
