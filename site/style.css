@@ -1,3 +1,4 @@
+/* The theme, and what several views share. A view's own rules are beside it in src/. */
 @import "stet/look";
 
 @palette { color: #b81e4b; gray: warm }
@@ -14,16 +15,9 @@
   --knife: #0d6b66;
 }
 
-.brand { font-family: var(--font-heading) }
-.account { text-decoration: none }
-
-.sign-in { width: 100%; max-width: 24rem; margin-inline: auto }
-.signed-out { visibility: hidden }
-.sign-in-again { width: 26rem; border: 0; background: none; box-shadow: none }
-.sign-in-again[open] { display: grid; gap: 1rem }
-.sign-in-again > .row { order: -1 }
-.sign-in-again::backdrop { background: var(--background) }
-fieldset[name=code] { display: contents }
+h2, h3 { font-family: var(--font-heading) }
+.flow > section { border-color: var(--border) }
+h1, h2, .card { overflow-wrap: anywhere }
 
 .filling-raspberry { --jam: #c81d4e }
 .filling-blueberry { --jam: #5546a8 }
@@ -38,32 +32,7 @@ fieldset[name=code] { display: contents }
   align-items: start;
 }
 
-.welcome { max-width: 56rem }
-.welcome > hgroup { text-align: center; margin-block: 1rem }
-.welcome > hgroup h1 { font-size: clamp(2rem, 7vw, 3.25rem); color: var(--primary-text) }
-.welcome > hgroup p { font-size: 1.125rem; margin-inline: auto }
-.welcome .sign-in { max-width: none }
-
 .example { display: grid; gap: 0.75rem; margin: 0; max-width: 32rem }
-.example figcaption { color: var(--muted-foreground) }
-
-.rules { display: grid; gap: 1.25rem; padding-inline-start: 1.75rem }
-.rules li::marker { font: 700 1.15rem var(--font-heading); color: var(--primary-text) }
-.rules h2 { margin-block-end: 0.25rem }
-
-h2, h3 { font-family: var(--font-heading) }
-.flow > section { border-color: var(--border) }
-h1, h2, .card { overflow-wrap: anywhere }
-
-.token { background: var(--seat); color: #fff }
-.seat-0 { --seat: #b81e4b }
-.seat-1 { --seat: #1f62b0 }
-.seat-2 { --seat: #2f7a3a }
-.seat-3 { --seat: #a85400 }
-.seat-4 { --seat: #7440b0 }
-.seat-5 { --seat: #0d7480 }
-.seat-6 { --seat: #6b4a36 }
-.seat-7 { --seat: #55606e }
 
 .slice {
   display: inline-flex;
@@ -75,5 +44,3 @@ h1, h2, .card { overflow-wrap: anywhere }
   color: #fff;
   font: 700 0.9em/1.5 var(--font-heading);
 }
-
-.league { max-width: 52rem }

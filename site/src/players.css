@@ -1,3 +1,13 @@
+.token { background: var(--seat); color: #fff }
+.seat-0 { --seat: #b81e4b }
+.seat-1 { --seat: #1f62b0 }
+.seat-2 { --seat: #2f7a3a }
+.seat-3 { --seat: #a85400 }
+.seat-4 { --seat: #7440b0 }
+.seat-5 { --seat: #0d7480 }
+.seat-6 { --seat: #6b4a36 }
+.seat-7 { --seat: #55606e }
+
 .scoreboard { display: grid; grid-template-columns: repeat(2, minmax(0, 1fr)); gap: 0.5rem; margin: 0; padding: 0 }
 
 .scoreboard li {

@@ -1,0 +1,1 @@
+.league { max-width: 52rem }
